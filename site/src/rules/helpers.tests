@@ -9,3 +9,8 @@ pub fn curve_of(points: [(Int, Int)]) -> Curve {
 
   built
 }
+
+// Readings every half hour, which climb from 20 degrees at one degree a minute.
+pub fn ramp(start: Int, minutes: Int) -> List<(Int, Int)> {
+  List.filled_by(minutes / 30 + 1, i => (start + i * 30, 20 + i * 30))
+}
