@@ -39,12 +39,15 @@ pub fn Curve.add(edit self, reading: Reading) -> Bool {
   true
 }
 
-pub fn Curve.count_before(self, minute: Int) -> Int {
+fn Curve.count_before(self, minute: Int) -> Int {
   claim 0 <= result <= @readings.size
   claim every i in 0..@readings.size { (i < result) == (@readings[i].minute < minute) }
 
   @readings.partition_point(reading => reading.minute < minute)
 }
+
+pub fn Curve.last_before(self, minute: Int) -> Reading? { @readings.get(@count_before(minute) - 1) }
+pub fn Curve.first_after(self, minute: Int) -> Reading? { @readings.get(@count_before(minute + 1)) }
 
 // A minute is readable if it has a reading, or lies in a gap that's no longer than `longest_gap`.
 pub spec fn Curve.is_readable(self, minute: Int, longest_gap: Int) -> Bool {

@@ -1,0 +1,169 @@
+// Reads a pasted log. It's taken whole or not at all, so that no reading is dropped unnoticed.
+import csv
+
+import ./clock
+import ./curve { Curve, Minute, Reading, Tenths }
+import ./firing { Firing, Note, Scale, Section }
+
+// These limits keep the dragon legible and the page quick.
+const most_sections = 12
+const most_days = 31
+const most_readings = 50_000
+
+// What people write where nobody took a reading.
+const blanks = ["", "-", "--", "–", "—", "?", "n/a"]
+
+pub data Problem { line: Size, message: Text }
+pub data Unreadable { problems: List<Problem> }
+
+data Row { line: Size, cells: List<Text> }
+
+fn Row.problem(self, message: Str) -> Problem { Problem { line: @line, message } }
+
+fn only(problem: Problem) -> Unreadable { Unreadable { problems: [problem] } }
+
+pub fn read(text: Str, scale: Scale) -> Firing fails Unreadable {
+  lines = (text.strip_prefix("\u{feff}") else text).lines()
+  rows = split_rows(lines)
+  header = rows.first() else fail only(Problem { line: 1, message: "There's no log here yet." })
+  var draft = Draft(header, scale) catch problem { fail only(problem) }
+  var problems = List<Problem>()
+  for row in rows[1..] {
+    draft.add_row(row) catch problem { problems.push(problem) }
+  }
+
+  if not problems.is_empty() { fail Unreadable { problems } }
+  title = lines.filter_map(line => comment_in(line)).first() else "Your firing"
+  draft.finish(header, title) catch problem { fail only(problem) }
+}
+
+fn comment_in(line: Str) -> Text? { (try line.trim().strip_prefix("#")).trim() }
+
+fn split_rows(lines: [Str]) -> List<Row> fails Unreadable {
+  // Comments are blanked and not removed, so that the other lines keep their numbers.
+  text = lines.map(line => if comment_in(line) is none { "{line}" } else { "" }).join("\n")
+  separator = csv.guess_separator(text)
+  repaired = csv.repair(text, separator, csv.Leniency { quotes: :allow_bare })
+  var reader = csv.reader(repaired, separator), rows = List<Row>()
+  loop {
+    has_row = reader.next() catch error {
+      fail only(Problem { line: error.line, message: "{error.kind.message()}" })
+    }
+
+    if not has_row { return rows }
+    cells = reader.row.map(cell => "{cell.trim()}")
+    if cells.any(cell => not cell.is_empty()) { rows.push(Row { line: reader.line, cells }) }
+  }
+}
+
+// A firing that's partly read. `span` has the earliest and the latest time so far.
+type Draft {
+  scale: Scale,
+  times: clock.Reader,
+  sections: List<Section>,
+  has_notes: Bool,
+  notes: List<Note> = [],
+  span: (Int, Int)? = none,
+}
+
+fn Draft.new(header: Row, scale: Scale) -> Draft fails Problem {
+  if is_time(header.cells[0]) {
+    fail header.problem("The first line has to name the columns, as in: Time, Firebox, Chamber 1")
+  }
+
+  var names = header.cells[1..].list()
+  while names.last() == "" { _ = names.pop() }
+  has_notes = (names.last() else "").lower_ascii() is "note" | "notes" | "comments" | "remarks"
+  if has_notes { _ = names.pop() }
+  if not (2 <= names.size <= most_sections) {
+    fail header.problem(
+      "After the time, name 2 to {most_sections} sections, with commas or tabs between them."
+    )
+  }
+
+  if names.has("") or Set.of(names).size < names.size {
+    fail header.problem("Each section needs a name of its own.")
+  }
+
+  counts_hours = header.cells[0].lower_ascii().words().any(word => {
+    word is "h" | "hr" | "hrs" | "hour" | "hours" | "(h)" | "(hr)" | "(hrs)" | "(hours)"
+  })
+
+  sections = names.map(name => Section { name, curve: Curve() })
+  Draft { scale, times: clock.Reader(counts_hours), sections, has_notes }
+}
+
+fn is_time(text: Str) -> Bool {
+  var times = clock.Reader()
+  _ = times.read(text) catch _ { return false }
+  true
+}
+
+fn Draft.add_row(edit self, row: Row) fails Problem {
+  minute = @times.read(row.cells[0]) catch error {
+    fail row.problem("“{row.cells[0]}” {error.message}")
+  }
+
+  (start, end) = @span else (minute, minute)
+  if max(end, minute) - min(start, minute) > most_days * clock.minutes_a_day {
+    fail row.problem("“{row.cells[0]}” would make the firing longer than {most_days} days.")
+  }
+
+  @span = (min(start, minute), max(end, minute))
+  temperatures = row.cells[1..].first_items(@sections.size)
+  for i, cell in temperatures {
+    if blanks.has(cell.lower_ascii()) { continue }
+    reading = read_reading(cell, minute, @scale)
+      else fail row.problem("“{cell}” isn't a kiln temperature in {@scale.symbol}.")
+    if not @sections[i].curve.add(reading) {
+      fail row.problem("{@sections[i].name} already has a reading at this minute.")
+    }
+  }
+
+  @add_note(row, minute, row.cells[1 + temperatures.size..].filter(cell => not cell.is_empty()))
+}
+
+// A note's own commas may have split it into several cells. One that begins with a bare number is
+// more likely a reading that a stray comma has pushed out of its column.
+fn Draft.add_note(edit self, row: Row, minute: Minute, cells: [Text]) fails Problem {
+  first = cells.first() else return
+  if not @has_notes or read_reading(first, minute, @scale) is not none {
+    fail row.problem("“{first}” comes after the last section. Is there a comma too many?")
+  }
+
+  @notes.push(Note { minute, text: cells.join(", ") })
+}
+
+fn read_reading(cell: Str, minute: Minute, scale: Scale) -> Reading? {
+  claim if result is some(reading) { reading.minute == minute }
+
+  letter = if scale == :celsius { "C" } else { "F" }
+  unlettered = (cell.strip_suffix(letter) else cell).trim()
+  written = (unlettered.strip_suffix("°") else unlettered).trim()
+  Reading { minute, tenths: try read_tenths(written), written }
+}
+
+fn read_tenths(written: Str) -> Tenths? {
+  if not written.bytes.all(byte => byte is '0'..='9' | '-' | '.' | ',') { return none }
+
+  // A comma marks the thousands in 1,250, and the decimals in 812,5.
+  marks_thousands = written.cut(',').1?.cut('.').0.size == 3
+  degrees = try written.replace(",", if marks_thousands { "" } else { "." }).to_float()
+  Tenths.of(try (degrees * 10.0).round().to_int())
+}
+
+fn Draft.finish(self, header: Row, title: Str) -> Firing fails Problem {
+  count = @sections.sum(section => section.curve.readings.size)
+  if count > most_readings {
+    fail header.problem("The page can replay up to {most_readings.with_commas()} readings.")
+  }
+
+  (start, end) = @span else (0, 0)
+  if count == 0 or start >= end {
+    fail header.problem("Below this line, add readings from at least two different times.")
+  }
+
+  style = @times.style else panic("a log with readings has times")
+  notes = @notes.sorted_by(note => note.minute)
+  Firing { title, scale: @scale, style, sections: @sections, notes, start, end }
+}

@@ -1,0 +1,83 @@
+// Each section's readings, as "minute=written".
+fn listed(text: Str) -> List<Text> {
+  read(text, :celsius).sections.map(section => {
+    section.curve.readings.map(reading => "{reading.minute}={reading.written}").join(" ")
+  })
+}
+
+fn complaints(text: Str) -> List<Text> {
+  _ = read(text, :celsius) catch refusal {
+    return refusal.problems.map(problem => "{problem.line}: {problem.message}")
+  }
+
+  []
+}
+
+test "readings may be uneven, missing and out of order" {
+  expect listed("min,Low,High\n50,300.50,?\n0,20\n\n7,,019°C\n") == ["0=20 50=300.50", "7=019"]
+}
+
+test "a spreadsheet's tabs, semicolons, decimal commas and thousands are understood" {
+  expect listed("\u{feff}Hours\tA\tB\t\r\n1\t\t5\r\n1.5\t6\t7\r\n") == ["90=6", "60=5 90=7"]
+  readings = read("t;A;B\n0;812,5;1\n1;1,250;2\n2;1,250.5", :celsius).sections[0].curve.readings
+  expect readings.map(reading => reading.tenths) == [8125, 12_500, 12_505]
+  expect readings.map(reading => reading.written) == ["812,5", "1,250", "1,250.5"]
+}
+
+test "the first comment is the title, and a last column may hold notes" {
+  firing = read("# May, \"wet\"\n# more\nt,A,B,Notes\n9,1,2,Rain, 2\" deep\n3,,,Lit", :celsius)
+  expect (firing.title, firing.start, firing.end) == ("May, \"wet\"", 3, 9)
+  expect firing.notes.map(note => note.text) == ["Lit", "Rain, 2\" deep"]
+}
+
+test "every line that can't be read is reported by its number" {
+  expect complaints("# Title\nt,A,B\n0,1,2\n\n5,hot,2\n0,,3\n9,1,2,3\n10,9500\n11,70°F") == [
+    "5: “hot” isn't a kiln temperature in °C.",
+    "6: B already has a reading at this minute.",
+    "7: “3” comes after the last section. Is there a comma too many?",
+    "8: “9500” isn't a kiln temperature in °C.",
+    "9: “70°F” isn't a kiln temperature in °C.",
+  ]
+}
+
+test "a reading can't slip into the notes" {
+  expect complaints("t,A,B,Notes\n0,1,2\n5,,10,20")[0].starts_with("3: “20” comes after")
+}
+
+test "a log needs a header, two sections and two times" {
+  expect complaints(" \n") == ["1: There's no log here yet."]
+  expect complaints("18:00,20,20\n19:00,90,40")[0].contains("has to name the columns")
+  expect complaints("t,A\n0,1\n1,2")[0].contains("name 2 to 12 sections")
+  expect complaints("t,a,b,c,d,e,f,g,h,i,j,k,l,m")[0].contains("name 2 to 12 sections")
+  expect complaints("t,A,A") == ["1: Each section needs a name of its own."]
+  expect complaints("t,A,B\n0,1,2")[0].contains("two different times")
+  expect complaints("t,A,B\n0\n1")[0].contains("two different times")
+}
+
+test "a firing may last 31 days" {
+  expect complaints("t,A,B\n0,1,2\n44640,1,2").is_empty()
+  expect complaints("t,A,B\n0,1,2\n44641,1,2")[0].contains("longer than 31 days")
+}
+
+expect complaints("t,A,B\n0,1,2\n5,\"1,2")[0].starts_with("3: ")
+
+test "every reading in a log is kept, as written, at its minute" (rows: Map<u8, (u8?, u8?)>) {
+  var text = "minutes,A,B\n300,1,1\n301,1,1"
+  for minute, (a, b) in rows { text.add("\n{minute},{cell_for(a)},{cell_for(b)}") }
+
+  sections = read(text, :celsius).sections
+  for minute, (a, b) in rows {
+    for i, degrees in [a, b] {
+      heat = sections[i].curve.heat_at(minute, 120)
+      expect (if heat is :logged(reading) { reading.written } else { "" }) == cell_for(degrees)
+    }
+  }
+}
+
+fn cell_for(degrees: u8?) -> Text { "{degrees else return ""}.50" }
+
+test "stepping finds the nearest reading of any section" {
+  firing = read("t,A,B\n0,1,\n5,,2\n9,3,", :celsius)
+  expect [0, 5, 9].map(minute => firing.next_reading(minute)) == [5, 9, none]
+  expect [0, 5, 9].map(minute => firing.previous_reading(minute)) == [none, 0, 5]
+}
