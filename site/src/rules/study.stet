@@ -1,0 +1,77 @@
+// A firing with all that's been worked out from it, which is what the page shows.
+import ./curve { Curve, Heat }
+import ./delay { Delay }
+import ./firing { Firing }
+import ./heating { Heating }
+import ./stall { Stall }
+
+// `delays[i]` is how far section i + 1 ran behind section i. There's a stall, or none, for each
+// section.
+pub type Study {
+  pub readonly firing: Firing,
+  pub readonly longest_gap: Int,
+  pub readonly delays: List<Delay>,
+  pub readonly stalls: List<Stall?>,
+}
+
+pub fn Study.new(firing: Firing, longest_gap: Int) -> Study {
+  claim identical(result.firing, firing)
+
+  heatings = firing.sections.map(section => Heating(section.curve, longest_gap))
+  delays = List.filled_by(heatings.size - 1, i => delay.estimate(heatings[i], heatings[i + 1]))
+  stalls = List.filled_by(heatings.size, i => {
+    (neighbor, lag) = try yardstick(delays, i)
+    (own, other) = (firing.sections[i].curve, firing.sections[neighbor].curve)
+    stall.find(own, other, lag, longest_gap, firing.scale)
+  })
+
+  Study { firing, longest_gap, delays, stalls }
+}
+
+// The neighbor that a section is judged against, and how far it lagged behind that one. It's the
+// section below, or else the one above, and none if there's no delay to either.
+fn yardstick(delays: [Delay], section: Int) -> (Int, Int)? {
+  if delays.get(section - 1) is some(:found(minutes, _)) { return (section - 1, minutes) }
+  (section + 1, -(try (try delays.get(section)).minutes()))
+}
+
+pub fn Study.can_judge(self, section: Int) -> Bool { yardstick(@delays, section) is not none }
+
+pub fn Study.curve(self, section: Int) -> read Curve { @firing.sections[section].curve }
+
+pub fn Study.heat_at(self, section: Int, minute: Int) -> Heat {
+  @curve(section).heat_at(minute, @longest_gap)
+}
+
+// How long the heat took from the bottom to the top, which needs every delay on the way.
+pub fn Study.whole_climb(self) -> Int? {
+  claim (result is none) == (any delay in @delays { delay.minutes() is none })
+
+  if @delays.any(delay => delay.minutes() is none) { return none }
+  @delays.sum(delay => delay.minutes() else 0)
+}
+
+// How far the lever is pulled, in percent.
+pub type Pull = Int where 0 <= it <= 100
+
+// How many minutes earlier the lever shows each section than it really was.
+pub fn slides(delays: [Delay], pull: Pull) -> List<Int> {
+  claim result.size == delays.size + 1 and result[0] == 0
+  claim if pull == 0 {
+    every slide in result { slide == 0 }
+  }
+
+  claim every i, delay in delays {
+    match delay.minutes() {
+      some(minutes) => pull < 100 or result[i + 1] - result[i] == minutes
+
+      // The lever never acts on a delay that the page declined to give.
+      none => result[i + 1] == result[i]
+    }
+  }
+
+  var slid: List<Int> = [0]
+  for i, delay in delays { slid.push(slid[i] + (delay.minutes() else 0) * pull / 100) }
+
+  slid
+}

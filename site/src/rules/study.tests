@@ -1,0 +1,35 @@
+import ./firing { Section }
+import ./helpers { curve_of, ramp }
+
+fn study_of(curves: [List<(Int, Int)>]) -> Study {
+  sections = curves.map(points => Section { name: "", curve: curve_of(points) })
+  Study(
+    Firing { title: "", scale: :celsius, style: :minutes, sections, notes: [], start: 0, end: 1 },
+    120,
+  )
+}
+
+test "each section is measured against the one below, and the delays add up" {
+  study = study_of([ramp(0, 900), ramp(100, 900), ramp(130, 900)])
+  expect study.delays.map(delay => delay.minutes()) == [100, 30]
+  expect study.whole_climb() == 130
+  expect study.stalls == [none, none, none]
+}
+
+test "a section that wasn't read has no delay on either side" {
+  study = study_of([ramp(0, 900), [], ramp(130, 900), ramp(200, 900)])
+  expect study.delays.map(delay => delay.minutes()) == [none, none, 70]
+  expect study.whole_climb() is none
+  expect [0, 1, 2, 3].map(i => study.can_judge(i)) == [false, false, true, true]
+}
+
+test "the lowest section is judged against the one above it" {
+  stuck = ramp(0, 900).map(((minute, degrees)) => (minute, min(degrees, 680)))
+  expect study_of([stuck, ramp(100, 900)]).stalls == [Stall { from: 640, to: 900 }, none]
+}
+
+test "the lever takes out a share of each delay that's known" {
+  delays: List<Delay> = [:found(100, 500), :too_little_shared(9), :found(-30, 500)]
+  expect slides(delays, 100) == [0, 100, 100, 70]
+  expect slides(delays, 50) == [0, 50, 50, 35]
+}
