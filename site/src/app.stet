@@ -2,6 +2,7 @@ import widgets/tooltips
 
 import ./logbook
 import ./views/gauges { Gauges }
+import ./views/kiln { Kiln }
 import ./views/transport { Transport }
 
 view Page() {
@@ -12,6 +13,7 @@ view Page() {
         <p>{logbook.firing.title}</p>
       </hgroup>
     </header>
+    <Kiln/>
     <Gauges/>
     <Transport/>
     <tooltips.Tooltips/>
