@@ -2,7 +2,8 @@
 import browser
 
 import ./brush { scatter }
-import ./colors { glow }
+import ./colors { glow, progress }
+import ./flames
 import ./slope { Slope }
 
 const floor = -17.0
@@ -24,9 +25,13 @@ pub fn paint(pen: CanvasRenderingContext2D, hill: Slope, index: Int, celsius: F6
   pen.clip(opening)
   if celsius is some(heat) {
     pen.fill_style =
-      brush.shades(pen, roof, floor, [-90.0, 0.0, 30.0].map(by => glow(heat + by).css()))
+      brush.shades(pen, roof, floor, [-170.0, -50.0, 0.0].map(by => glow(heat + by).css()))
     pen.fill(opening)
-    pen.fill_style = glow(heat * 0.72 - 40.0).css()
+    brush.at(pen, 0.0, floor, () => {
+      flames.paint_row(pen, reach, 66.0 * progress(heat, 300.0, 1200.0), heat, seconds)
+    })
+
+    pen.fill_style = glow(heat * 0.66 - 40.0).css()
     pen.stroke_style = glow(max(heat + 120.0, 400.0)).css()
     paint_pots(pen, hill, index, reach)
   } else {

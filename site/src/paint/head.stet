@@ -4,6 +4,7 @@ import browser
 import ./body { crest, gilt, paint_part }
 import ./brush
 import ./colors { glow, progress }
+import ./flames
 
 const skull = """
   M14 -20C32 -50 26 -104 -6 -122C-22 -132 -44 -134 -58 -127C-66 -138 -84 -134 -90 -117
@@ -47,11 +48,14 @@ pub fn paint_mane(pen: CanvasRenderingContext2D) {
   }
 }
 
-// The mouth has the heat of the lowest section. `paint_flames` paints what's behind the teeth.
-pub fn paint(pen: CanvasRenderingContext2D, celsius: F64?, seconds: F64, paint_flames: fn()) {
-  pen.fill_style = celsius.map(heat => glow(heat).css()) else "#68686a"
+// The mouth has the heat of the lowest section.
+pub fn paint(pen: CanvasRenderingContext2D, celsius: F64?, seconds: F64) {
+  pen.fill_style = celsius.map(heat => glow(heat * 0.74).css()) else "#68686a"
   pen.fill(Path2D(mouth))
-  paint_flames()
+  if celsius is some(heat) {
+    brush.at(pen, -98.0, -20.0, () => flames.paint_hearth(pen, heat, seconds))
+  }
+
   paint_part(pen, Path2D(teeth), "#efe2c2")
   brush.at(pen, -20.0, 2.0, () => paint_part(pen, Path2D(horn), "#6f5228"))
   paint_face(pen)

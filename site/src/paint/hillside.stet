@@ -16,6 +16,7 @@ pub fn paint(pen: CanvasRenderingContext2D, hill: Slope) {
   }
 
   paint_ground(pen, hill)
+  brush.at(pen, 62.0, hill.ground(0.0) + 4.0, () => paint_stoker(pen))
 }
 
 fn paint_sky(pen: CanvasRenderingContext2D, hill: Slope) {
@@ -74,4 +75,23 @@ fn paint_ground(pen: CanvasRenderingContext2D, hill: Slope) {
     pen.fill_style = color
     pen.fill()
   }
+}
+
+// Someone in a straw hat, with a log in their arms and the woodpile behind them.
+fn paint_stoker(pen: CanvasRenderingContext2D) {
+  for row in 0..4 {
+    for place in 0..5 - row {
+      pen.fill_style = if (row + place) % 2 == 0 { "#5c3d26" } else { "#452c1d" }
+      brush.dot(pen, F64(place * 9 - 58) + F64(row) * 4.5, F64(-4 - row * 8), 4.2)
+    }
+  }
+
+  pen.fill_style = "#303a5c"
+  pen.fill(
+    Path2D("M-11 0L-6 -20L-5 -36Q2 -45 8 -37L19 -28L17 -24L7 -29L7 -20L12 -9L11 0H6L0 -15L-6 0Z")
+  )
+  pen.fill_style = "#c58b62"
+  brush.dot(pen, 5.0, -45.0, 4.5)
+  pen.fill_style = "#a8843f"
+  pen.fill(Path2D("M-8 -47L6 -56L17 -44ZM4 -24L33 -33L34 -29L5 -20Z"))
 }
