@@ -8,8 +8,6 @@
   --panel: #191412;
 }
 
-body { background: #0e0b0b }
-
 main {
   display: grid;
   grid-template-columns: minmax(0, 1fr);
@@ -19,14 +17,10 @@ main {
   padding: 0.65rem clamp(0.75rem, 2.5vw, 2rem) 3rem;
 }
 
-main > header, main > header hgroup {
-  display: flex;
-  flex-wrap: wrap;
-  align-items: baseline;
-  justify-content: space-between;
-  gap: 0.25rem 1rem;
-}
+main > header { display: flex; flex-wrap: wrap; align-items: center; gap: 0.5rem }
+main > header > select { flex: 0 1 auto; width: auto; max-width: min(21rem, 50vw); text-overflow: ellipsis }
+hgroup { display: flex; flex: 1 1 20rem; flex-wrap: wrap; align-items: baseline; gap: 0 1rem }
 
 h1 { font-size: 1.7rem; font-weight: 500; color: #ffd9a3 }
 h2 { font-size: 1.25rem; font-weight: 500 }
-hgroup p { margin: 0; color: var(--muted-foreground); overflow-wrap: anywhere }
+hgroup p { margin: 0; color: var(--muted-foreground); font-size: 0.9rem }

@@ -1,6 +1,8 @@
 import widgets/tooltips
 
 import ./logbook
+import ./replay
+import ./views/editor { Editor }
 import ./views/gauges { Gauges }
 import ./views/kiln { Kiln }
 import ./views/transport { Transport }
@@ -10,12 +12,27 @@ view Page() {
     <header>
       <hgroup>
         <h1>"Fire Climbs the Hill"</h1>
-        <p>{logbook.firing.title}</p>
+        <p>"A long kiln's notebook, replayed."</p>
       </hgroup>
+      <FiringChooser/>
+      <Editor/>
     </header>
     <Kiln/>
     <Gauges/>
     <Transport/>
     <tooltips.Tooltips/>
   </main>
+}
+
+view FiringChooser() {
+  <select
+    aria-label="Firing"
+    value={logbook.chosen}
+    on.change={
+      logbook.choose(value)
+      replay.reset()
+    }
+  >
+    for i, firing in logbook.firings key i { <option value={i}>{firing.title}</option> }
+  </select>
 }

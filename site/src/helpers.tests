@@ -11,3 +11,9 @@ pub fn open_page() -> BrowserTab {
 pub fn temperatures(tab: BrowserTab) -> List<Text> { tab.texts(css(".gauge strong")) }
 
 pub fn shown_time(tab: BrowserTab) -> Text { tab.texts(css("[role=timer]"))[0] }
+
+pub fn paste_log(tab: BrowserTab, log: Str) {
+  tab.click("Paste your log")
+  tab.paste("Readings", log)
+  tab.click("Light the kiln")
+}

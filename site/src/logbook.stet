@@ -1,10 +1,50 @@
 // The log that's on show, and what has been worked out from it.
+import json { Json }
+import storage
+
+import ./rules/firing { Firing, Scale }
 import ./rules/notebook
 import ./rules/study { Study }
 
-const autumn: Str = embed "samples/autumn.csv"
+const autumn_log: Str = embed "samples/autumn.csv"
+const short_handed_log: Str = embed "samples/short-handed.csv"
+
+pub table Sample | log: Str         | scale: Scale {
+  autumn         | autumn_log       | :celsius
+  short_handed   | short_handed_log | :fahrenheit
+}
+
+fn Sample.read(self) -> Firing {
+  notebook.read(@log, @scale) catch _ { panic("the samples are readable") }
+}
+
+// A log is saved just as it was pasted.
+pub data Pasted { text: Text = "", scale: Scale = :celsius }
+Pasted is Json
+
+live saved = storage.slot("log", Pasted {})
+
+// This comes before the saved log, so that a browser with no room left can still replay it.
+var just_pasted: Pasted? = none
+pub live own_log = @just_pasted else @saved.value
+live own_firing: Firing? = notebook.read(@own_log.text, @own_log.scale) catch _ { none }
+
+// The crew's own firing comes first, if there is one.
+pub live firings = [@own_firing].filter_map(own => own) + Sample.all.map(sample => sample.read())
+pub var chosen = 0
 
 var longest_gap = 120
 
-pub live firing = notebook.read(autumn, :celsius) catch _ { panic("the sample is readable") }
-pub live studied = Study(@firing, @longest_gap)
+// Another tab may have erased the saved log, and so shortened the list.
+pub live shown = @firings[min(@chosen, @firings.size - 1)]
+pub live studied = Study(@shown, @longest_gap)
+
+pub fn choose(position: Int) { @chosen = position }
+
+// A log that can't be read changes nothing.
+pub fn keep(log: Pasted) fails notebook.Unreadable {
+  _ = notebook.read(log.text, log.scale)
+  @just_pasted = log
+  @saved.set(log)
+  @chosen = 0
+}

@@ -1,5 +1,5 @@
 test "the delays and the stall that the sample was made with are found through its noise" {
-  found = Study(notebook.read(autumn, :celsius), 120)
+  found = Study(notebook.read(autumn_log, :celsius), 120)
   for i, made_with in [170, 215, 250, 200, 230] {
     expect found.delays[i].minutes() is some(minutes) and (minutes - made_with).abs() <= 6
   }

@@ -10,33 +10,38 @@ pub table Speed | label: Str | factor: F64 {
   fast          | "Fast"     | 3.0
 }
 
-// This is none until someone plays or seeks. It keeps the fractions of a minute between frames.
+// The minutes since the log began, with their fractions. It's none until someone plays or seeks.
 var playhead: F64? = none
 pub var is_playing = false
 pub var speed = Speed.usual
 
 pub live minute = if @playhead is some(exact) {
-  exact.floor().to_int_clamped(logbook.firing.start, logbook.firing.end)
+  logbook.shown.start + exact.floor().to_int_clamped(0, logbook.shown.length())
 } else {
   @opening_minute
 }
 
 // A cold kiln is a dull first sight, so the page opens on the firebox at its hottest.
-live opening_minute: Int = logbook.studied.curve(0).peak()?.minute else logbook.firing.start
+live opening_minute: Int = logbook.studied.curve(0).peak()?.minute else logbook.shown.start
 
-pub live next_reading = logbook.firing.next_reading(@minute)
-pub live previous_reading = logbook.firing.previous_reading(@minute)
+pub live next_reading = logbook.shown.next_reading(@minute)
+pub live previous_reading = logbook.shown.previous_reading(@minute)
+
+pub fn reset() {
+  @is_playing = false
+  @playhead = none
+}
 
 pub fn seek(target: Int) {
   @is_playing = false
-  @playhead = F64(target.clamp(logbook.firing.start, logbook.firing.end))
+  @playhead = F64((target - logbook.shown.start).clamp(0, logbook.shown.length()))
 }
 
 pub fn toggle_playing() {
   if @is_playing {
     @is_playing = false
   } else {
-    if @playhead is none or @minute == logbook.firing.end { seek(logbook.firing.start) }
+    if @playhead is none or @minute == logbook.shown.end { seek(logbook.shown.start) }
     @is_playing = true
   }
 }
@@ -47,13 +52,13 @@ task play {
   run while @is_playing
 
   var last_frame = await Window.next_frame()
-  while @minute < logbook.firing.end {
+  while @minute < logbook.shown.end {
     now = await Window.next_frame()
 
     // A hidden tab gets no frames, so a long wait counts as a short one.
     seconds = min(now - last_frame, 250.0) / 1000.0
     last_frame = now
-    pace = F64(logbook.firing.end - logbook.firing.start) / replay_seconds * @speed.factor
+    pace = F64(logbook.shown.length()) / replay_seconds * @speed.factor
     @playhead = @playhead.map(exact => exact + pace * seconds)
   }
 

@@ -28,6 +28,8 @@ pub data Firing {
   end: Int,
 } where sections.size >= 2 and start < end
 
+pub fn Firing.length(self) -> Int { @end - @start }
+
 // The first minute after this one at which any section was read.
 pub fn Firing.next_reading(self, minute: Int) -> Int? {
   @sections.filter_map(section => section.curve.first_after(minute)?.minute).min()

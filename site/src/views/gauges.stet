@@ -5,7 +5,7 @@ import ../rules/firing { Section }
 
 pub view Gauges() {
   <ol class="gauges" aria-label="Temperatures">
-    for i, section in logbook.firing.sections key i {
+    for i, section in logbook.shown.sections key i {
       <Gauge section={section} minute={replay.minute}/>
     }
   </ol>
@@ -13,8 +13,8 @@ pub view Gauges() {
 
 view Gauge(section: Section, minute: Int) {
   live heat = section.curve.heat_at(minute, logbook.studied.longest_gap)
-  live scale = logbook.firing.scale
-  live time = logbook.firing.style.format(minute)
+  live scale = logbook.shown.scale
+  live time = logbook.shown.style.format(minute)
 
   <li class="gauge">
     <span class="name">{section.name}</span>

@@ -7,8 +7,8 @@ import ../paint/dragon
 import ../paint/slope { Slope }
 import ../replay
 
-live heats: List<F64?> = List.filled_by(logbook.firing.sections.size, i => {
-  logbook.firing.scale.to_celsius(try logbook.studied.heat_at(i, replay.minute).tenths())
+live heats: List<F64?> = List.filled_by(logbook.shown.sections.size, i => {
+  logbook.shown.scale.to_celsius(try logbook.studied.heat_at(i, replay.minute).tenths())
 })
 
 pub view Kiln() {

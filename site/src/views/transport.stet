@@ -5,7 +5,7 @@ import ../logbook
 import ../replay { Speed }
 
 pub view Transport() {
-  live time = logbook.firing.style.format(replay.minute)
+  live time = logbook.shown.style.format(replay.minute)
 
   <div class="transport" role="group" aria-label="Replay">
     <button class="primary play" on.click={replay.toggle_playing()}>
@@ -28,9 +28,9 @@ pub view Transport() {
       aria-label="Time"
       aria-valuetext={@time}
       min="0"
-      max={logbook.firing.end - logbook.firing.start}
-      value={replay.minute - logbook.firing.start}
-      on.input={replay.seek(logbook.firing.start + value)}
+      max={logbook.shown.length()}
+      value={replay.minute - logbook.shown.start}
+      on.input={replay.seek(logbook.shown.start + value)}
     />
     <span role="timer">{@time}</span>
     <select aria-label="Speed" value={replay.speed} on.change={replay.set_speed(value)}>

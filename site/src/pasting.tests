@@ -1,0 +1,95 @@
+import test_tabs { css, role, wait }
+
+import ./dragon { chamber_looks }
+import ./helpers { open_page, paste_log, shown_time, temperatures }
+
+with test_tabs
+
+const log = "# Ours\nTime,Low,High\n23:30,1150.50,020\n00:15,1200,\n"
+
+test "a pasted log plays from its start, and is still there after a reload" {
+  tab = open_page()
+  paste_log(tab, log)
+  expect tab.is_visible("Pause") and shown_time(tab) == "Day 1 23:30"
+  expect temperatures(tab) == ["1150.50°C", "020°C"]
+  tab.reload()
+  expect shown_time(tab) == "Day 2 00:15" and temperatures(tab) == ["1200°C", "Ash"]
+  tab.click("Edit your log")
+  expect tab.value("Readings") == log
+}
+
+test "Fahrenheit changes the glow, and leaves the numbers as they were written" {
+  tab = open_page()
+  paste_log(tab, log)
+  expect chamber_looks(tab, 2)[0] == "yellow"
+  tab.click("Edit your log")
+  tab.type("Temperature scale", "°F")
+  tab.click("Light the kiln")
+  expect temperatures(tab) == ["1150.50°F", "020°F"]
+  expect chamber_looks(tab, 2)[0] == "red"
+}
+
+test "a log with mistakes is refused by line, and the firing on show stays" {
+  tab = open_page()
+  paste_log(tab, log + "00:30,12o0,5\n" + "soon,1,2\n".repeat(4))
+  complaints = tab.texts(css(".problems p"))
+  expect complaints[0] == "Line 5: “12o0” isn't a kiln temperature in °C."
+  expect complaints[4..] == ["…and 1 more line."]
+  tab.click("Close")
+  expect shown_time(tab) == "Sat 07:45" and tab.stored(:local, "log") is none
+}
+
+test "an empty log is refused, and the sample that's offered is accepted" {
+  tab = open_page()
+  tab.click("Paste your log")
+  tab.click("Light the kiln")
+  expect tab.texts(css(".problems")) == ["Line 1: There's no log here yet."]
+  tab.click("Fill in a sample")
+  tab.click("Light the kiln")
+  expect shown_time(tab).starts_with("Thu 18:")
+}
+
+test "a half-typed log survives Escape" {
+  tab = open_page()
+  tab.click("Paste your log")
+  tab.paste("Readings", "Time,Low")
+  tab.press("escape")
+  expect tab.count(role(:dialog)) == 0
+  tab.click("Paste your log")
+  expect tab.value("Readings") == "Time,Low"
+}
+
+test "looking at a sample doesn't lose the crew's own log" {
+  tab = open_page()
+  paste_log(tab, log)
+  tab.type("Firing", "A short-handed firing (a made-up sample)")
+  expect temperatures(tab) == ["2345°F", "2278°F", "2209°F", "Ash"] and tab.is_visible("Play")
+  tab.type("Firing", "Ours")
+  expect temperatures(tab) == ["1200°C", "Ash"]
+}
+
+test "a dropped file fills the editor, unless it isn't text" {
+  tab = open_page()
+  tab.add_file("log.csv", "text/csv", log.bytes)
+  tab.add_file("log.xlsx", "application/zip", [0xff, 0xfe, 0x80])
+  tab.click("Paste your log")
+  tab.drop_files(css("form"), ["log.csv"])
+  wait(200ms)
+  tab.drop_files(css("form"), ["log.xlsx"])
+  wait(200ms)
+  expect tab.value("Readings") == log and tab.has_text(css("form"), "isn't a text file")
+}
+
+test "a log is replayed even if the browser can't save it" {
+  tab = open_page()
+  tab.set_storage_full(true)
+  paste_log(tab, log)
+  expect temperatures(tab) == ["1150.50°C", "020°C"]
+}
+
+test "a saved log that can't be read leaves the sample on show" {
+  tab = open_page()
+  tab.store(:local, "log", `{"text":"nonsense","scale":"celsius"}`)
+  tab.reload()
+  expect shown_time(tab) == "Sat 07:45"
+}

@@ -1,0 +1,149 @@
+// The button and the dialog for pasting a log.
+import icons { Icon }
+import uploads
+import extra/code_view
+import widgets/dialog
+
+import ../logbook { Pasted, Sample }
+import ../replay
+import ../rules/firing { Scale }
+import ../rules/notebook { Problem }
+
+const most_problems_listed = 4
+const largest_file = 2_000_000
+
+const example = """
+  # Spring firing
+  Time, Firebox, Middle, Top, Notes
+  Fri 18:00, 20, 18, 18, Lit
+  18:45, 95, -, 21
+  19:20, 160, 64, 30
+  """
+
+// The draft outlasts the dialog, so that a stray Escape loses nothing.
+var draft = Pasted {}
+var is_open = false
+
+// Why the last try was refused, and the draft that was tried.
+var refused: (Pasted, List<Problem>)? = none
+var file_notice = ""
+
+live problems: List<Problem> = @refused?.1 else []
+
+// The marks go once the text is edited, since its lines may have moved.
+live marks: List<code_view.Mark> = if @refused?.0 == @draft {
+  lines = @draft.text.lines()
+  @problems.filter_map(problem => {
+    code_view.Mark { line: problem.line, start: 0, end: (try lines.get(problem.line - 1)).size }
+  })
+} else {
+  []
+}
+
+fn open() {
+  if @draft.text.is_blank() { start_from(logbook.own_log) }
+  @is_open = true
+}
+
+fn start_from(log: Pasted) {
+  @draft = log
+  clear_complaints()
+}
+
+fn clear_complaints() {
+  @refused = none
+  @file_notice = ""
+}
+
+fn submit() {
+  clear_complaints()
+  logbook.keep(@draft) catch refusal {
+    @refused = (@draft, refusal.problems)
+    return
+  }
+
+  @is_open = false
+  replay.reset()
+  replay.toggle_playing()
+}
+
+action open_file(file: File) {
+  restart if running
+
+  if Files.size(file) <= largest_file and await Files.read_text(file) is some(text) {
+    start_from(Pasted { text, scale: @draft.scale })
+  } else {
+    @file_notice = "That isn't a text file of up to 2 MB. Try saving the log as CSV (UTF-8)."
+  }
+}
+
+pub view Editor() {
+  <button on.click={open()}>
+    <Icon name={icons.notebook_pen}/>
+    if logbook.own_log.text.is_empty() { "Paste your log" } else { "Edit your log" }
+  </button>
+  if @is_open {
+    <dialog.Dialog class="editor" aria-label="Your log" on.close={@is_open = false}>
+      <uploads.DropZone class="drop" on.files={for file in value { open_file(file) }}>
+        <Form/>
+      </uploads.DropZone>
+    </dialog.Dialog>
+  }
+}
+
+view Form() {
+  <form on.submit={submit()}>
+    <h2>"Your log"</h2>
+    <p class="muted">
+      "Paste from a spreadsheet, or type with commas. Put the time first, and then each section from the firebox up. "
+      "Leave a blank or a dash where nobody took a reading. The log stays in this browser."
+    </p>
+    <code_view.CodeField
+      aria-label="Readings"
+      autofocus
+      placeholder={example}
+      marks={@marks}
+      value={edit @draft.text}
+    />
+    <Complaints/>
+    <div class="row">
+      <select aria-label="Temperature scale" value={edit @draft.scale}>
+        for scale in Scale.all { <option value={scale.name}>{scale.symbol}</option> }
+      </select>
+      <uploads.FileButton
+        accept=".csv,.tsv,.txt"
+        multiple={false}
+        on.files={for file in value { open_file(file) }}
+      >
+        "Open a file"
+      </uploads.FileButton>
+      if @draft.text.is_blank() {
+        <button
+          type="button"
+          class="ghost"
+          on.click={start_from(Pasted { text: Sample.autumn.log })}
+        >
+          "Fill in a sample"
+        </button>
+      }
+      <button type="button" class="ghost end" on.click={@is_open = false}>"Close"</button>
+      <button class="primary">"Light the kiln"</button>
+    </div>
+  </form>
+}
+
+view Complaints() {
+  if not @file_notice.is_empty() { <p role="alert" class="danger">{@file_notice}</p> }
+  if not @problems.is_empty() {
+    <div role="alert" class="problems">
+      for i, problem in @problems.first_items(most_problems_listed) key i {
+        <p><strong>"Line {problem.line}: "</strong>{problem.message}</p>
+      }
+      if @problems.size > most_problems_listed {
+        <p>
+          "…and {(@problems.size - most_problems_listed).with_noun("more line", "more lines")}."
+        </p>
+      }
+    </div>
+  }
+}
