@@ -24,3 +24,11 @@ hgroup { display: flex; flex: 1 1 20rem; flex-wrap: wrap; align-items: baseline;
 h1 { font-size: 1.7rem; font-weight: 500; color: #ffd9a3 }
 h2 { font-size: 1.25rem; font-weight: 500 }
 hgroup p { margin: 0; color: var(--muted-foreground); font-size: 0.9rem }
+
+.verdict { margin: 0; font: 1.15rem / 1.3 var(--font-heading); color: #ffe6c2; overflow-wrap: anywhere }
+
+main > section { display: grid; grid-template-columns: minmax(0, 1fr); gap: 0.75rem; margin-top: 1.75rem }
+main > section > header { display: flex; flex-wrap: wrap; align-items: center; justify-content: space-between; gap: 0.5rem }
+main > section > header label { display: flex; align-items: center; gap: 0.5rem; font-weight: normal }
+main > section > header select { width: auto }
+main > section > p { max-width: 52rem; margin: 0; font-size: 0.9rem }

@@ -2,7 +2,9 @@ import widgets/tooltips
 
 import ./logbook
 import ./replay
+import ./rules/wording
 import ./views/editor { Editor }
+import ./views/findings { Findings }
 import ./views/gauges { Gauges }
 import ./views/kiln { Kiln }
 import ./views/transport { Transport }
@@ -20,6 +22,10 @@ view Page() {
     <Kiln/>
     <Gauges/>
     <Transport/>
+    <p class="verdict" role="status">
+      "{wording.climb_sentence(logbook.studied)} {wording.stall_sentence(logbook.studied)}"
+    </p>
+    <Findings/>
     <tooltips.Tooltips/>
   </main>
 }

@@ -6,14 +6,14 @@ import ./paint/slope { Slope }
 
 with test_tabs
 
-// Names the color in each chamber, just above its pots.
+// Names the color in each chamber, under its roof, where no flame flickers.
 pub fn chamber_looks(tab: BrowserTab, chambers: Int) -> List<Text> {
   wait(400ms)
   box = tab.bounding_box(css("#dragon"))
   hill = Slope(Surface { width: box.width, height: box.height, density: 1.0 }, chambers)
   List.filled_by(chambers, i => {
     (x, scale) = (hill.chamber_center(i), hill.pixels_a_unit)
-    name_of(tab.color_at(css("#dragon"), x * scale, (hill.ground(x) - 72.0) * scale))
+    name_of(tab.color_at(css("#dragon"), x * scale, (hill.ground(x) - 85.0) * scale))
   })
 }
 

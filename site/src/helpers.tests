@@ -17,3 +17,19 @@ pub fn paste_log(tab: BrowserTab, log: Str) {
   tab.paste("Readings", log)
   tab.click("Light the kiln")
 }
+
+// Three sections that climb 100 degrees an hour, with Mid one hour behind Low, and Top two behind
+// Mid.
+pub const staircase = """
+  Time,Low,Mid,Top,Notes
+  00:00,100
+  01:00,200,100,,Kindling
+  02:00,300,200
+  03:00,400,300,100
+  04:00,500,400,200
+  05:00,600,500,300,Big logs
+  06:00,700,600,400
+  07:00,,700,500
+  08:00,,,600
+  09:00,,,700
+  """

@@ -41,6 +41,8 @@ pub live studied = Study(@shown, @longest_gap)
 
 pub fn choose(position: Int) { @chosen = position }
 
+pub fn set_longest_gap(minutes: Int) { @longest_gap = minutes }
+
 // A log that can't be read changes nothing.
 pub fn keep(log: Pasted) fails notebook.Unreadable {
   _ = notebook.read(log.text, log.scale)

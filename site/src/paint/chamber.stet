@@ -25,7 +25,7 @@ pub fn paint(pen: CanvasRenderingContext2D, hill: Slope, index: Int, celsius: F6
   pen.clip(opening)
   if celsius is some(heat) {
     pen.fill_style =
-      brush.shades(pen, roof, floor, [-170.0, -50.0, 0.0].map(by => glow(heat + by).css()))
+      brush.shades(pen, roof, floor, [-80.0, -10.0, 0.0].map(by => glow(heat + by).css()))
     pen.fill(opening)
     brush.at(pen, 0.0, floor, () => {
       flames.paint_row(pen, reach, 66.0 * progress(heat, 300.0, 1200.0), heat, seconds)

@@ -7,8 +7,7 @@
   list-style: none;
 }
 
-.gauge { display: grid; align-content: start; line-height: 1.25 }
-.name { font-size: 0.85rem; font-weight: 600; overflow-wrap: anywhere }
+.gauge { display: grid; align-content: start; text-align: center; line-height: 1.25 }
 small { font-size: 0.72rem; color: var(--muted-foreground); font-variant-numeric: tabular-nums }
 
 strong {

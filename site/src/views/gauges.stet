@@ -1,23 +1,23 @@
 // Each section's temperature at the minute on show.
 import ../logbook
 import ../replay
-import ../rules/firing { Section }
+import ./section_name { SectionName }
 
 pub view Gauges() {
   <ol class="gauges" aria-label="Temperatures">
-    for i, section in logbook.shown.sections key i {
-      <Gauge section={section} minute={replay.minute}/>
+    for i in 0..logbook.shown.sections.size {
+      <Gauge section={i} minute={replay.minute}/>
     }
   </ol>
 }
 
-view Gauge(section: Section, minute: Int) {
-  live heat = section.curve.heat_at(minute, logbook.studied.longest_gap)
+view Gauge(section: Int, minute: Int) {
+  live heat = logbook.studied.heat_at(section, minute)
   live scale = logbook.shown.scale
   live time = logbook.shown.style.format(minute)
 
   <li class="gauge">
-    <span class="name">{section.name}</span>
+    <SectionName section={section}/>
     match @heat {
       :logged(reading) => {
         <strong class="logged">{@scale.quote(reading)}</strong>

@@ -4,12 +4,15 @@ import browser
 import ../logbook
 import ../paint/brush { Surface }
 import ../paint/dragon
+import ../paint/signs { Sign }
 import ../paint/slope { Slope }
 import ../replay
 
 live heats: List<F64?> = List.filled_by(logbook.shown.sections.size, i => {
   logbook.shown.scale.to_celsius(try logbook.studied.heat_at(i, replay.minute).tenths())
 })
+
+live hill_signs = signs.of(logbook.studied)
 
 pub view Kiln() {
   <div class="kiln">
@@ -26,7 +29,7 @@ pub view Kiln() {
 fn animate(canvas: HTMLCanvasElement) {
   still = document.create_element("canvas")
   (some(pen), some(still_pen)) = (canvas.get_context("2d"), still.get_context("2d")) else return
-  var laid_out_for: (Surface, Int)? = none, painted: (List<F64?>, F64)? = none
+  var laid_out_for: (Surface, Int)? = none, painted: (List<F64?>, List<Sign>, F64)? = none
   loop {
     now = await Window.next_frame()
     surface = brush.measure(canvas)
@@ -41,10 +44,11 @@ fn animate(canvas: HTMLCanvasElement) {
 
     is_calm = Window.matches_media("(prefers-reduced-motion: reduce)")
     seconds = if is_calm { 0.0 } else { now / 1000.0 }
-    if painted == (@heats, seconds) { continue }
+    if painted == (@heats, @hill_signs, seconds) { continue }
     pen.draw_image(still, 0, 0, hill.width, hill.height)
     dragon.paint_fire(pen, hill, @heats, seconds)
-    painted = (@heats, seconds)
+    signs.paint(pen, hill, @hill_signs)
+    painted = (@heats, @hill_signs, seconds)
   }
 }
 

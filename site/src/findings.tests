@@ -1,0 +1,58 @@
+import test_tabs { BrowserTab, css }
+
+import ./helpers { open_page, paste_log, staircase, temperatures }
+
+with test_tabs
+
+fn rows(tab: BrowserTab) -> List<Text> { tab.texts(css(".findings tbody tr")) }
+fn verdict(tab: BrowserTab) -> Text { tab.texts(css(".verdict"))[0] }
+
+test "each section's delay is listed, and they add up to the whole climb" {
+  tab = open_page()
+  paste_log(tab, staircase)
+  expect rows(tab) == [
+    "Low — The fire starts here 700°C at Day 1 06:00 None seen",
+    "Mid +1 h 6 h 1 min compared 700°C at Day 1 07:00 None seen",
+    "Top +2 h 6 h 1 min compared 700°C at Day 1 09:00 None seen",
+  ]
+
+  expect verdict(tab)
+    == "The heat took 3 h to climb from Low to Top. No stall shows in the readable time."
+}
+
+test "the sample's stall is named, and covers the hours that it spent near 800 degrees" {
+  tab = open_page()
+  expect verdict(tab).ends_with("from Firebox to Chamber 5. Chamber 3 stalled.")
+  expect rows(tab)[3].contains("19:00 5 h ") and rows(tab)[3].contains("from Sat 00:")
+}
+
+test "a flue that was read for an hour and a half gets no delay" {
+  tab = open_page()
+  tab.type("Firing", "A short-handed firing (a made-up sample)")
+  expect rows(tab)[3]
+    == "Flue No delay given Only 1 h 31 min shared, of the 3 h needed 1902°F at Day 2 11:00 Can't tell"
+  expect verdict(tab).starts_with("The log can't time the whole climb, since 1 step has no delay.")
+}
+
+test "a stricter gap turns the hours between readings to ash, and takes the delays away" {
+  tab = open_page()
+  paste_log(tab, staircase)
+  tab.type("Time", "270")
+  expect temperatures(tab) == ["≈550°C", "≈450°C", "≈250°C"]
+  tab.type("A gap is ash if it's longer than", "30 min")
+  expect temperatures(tab) == ["Ash", "Ash", "Ash"]
+  expect rows(tab)[1].starts_with("Mid No delay given Only 6 min shared")
+  expect verdict(tab).ends_with("2 steps have no delay. Stalls can't be judged.")
+}
+
+test "a section that heated first is said to be ahead" {
+  tab = open_page()
+  paste_log(tab, "Hours,A,B\n0,,100\n1,100,200\n3,300,400\n5,500,600\n6,600")
+  expect verdict(tab).starts_with("B ran 1 h ahead of A.") and rows(tab)[1].starts_with("B −1 h ")
+}
+
+test "a section that was never read is listed as such" {
+  tab = open_page()
+  paste_log(tab, "Hours,A,B\n0,,100\n1,,200")
+  expect rows(tab)[0] == "A — The fire starts here Never read Can't tell"
+}

@@ -1,0 +1,67 @@
+// Each section's delay, peak and stall, and the setting that they depend on.
+import fields
+import extra/data_table { column }
+
+import ../logbook
+import ../rules/clock
+import ../rules/study { Study }
+import ../rules/wording
+import ./section_name { SectionName }
+
+const gap_choices = [30, 60, 90, 120, 180, 240, 360]
+
+data Finding { section: Int, delay: Text, evidence: Text, peak: Text, stall: Text }
+Finding is fields.Fields
+
+fn finding(studied: Study, section: Int) -> Finding {
+  (scale, style) = (studied.firing.scale, studied.firing.style)
+  delay = studied.delays.get(section - 1)
+  peak = studied.curve(section).peak()
+  Finding {
+    section,
+    delay: delay.map(wording.delay_label) else "—",
+    evidence: delay.map(wording.evidence) else "The fire starts here",
+    peak: peak.map(reading => "{scale.quote(reading)} at {style.format(reading.minute)}")
+      else "Never read",
+    stall: wording.stall_label(studied, section),
+  }
+}
+
+pub view Findings() {
+  live rows = List.filled_by(logbook.shown.sections.size, i => finding(logbook.studied, i))
+  live columns = [
+    column("section", "Section", sortable: false, has_data: false),
+    column("delay", "Behind the one below", sortable: false),
+    column("evidence", "Readable heating", sortable: false, cell_class: "wrap"),
+    column("peak", "Peak", sortable: false),
+    column("stall", "Stall", sortable: false),
+  ]
+  live table = data_table.table(@rows, row => "{row.section}", @columns)
+
+  <section class="findings">
+    <header>
+      <h2>"How the heat traveled"</h2>
+      <label>
+        "A gap is ash if it's longer than"
+        <select value={logbook.studied.longest_gap} on.change={logbook.set_longest_gap(value)}>
+          for minutes in gap_choices {
+            <option value={minutes}>{clock.duration(minutes)}</option>
+          }
+        </select>
+      </label>
+    </header>
+    <data_table.Table table={@table} label="Sections">
+      view cell(row, field) {
+        if field == "section" {
+          <SectionName section={row.section}/>
+        } else {
+          "{@table.cell_text(row, field)}"
+        }
+      }
+    </data_table.Table>
+    <p class="muted">
+      "Each delay is an estimate. A section's curve, up to its peak, is slid along the one below until they fit best, and ash is left out. "
+      "A stall is where a section stopped climbing while its neighbor, at the same stage, went on."
+    </p>
+  </section>
+}
