@@ -7,6 +7,7 @@ import ./views/editor { Editor }
 import ./views/findings { Findings }
 import ./views/gauges { Gauges }
 import ./views/kiln { Kiln }
+import ./views/lever_panel { LeverPanel }
 import ./views/transport { Transport }
 
 view Page() {
@@ -25,6 +26,7 @@ view Page() {
     <p class="verdict" role="status">
       "{wording.climb_sentence(logbook.studied)} {wording.stall_sentence(logbook.studied)}"
     </p>
+    <LeverPanel/>
     <Findings/>
     <tooltips.Tooltips/>
   </main>

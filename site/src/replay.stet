@@ -1,4 +1,5 @@
 // Where the replay has got to.
+import ./lever
 import ./logbook
 
 // At the usual speed, any firing takes this long to replay.
@@ -15,8 +16,11 @@ var playhead: F64? = none
 pub var is_playing = false
 pub var speed = Speed.usual
 
+pub live span = logbook.shown.span(lever.slides)
+
+// This is the time at the lowest section, which the lever never moves.
 pub live minute = if @playhead is some(exact) {
-  logbook.shown.start + exact.floor().to_int_clamped(0, logbook.shown.length())
+  (F64(logbook.shown.start) + exact).floor().to_int_clamped(@span.0, @span.1)
 } else {
   @opening_minute
 }
@@ -24,24 +28,28 @@ pub live minute = if @playhead is some(exact) {
 // A cold kiln is a dull first sight, so the page opens on the firebox at its hottest.
 live opening_minute: Int = logbook.studied.curve(0).peak()?.minute else logbook.shown.start
 
-pub live next_reading = logbook.shown.next_reading(@minute)
-pub live previous_reading = logbook.shown.previous_reading(@minute)
+pub live next_reading = logbook.shown.next_reading(lever.slides, @minute)
+pub live previous_reading = logbook.shown.previous_reading(lever.slides, @minute)
+
+// The minute of its own log that a section is showing.
+pub fn minute_of(section: Int) -> Int { @minute + lever.slides[section] }
 
 pub fn reset() {
+  lever.hold_at(0)
   @is_playing = false
   @playhead = none
 }
 
 pub fn seek(target: Int) {
   @is_playing = false
-  @playhead = F64((target - logbook.shown.start).clamp(0, logbook.shown.length()))
+  @playhead = F64(target.clamp(@span.0, @span.1) - logbook.shown.start)
 }
 
 pub fn toggle_playing() {
   if @is_playing {
     @is_playing = false
   } else {
-    if @playhead is none or @minute == logbook.shown.end { seek(logbook.shown.start) }
+    if @playhead is none or @minute == @span.1 { seek(logbook.shown.start) }
     @is_playing = true
   }
 }
@@ -52,14 +60,17 @@ task play {
   run while @is_playing
 
   var last_frame = await Window.next_frame()
-  while @minute < logbook.shown.end {
+  while @minute < @span.1 {
     now = await Window.next_frame()
 
     // A hidden tab gets no frames, so a long wait counts as a short one.
     seconds = min(now - last_frame, 250.0) / 1000.0
     last_frame = now
     pace = F64(logbook.shown.length()) / replay_seconds * @speed.factor
-    @playhead = @playhead.map(exact => exact + pace * seconds)
+
+    // Releasing the lever can leave the playhead before the first minute that's shown.
+    earliest = F64(@span.0 - logbook.shown.start)
+    @playhead = @playhead.map(exact => max(exact, earliest) + pace * seconds)
   }
 
   @is_playing = false

@@ -30,11 +30,44 @@ pub data Firing {
 
 pub fn Firing.length(self) -> Int { @end - @start }
 
-// The first minute after this one at which any section was read.
-pub fn Firing.next_reading(self, minute: Int) -> Int? {
-  @sections.filter_map(section => section.curve.first_after(minute)?.minute).min()
+// In these, each section is moved earlier by its own number of minutes in `slides`.
+
+// The first and last minutes to show, which reach every reading wherever it has been slid.
+pub fn Firing.span(self, slides: [Int]) -> (Int, Int) {
+  require slides.size == @sections.size
+  claim result.0 <= @start and @end <= result.1
+  claim every i, section in @sections {
+    every reading in section.curve.readings { result.0 <= reading.minute - slides[i] <= result.1 }
+  }
+
+  var from = @start, to = @end
+  for i, section in @sections {
+    readings = section.curve.readings
+    if readings.is_empty() { continue }
+    from = min(from, readings[0].minute - slides[i])
+    to = max(to, readings[readings.size - 1].minute - slides[i])
+  }
+
+  (from, to)
 }
 
-pub fn Firing.previous_reading(self, minute: Int) -> Int? {
-  @sections.filter_map(section => section.curve.last_before(minute)?.minute).max()
+// The first minute after this one at which any section shows a reading.
+pub fn Firing.next_reading(self, slides: [Int], minute: Int) -> Int? {
+  var minutes = List<Int>()
+  for i, section in @sections {
+    reading = section.curve.first_after(minute + slides[i]) else continue
+    minutes.push(reading.minute - slides[i])
+  }
+
+  minutes.min()
+}
+
+pub fn Firing.previous_reading(self, slides: [Int], minute: Int) -> Int? {
+  var minutes = List<Int>()
+  for i, section in @sections {
+    reading = section.curve.last_before(minute + slides[i]) else continue
+    minutes.push(reading.minute - slides[i])
+  }
+
+  minutes.max()
 }

@@ -78,6 +78,8 @@ fn cell_for(degrees: u8?) -> Text { "{degrees else return ""}.50" }
 
 test "stepping finds the nearest reading of any section" {
   firing = read("t,A,B\n0,1,\n5,,2\n9,3,", :celsius)
-  expect [0, 5, 9].map(minute => firing.next_reading(minute)) == [5, 9, none]
-  expect [0, 5, 9].map(minute => firing.previous_reading(minute)) == [none, 0, 5]
+  expect [0, 5, 9].map(minute => firing.next_reading([0, 0], minute)) == [5, 9, none]
+  expect [0, 5, 9].map(minute => firing.previous_reading([0, 0], minute)) == [none, 0, 5]
+  expect firing.next_reading([0, 3], 0) == 2 and firing.previous_reading([0, 7], 0) == -2
+  expect firing.span([0, 7]) == (-2, 9)
 }

@@ -6,7 +6,7 @@ import ./section_name { SectionName }
 pub view Gauges() {
   <ol class="gauges" aria-label="Temperatures">
     for i in 0..logbook.shown.sections.size {
-      <Gauge section={i} minute={replay.minute}/>
+      <Gauge section={i} minute={replay.minute_of(i)}/>
     }
   </ol>
 }

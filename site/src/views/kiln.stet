@@ -9,7 +9,7 @@ import ../paint/slope { Slope }
 import ../replay
 
 live heats: List<F64?> = List.filled_by(logbook.shown.sections.size, i => {
-  logbook.shown.scale.to_celsius(try logbook.studied.heat_at(i, replay.minute).tenths())
+  logbook.shown.scale.to_celsius(try logbook.studied.heat_at(i, replay.minute_of(i)).tenths())
 })
 
 live hill_signs = signs.of(logbook.studied)

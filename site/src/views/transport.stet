@@ -27,8 +27,8 @@ pub view Transport() {
       type="range"
       aria-label="Time"
       aria-valuetext={@time}
-      min="0"
-      max={logbook.shown.length()}
+      min={replay.span.0 - logbook.shown.start}
+      max={replay.span.1 - logbook.shown.start}
       value={replay.minute - logbook.shown.start}
       on.input={replay.seek(logbook.shown.start + value)}
     />
