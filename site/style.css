@@ -32,3 +32,9 @@ main > section > header { display: flex; flex-wrap: wrap; align-items: center; j
 main > section > header label { display: flex; align-items: center; gap: 0.5rem; font-weight: normal }
 main > section > header select { width: auto }
 main > section > p { max-width: 52rem; margin: 0; font-size: 0.9rem }
+
+.bench { display: grid; grid-template-columns: minmax(0, 1fr) 10.5rem; gap: 0.65rem }
+
+@media (width < 760px) {
+  .bench { grid-template-columns: minmax(0, 1fr) }
+}

@@ -3,6 +3,7 @@ import widgets/tooltips
 import ./logbook
 import ./replay
 import ./rules/wording
+import ./views/chart { Chart }
 import ./views/editor { Editor }
 import ./views/findings { Findings }
 import ./views/gauges { Gauges }
@@ -26,7 +27,10 @@ view Page() {
     <p class="verdict" role="status">
       "{wording.climb_sentence(logbook.studied)} {wording.stall_sentence(logbook.studied)}"
     </p>
-    <LeverPanel/>
+    <div class="bench">
+      <Chart/>
+      <LeverPanel/>
+    </div>
     <Findings/>
     <tooltips.Tooltips/>
   </main>

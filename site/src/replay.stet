@@ -45,6 +45,9 @@ pub fn seek(target: Int) {
   @playhead = F64(target.clamp(@span.0, @span.1) - logbook.shown.start)
 }
 
+// Goes to where a section shows this minute of its own log.
+pub fn seek_in(section: Int, own_minute: Int) { seek(own_minute - lever.slides[section]) }
+
 pub fn toggle_playing() {
   if @is_playing {
     @is_playing = false

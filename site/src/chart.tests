@@ -1,0 +1,102 @@
+import test_tabs { BrowserTab, css, wait }
+
+import ./helpers { open_page, paste_log, shown_time, staircase }
+
+with test_tabs
+
+const orange = "ff7a59"
+const yellow = "ffc14d"
+const green = "b5dd6a"
+
+fn chart() -> Text { css("#curves") }
+
+fn open_staircase() -> BrowserTab {
+  tab = open_page()
+  paste_log(tab, staircase)
+  tab.click("Pause")
+  wait(400ms)
+  tab
+}
+
+// The staircase's axes run from 0 to 9 hours, and from 0 to 728 degrees.
+fn spot(tab: BrowserTab, hours: F64, degrees: F64) -> (F64, F64) {
+  box = tab.bounding_box(chart())
+  (58.0 + (box.width - 72.0) * hours / 9.0, 10.0 + (box.height - 36.0) * (1.0 - degrees / 728.0))
+}
+
+// The color at a spot, or "" if only the faint grid is there.
+fn ink(tab: BrowserTab, hours: F64, degrees: F64) -> Text {
+  (x, y) = spot(tab, hours, degrees)
+  color = tab.color_at(chart(), x, y)
+  if color.a < 60 { "" } else { "{color.r.hex(2)}{color.g.hex(2)}{color.b.hex(2)}" }
+}
+
+fn point_at(tab: BrowserTab, hours: F64, degrees: F64) {
+  (x, y) = spot(tab, hours, degrees)
+  tab.point_at(chart(), x, y)
+}
+
+test "readings are drawn where they were logged, until the lever stacks them" {
+  tab = open_staircase()
+  expect [4.0, 5.0, 6.0, 7.0].map(hours => ink(tab, hours, 500.0)) == [orange, yellow, "", green]
+  tab.type("Delay removed", "100")
+  wait(400ms)
+  expect [4.0, 5.0, 6.0, 7.0].map(hours => ink(tab, hours, 500.0)) == [green, "", "", ""]
+}
+
+// What's drawn along Low's curve, in the middle of the hour between two readings.
+fn marks_in_gap(tab: BrowserTab) -> Set<Text> {
+  var marks = Set<Text>()
+  for step in 0..24 {
+    (x, y) = spot(tab, 3.2 + F64(step) / 40.0, 420.0 + F64(step) * 2.5)
+    color = tab.color_at(chart(), x, y)
+    if color.a >= 60 {
+      marks.add(if color.r - color.b < 20 { "ash" } else { "line" })
+    }
+  }
+
+  marks
+}
+
+test "a short gap is a line, and a long one is ash" {
+  tab = open_staircase()
+  expect marks_in_gap(tab) == Set.of(["line"])
+  tab.type("A gap is ash if it's longer than", "30 min")
+  wait(400ms)
+  expect marks_in_gap(tab) == Set.of(["ash"])
+}
+
+test "a reading is quoted with its recorded time, even when it has been slid" {
+  tab = open_staircase()
+  point_at(tab, 7.05, 500.0)
+  expect tab.texts(css(".tag > *")) == ["Top", "500°C at Day 1 07:00"]
+  point_at(tab, 7.0, 100.0)
+  expect tab.count(css(".tag")) == 0
+  tab.type("Delay removed", "50")
+  point_at(tab, 5.55, 500.0)
+  expect tab.texts(css(".tag > *")) == ["Top", "500°C at Day 1 07:00"]
+  tab.pointer_down()
+  point_at(tab, 5.565, 500.0)
+  tab.pointer_up()
+  expect tab.texts(css(".gauge small"))[2] == "logged Day 1 07:00"
+}
+
+test "dragging moves the replay, and letting go leaves it" {
+  tab = open_staircase()
+  point_at(tab, 1.0, 650.0)
+  tab.pointer_down()
+  expect shown_time(tab) == "Day 1 01:00"
+  point_at(tab, 2.5, 650.0)
+  tab.pointer_up()
+  point_at(tab, 4.0, 650.0)
+  expect shown_time(tab) == "Day 1 02:30"
+}
+
+test "a touch that's interrupted stops dragging" {
+  tab = open_staircase()
+  (x, y) = spot(tab, 2.0, 650.0)
+  tab.finger_down(chart(), x, y)
+  tab.cancel_touch()
+  point_at(tab, 4.0, 650.0)
+  expect shown_time(tab) == "Day 1 02:00"
+}

@@ -1,0 +1,120 @@
+// The chart of every section's readings.
+import browser
+
+import ../rules/firing { Firing }
+import ../rules/stall { Stall }
+import ../rules/study { Study }
+import ./brush { scatter }
+import ./colors
+import ./plot { Plot, left, top }
+
+const ash_color = "#a5a3a2"
+
+pub fn paint(pen: CanvasRenderingContext2D, chart: Plot, studied: Study) {
+  pen.font = "12px system-ui, sans-serif"
+  pen.text_baseline = :middle
+  pen.line_join = :round
+  pen.line_cap = :round
+  paint_axes(pen, chart, studied.firing)
+  for section, found in studied.stalls {
+    if found is some(stalled) { paint_stall(pen, chart, studied, section, stalled) }
+    paint_gaps(pen, chart, studied, section)
+  }
+
+  // The readings go on last, so that no line or ash covers one.
+  for section in 0..studied.firing.sections.size { paint_readings(pen, chart, studied, section) }
+}
+
+fn paint_axes(pen: CanvasRenderingContext2D, chart: Plot, shown: Firing) {
+  pen.text_align = :right
+  for tenths in chart.temperature_ticks() {
+    y = chart.y(tenths).round()
+    pen.fill_style = "#ffffff10"
+    pen.fill_rect(left, y, chart.right - left, 1)
+    pen.fill_style = "#a89a8a"
+    pen.fill_text("{tenths / 10}{shown.scale.symbol}", left - 8.0, y)
+  }
+
+  pen.text_align = :center
+  label_width = pen.measure_text(shown.style.format(chart.to)).width
+  for minute in chart.time_ticks(label_width * 1.5) {
+    x = chart.x(minute).round()
+    pen.fill_style = "#ffffff0a"
+    pen.fill_rect(x, top, 1, chart.bottom - top)
+    pen.fill_style = "#a89a8a"
+    label_x = min(x, chart.right + 8.0 - label_width / 2.0)
+    pen.fill_text(shown.style.format(minute), label_x, chart.bottom + 15.0)
+  }
+}
+
+// Joins each reading to the next, with a line if the gap is short and with ash if it's long.
+fn paint_gaps(pen: CanvasRenderingContext2D, chart: Plot, studied: Study, section: Int) {
+  readings = studied.curve(section).readings
+  line = Path2D()
+  for i, reading in readings {
+    (x, y) = chart.place(section, reading)
+    if i == 0 {
+      line.move_to(x, y)
+    } else if studied.heat_at(section, reading.minute - 1) is :ash {
+      paint_ash(pen, chart.place(section, readings[i - 1]), (x, y))
+      line.move_to(x, y)
+    } else {
+      line.line_to(x, y)
+    }
+  }
+
+  pen.line_width = 1.3
+  pen.stroke_style = colors.of_section(section)
+  pen.stroke(line)
+}
+
+// The flakes spread out toward the middle of the gap, where the least is known.
+fn paint_ash(pen: CanvasRenderingContext2D, from: (F64, F64), to: (F64, F64)) {
+  pen.fill_style = ash_color
+  for i in 0..((to.0 - from.0) * 2.5).to_int_clamped(4, 3000) {
+    along = scatter(i, 20)
+    drift = (scatter(i, 21) - scatter(i, 22)) * (3.0 + 44.0 * along * (1.0 - along))
+    size = 0.8 + 1.1 * scatter(i, 23)
+    (x, y) = (from.0 + (to.0 - from.0) * along, from.1 + (to.1 - from.1) * along)
+    pen.fill_rect(x, y + drift, size, size)
+  }
+}
+
+fn paint_readings(pen: CanvasRenderingContext2D, chart: Plot, studied: Study, section: Int) {
+  readings = studied.curve(section).readings
+  radius = ((chart.right - left) / F64(readings.size) / 6.0).clamp(1.2, 3.0)
+  pen.fill_style = colors.of_section(section)
+  for reading in readings {
+    (x, y) = chart.place(section, reading)
+    brush.dot(pen, x, y, radius)
+  }
+}
+
+fn paint_stall(
+  pen: CanvasRenderingContext2D,
+  chart: Plot,
+  studied: Study,
+  section: Int,
+  stalled: Stall,
+) {
+  points = List.filled_by(41, i => {
+    minute = stalled.from + (stalled.to - stalled.from) * i / 40
+    tenths = studied.heat_at(section, minute).tenths() else panic("a stall has no ash in it")
+    (chart.x(minute - chart.slides[section]), chart.y(tenths))
+  })
+
+  pen.begin_path()
+  for (x, y) in points { pen.line_to(x, y) }
+
+  pen.line_width = 14
+  pen.stroke_style = "{colors.of_section(section)}40"
+  pen.stroke()
+
+  // Until the curves begin to stack, the words would lie across the others.
+  if chart.slides.all(slide => slide == 0) { return }
+  label = "{studied.firing.sections[section].name} stalled"
+  (label_x, label_y) = points[points.size / 2]
+  pen.text_align = :left
+  pen.fill_style = colors.of_section(section)
+  pen.fill_text(label, min(label_x, chart.right - pen.measure_text(label).width), label_y + 20.0)
+}

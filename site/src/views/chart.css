@@ -1,0 +1,30 @@
+.chart { position: relative; overflow-x: clip }
+
+canvas {
+  display: block;
+  width: 100%;
+  height: clamp(14rem, 59vh - 13.75rem, 24rem);
+  border-radius: 0.6rem;
+  background: var(--panel);
+  cursor: crosshair;
+  touch-action: pan-y;
+}
+
+.playhead, .ring, .tag { position: absolute; pointer-events: none }
+.playhead { inset-block: 6px 24px; width: 1px; background: #ffd9a3; box-shadow: 0 0 8px 1px #f08a34 }
+.ring { width: 12px; height: 12px; margin: -6px; border: 2px solid white; border-radius: 50% }
+
+.tag {
+  display: grid;
+  top: -1.2rem;
+  left: 1rem;
+  margin: 0;
+  padding: 0.25rem 0.6rem;
+  border: 1px solid var(--border);
+  border-radius: 0.4rem;
+  background: #0d0a09ee;
+  font-size: 0.85rem;
+  white-space: nowrap;
+}
+
+.flipped .tag { right: 1rem; left: auto }

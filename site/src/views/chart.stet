@@ -1,0 +1,86 @@
+// The chart's canvas, with the playhead and the reading under the pointer laid over it. Those two
+// are elements, so that the curves needn't be repainted as they move.
+import browser
+
+import ../lever
+import ../logbook
+import ../paint/brush { Surface }
+import ../paint/curves
+import ../paint/plot { Pick, Plot }
+import ../replay
+import ./section_name { SectionName }
+
+// A press that moves no more than this many pixels isn't a drag.
+const tremor = 3.0
+
+var surface = Surface { width: 1.0, height: 1.0, density: 1.0 }
+var pointer: (F64, F64)? = none
+var pressed_x: F64? = none
+
+live layout = Plot(@surface, logbook.shown, lever.slides)
+live picked: Pick? = if @pointer is some((x, y)) { @layout.pick(logbook.shown, x, y) } else { none }
+
+// A press near a reading goes to its exact minute, which a pixel is too coarse to name.
+fn press(event: PointerEvent) {
+  if event.button != 0 { return }
+  @pointer = (event.x, event.y)
+  @pressed_x = event.x
+  if @picked is some(pick) {
+    replay.seek_in(pick.section, pick.reading.minute)
+  } else {
+    replay.seek(@layout.minute_at(event.x))
+  }
+}
+
+fn move(event: PointerEvent) {
+  @pointer = (event.x, event.y)
+  if @pressed_x is some(x) and (event.x - x).abs() > tremor {
+    replay.seek(@layout.minute_at(event.x))
+  }
+}
+
+fn watch_size(canvas: HTMLCanvasElement) {
+  ResizeObserver(_ => @surface = brush.measure(canvas)).observe(canvas)
+}
+
+pub view Chart() {
+  task repaint {
+    restart on @surface, @layout, logbook.studied
+
+    await next_draw()
+    canvas = document.element("canvas#curves")
+    pen = canvas.get_context("2d") else return
+    brush.resize(canvas, @surface)
+    pen.scale(@surface.density, @surface.density)
+    curves.paint(pen, @layout, logbook.studied)
+  }
+
+  <div class="chart">
+    <canvas
+      id="curves"
+      role="img"
+      aria-label="Each section's temperature over time. The tables below have the figures."
+      on.mount={watch_size(element)}
+      on.pointerdown={press(event)}
+      on.pointermove={move(event)}
+      on.pointerup={@pressed_x = none}
+      on.pointercancel={(@pressed_x, @pointer) = (none, none)}
+      on.pointerleave={if not event.touch { @pointer = none }}
+    ></canvas>
+    <div class="playhead" style.left="{@layout.x(replay.minute)}px"></div>
+    if @picked is some(pick) { <Tag pick={pick}/> }
+  </div>
+}
+
+view Tag(pick: Pick) {
+  (x, y) = @layout.place(pick.section, pick.reading)
+
+  <div class="ring" class.flipped={x > @layout.right / 2.0} style.left="{x}px" style.top="{y}px">
+    <p class="tag">
+      <SectionName section={pick.section}/>
+      <span class="quote">
+        "{logbook.shown.scale.quote(pick.reading)} at {logbook.shown.style.format(pick.reading.minute)}"
+      </span>
+    </p>
+  </div>
+}
