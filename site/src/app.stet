@@ -9,6 +9,7 @@ import ./views/findings { Findings }
 import ./views/gauges { Gauges }
 import ./views/kiln { Kiln }
 import ./views/lever_panel { LeverPanel }
+import ./views/readings { Readings }
 import ./views/transport { Transport }
 
 view Page() {
@@ -32,6 +33,8 @@ view Page() {
       <LeverPanel/>
     </div>
     <Findings/>
+    // The key clears a search that was meant for another firing.
+    <Readings key={(logbook.chosen, logbook.own_log.text)}/>
     <tooltips.Tooltips/>
   </main>
 }

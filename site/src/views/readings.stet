@@ -1,0 +1,69 @@
+// Every reading in the log, as it was written.
+import fields
+import extra/data_table { DataTable, column }
+
+import ../logbook
+import ../replay
+import ../rules/firing { Firing }
+import ./section_name { SectionName }
+
+data Entry { minute: Int, time: Text, section: Int, name: Text, tenths: Int, written: Text }
+Entry is fields.Fields
+
+fn entries(shown: Firing) -> List<Entry> {
+  var all = List<Entry>()
+  for i, section in shown.sections {
+    for reading in section.curve.readings {
+      all.push(Entry {
+        minute: reading.minute,
+        time: shown.style.format(reading.minute),
+        section: i,
+        name: section.name,
+        tenths: reading.tenths,
+        written: shown.scale.quote(reading),
+      })
+    }
+  }
+
+  all
+}
+
+pub view Readings() {
+  live rows = entries(logbook.shown)
+  live columns = [
+    column("minute", "Logged at", searchable: false, also_shows: ["time"]),
+    column("name", "Section", filter: true),
+    column("tenths", "Reading", searchable: false, also_shows: ["written"]),
+  ]
+  live table = data_table.table(
+    @rows,
+    row => "{row.section} {row.minute}",
+    @columns,
+    default_sort: "minute",
+    is_paged: false,
+  )
+
+  <section class="readings">
+    <h2>"Every reading, as logged"</h2>
+    <DataTable table={@table} label="Logged readings" cards={false} style.max-height="24rem">
+      view cell(row, field) {
+        match field {
+          "minute" => <button
+            class="link"
+            aria-label="Show {row.name} at {row.time}"
+            on.click={show(row)}
+          >
+            {row.time}
+          </button>
+          "name" => <SectionName section={row.section}/>
+          else => "{row.written}"
+        }
+      }
+    </DataTable>
+  </section>
+}
+
+fn show(entry: Entry) {
+  replay.seek_in(entry.section, entry.minute)
+  Window.scroll_into_view("dragon")
+}
