@@ -5,6 +5,7 @@
 :root {
   --font-heading: "Iowan Old Style", "Palatino Linotype", Palatino, Georgia, serif;
   --font-size: 15px;
+  --dragon-height: min(56vw, clamp(17rem, 41vh, min(28vw, 26rem)));
   --panel: #191412;
 }
 
@@ -22,7 +23,7 @@ main > header > select { flex: 0 1 auto; width: auto; max-width: min(21rem, 50vw
 hgroup { display: flex; flex: 1 1 20rem; flex-wrap: wrap; align-items: baseline; gap: 0 1rem }
 
 h1 { font-size: 1.7rem; font-weight: 500; color: #ffd9a3 }
-h2 { font-size: 1.25rem; font-weight: 500 }
+h2 { margin: 0; font: 500 1.4rem var(--font-heading); color: #ffd9a3 }
 hgroup p { margin: 0; color: var(--muted-foreground); font-size: 0.9rem }
 
 .verdict { margin: 0; font: 1.15rem / 1.3 var(--font-heading); color: #ffe6c2; overflow-wrap: anywhere }

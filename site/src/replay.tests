@@ -63,3 +63,22 @@ test "seeking pauses the replay" {
   wait(1s)
   expect shown_time(tab) == "Fri 04:00" and tab.is_visible("Play")
 }
+
+test "a note appears at its minute, and stays until the next" {
+  tab = open_page()
+  tab.type("Time", "1881")
+  expect tab.texts(css(".note > *")) == ["From the notebook, Fri 19:49", "New lead on the probe"]
+  tab.click("Next reading")
+  expect tab.texts(css(".note > *"))
+    == ["From the notebook, Sat 01:22", "Rain. The side wood is wet"]
+}
+
+test "the page and its editor fit a phone" {
+  tab = open_page()
+  tab.resize(360, 740)
+  wait(400ms)
+  expect not tab.overflows_horizontally(css("html"))
+  tab.click("Paste your log")
+  tab.click("Fill in a sample")
+  expect not tab.overflows_horizontally(css("dialog"))
+}

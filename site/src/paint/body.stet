@@ -113,7 +113,9 @@ fn paint_tail(pen: CanvasRenderingContext2D) {
 // The legs stand between chambers, where they hide the least.
 pub fn paint_legs(pen: CanvasRenderingContext2D, hill: Slope) {
   for x in [hill.chamber_center(0) + hill.chamber_width() / 2.0, hill.rump() + 6.0] {
-    hill.leaning(pen, x - 4.0, () => {
+    hill.leaning(pen, x - 2.0, () => {
+      size = min(hill.chamber_width() / 110.0, 0.78)
+      pen.scale(size, size)
       paint_part(pen, Path2D(claws), "#e6d5ae")
       paint_part(pen, Path2D(leg), hide)
       pen.fill_style = brush.shades(pen, -46.0, 22.0, ["#3a7565", "#1f4a43", "#1a3d39"])

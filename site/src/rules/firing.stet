@@ -30,6 +30,10 @@ pub data Firing {
 
 pub fn Firing.length(self) -> Int { @end - @start }
 
+pub fn Firing.latest_note(self, minute: Int) -> Note? {
+  @notes.last_where(note => note.minute <= minute)
+}
+
 // In these, each section is moved earlier by its own number of minutes in `slides`.
 
 // The first and last minutes to show, which reach every reading wherever it has been slid.

@@ -1,7 +1,7 @@
 .gauges {
   display: grid;
-  grid-template-columns: repeat(auto-fit, minmax(6.5rem, 1fr));
-  gap: 0.5rem 0.75rem;
+  grid-template-columns: repeat(auto-fit, minmax(6rem, 1fr));
+  gap: 0.5rem 0;
   margin: 0;
   padding: 0;
   list-style: none;
@@ -18,3 +18,20 @@ strong {
 
 .logged { color: #fff3dc }
 .ash { color: #9c9a98; font-style: italic }
+
+.readout { display: grid; gap: 0.5rem 0 }
+
+/* Its height is fixed, so that the controls don't move as notes come and go. */
+.note { height: 2.6rem; margin: 0; overflow-y: auto; line-height: 1.2; text-align: center }
+q { display: block; font: italic 1.05rem / 1.15 var(--font-heading); color: #e8d5ba }
+
+/* The outer columns match the dragon's head and tail in paint/slope.stet. */
+@media (width >= 1150px) {
+  .under-chambers {
+    grid-template-columns:
+      calc(var(--dragon-height) * 300 / 350) 1fr calc(var(--dragon-height) * 170 / 350);
+  }
+
+  .under-chambers .note { grid-area: 1 / 1; height: 3.7rem; text-align: start }
+  .under-chambers .gauges { grid-area: 1 / 2 }
+}

@@ -1,14 +1,27 @@
-// Each section's temperature at the minute on show.
+// Each section's temperature at the minute on show, and the crew's latest note.
 import ../logbook
 import ../replay
 import ./section_name { SectionName }
 
+// More gauges than this need the page's whole width.
+const most_under_chambers = 6
+
 pub view Gauges() {
-  <ol class="gauges" aria-label="Temperatures">
-    for i in 0..logbook.shown.sections.size {
-      <Gauge section={i} minute={replay.minute_of(i)}/>
+  live count = logbook.shown.sections.size
+
+  <div class="readout" class.under-chambers={@count <= most_under_chambers}>
+    <ol class="gauges" aria-label="Temperatures">
+      for i in 0..@count { <Gauge section={i} minute={replay.minute_of(i)}/> }
+    </ol>
+    if not logbook.shown.notes.is_empty() {
+      <p class="note">
+        if logbook.shown.latest_note(replay.minute) is some(note) {
+          <small>"From the notebook, {logbook.shown.style.format(note.minute)}"</small>
+          <q>{note.text}</q>
+        }
+      </p>
     }
-  </ol>
+  </div>
 }
 
 view Gauge(section: Int, minute: Int) {

@@ -15,14 +15,12 @@ live heats: List<F64?> = List.filled_by(logbook.shown.sections.size, i => {
 live hill_signs = signs.of(logbook.studied)
 
 pub view Kiln() {
-  <div class="kiln">
-    <canvas
-      id="dragon"
-      role="img"
-      aria-label="The kiln as a dragon on a hill, cut open to show each section's glow"
-      on.mount={await animate(element)}
-    ></canvas>
-  </div>
+  <canvas
+    id="dragon"
+    role="img"
+    aria-label="The kiln as a dragon on a hill, cut open to show each section's glow"
+    on.mount={await animate(element)}
+  ></canvas>
 }
 
 // The still layer is kept on a canvas of its own, and a frame that would be the same is skipped.
