@@ -19,23 +19,52 @@ main {
 }
 
 main > header { display: flex; flex-wrap: wrap; align-items: center; gap: 0.5rem }
-main > header > select { flex: 0 1 auto; width: auto; max-width: min(21rem, 50vw); text-overflow: ellipsis }
+main > header > select {
+  flex: 0 1 auto;
+  width: auto;
+  max-width: min(21rem, 50vw);
+  text-overflow: ellipsis;
+}
 hgroup { display: flex; flex: 1 1 20rem; flex-wrap: wrap; align-items: baseline; gap: 0 1rem }
 
 h1 { font-size: 1.7rem; font-weight: 500; color: #ffd9a3 }
 h2 { margin: 0; font: 500 1.4rem var(--font-heading); color: #ffd9a3 }
 hgroup p { margin: 0; color: var(--muted-foreground); font-size: 0.9rem }
 
-.verdict { margin: 0; font: 1.15rem / 1.3 var(--font-heading); color: #ffe6c2; overflow-wrap: anywhere }
-
-main > section { display: grid; grid-template-columns: minmax(0, 1fr); gap: 0.75rem; margin-top: 1.75rem }
-main > section > header { display: flex; flex-wrap: wrap; align-items: center; justify-content: space-between; gap: 0.5rem }
-main > section > header label { display: flex; align-items: center; gap: 0.5rem; font-weight: normal }
-main > section > header select { width: auto }
-main > section > p { max-width: 52rem; margin: 0; font-size: 0.9rem }
+.verdict {
+  margin: 0;
+  font: 1.15rem / 1.3 var(--font-heading);
+  color: #ffe6c2;
+  overflow-wrap: anywhere;
+}
 
 .bench { display: grid; grid-template-columns: minmax(0, 1fr) 10.5rem; gap: 0.65rem }
 
 @media (width < 760px) {
   .bench { grid-template-columns: minmax(0, 1fr) }
+}
+
+.records {
+  display: grid;
+  grid-template-columns: minmax(0, 1fr);
+  align-items: start;
+  gap: 2.5rem;
+  margin-top: 1.75rem;
+}
+.records section { display: grid; grid-template-columns: minmax(0, 1fr); gap: 0.75rem }
+.records header {
+  display: flex;
+  flex-wrap: wrap;
+  align-items: center;
+  justify-content: space-between;
+  gap: 0.5rem;
+}
+.records section > p { margin: 0; font-size: 0.9rem }
+.findings label { display: flex; align-items: center; gap: 0.5rem; font-weight: normal }
+.findings select { width: auto }
+.readings header > :last-child { flex: 0 1 11rem; min-width: 0 }
+.readings :is(th, td):first-child { text-align: start }
+
+@media (width >= 1150px) {
+  .records { grid-template-columns: minmax(0, 1fr) 23rem }
 }

@@ -32,9 +32,11 @@ view Page() {
       <Chart/>
       <LeverPanel/>
     </div>
-    <Findings/>
-    // The key clears a search that was meant for another firing.
-    <Readings key={(logbook.chosen, logbook.own_log.text)}/>
+    <div class="records">
+      <Findings/>
+      // The key clears a search that was meant for another firing.
+      <Readings key={(logbook.chosen, logbook.own_log.text)}/>
+    </div>
     <tooltips.Tooltips/>
   </main>
 }

@@ -31,7 +31,12 @@ test "a flue that was read for an hour and a half gets no delay" {
   tab.type("Firing", "A short-handed firing (a made-up sample)")
   expect rows(tab)[3]
     == "Flue No delay given Only 1 h 31 min shared, of the 3 h needed 1902°F at Day 2 11:00 Can't tell"
-  expect verdict(tab).starts_with("The log can't time the whole climb, since 1 step has no delay.")
+  expect verdict(tab).starts_with("The log doesn't show how long the heat took to reach Flue.")
+  expect tab.count(css(".caption")) == 0
+  tab.type("Delay removed", "100")
+  expect tab.is_visible(
+    "Slid to match Mouth, whose times these are. The unknown delay to Flue is left in."
+  )
 }
 
 test "a stricter gap turns the hours between readings to ash, and takes the delays away" {
@@ -42,7 +47,7 @@ test "a stricter gap turns the hours between readings to ash, and takes the dela
   tab.type("A gap is ash if it's longer than", "30 min")
   expect temperatures(tab) == ["Ash", "Ash", "Ash"]
   expect rows(tab)[1].starts_with("Mid No delay given Only 6 min shared")
-  expect verdict(tab).ends_with("2 steps have no delay. Stalls can't be judged.")
+  expect verdict(tab).ends_with("to reach Mid or Top. Stalls can't be judged.")
 }
 
 test "a section that heated first is said to be ahead" {

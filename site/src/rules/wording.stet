@@ -6,9 +6,8 @@ import ./study { Study }
 pub fn climb_sentence(study: Study) -> Text {
   sections = study.firing.sections
   (bottom, top) = (sections[0].name, sections[sections.size - 1].name)
-  declined = study.delays.count(found => found.minutes() is none)
   match study.whole_climb() {
-    none => "The log can't time the whole climb, since {declined.with_noun("step has", "steps have")} no delay."
+    none => "The log doesn't show how long the heat took to reach {list_of(untimed(study), "or")}."
     some(0) => "{top} heated in step with {bottom}."
     some(minutes) if minutes < 0 => "{top} ran {duration(-minutes)} ahead of {bottom}."
     some(minutes) => "The heat took {duration(minutes)} to climb from {bottom} to {top}."
@@ -16,22 +15,38 @@ pub fn climb_sentence(study: Study) -> Text {
 }
 
 pub fn stall_sentence(study: Study) -> Text {
-  var names = List<Text>()
-  for i, section in study.firing.sections {
-    if study.stalls[i] is not none { names.push(section.name) }
-  }
-
-  if names.pop() is some(last) {
-    return if names.is_empty() {
-      "{last} stalled."
-    } else {
-      "{names.join(", ")} and {last} stalled."
-    }
-  }
-
+  stalled = names_where(study, section => study.stalls[section] is not none)
+  if not stalled.is_empty() { return "{list_of(stalled, "and")} stalled." }
   if study.delays.all(found => found.minutes() is none) { return "Stalls can't be judged." }
   "No stall shows in the readable time."
 }
+
+// What someone has to know to read the chart while the lever is pulled.
+pub fn slid_caption(study: Study) -> Text {
+  caption = "Slid to match {study.firing.sections[0].name}, whose times these are."
+  if untimed(study).is_empty() { return caption }
+  "{caption} The unknown delay to {list_of(untimed(study), "and")} is left in."
+}
+
+fn untimed(study: Study) -> List<Text> {
+  names_where(study, section => section > 0 and study.delays[section - 1].minutes() is none)
+}
+
+fn names_where(study: Study, is_wanted: fn(Int) -> Bool) -> List<Text> {
+  var names = List<Text>()
+  for i, section in study.firing.sections {
+    if is_wanted(i) { names.push(section.name) }
+  }
+
+  names
+}
+
+fn list_of(names: [Text], conjunction: Str) -> Text {
+  if names.size <= 1 { return names.join("") }
+  "{names[..names.size - 1].join(", ")} {conjunction} {names[names.size - 1]}"
+}
+
+expect list_of(["A", "B", "C"], "and") == "A, B and C"
 
 pub fn delay_label(found: Delay) -> Text {
   minutes = found.minutes() else return "No delay given"

@@ -3,15 +3,28 @@
 canvas {
   display: block;
   width: 100%;
-  height: clamp(14rem, 59vh - 13.75rem, 24rem);
+  height: clamp(14rem, 59vh - 13.75rem, min(24rem, 65vw));
   border-radius: 0.6rem;
   background: var(--panel);
   cursor: crosshair;
   touch-action: pan-y;
 }
 
-.playhead, .ring, .tag { position: absolute; pointer-events: none }
-.playhead { inset-block: 6px 24px; width: 1px; background: #ffd9a3; box-shadow: 0 0 8px 1px #f08a34 }
+.caption, .playhead, .ring, .tag { position: absolute; pointer-events: none }
+.caption {
+  top: 12px;
+  left: 66px;
+  max-width: min(19rem, 34%);
+  margin: 0;
+  font-size: 0.8rem;
+  color: #cdbfae;
+}
+.playhead {
+  inset-block: 6px 24px;
+  width: 1px;
+  background: #ffd9a3;
+  box-shadow: 0 0 8px 1px #f08a34;
+}
 .ring { width: 12px; height: 12px; margin: -6px; border: 2px solid white; border-radius: 50% }
 
 .tag {

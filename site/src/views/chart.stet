@@ -8,6 +8,7 @@ import ../paint/brush { Surface }
 import ../paint/curves
 import ../paint/plot { Pick, Plot }
 import ../replay
+import ../rules/wording
 import ./section_name { SectionName }
 
 // A press that moves no more than this many pixels isn't a drag.
@@ -67,6 +68,9 @@ pub view Chart() {
       on.pointercancel={(@pressed_x, @pointer) = (none, none)}
       on.pointerleave={if not event.touch { @pointer = none }}
     ></canvas>
+    if lever.slides.any(slide => slide != 0) {
+      <p class="caption">{wording.slid_caption(logbook.studied)}</p>
+    }
     <div class="playhead" style.left="{@layout.x(replay.minute)}px"></div>
     if @picked is some(pick) { <Tag pick={pick}/> }
   </div>

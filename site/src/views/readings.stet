@@ -1,6 +1,6 @@
 // Every reading in the log, as it was written.
 import fields
-import extra/data_table { DataTable, column }
+import extra/data_table { column }
 
 import ../logbook
 import ../replay
@@ -32,7 +32,7 @@ pub view Readings() {
   live rows = entries(logbook.shown)
   live columns = [
     column("minute", "Logged at", searchable: false, also_shows: ["time"]),
-    column("name", "Section", filter: true),
+    column("name", "Section"),
     column("tenths", "Reading", searchable: false, also_shows: ["written"]),
   ]
   live table = data_table.table(
@@ -44,8 +44,11 @@ pub view Readings() {
   )
 
   <section class="readings">
-    <h2>"Every reading, as logged"</h2>
-    <DataTable table={@table} label="Logged readings" cards={false} style.max-height="24rem">
+    <header>
+      <h2>"Every reading"</h2>
+      <data_table.Search table={@table}/>
+    </header>
+    <data_table.Table table={@table} label="Logged readings" cards={false} style.max-height="24rem">
       view cell(row, field) {
         match field {
           "minute" => <button
@@ -59,7 +62,7 @@ pub view Readings() {
           else => "{row.written}"
         }
       }
-    </DataTable>
+    </data_table.Table>
   </section>
 }
 
