@@ -49,10 +49,12 @@ test "an empty log is refused, and the sample that's offered is accepted" {
   expect shown_time(tab).starts_with("Thu 18:")
 }
 
-test "a half-typed log survives Escape" {
+test "Escape leaves the field and then the dialog, and a half-typed log survives" {
   tab = open_page()
   tab.click("Paste your log")
   tab.paste("Readings", "Time,Low")
+  tab.press("escape")
+  expect tab.is_focused("Temperature scale")
   tab.press("escape")
   expect tab.count(role(:dialog)) == 0
   tab.click("Paste your log")

@@ -98,16 +98,20 @@ view Form() {
       "Paste from a spreadsheet, or type with commas. Put the time first, and then each section from the firebox up. "
       "Leave a blank or a dash where nobody took a reading. The log stays in this browser."
     </p>
-    <code_view.CodeField
-      aria-label="Readings"
-      autofocus
-      placeholder={example}
-      marks={@marks}
-      value={edit @draft.text}
-    />
+    // The field keeps Tab for itself, so Escape has to lead out of it without closing the dialog.
+    <div on.keydown.escape.prevent={Window.focus("scale")}>
+      <code_view.CodeField
+        aria-label="Readings"
+        autofocus
+        placeholder={example}
+        marks={@marks}
+        value={edit @draft.text}
+      />
+      <small class="muted wide-only">"Press Escape to leave this field."</small>
+    </div>
     <Complaints/>
     <div class="row">
-      <select aria-label="Temperature scale" value={edit @draft.scale}>
+      <select id="scale" aria-label="Temperature scale" value={edit @draft.scale}>
         for scale in Scale.all { <option value={scale.name}>{scale.symbol}</option> }
       </select>
       <uploads.FileButton
