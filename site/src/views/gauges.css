@@ -16,6 +16,10 @@ strong {
   color: #cdbfae;
 }
 
+/* Each kind takes the same room, so that a narrow gauge doesn't wrap and unwrap as it plays. */
+small span { display: inline-block }
+.kind { min-width: 4.2em }
+
 .logged { color: #fff3dc }
 .ash { color: #9c9a98; font-style: italic }
 

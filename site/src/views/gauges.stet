@@ -34,15 +34,15 @@ view Gauge(section: Int, minute: Int) {
     match @heat {
       :logged(reading) => {
         <strong class="logged">{@scale.quote(reading)}</strong>
-        <small>"logged {@time}"</small>
+        <small><span class="kind">"logged"</span>" "<span>{@time}</span></small>
       }
       :between(tenths) => {
         <strong>"≈{(tenths + 5).floor_div(10)}{@scale.symbol}"</strong>
-        <small>"estimate, {@time}"</small>
+        <small><span class="kind">"estimate,"</span>" "<span>{@time}</span></small>
       }
       :ash => {
         <strong class="ash">"Ash"</strong>
-        <small>"unread, {@time}"</small>
+        <small><span class="kind">"unread,"</span>" "<span>{@time}</span></small>
       }
     }
   </li>

@@ -4,7 +4,7 @@ input { flex: 1; width: auto; min-width: 0 }
 select { width: auto }
 
 [role="timer"] {
-  min-width: 6.5rem;
+  min-width: 8rem;
   text-align: center;
   font: 1.15rem var(--font-heading);
   font-variant-numeric: tabular-nums lining-nums;
