@@ -5,9 +5,12 @@ import ./heating { Fit, Heating, compare, shared_minutes }
 pub const least_shared = 3 * 60
 
 // How far a curve is slid, in minutes, each way.
-pub const widest_shift = 24 * 60
+const widest_shift = 24 * 60
 
 const coarse_step = 15
+
+// A curve that rose by fewer tenths of a degree than this has only its noise to be matched by.
+const least_climb = 500
 
 pub type Delay =
   | found(minutes: Int, shared: Int)
@@ -28,6 +31,7 @@ pub fn estimate(lower: Heating, upper: Heating) -> Delay {
 
   as_logged = compare(lower, upper, 0)
   if as_logged.shared < least_shared { return :too_little_shared(as_logged.shared) }
+  if min(lower.climb(), upper.climb()) < least_climb { return :no_clear_fit(as_logged.shared) }
 
   rough = best_around(lower, upper, as_logged, widest_shift / coarse_step, coarse_step)
   best = best_around(lower, upper, rough, coarse_step, 1)

@@ -40,6 +40,11 @@ test "flat curves fit anywhere, so they have no delay" {
   expect delay_between(flat, flat) == :no_clear_fit(571)
 }
 
+test "curves that only share a plateau fit anywhere along it, so they have no delay" {
+  plateau = List.filled_by(20, i => (i * 30, 500))
+  expect delay_between([(-5000, 20)] + plateau, [(-9000, 20)] + plateau) == :no_clear_fit(571)
+}
+
 test "there's no delay if the curves only meet once the shared time has run out" {
   hotter = ramp(0, 600).map(((minute, degrees)) => (minute, degrees + 500))
   expect delay_between(hotter, ramp(0, 600)) == :no_clear_fit(601)
@@ -54,4 +59,22 @@ test "there's no delay if the curves only meet beyond the widest slide" {
 test "a broken probe that reads the air has no delay" {
   air = List.filled_by(31, i => (i * 30, 30 + i % 3))
   expect delay_between([(-240, 31), (-120, 25)] + ramp(0, 900), air).minutes() is none
+}
+
+test "a probe that never warmed isn't matched with the cold hours of its neighbor" {
+  air = [(0, 14), (100, 18), (200, 13), (300, 19), (400, 12)]
+  cold_start = [(0, 15), (60, 14), (160, 17), (260, 14), (360, 18)] + ramp(480, 900)
+  expect delay_between(air, cold_start) == :no_clear_fit(301)
+}
+
+test "readings that go missing never change a delay, though they may take it away" (
+  missing_below: Set<u8>,
+  missing_above: Set<u8>,
+) {
+  (lower, upper) = (thinned(ramp(0, 900), missing_below), thinned(ramp(77, 900), missing_above))
+  expect delay_between(lower, upper, longest_gap: 45).minutes() is none | some(77)
+}
+
+fn thinned(points: [(Int, Int)], missing: Set<u8>) -> List<(Int, Int)> {
+  points.filter(((minute, _)) => not missing.any(place => place % 34 == minute / 30))
 }

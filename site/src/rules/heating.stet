@@ -28,6 +28,12 @@ fn Heating.at(self, minute: Int) -> Tenths? { try @temperatures.get(minute - @st
 // The same for claims, whose minutes have no limit.
 spec fn Heating.at_any(self, minute: Int) -> Tenths? { try @temperatures.get(minute - @start) }
 
+// How many tenths of a degree it rose in all.
+pub fn Heating.climb(self) -> Int {
+  readable = @temperatures.filter_map(tenths => tenths)
+  (readable.max() else 0) - (readable.min() else 0)
+}
+
 // `shared` counts the minutes that were compared, and `mismatch` adds up their differences.
 pub data Fit { shift: Int, shared: Int, mismatch: Int }
 
