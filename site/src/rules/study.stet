@@ -2,7 +2,7 @@
 import ./curve { Curve, Heat }
 import ./delay { Delay }
 import ./firing { Firing }
-import ./heating { Heating }
+import ./heating { Heating, shared_minutes }
 import ./stall { Stall }
 
 // `delays[i]` is how far section i + 1 ran behind section i. There's a stall, or none, for each
@@ -15,7 +15,17 @@ pub type Study {
 }
 
 pub fn Study.new(firing: Firing, longest_gap: Int) -> Study {
-  claim identical(result.firing, firing)
+  claim identical(result.firing, firing) and result.longest_gap == longest_gap
+  claim result.delays.size == firing.sections.size - 1
+
+  // The crew is never given a delay for two neighbors that share under three readable hours.
+  claim every i in 0..result.delays.size {
+    lower = Heating(firing.sections[i].curve, longest_gap)
+    upper = Heating(firing.sections[i + 1].curve, longest_gap)
+    if result.delays[i].minutes() is some(minutes) {
+      shared_minutes(lower, upper, 0) >= 180 and shared_minutes(lower, upper, minutes) >= 180
+    }
+  }
 
   heatings = firing.sections.map(section => Heating(section.curve, longest_gap))
   delays = List.filled_by(heatings.size - 1, i => delay.estimate(heatings[i], heatings[i + 1]))
