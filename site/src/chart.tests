@@ -100,3 +100,35 @@ test "a touch that's interrupted stops dragging" {
   point_at(tab, 4.0, 650.0)
   expect shown_time(tab) == "Day 1 02:00"
 }
+
+test "the playhead stands at the minute on show" {
+  tab = open_staircase()
+  tab.type("Time", "180")
+  offset = tab.bounding_box(css(".playhead")).x - tab.bounding_box(chart()).x
+  expect offset.is_near(spot(tab, 3.0, 0.0).0, 1.0)
+}
+
+// Whether a stall's yellow band, which is wider than the line, lies just under 400 degrees.
+fn is_banded(tab: BrowserTab, hours: F64) -> Bool {
+  (x, y) = spot(tab, hours, 400.0)
+  color = tab.color_at(chart(), x, y + 5.0)
+  color.a >= 60 and color.r - color.b > 100
+}
+
+test "a stall is marked where it happened, and slides with its curve" {
+  tab = open_page()
+  paste_log(tab, """
+    Hours,A,B
+    0,100
+    1,200,100
+    3,400,300
+    4,500,400
+    6,700,400
+    9,,410
+    """)
+  wait(400ms)
+  expect [3.5, 4.5, 5.5].map(hours => is_banded(tab, hours)) == [false, true, true]
+  tab.type("Delay removed", "100")
+  wait(400ms)
+  expect [3.5, 4.5, 5.5].map(hours => is_banded(tab, hours)) == [true, true, false]
+}
