@@ -13,7 +13,7 @@ main {
   display: grid;
   grid-template-columns: minmax(0, 1fr);
   gap: 0.65rem;
-  max-width: 84rem;
+  max-width: 96rem;
   margin-inline: auto;
   padding: 0.65rem clamp(0.75rem, 2.5vw, 2rem) 3rem;
 }
@@ -61,10 +61,13 @@ hgroup p { margin: 0; color: var(--muted-foreground); font-size: 0.9rem }
 }
 .records section > p { margin: 0; font-size: 0.9rem }
 .findings label { display: flex; align-items: center; gap: 0.5rem; font-weight: normal }
+.findings small { display: block; line-height: 1.1; color: var(--muted-foreground) }
 .findings select { width: auto }
 .readings header > :last-child { flex: 0 1 11rem; min-width: 0 }
-.readings :is(th, td):first-child { text-align: start }
+.readings :is(th, td) { padding-inline: 0.4rem }
+.readings :is(th, td):first-child { padding-inline-start: 0; text-align: start }
+.readings td button { white-space: nowrap }
 
 @media (width >= 1150px) {
-  .records { grid-template-columns: minmax(0, 1fr) 23rem }
+  .records { grid-template-columns: minmax(0, 1fr) 24rem }
 }

@@ -1,6 +1,6 @@
 import test_tabs { BrowserTab, css, wait }
 
-import ./helpers { open_page, paste_log, shown_time, staircase }
+import ./helpers { open_page, paste_log, shown_time, staircase, stalling }
 
 with test_tabs
 
@@ -117,15 +117,7 @@ fn is_banded(tab: BrowserTab, hours: F64) -> Bool {
 
 test "a stall is marked where it happened, and slides with its curve" {
   tab = open_page()
-  paste_log(tab, """
-    Hours,A,B
-    0,100
-    1,200,100
-    3,400,300
-    4,500,400
-    6,700,400
-    9,,410
-    """)
+  paste_log(tab, stalling)
   wait(400ms)
   expect [3.5, 4.5, 5.5].map(hours => is_banded(tab, hours)) == [false, true, true]
   tab.type("Delay removed", "100")

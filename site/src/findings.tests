@@ -1,6 +1,6 @@
 import test_tabs { BrowserTab, css }
 
-import ./helpers { open_page, paste_log, staircase, temperatures }
+import ./helpers { open_page, paste_log, staircase, stalling, temperatures }
 
 with test_tabs
 
@@ -60,4 +60,10 @@ test "a section that was never read is listed as such" {
   tab = open_page()
   paste_log(tab, "Hours,A,B\n0,,100\n1,,200")
   expect rows(tab)[0] == "A — The fire starts here Never read Can't tell"
+}
+
+test "a stall runs from 20 degrees short of its plateau until the ash begins" {
+  tab = open_page()
+  paste_log(tab, stalling)
+  expect rows(tab)[1] == "B +1 h 5 h 1 min compared 410°C at 9 h 2 h 12 min from 3 h 48 min"
 }

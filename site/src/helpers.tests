@@ -33,3 +33,14 @@ pub const staircase = """
   08:00,,,600
   09:00,,,700
   """
+
+// B follows A by an hour, but sticks at 400 degrees and then goes unread.
+pub const stalling = """
+  Hours,A,B
+  0,100
+  1,200,100
+  3,400,300
+  4,500,400
+  6,700,400
+  9,,410
+  """

@@ -95,3 +95,13 @@ test "a saved log that can't be read leaves the sample on show" {
   tab.reload()
   expect shown_time(tab) == "Sat 07:45"
 }
+
+test "a tab that's playing with the lever pulled follows a log that another tab saves" {
+  watching = open_page()
+  watching.type("Delay removed", "100")
+  watching.type("Time", "3000")
+  watching.click("Play")
+  paste_log(open_page(), log)
+  wait(1s)
+  expect shown_time(watching) == "Day 2 00:15" and temperatures(watching) == ["1200°C", "Ash"]
+}

@@ -2,12 +2,13 @@
 import browser
 
 import ./brush { scatter }
-import ./colors { glow, progress }
+import ./colors { glow, progress, rgb }
 import ./flames
 import ./slope { Slope }
 
 const floor = -17.0
 const roof = -92.0
+const raw_clay = rgb(92.0, 70.0, 58.0)
 
 // A jar, a bottle, a stack of bowls and a vase, each standing on the origin.
 const pots = [
@@ -31,8 +32,8 @@ pub fn paint(pen: CanvasRenderingContext2D, hill: Slope, index: Int, celsius: F6
       flames.paint_row(pen, reach, 66.0 * progress(heat, 300.0, 1200.0), heat, seconds)
     })
 
-    pen.fill_style = glow(heat * 0.66 - 40.0).css()
-    pen.stroke_style = glow(max(heat + 120.0, 400.0)).css()
+    pen.fill_style = raw_clay.mix(glow(heat * 0.66 - 40.0), progress(heat, 100.0, 600.0)).css()
+    pen.stroke_style = glow(heat + 120.0).css()
     paint_pots(pen, hill, index, reach)
   } else {
     pen.fill_style = brush.shades(pen, roof, floor, ["#454547", "#727274"])

@@ -57,7 +57,7 @@ pub fn paint_plume(pen: CanvasRenderingContext2D, celsius: F64, seconds: F64) {
 
 // The fire in the dragon's mouth, on its split logs. The origin is the middle of the lower jaw.
 pub fn paint_hearth(pen: CanvasRenderingContext2D, celsius: F64, seconds: F64) {
-  paint_row(pen, 46.0, 22.0 + 46.0 * progress(celsius, 0.0, 900.0), max(celsius, 880.0), seconds)
+  paint_row(pen, 46.0, 38.0 + 30.0 * progress(celsius, 0.0, 900.0), max(celsius, 880.0), seconds)
   pen.line_cap = :round
   pen.line_width = 7
   pen.stroke_style = "#431a0e"

@@ -37,8 +37,8 @@ fn write(pen: CanvasRenderingContext2D, sign: Sign, width: F64) {
   pen.shadow_color = "black"
   pen.shadow_blur = 5
   pen.font = "600 12px system-ui, sans-serif"
-  pen.fill_text(sign.name, 0, 34, width)
+  pen.fill_text(sign.name, 0, 37, width)
   pen.fill_style = "#f1e2cc"
   pen.font = "13px system-ui, sans-serif"
-  pen.fill_text(sign.delay, 0, 50, width)
+  pen.fill_text(sign.delay, 0, 52, width)
 }

@@ -25,9 +25,9 @@ pub fn Slope.new(surface: Surface, chambers: Int) -> Slope {
   }
 }
 
-pub fn Slope.gradient(self) -> F64 { (@height - 222.0) / (@width - neck) }
+pub fn Slope.gradient(self) -> F64 { (@height - 226.0) / (@width - neck) }
 
-pub fn Slope.ground(self, x: F64) -> F64 { @height - 44.0 - max(x - neck, 0.0) * @gradient() }
+pub fn Slope.ground(self, x: F64) -> F64 { @height - 48.0 - max(x - neck, 0.0) * @gradient() }
 
 // The chambers end here, and the tail begins.
 pub fn Slope.rump(self) -> F64 { @width - tail_length }

@@ -67,5 +67,5 @@ pub fn stall_label(study: Study, section: Int) -> Text {
     return if study.can_judge(section) { "None seen" } else { "Can't tell" }
   }
 
-  "{duration(stall.to - stall.from)}, from {study.firing.style.format(stall.from)}"
+  duration(stall.to - stall.from)
 }

@@ -78,13 +78,12 @@ pub view Chart() {
 
 view Tag(pick: Pick) {
   (x, y) = @layout.place(pick.section, pick.reading)
+  (scale, style) = (logbook.shown.scale, logbook.shown.style)
 
   <div class="ring" class.flipped={x > @layout.right / 2.0} style.left="{x}px" style.top="{y}px">
     <p class="tag">
       <SectionName section={pick.section}/>
-      <span class="quote">
-        "{logbook.shown.scale.quote(pick.reading)} at {logbook.shown.style.format(pick.reading.minute)}"
-      </span>
+      <span>"{scale.quote(pick.reading)} at {style.format(pick.reading.minute)}"</span>
     </p>
   </div>
 }

@@ -95,8 +95,9 @@ view Form() {
   <form on.submit={submit()}>
     <h2>"Your log"</h2>
     <p class="muted">
-      "Paste from a spreadsheet, or type with commas. Put the time first, and then each section from the firebox up. "
-      "Leave a blank or a dash where nobody took a reading. The log stays in this browser."
+      "Paste from a spreadsheet, or type with commas. Put the time first, and then each section "
+      "from the firebox up. Leave a blank or a dash where nobody took a reading. "
+      "The log stays in this browser."
     </p>
     // The field keeps Tab for itself, so Escape has to lead out of it without closing the dialog.
     <div on.keydown.escape.prevent={Window.focus("scale")}>

@@ -10,7 +10,16 @@ import ./section_name { SectionName }
 
 const gap_choices = [30, 60, 90, 120, 180, 240, 360]
 
-data Finding { section: Int, delay: Text, evidence: Text, peak: Text, stall: Text }
+data Finding {
+  section: Int,
+  delay: Text,
+  evidence: Text,
+  peak: Text,
+  peak_time: Text,
+  stall: Text,
+  stall_time: Text,
+}
+
 Finding is fields.Fields
 
 fn finding(studied: Study, section: Int) -> Finding {
@@ -21,16 +30,17 @@ fn finding(studied: Study, section: Int) -> Finding {
     section,
     delay: delay.map(wording.delay_label) else "—",
     evidence: delay.map(wording.evidence) else "The fire starts here",
-    peak: peak.map(reading => "{scale.quote(reading)} at {style.format(reading.minute)}")
-      else "Never read",
+    peak: peak.map(reading => scale.quote(reading)) else "Never read",
+    peak_time: peak.map(reading => "at {style.format(reading.minute)}") else "",
     stall: wording.stall_label(studied, section),
+    stall_time: studied.stalls[section].map(stall => "from {style.format(stall.from)}") else "",
   }
 }
 
 pub view Findings() {
   live rows = List.filled_by(logbook.shown.sections.size, i => finding(logbook.studied, i))
   live columns = [
-    column("section", "Section", sortable: false, has_data: false),
+    column("section", "Section", sortable: false, cell_class: "wrap", has_data: false),
     column("delay", "Behind the one below", sortable: false),
     column("evidence", "Readable heating", sortable: false, cell_class: "wrap"),
     column("peak", "Peak", sortable: false),
@@ -52,15 +62,17 @@ pub view Findings() {
     </header>
     <data_table.Table table={@table} label="Sections">
       view cell(row, field) {
-        if field == "section" {
-          <SectionName section={row.section}/>
-        } else {
-          "{@table.cell_text(row, field)}"
+        match field {
+          "section" => <SectionName section={row.section}/>
+          "peak" => <span>"{row.peak} " <small>{row.peak_time}</small></span>
+          "stall" => <span>"{row.stall} " <small>{row.stall_time}</small></span>
+          else => "{@table.cell_text(row, field)}"
         }
       }
     </data_table.Table>
     <p class="muted">
-      "Each delay is an estimate. A section's curve, up to its peak, is slid along the one below until they fit best, and ash is left out. "
+      "Each delay is an estimate. A section's curve, up to its peak, is slid along the one below "
+      "until they fit best, and ash is left out. "
       "A stall is where a section stopped climbing while its neighbor, at the same stage, went on."
     </p>
   </section>

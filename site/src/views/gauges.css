@@ -7,7 +7,14 @@
   list-style: none;
 }
 
-.gauge { display: grid; align-content: start; text-align: center; line-height: 1.25 }
+.gauge {
+  display: grid;
+  grid-template-columns: minmax(0, 1fr);
+  align-content: start;
+  text-align: center;
+  line-height: 1.25;
+}
+
 small { font-size: 0.72rem; color: var(--muted-foreground); font-variant-numeric: tabular-nums }
 
 strong {

@@ -32,7 +32,7 @@ pub view Readings() {
   live rows = entries(logbook.shown)
   live columns = [
     column("minute", "Logged at", searchable: false, also_shows: ["time"]),
-    column("name", "Section", width: 120),
+    column("name", "Section", width: 132),
     column("tenths", "Reading", searchable: false, also_shows: ["written"]),
   ]
   live table = data_table.table(

@@ -1,4 +1,4 @@
-.section-name { font-size: 0.88rem; font-weight: 600; overflow-wrap: anywhere }
+.section-name { font-size: 0.88rem; font-weight: 600; overflow-wrap: break-word }
 i {
   display: inline-block;
   width: 0.6em;
