@@ -85,12 +85,15 @@ fn Draft.new(header: Row, scale: Scale) -> Draft fails Problem {
     fail header.problem("Each section needs a name of its own.")
   }
 
-  counts_hours = header.cells[0].lower_ascii().words().any(word => {
-    word is "h" | "hr" | "hrs" | "hour" | "hours" | "(h)" | "(hr)" | "(hrs)" | "(hours)"
-  })
-
   sections = names.map(name => Section { name, curve: Curve() })
-  Draft { scale, times: clock.Reader(counts_hours), sections, has_notes }
+  Draft { scale, times: clock.Reader(names_hours(header.cells[0])), sections, has_notes }
+}
+
+// Whether a heading such as "Hours", "Time (hr)" or "elapsed_h" says that its numbers are hours.
+fn names_hours(heading: Str) -> Bool {
+  heading.lower_ascii().bytes
+    .split_where(byte => byte is not 'a'..='z')
+    .any(word => { word.utf8() is some("h" | "hr" | "hrs" | "hour" | "hours") })
 }
 
 fn is_time(text: Str) -> Bool {

@@ -83,3 +83,6 @@ test "stepping finds the nearest reading of any section" {
   expect firing.next_reading([0, 3], 0) == 2 and firing.previous_reading([0, 7], 0) == -2
   expect firing.span([0, 7]) == (-2, 9)
 }
+
+expect ["Time(hours)", "elapsed_h", "Hr."].all(heading => names_hours(heading))
+expect not names_hours("Minutes since lighting")
