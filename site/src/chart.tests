@@ -1,6 +1,6 @@
 import test_tabs { BrowserTab, css, wait }
 
-import ./helpers { open_page, paste_log, shown_time, staircase, stalling }
+import ./helpers { lingering, open_page, paste_log, sealed, shown_time, staircase, stalling }
 
 with test_tabs
 
@@ -18,10 +18,13 @@ fn open_staircase() -> BrowserTab {
   tab
 }
 
-// The staircase's axes run from 0 to 9 hours, and from 0 to 728 degrees.
-fn spot(tab: BrowserTab, hours: F64, degrees: F64) -> (F64, F64) {
+// Both axes begin at 0, and these are where they end. The defaults are the staircase's.
+data Axes { hours: F64 = 9.0, degrees: F64 = 728.0 }
+
+fn spot(tab: BrowserTab, hours: F64, degrees: F64, axes: Axes = Axes {}) -> (F64, F64) {
   box = tab.bounding_box(chart())
-  (58.0 + (box.width - 72.0) * hours / 9.0, 10.0 + (box.height - 36.0) * (1.0 - degrees / 728.0))
+  x = 58.0 + (box.width - 72.0) * hours / axes.hours
+  (x, 10.0 + (box.height - 36.0) * (1.0 - degrees / axes.degrees))
 }
 
 // The color at a spot, or "" if only the faint grid is there.
@@ -108,9 +111,9 @@ test "the playhead stands at the minute on show" {
   expect offset.is_near(spot(tab, 3.0, 0.0).0, 1.0)
 }
 
-// Whether a stall's yellow band, which is wider than the line, lies just under 400 degrees.
-fn is_banded(tab: BrowserTab, hours: F64) -> Bool {
-  (x, y) = spot(tab, hours, 400.0)
+// Whether a stall's yellow band, which is wider than the line, lies just under a spot.
+fn is_banded(tab: BrowserTab, hours: F64, degrees: F64 = 400.0, axes: Axes = Axes {}) -> Bool {
+  (x, y) = spot(tab, hours, degrees, axes: axes)
   color = tab.color_at(chart(), x, y + 5.0)
   color.a >= 60 and color.r - color.b > 100
 }
@@ -123,4 +126,25 @@ test "a stall is marked where it happened, and slides with its curve" {
   tab.type("Delay removed", "100")
   wait(400ms)
   expect [3.5, 4.5, 5.5].map(hours => is_banded(tab, hours)) == [true, true, false]
+}
+
+test "a sealed kiln's cooling has no band" {
+  tab = open_page()
+  paste_log(tab, sealed())
+  wait(400ms)
+  axes = Axes { hours: 11.0, degrees: 1144.0 }
+  expect not is_banded(tab, 8.5, degrees: 875.0, axes: axes)
+  expect not is_banded(tab, 9.5, degrees: 825.0, axes: axes)
+}
+
+test "a stall's band ends where the cooling begins" {
+  at_hour_9 = each(680, 679)
+  tab = open_page()
+  paste_log(tab, lingering(at_hour_9))
+  wait(400ms)
+  axes = Axes { hours: 11.0, degrees: 1352.0 }
+  expect is_banded(tab, 7.8, degrees: 691.0, axes: axes)
+  expect is_banded(tab, 8.2, degrees: 688.0, axes: axes) == (at_hour_9 == 680)
+  expect is_banded(tab, 8.8, degrees: 682.0, axes: axes) == (at_hour_9 == 680)
+  expect not is_banded(tab, 9.2, degrees: 664.0, axes: axes)
 }

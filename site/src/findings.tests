@@ -1,6 +1,8 @@
 import test_tabs { BrowserTab, css }
 
-import ./helpers { open_page, paste_log, staircase, stalling, temperatures }
+import ./helpers {
+  climb, hourly_log, lingering, open_page, paste_log, sealed, staircase, stalling, temperatures,
+}
 
 with test_tabs
 
@@ -66,4 +68,51 @@ test "a stall runs from 20 degrees short of its plateau until the ash begins" {
   tab = open_page()
   paste_log(tab, stalling)
   expect rows(tab)[1] == "B +1 h 5 h 1 min compared 410°C at 9 h 2 h 12 min from 3 h 48 min"
+}
+
+test "a kiln that's sealed and cools has no stall" {
+  tab = open_page()
+  paste_log(tab, sealed())
+  expect rows(tab) == [
+    "Low — The fire starts here 1100°C at 8 h None seen",
+    "High +2 h 6 h 1 min compared 900°C at 8 h None seen",
+  ]
+
+  expect verdict(tab).ends_with("No stall shows in the readable time.")
+}
+
+test "a firebox that cools while the chamber above is stoked on hasn't stalled" {
+  tab = open_page()
+  paste_log(tab, hourly_log(climb(300, 900) + [850, 800, 750, 700, 650, 600], climb(100, 1300)))
+  expect rows(tab) == [
+    "Low — The fire starts here 900°C at 6 h None seen",
+    "High +2 h 6 h 1 min compared 1300°C at 12 h None seen",
+  ]
+
+  expect verdict(tab).ends_with("No stall shows in the readable time.")
+}
+
+test "a stall ends at the last reading that's within 20°C of the peak" {
+  (at_hour_9, length) = each((680, "3 h 17 min"), (679, "2 h 17 min"))
+  tab = open_page()
+  paste_log(tab, lingering(at_hour_9))
+  expect rows(tab)[1] == "High +1 h 5 h 1 min compared 700°C at 6 h {length} from 5 h 43 min"
+  expect verdict(tab).ends_with(". High stalled.")
+}
+
+test "in Fahrenheit, a stall ends at the last reading that's within 36°F of the peak" {
+  (at_hour_9, length) = each((1256, "3 h 17 min"), (1255, "2 h 17 min"))
+  high = climb(212, 1292, step: 180) + [1283, 1274, at_hour_9, 1112, 932]
+  tab = open_page()
+  tab.click("Paste your log")
+  tab.paste("Readings", hourly_log(climb(392, 2372, step: 180), high))
+  tab.type("Temperature scale", "°F")
+  tab.click("Light the kiln")
+  expect rows(tab)[1] == "High +1 h 5 h 1 min compared 1292°F at 6 h {length} from 5 h 43 min"
+}
+
+test "a section that sags and recovers has stalled" {
+  tab = open_page()
+  paste_log(tab, hourly_log(climb(200, 1300), climb(100, 600) + [550, 500, 600, 1000, 1100, 1200]))
+  expect rows(tab)[1] == "High +1 h 10 h 1 min compared 1200°C at 11 h 3 h from 4 h 12 min"
 }

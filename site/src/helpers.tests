@@ -44,3 +44,25 @@ pub const stalling = """
   6,700,400
   9,,410
   """
+
+// A log of two sections, Low and High, that were read every hour from hour 0.
+pub fn hourly_log(low: [Int], high: [Int]) -> Text {
+  var log = "Hours,Low,High"
+  for hour, degrees in low { log.add("\n{hour},{degrees},{high[hour]}") }
+
+  log
+}
+
+pub fn climb(from: Int, to: Int, step: Int = 100) -> List<Int> {
+  List.filled_by((to - from) / step + 1, i => from + i * step)
+}
+
+// Both sections climb until the kiln is sealed at hour 8, and then cool.
+pub fn sealed() -> Text {
+  hourly_log(climb(300, 1100) + [1050, 1000, 950], climb(100, 900) + [850, 800, 750])
+}
+
+// High peaks at 700 degrees at hour 6, lingers and then falls away, while Low climbs on.
+pub fn lingering(at_hour_9: Int) -> Text {
+  hourly_log(climb(200, 1300), climb(100, 700) + [695, 690, at_hour_9, 600, 500])
+}
