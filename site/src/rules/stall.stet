@@ -12,11 +12,29 @@ const least_loss = 80.0
 // These are minutes on the stalled section's own clock.
 pub data Stall { from: Int, to: Int }
 
+// A section is cooling once no reading within 20 °C, or 36 °F, of its peak is still to come.
+pub spec fn is_cooling(own: Curve, minute: Int, scale: Scale) -> Bool {
+  margin = if scale == :celsius { 200 } else { 360 }
+  every reading in own.readings {
+    if reading.minute >= minute {
+      any hotter in own.readings { hotter.tenths - reading.tenths > margin }
+    }
+  }
+}
+
 // The temperatures of both sections at one stage, in Celsius.
 data Pair { own: F64, neighbor: F64 }
 
 // `lag` is how much later this section heated than its neighbor. Only the costliest stall is given.
 pub fn find(own: Curve, neighbor: Curve, lag: Int, longest_gap: Int, scale: Scale) -> Stall? {
+  claim if result is some(found) {
+    every minute in found.from..=found.to { not is_cooling(own, minute, scale) }
+  }
+
+  claim if result is some(found) {
+    every minute in found.from..=found.to { own.is_readable(minute, longest_gap) }
+  }
+
   start = (try own.readings.first()).minute
   pairs: List<Pair?> = List.filled_by((try own.readings.last()).minute - start + 1, i => Pair {
     own: scale.to_celsius(try own.heat_at(start + i, longest_gap).tenths()),

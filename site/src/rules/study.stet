@@ -3,7 +3,7 @@ import ./curve { Curve, Heat }
 import ./delay { Delay }
 import ./firing { Firing }
 import ./heating { Heating, shared_minutes }
-import ./stall { Stall }
+import ./stall { Stall, is_cooling }
 
 // `delays[i]` is how far section i + 1 ran behind section i. There's a stall, or none, for each
 // section.
@@ -13,6 +13,16 @@ pub type Study {
   pub readonly delays: List<Delay>,
   pub readonly stalls: List<Stall?>,
 }
+  // No section is ever blamed for a minute at which it was cooling, or was ash.
+  claim @stalls.size == @firing.sections.size
+  claim every i, section in @firing.sections {
+    if @stalls[i] is some(found) {
+      every minute in found.from..=found.to {
+        not is_cooling(section.curve, minute, @firing.scale)
+          and section.curve.is_readable(minute, @longest_gap)
+      }
+    }
+  }
 
 pub fn Study.new(firing: Firing, longest_gap: Int) -> Study {
   claim identical(result.firing, firing) and result.longest_gap == longest_gap
