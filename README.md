@@ -36,6 +36,8 @@ The brief leaves the rest open, and this is what was decided.
 - There's also no delay if no slide clearly fits best, or if either curve rose by less than 50 degrees.
 - The lever leaves an unknown delay in, so that section moves only as far as the one below it.
 - A *stall* is a stretch with no ash in which a section gained at most 20 °C in every two hours, while its neighbor at the same stage gained over twice as much, and over 80 °C more in all. The neighbor is the one below, or the one above if there's no delay to the one below. Each section's worst stall is shown.
+- A section is *cooling* after its last reading that's within 20 °C (36 °F) of its peak, and exactly 20 °C below is within. No minute of cooling is part of a stall, or counts toward its loss. A stall that would run on into the cooling ends at that reading, and is shown only if what's left is still a stall, of two hours or more. So a section that sticks near its peak has stalled, and so has one that sags and recovers.
+- A log can't say why a section fell. A fire that dies for good reads as cooling, and very slow cooling can read as a stall.
 
 ## What's proved
 
@@ -46,6 +48,7 @@ These hold for every input to the functions in site/src/rules, whenever they ret
 - A minute is ash exactly when it has no reading and isn't in a short gap.
 - A minute inside a long gap has no temperature to compare. Comparing two curves counts and adds up just the minutes at which both have one.
 - No delay is given for neighbors with under 3 hours of readable heating in common, as logged or after sliding.
+- A stall never includes a minute at which its section was cooling, or was ash.
 - At rest, the lever moves nothing. Fully pulled, it removes each known delay exactly. It never moves a pair with no delay against each other.
 - The span of time that the replay and the chart are given reaches every reading, wherever it has been slid.
 
@@ -53,7 +56,8 @@ These hold for every input to the functions in site/src/rules, whenever they ret
 
 - Reading the pasted text and its times, and writing times back.
 - That a delay is found at all, and is the right one. Copies of a curve are found to the minute, and the delays that the noisy autumn sample was made with to within 6 minutes. No real kiln's log has been tried.
-- Finding stalls, and adding up the whole climb.
+- That a stall is found at all, and where it begins and ends.
+- Adding up the whole climb.
 - What the page shows and does. Page tests read back the gauges, the tables and the pixels of both canvases. The lettering on the canvases has only been checked by eye.
 
 ## The code

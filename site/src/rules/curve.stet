@@ -92,7 +92,7 @@ fn interpolate(from: Reading, to: Reading, minute: Int) -> Tenths {
   from.tenths + (to.tenths - from.tenths) * (minute - from.minute) / (to.minute - from.minute)
 }
 
-// The hottest reading, where heating ends and cooling begins. Of several, it's the last.
+// The hottest reading, where heating ends. Of several, it's the last.
 pub fn Curve.peak(self) -> Reading? {
   claim (result is none) == @readings.is_empty()
   claim if result is some(peak) {

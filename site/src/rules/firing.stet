@@ -12,6 +12,11 @@ pub fn Scale.to_celsius(self, tenths: Int) -> F64 {
   if self == :celsius { degrees } else { (degrees - 32.0) / 1.8 }
 }
 
+// How many of this scale's tenths make a difference of so many degrees Celsius.
+pub fn Scale.tenths_in(self, celsius_degrees: Int) -> Int {
+  celsius_degrees * if self == :celsius { 10 } else { 18 }
+}
+
 pub fn Scale.quote(self, reading: Reading) -> Text { "{reading.written}{@symbol}" }
 
 pub data Section { name: Text, curve: Curve }

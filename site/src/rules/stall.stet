@@ -1,5 +1,5 @@
 // Finds where a section stopped climbing while its neighbor, at the same stage, went on.
-import ./curve { Curve }
+import ./curve { Curve, Reading }
 import ./firing { Scale }
 
 // A section is idling if it gains no more than this many degrees Celsius in this many minutes.
@@ -8,6 +8,9 @@ const window = 120
 
 // Idling is a stall once it has cost this many degrees Celsius.
 const least_loss = 80.0
+
+// A reading within this many degrees Celsius of a section's peak shows that it isn't cooling yet.
+const near_peak = 20
 
 // These are minutes on the stalled section's own clock.
 pub data Stall { from: Int, to: Int }
@@ -20,6 +23,16 @@ pub spec fn is_cooling(own: Curve, minute: Int, scale: Scale) -> Bool {
       any hotter in own.readings { hotter.tenths - reading.tenths > margin }
     }
   }
+}
+
+fn last_before_cooling(own: Curve, scale: Scale) -> Reading? {
+  claim (result is none) == own.readings.is_empty()
+  claim if result is some(last) {
+    every minute: Int { is_cooling(own, minute, scale) == (minute > last.minute) }
+  }
+
+  peak = try own.peak()
+  own.readings.last_where(reading => peak.tenths - reading.tenths <= scale.tenths_in(near_peak))
 }
 
 // The temperatures of both sections at one stage, in Celsius.
@@ -41,20 +54,53 @@ pub fn find(own: Curve, neighbor: Curve, lag: Int, longest_gap: Int, scale: Scal
     neighbor: scale.to_celsius(try neighbor.heat_at(start + i - lag, longest_gap).tenths()),
   })
 
-  var worst: Stall? = none, worst_loss = least_loss, readable_since = 0, idle_since = 0
+  cooling_after = (try last_before_cooling(own, scale)).minute - start
+  var worst: Stall? = none, worst_loss = least_loss
+  for (from, uncut_to) in idle_stretches(pairs) {
+    invariant if worst is some(found) { has_no_ash(pairs, found.from - start, found.to - start) }
+
+    to = min(uncut_to, cooling_after)
+    if to - from >= window and loss(gain(pairs, from, to)) > worst_loss {
+      worst_loss = loss(gain(pairs, from, to))
+      worst = Stall { from: start + from, to: start + to }
+    }
+  }
+
+  prove if worst is some(found) {
+    every minute in found.from..=found.to { pairs[minute - start] is not none }
+  }
+
+  worst
+}
+
+// Where in `pairs` each run of idling began, and where it had cost the most.
+fn idle_stretches(pairs: [Pair?]) -> List<(Int, Int)> {
+  claim every (from, to) in result { has_no_ash(pairs, from, to) }
+
+  var stretches = List<(Int, Int)>(), readable_since = 0, idle_since = 0
   for i, pair in pairs {
+    invariant readable_since <= idle_since and has_no_ash(pairs, readable_since, i - 1)
+    invariant every (from, to) in stretches { has_no_ash(pairs, from, to) }
+
     if pair is none { readable_since = i + 1 }
     if i - window < readable_since {
       idle_since = readable_since
     } else if not is_idling(gain(pairs, i - window, i)) {
       idle_since = i - window + 1
-    } else if loss(gain(pairs, idle_since, i)) > worst_loss {
-      worst_loss = loss(gain(pairs, idle_since, i))
-      worst = Stall { from: start + idle_since, to: start + i }
+    } else if stretches.last() is some((from, to)) and from == idle_since {
+      if loss(gain(pairs, from, i)) > loss(gain(pairs, from, to)) {
+        stretches[stretches.size - 1] = (from, i)
+      }
+    } else {
+      stretches.push((idle_since, i))
     }
   }
 
-  worst
+  stretches
+}
+
+spec fn has_no_ash(pairs: [Pair?], from: Int, to: Int) -> Bool {
+  0 <= from and to < pairs.size and (every i in from..=to { pairs[i] is not none })
 }
 
 fn gain(pairs: [Pair?], from: Int, to: Int) -> Pair {

@@ -27,4 +27,39 @@ test "a loss of 120 degrees is a stall in Celsius, and too small in Fahrenheit" 
   expect stall_of(with_hold(1000, 120), ramp(0, 900), scale: :fahrenheit) is none
 }
 
+// Climbs to 320 degrees as `with_hold` does, and then has these readings every half hour.
+fn after_climb(degrees: [Int]) -> List<(Int, Int)> {
+  ramp(1000, 300) + List.filled_by(degrees.size, i => (1330 + i * 30, degrees[i]))
+}
+
+test "what's left before the cooling has to last two hours" {
+  cooling = [(1460, 250), (1580, 150)]
+  expect stall_of(ramp(1000, 300) + [(1400, 320)] + cooling, ramp(0, 900))
+    == Stall { from: 1280, to: 1400 }
+  expect stall_of(ramp(1000, 300) + [(1399, 320)] + cooling, ramp(0, 900)) is none
+}
+
+test "what's left before the cooling has to cost over 80 degrees" {
+  own = after_climb([320, 320, 320, 320, 250, 200])
+  expect stall_of(own, ramp(0, 300) + [(420, 401), (540, 600)]) == Stall { from: 1280, to: 1420 }
+  expect stall_of(own, ramp(0, 300) + [(420, 400), (540, 600)]) is none
+}
+
+test "a long cooling doesn't hide a smaller stall before it" {
+  own = after_climb([320, 320, 320, 320, 400, 500, 450, 400, 350, 300, 250, 200, 150, 100])
+  expect stall_of(own, ramp(0, 900)) == Stall { from: 1280, to: 1420 }
+}
+
+test "a stall ends where the cooling begins only if it would have run on" {
+  own = after_climb([320, 320, 320, 320, 320, 320, 250, 200])
+  pausing = ramp(0, 450) + [(480, 470)]
+  expect stall_of(own, pausing + [(540, 530)]) == Stall { from: 1280, to: 1480 }
+  expect stall_of(own, pausing + [(540, 300)]) == Stall { from: 1280, to: 1450 }
+}
+
+test "a sag isn't cooling if the section comes back to within 20 degrees of its peak" {
+  expect stall_of(after_climb([280, 250, 250, 280, 300, 200]), ramp(0, 900))?.to == 1450
+  expect stall_of(after_climb([280, 250, 250, 280, 299, 200]), ramp(0, 900)) is none
+}
+
 expect stall_of([], ramp(0, 900)) is none

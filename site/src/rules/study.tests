@@ -28,6 +28,23 @@ test "the lowest section is judged against the one above it" {
   expect study_of([stuck, ramp(100, 900)]).stalls == [Stall { from: 640, to: 900 }, none]
 }
 
+type HoursBehind = Int where 1 <= it <= 5
+type DegreesAnHour = Int where 25 <= it <= 150
+
+test "a kiln that climbs steadily until it's sealed has no stall" (
+  behind: HoursBehind,
+  rise: DegreesAnHour,
+  fall: DegreesAnHour,
+) {
+  low = List.filled_by(
+    17,
+    hour => (hour * 60, 800 + rise * min(hour, 10) - fall * max(hour - 10, 0)),
+  )
+  study = study_of([low, low.map(((minute, degrees)) => (minute, degrees - rise * behind))])
+  expect study.whole_climb() == behind * 60
+  expect study.stalls == [none, none]
+}
+
 test "the lever takes out a share of each delay that's known" {
   delays: List<Delay> = [:found(100, 500), :too_little_shared(9), :found(-30, 500)]
   expect slides(delays, 100) == [0, 100, 100, 70]

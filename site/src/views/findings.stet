@@ -73,7 +73,8 @@ pub view Findings() {
     <p class="muted">
       "Each delay is an estimate. A section's curve, up to its peak, is slid along the one below "
       "until they fit best, and ash is left out. "
-      "A stall is where a section stopped climbing while its neighbor, at the same stage, went on."
+      "A stall is where a section stopped climbing while its neighbor, at the same stage, went on. "
+      "Cooling doesn't count."
     </p>
   </section>
 }
