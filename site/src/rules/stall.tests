@@ -27,6 +27,17 @@ test "a loss of 120 degrees is a stall in Celsius, and too small in Fahrenheit" 
   expect stall_of(with_hold(1000, 120), ramp(0, 900), scale: :fahrenheit) is none
 }
 
+// Nine hourly readings, which rise by the same step.
+fn steady(start: Int, from: Int, step: Int) -> List<(Int, Int)> {
+  List.filled_by(9, hour => (start + hour * 60, from + hour * step))
+}
+
+test "a gain of exactly 20°C, or 36°F, in every two hours is a stall from end to end" {
+  whole = Stall { from: 1000, to: 1480 }
+  expect stall_of(steady(1000, 100, 10), steady(0, 100, 25)) == whole
+  expect stall_of(steady(1000, 932, 18), steady(0, 932, 45), scale: :fahrenheit) == whole
+}
+
 // Climbs to 320 degrees as `with_hold` does, and then has these readings every half hour.
 fn after_climb(degrees: [Int]) -> List<(Int, Int)> {
   ramp(1000, 300) + List.filled_by(degrees.size, i => (1330 + i * 30, degrees[i]))
