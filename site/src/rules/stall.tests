@@ -27,15 +27,40 @@ test "a loss of 120 degrees is a stall in Celsius, and too small in Fahrenheit" 
   expect stall_of(with_hold(1000, 120), ramp(0, 900), scale: :fahrenheit) is none
 }
 
-// Nine hourly readings, which rise by the same step.
-fn steady(start: Int, from: Int, step: Int) -> List<(Int, Int)> {
-  List.filled_by(9, hour => (start + hour * 60, from + hour * step))
+// Hourly readings, which rise by the same step.
+fn steady(start: Int, from: Int, step: Int, hours: Int = 8) -> List<(Int, Int)> {
+  List.filled_by(hours + 1, hour => (start + hour * 60, from + hour * step))
 }
 
 test "a gain of exactly 20°C, or 36°F, in every two hours is a stall from end to end" {
   whole = Stall { from: 1000, to: 1480 }
   expect stall_of(steady(1000, 100, 10), steady(0, 100, 25)) == whole
   expect stall_of(steady(1000, 932, 18), steady(0, 932, 45), scale: :fahrenheit) == whole
+}
+
+type Degrees = Int where 0 <= it <= 2500
+
+test "each limit of a stall is exact, at any temperature and in either scale" (
+  from: Degrees,
+  neighbor_from: Degrees,
+  scale: Scale,
+) {
+  ten = if scale == :celsius { 10 } else { 18 }
+
+  // These are on and just past the gain of 20 °C, twice that gain, and the loss of 80 °C.
+  for (step, neighbor_step, hours, is_stall) in [
+    (ten, 5 * ten, 8, true),
+    (ten + 1, 5 * ten, 8, false),
+    (ten, 2 * ten, 12, false),
+    (ten, 2 * ten + 1, 12, true),
+    (0, ten, 8, false),
+    (0, ten + 1, 8, true),
+  ] {
+    own = steady(1000, from, step, hours: hours)
+    neighbor = steady(0, neighbor_from, neighbor_step, hours: hours)
+    expected: Stall? = if is_stall { Stall { from: 1000, to: 1000 + hours * 60 } } else { none }
+    expect stall_of(own, neighbor, scale: scale) == expected
+  }
 }
 
 // Climbs to 320 degrees as `with_hold` does, and then has these readings every half hour.
