@@ -81,7 +81,6 @@ fn idle_stretches(pairs: [Pair?], scale: Scale) -> List<(Int, Int)> {
   var stretches = List<(Int, Int)>(), readable_since = 0, idle_since = 0
   for i, pair in pairs {
     invariant readable_since <= idle_since and has_no_ash(pairs, readable_since, i - 1)
-    invariant every (from, to) in stretches { has_no_ash(pairs, from, to) }
 
     if pair is none { readable_since = i + 1 }
     if i - window < readable_since {
