@@ -148,3 +148,24 @@ test "a stall's band ends where the cooling begins" {
   expect is_banded(tab, 8.8, degrees: 682.0, axes: axes) == (at_hour_9 == 680)
   expect not is_banded(tab, 9.2, degrees: 664.0, axes: axes)
 }
+
+// How many pixels the lettering under the chart's left part runs on for, with no clear gap.
+fn longest_time_label(tab: BrowserTab) -> Int {
+  y = tab.bounding_box(chart()).height - 11.0
+  var longest = 0, label_start = 0, last_ink = 0
+  for x in 30..300 {
+    if tab.color_at(chart(), F64(x), y).a == 0 { continue }
+    if x - last_ink > 15 { label_start = x }
+    last_ink = x
+    longest = max(longest, x - label_start)
+  }
+
+  longest
+}
+
+test "the times under a log that ends on a whole hour don't run together" {
+  tab = open_page()
+  paste_log(tab, sealed())
+  wait(400ms)
+  expect 10 < longest_time_label(tab) < 90
+}
