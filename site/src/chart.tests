@@ -169,3 +169,19 @@ test "the times under a log that ends on a whole hour don't run together" {
   wait(400ms)
   expect 10 < longest_time_label(tab) < 90
 }
+
+test "the times under the chart stand apart, however a log counts time" {
+  (from, to) = each(
+    ("Hours,A,B\n0", "2"),
+    ("Hours,A,B\n0", "5.02"),
+    ("Minutes,A,B\n0", "660"),
+    ("Time,A,B\nFri 08:00", "Sat 08:00"),
+    ("Time,A,B\n08:00", "19:00"),
+    ("Time,A,B\n2027-05-14 08:00", "19:00"),
+  )
+
+  tab = open_page()
+  paste_log(tab, "{from},100,100\n{to},900,900")
+  wait(400ms)
+  expect 10 < longest_time_label(tab) < 120
+}
