@@ -58,7 +58,7 @@ These hold for every input to the functions in site/src/rules, whenever they ret
 - That a delay is found at all, and is the right one. Copies of a curve are found to the minute, and the delays that the noisy autumn sample was made with to within 6 minutes. No real kiln's log has been tried.
 - That a stall is found at all, and where it begins and ends.
 - Adding up the whole climb.
-- What the page shows and does. Page tests read back the gauges, the tables and the pixels of both canvases. The lettering on the canvases has only been checked by eye.
+- What the page shows and does. Page tests read back the gauges, the tables and the pixels of both canvases. Apart from the spacing of the chart's times, the lettering on the canvases has only been checked by eye.
 
 ## The code
 

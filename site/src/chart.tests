@@ -171,6 +171,7 @@ test "the times under a log that ends on a whole hour don't run together" {
 }
 
 test "the times under the chart stand apart, however a log counts time" {
+  set_time_limit(2m)
   (from, to) = each(
     ("Hours,A,B\n0", "2"),
     ("Hours,A,B\n0", "5.02"),

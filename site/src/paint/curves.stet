@@ -36,14 +36,17 @@ fn paint_axes(pen: CanvasRenderingContext2D, chart: Plot, shown: Firing) {
   }
 
   pen.text_align = :center
-  label_width = pen.measure_text(shown.style.format(chart.to)).width
+
+  // A whole hour may be written without its minutes, so leave room for a time that has them.
+  label_width = pen.measure_text(shown.style.format(chart.to.floor_div(60) * 60 + 30)).width
   for minute in chart.time_ticks(label_width * 1.5) {
     x = chart.x(minute).round()
     pen.fill_style = "#ffffff0a"
     pen.fill_rect(x, top, 1, chart.bottom - top)
     pen.fill_style = "#a89a8a"
-    label_x = min(x, chart.right + 8.0 - label_width / 2.0)
-    pen.fill_text(shown.style.format(minute), label_x, chart.bottom + 15.0)
+    label = shown.style.format(minute)
+    label_x = min(x, chart.right + 8.0 - pen.measure_text(label).width / 2.0)
+    pen.fill_text(label, label_x, chart.bottom + 15.0)
   }
 }
 
