@@ -99,5 +99,9 @@ pub fn Curve.peak(self) -> Reading? {
     @readings.has(peak) and (every other in @readings { other.tenths <= peak.tenths })
   }
 
+  claim if result is some(peak) {
+    every other in @readings { other.minute <= peak.minute or other.tenths < peak.tenths }
+  }
+
   @readings.max_by(reading => (reading.tenths, reading.minute))
 }

@@ -12,8 +12,10 @@ const coarse_step = 15
 // A curve that rose by fewer tenths of a degree than this has only its noise to be matched by.
 const least_climb = 500
 
+type Shift = Int where -widest_shift - coarse_step <= it <= widest_shift + coarse_step
+
 pub type Delay =
-  | found(minutes: Int, shared: Int)
+  | found(minutes: Shift, shared: Int)
   | too_little_shared(shared: Int)
   | no_clear_fit(shared: Int)
 

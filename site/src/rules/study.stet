@@ -66,6 +66,10 @@ pub fn Study.heat_at(self, section: Int, minute: Int) -> Heat {
 // How long the heat took from the bottom to the top, which needs every delay on the way.
 pub fn Study.whole_climb(self) -> Int? {
   claim (result is none) == (any delay in @delays { delay.minutes() is none })
+  claim if result is some(total) { total == @delays.sum(delay => delay.minutes() else 0) }
+
+  // The sentence agrees with the chart, in which the lever moves the top section just this far.
+  claim if result is some(total) { total == slides(@delays, 100)[@delays.size] }
 
   if @delays.any(delay => delay.minutes() is none) { return none }
   @delays.sum(delay => delay.minutes() else 0)
@@ -90,8 +94,28 @@ pub fn slides(delays: [Delay], pull: Pull) -> List<Int> {
     }
   }
 
+  // Part of the way, it takes out that share of each known delay, less any fraction of a minute.
+  claim every i, delay in delays {
+    if delay.minutes() is some(minutes) { result[i + 1] - result[i] == minutes * pull / 100 }
+  }
+
+  claim if pull == 100 {
+    result[delays.size] == delays.sum(delay => delay.minutes() else 0)
+  }
+
   var slid: List<Int> = [0]
   for i, delay in delays { slid.push(slid[i] + (delay.minutes() else 0) * pull / 100) }
 
   slid
+}
+
+// Pulling further never moves a pair back apart, and never slides one past its match.
+pub proof fn pulling_closes_in(delays: [Delay], i: Int, less: Pull, more: Pull) {
+  require 0 <= i < delays.size and less <= more
+
+  spec at_less = slides(delays, less)[i + 1] - slides(delays, less)[i]
+  spec at_more = slides(delays, more)[i + 1] - slides(delays, more)[i]
+  claim if delays[i].minutes() is some(minutes) {
+    0 <= at_less <= at_more <= minutes or minutes <= at_more <= at_less <= 0
+  }
 }
