@@ -13,6 +13,8 @@ pub data Reading { minute: Minute, tenths: Tenths, written: Text }
 pub type Heat = logged(Reading) | between(Tenths) | ash
 
 pub fn Heat.tenths(self) -> Tenths? {
+  claim (result is none) == (self is :ash)
+
   match self {
     :logged(reading) => reading.tenths
     :between(tenths) => tenths
@@ -73,6 +75,17 @@ pub fn Curve.heat_at(self, minute: Int, longest_gap: Int) -> Heat {
       if @readings[i - 1].minute < minute < @readings[i].minute {
         @readings[i - 1].tenths <= tenths <= @readings[i].tenths
           or @readings[i].tenths <= tenths <= @readings[i - 1].tenths
+      }
+    }
+  }
+
+  // It's on the straight line between them, less any fraction of a tenth.
+  claim if result is :between(tenths) {
+    every i in 1..@readings.size {
+      (from, to) = (@readings[i - 1], @readings[i])
+      if from.minute < minute < to.minute {
+        tenths - from.tenths
+          == (to.tenths - from.tenths) * (minute - from.minute) / (to.minute - from.minute)
       }
     }
   }

@@ -60,10 +60,38 @@ pub fn Firing.span(self, slides: [Int]) -> (Int, Int) {
   (from, to)
 }
 
+pub spec fn Firing.shows_reading(self, slides: [Int], minute: Int) -> Bool {
+  require slides.size == @sections.size
+
+  any i, section in @sections {
+    any reading in section.curve.readings { reading.minute - slides[i] == minute }
+  }
+}
+
 // The first minute after this one at which any section shows a reading.
 pub fn Firing.next_reading(self, slides: [Int], minute: Int) -> Int? {
+  require slides.size == @sections.size
+  claim if result is some(found) { found > minute and @shows_reading(slides, found) }
+
+  // No reading is stepped over.
+  claim every i, section in @sections {
+    every reading in section.curve.readings {
+      shown = reading.minute - slides[i]
+      if shown > minute { result is some(found) and shown >= found }
+    }
+  }
+
   var minutes = List<Int>()
   for i, section in @sections {
+    invariant every done in 0..i {
+      every other in @sections[done].curve.readings {
+        shown = other.minute - slides[done]
+        if shown > minute {
+          any nearest in minutes { nearest <= shown }
+        }
+      }
+    }
+
     reading = section.curve.first_after(minute + slides[i]) else continue
     minutes.push(reading.minute - slides[i])
   }
@@ -72,8 +100,28 @@ pub fn Firing.next_reading(self, slides: [Int], minute: Int) -> Int? {
 }
 
 pub fn Firing.previous_reading(self, slides: [Int], minute: Int) -> Int? {
+  require slides.size == @sections.size
+  claim if result is some(found) { found < minute and @shows_reading(slides, found) }
+
+  // No reading is stepped over.
+  claim every i, section in @sections {
+    every reading in section.curve.readings {
+      shown = reading.minute - slides[i]
+      if shown < minute { result is some(found) and shown <= found }
+    }
+  }
+
   var minutes = List<Int>()
   for i, section in @sections {
+    invariant every done in 0..i {
+      every other in @sections[done].curve.readings {
+        shown = other.minute - slides[done]
+        if shown < minute {
+          any nearest in minutes { nearest >= shown }
+        }
+      }
+    }
+
     reading = section.curve.last_before(minute + slides[i]) else continue
     minutes.push(reading.minute - slides[i])
   }

@@ -30,6 +30,17 @@ spec fn Heating.at_any(self, minute: Int) -> Tenths? { try @temperatures.get(min
 
 // How many tenths of a degree it rose in all.
 pub fn Heating.climb(self) -> Int {
+  claim every a in @temperatures {
+    every b in @temperatures {
+      if a is some(low) and b is some(high) { high - low <= result }
+    }
+  }
+
+  claim result == 0
+    or (any a in @temperatures {
+      any b in @temperatures { a is some(low) and b is some(high) and high - low == result }
+    })
+
   readable = @temperatures.filter_map(tenths => tenths)
   (readable.max() else 0) - (readable.min() else 0)
 }
