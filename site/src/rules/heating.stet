@@ -3,7 +3,15 @@ import ./curve { Curve, Tenths }
 
 // The temperature at every minute from a section's first reading to its peak, with none for ash.
 // Cooling is left out, because a sealed kiln cools everywhere at once, which would hide the delay.
-pub type Heating { start: Int, temperatures: List<Tenths?> }
+// The other two lists let `compare_roughly` take many minutes at once.
+pub type Heating {
+  start: Int,
+  temperatures: List<Tenths?>,
+  totals: List<Int>,
+  run_lengths: List<Int>,
+}
+  claim are_totals(@totals, @temperatures)
+  claim are_run_lengths(@run_lengths, @temperatures)
 
 pub fn Heating.new(curve: Curve, longest_gap: Int) -> Heating {
   claim every minute: Int {
@@ -15,12 +23,60 @@ pub fn Heating.new(curve: Curve, longest_gap: Int) -> Heating {
       }
   }
 
-  peak = curve.peak() else return Heating { start: 0, temperatures: [] }
+  peak = curve.peak() else return heating_from(0, [])
   start = curve.readings[0].minute
   temperatures =
     List.filled_by(peak.minute - start + 1, i => { curve.heat_at(start + i, longest_gap).tenths() })
 
-  Heating { start, temperatures }
+  heating_from(start, temperatures)
+}
+
+fn heating_from(start: Int, take temperatures: List<Tenths?>) -> Heating {
+  (totals, run_lengths) = (totals_of(temperatures), run_lengths_of(temperatures))
+  Heating { start, temperatures, totals, run_lengths }
+}
+
+// Each total adds up the temperatures before its position.
+spec fn are_totals(totals: [Int], temperatures: [Tenths?]) -> Bool {
+  totals.size == temperatures.size + 1
+    and (every i, tenths in temperatures { totals[i + 1] == totals[i] + (tenths else 0) })
+}
+
+fn totals_of(temperatures: [Tenths?]) -> List<Int> {
+  claim are_totals(result, temperatures)
+
+  var totals: List<Int> = [0]
+  for i, tenths in temperatures { totals.push(totals[i] + (tenths else 0)) }
+
+  totals
+}
+
+// From each position, this many minutes in a row are all ash or all readable.
+spec fn are_run_lengths(lengths: [Int], temperatures: [Tenths?]) -> Bool {
+  lengths.size == temperatures.size
+    and (every i, length in lengths { is_run(temperatures, i, length) })
+}
+
+spec fn is_run(temperatures: [Tenths?], from: Int, length: Int) -> Bool {
+  0 <= from < from + length <= temperatures.size
+    and (every i in from..from + length {
+      (temperatures[i] is none) == (temperatures[from] is none)
+    })
+}
+
+fn run_lengths_of(temperatures: [Tenths?]) -> List<Int> {
+  claim are_run_lengths(result, temperatures)
+
+  var lengths = List.filled(temperatures.size, 1)
+  for i in reverse 1..temperatures.size {
+    invariant are_run_lengths(lengths, temperatures)
+
+    if (temperatures[i - 1] is none) == (temperatures[i] is none) {
+      lengths[i - 1] = lengths[i] + 1
+    }
+  }
+
+  lengths
 }
 
 fn Heating.at(self, minute: Int) -> Tenths? { try @temperatures.get(minute - @start) }
@@ -51,13 +107,21 @@ pub data Fit { shift: Int, shared: Int, mismatch: Int }
 pub fn Fit.average_mismatch(self) -> F64 { F64(@mismatch) / F64(@shared) }
 
 pub spec fn shared_minutes(lower: Heating, upper: Heating, shift: Int) -> Int {
-  range_list(lower.start, lower.start + lower.temperatures.size).count(minute => {
+  shared_before(lower, upper, shift, lower.start + lower.temperatures.size)
+}
+
+spec fn shared_before(lower: Heating, upper: Heating, shift: Int, end: Int) -> Int {
+  range_list(lower.start, end).count(minute => {
     lower.at_any(minute) is not none and upper.at_any(minute + shift) is not none
   })
 }
 
-spec fn total_mismatch(lower: Heating, upper: Heating, shift: Int) -> Int {
-  range_list(lower.start, lower.start + lower.temperatures.size).sum(minute => {
+pub spec fn total_mismatch(lower: Heating, upper: Heating, shift: Int) -> Int {
+  mismatch_before(lower, upper, shift, lower.start + lower.temperatures.size)
+}
+
+spec fn mismatch_before(lower: Heating, upper: Heating, shift: Int, end: Int) -> Int {
+  range_list(lower.start, end).sum(minute => {
     match (lower.at_any(minute), upper.at_any(minute + shift)) {
       (some(a), some(b)) => max(a, b) - min(a, b)
       else => 0
@@ -81,6 +145,71 @@ pub fn compare(lower: Heating, upper: Heating, shift: Int) -> Fit {
   }
 
   Fit { shift, shared, mismatch }
+}
+
+// A quick floor under `compare`. It takes up to `stride` minutes at once, and within those, being
+// hotter at one minute cancels being colder at another.
+pub fn compare_roughly(lower: Heating, upper: Heating, shift: Int, stride: Int) -> Fit {
+  require stride >= 1
+  claim result.shift == shift
+  claim result.shared == shared_minutes(lower, upper, shift)
+  claim result.mismatch <= total_mismatch(lower, upper, shift)
+
+  var shared = 0, mismatch = 0, minute = lower.start
+  while minute < lower.start + lower.temperatures.size {
+    invariant lower.start <= minute <= lower.start + lower.temperatures.size
+    invariant shared == shared_before(lower, upper, shift, minute)
+    invariant mismatch <= mismatch_before(lower, upper, shift, minute)
+
+    length = min(lower.run_from(minute, stride), upper.run_from(minute + shift, stride))
+    proof adds_a_run(lower, upper, shift, minute, length)
+    if lower.at(minute) is not none and upper.at(minute + shift) is not none {
+      shared += length
+      mismatch += (lower.total(minute, length) - upper.total(minute + shift, length)).abs()
+    }
+
+    minute += length
+  }
+
+  Fit { shift, shared, mismatch }
+}
+
+// How many minutes from this one, up to `most`, are all ash or all readable.
+fn Heating.run_from(self, minute: Int, most: Int) -> Int {
+  claim if most >= 1 { 1 <= result <= most and @is_unbroken(minute, result) }
+
+  min(
+    most,
+    if minute < @start { @start - minute } else { @run_lengths.get(minute - @start) else most },
+  )
+}
+
+spec fn Heating.is_unbroken(self, from: Int, length: Int) -> Bool {
+  every minute in from..from + length { (@at_any(minute) is none) == (@at_any(from) is none) }
+}
+
+fn Heating.total(self, from: Int, length: Int) -> Int {
+  @totals[from - @start + length] - @totals[from - @start]
+}
+
+proof fn adds_a_run(lower: Heating, upper: Heating, shift: Int, from: Int, length: Int) {
+  require lower.start <= from and length >= 0
+  require lower.is_unbroken(from, length) and upper.is_unbroken(from + shift, length)
+
+  spec shared =
+    shared_before(lower, upper, shift, from + length) - shared_before(lower, upper, shift, from)
+  spec mismatch =
+    mismatch_before(lower, upper, shift, from + length) - mismatch_before(lower, upper, shift, from)
+  claim if lower.at_any(from) is not none and upper.at_any(from + shift) is not none {
+    (i, j) = (from - lower.start, from + shift - upper.start)
+    below = lower.totals[i + length] - lower.totals[i]
+    above = upper.totals[j + length] - upper.totals[j]
+    shared == length and -mismatch <= below - above <= mismatch
+  } else {
+    shared == 0 and mismatch == 0
+  }
+
+  if length > 0 { adds_a_run(lower, upper, shift, from, length - 1) }
 }
 
 // No minute inside a long gap ever has a temperature to compare.
