@@ -1,3 +1,6 @@
+import random
+
+import ./firings { plain_temperatures, stoked_section, uneven_section }
 import ./helpers { curve_of, ramp }
 
 fn delay_between(lower: [(Int, Int)], upper: [(Int, Int)], longest_gap: Int = 120) -> Delay {
@@ -77,4 +80,101 @@ test "readings that go missing never change a delay, though they may take it awa
 
 fn thinned(points: [(Int, Int)], missing: Set<u8>) -> List<(Int, Int)> {
   points.filter(((minute, _)) => not missing.any(place => place % 34 == minute / 30))
+}
+
+test "the best slide is found even if the quarter hours on both sides of it fit worse than another" {
+  lower = [
+    (0, 100), (60, 250), (80, 200), (160, 400), (190, 550), (210, 700), (250, 650), (340, 750),
+  ]
+  upper = [(0, 100), (30, 250), (70, 350), (190, 450), (280, 550), (400, 750), (450, 800)]
+  expect delay_between(lower, upper) == :found(67, 341)
+}
+
+test "a copy is found as far as the widest slide, either way" {
+  lag = each(-1455, 1455)
+  expect delay_between(ramp(0, 1800), ramp(lag, 1800)) == :found(lag, 1801)
+}
+
+test "a rise of 50 degrees is enough for a delay, and one of 49 is not" {
+  (enough, short) = ([(0, 100), (120, 120), (240, 150)], [(0, 100), (120, 120), (240, 149)])
+  expect delay_between(enough, enough) == :found(0, 241)
+  expect delay_between(enough, short) == :no_clear_fit(241)
+  expect delay_between(short, enough) == :no_clear_fit(241)
+}
+
+test "of slides that fit equally well, the smallest is taken, and then the later" {
+  (lag, expected) = each((30, 30), (90, -30), (60, 60))
+  waves = List.filled_by(12, hour => (hour * 60, 500 + hour % 2 * 60))
+  later = waves.map(((minute, degrees)) => (minute + lag, degrees))
+  expect delay_between(waves, later).minutes() == expected
+}
+
+// The rule as README.md gives it, by trying every slide in full.
+fn plain_delay(lower: [(Int, Int)], upper: [(Int, Int)], longest_gap: Int) -> Delay {
+  (below, above) = (plain_heating(lower, longest_gap), plain_heating(upper, longest_gap))
+  as_logged = differences(below, above, 0).size
+  if as_logged < 180 { return :too_little_shared(as_logged) }
+  for tenths in [below.values().sorted(), above.values().sorted()] {
+    if tenths[tenths.size - 1] - tenths[0] < 500 { return :no_clear_fit(as_logged) }
+  }
+
+  var averages = Map<Int, F64>()
+  for shift in -1470..=1470 {
+    apart = differences(below, above, shift)
+    if apart.size >= 180 { averages[shift] = F64(apart.sum()) / F64(apart.size) }
+  }
+
+  var best = 0
+  for distance in 1..=1455 {
+    for shift in [distance, -distance] {
+      if averages.has(shift) and averages[shift] < averages[best] { best = shift }
+    }
+  }
+
+  for nearby in [best - 15, best + 15] {
+    if not averages.has(nearby) or averages[nearby] <= averages[best] {
+      return :no_clear_fit(as_logged)
+    }
+  }
+
+  :found(best, differences(below, above, best).size)
+}
+
+fn plain_heating(points: [(Int, Int)], longest_gap: Int) -> Map<Int, Int> {
+  peak = points.find_last_where(point => points.all(other => other.1 <= point.1)) else return Map()
+  plain_temperatures(points[..peak + 1], longest_gap)
+}
+
+fn differences(below: Map<Int, Int>, above: Map<Int, Int>, shift: Int) -> List<Int> {
+  var apart = List<Int>()
+  for minute, tenths in below {
+    apart.push((tenths - (above.get(minute + shift) else continue)).abs())
+  }
+
+  apart
+}
+
+fn expect_plain_delay(seed: Int, longest_gap: Int) {
+  var rng = random.new(seed)
+  lower = uneven_section(edit rng, 0, 900)
+  upper = uneven_section(edit rng, 0, 900)
+  expect delay_between(lower, upper, longest_gap) == plain_delay(lower, upper, longest_gap)
+}
+
+test "the search agrees with trying every slide, on unlike curves" (seed: u32, is_strict: Bool) {
+  expect_plain_delay(seed, if is_strict { 60 } else { 120 })
+}
+
+test "the search agrees with trying every slide, where quarter hours alone would mislead it" {
+  expect_plain_delay(each(205, 564, 651, 1154, 1169, 1367, 1864), 120)
+}
+
+test "the search agrees with trying every slide, on curves that keep crossing" (
+  seed: u32,
+  lag: u8,
+) {
+  var rng = random.new(seed)
+  lower = stoked_section(edit rng, 0, 500)
+  upper = stoked_section(edit rng, lag, 500)
+  expect delay_between(lower, upper) == plain_delay(lower, upper, 120)
 }

@@ -1,13 +1,17 @@
 // The heating part of a curve, and how well two of them fit when one is slid through time.
 import ./curve { Curve, Tenths }
 
+// These ranges follow from those of Minute and Tenths, and spare JavaScript its BigInts.
+type Span = Int where 0 <= it <= 10_000_000_001
+type Total = Int where -1000 * 10_000_000_001 <= it <= 35_000 * 10_000_000_001
+
 // The temperature at every minute from a section's first reading to its peak, with none for ash.
 // Cooling is left out, because a sealed kiln cools everywhere at once, which would hide the delay.
-// The other two lists let `compare_roughly` take many minutes at once.
+// The other two lists let `compare` take many minutes at once.
 pub type Heating {
   start: Int,
   temperatures: List<Tenths?>,
-  totals: List<Int>,
+  totals: List<Total>,
   run_lengths: List<Int>,
 }
   claim are_totals(@totals, @temperatures)
@@ -37,15 +41,15 @@ fn heating_from(start: Int, take temperatures: List<Tenths?>) -> Heating {
 }
 
 // Each total adds up the temperatures before its position.
-spec fn are_totals(totals: [Int], temperatures: [Tenths?]) -> Bool {
+spec fn are_totals(totals: [Total], temperatures: [Tenths?]) -> Bool {
   totals.size == temperatures.size + 1
     and (every i, tenths in temperatures { totals[i + 1] == totals[i] + (tenths else 0) })
 }
 
-fn totals_of(temperatures: [Tenths?]) -> List<Int> {
+fn totals_of(temperatures: [Tenths?]) -> List<Total> {
   claim are_totals(result, temperatures)
 
-  var totals: List<Int> = [0]
+  var totals: List<Total> = [0]
   for i, tenths in temperatures { totals.push(totals[i] + (tenths else 0)) }
 
   totals
@@ -104,8 +108,6 @@ pub fn Heating.climb(self) -> Int {
 // `shared` counts the minutes that were compared, and `mismatch` adds up their differences.
 pub data Fit { shift: Int, shared: Int, mismatch: Int }
 
-pub fn Fit.average_mismatch(self) -> F64 { F64(@mismatch) / F64(@shared) }
-
 pub spec fn shared_minutes(lower: Heating, upper: Heating, shift: Int) -> Int {
   shared_before(lower, upper, shift, lower.start + lower.temperatures.size)
 }
@@ -129,49 +131,71 @@ spec fn mismatch_before(lower: Heating, upper: Heating, shift: Int, end: Int) ->
   })
 }
 
-// Compares the lower section with the upper one as it was `shift` minutes later.
-pub fn compare(lower: Heating, upper: Heating, shift: Int) -> Fit {
+// Compares the lower section with the upper one as it was `shift` minutes later. A longer stride is
+// quicker, and gives a floor under the mismatch, since differences within one stride may cancel.
+pub fn compare(lower: Heating, upper: Heating, shift: Int, stride: Int = 1) -> Fit {
+  require stride >= 1
+
   // A minute that's ash on either side adds nothing to either total.
   claim result.shift == shift
   claim result.shared == shared_minutes(lower, upper, shift)
-  claim result.mismatch == total_mismatch(lower, upper, shift)
-
-  var shared = 0, mismatch = 0
-  for minute in lower.start..lower.start + lower.temperatures.size {
-    if lower.at(minute) is some(below) and upper.at(minute + shift) is some(above) {
-      shared += 1
-      mismatch += (below - above).abs()
-    }
-  }
-
-  Fit { shift, shared, mismatch }
-}
-
-// A quick floor under `compare`. It takes up to `stride` minutes at once, and within those, being
-// hotter at one minute cancels being colder at another.
-pub fn compare_roughly(lower: Heating, upper: Heating, shift: Int, stride: Int) -> Fit {
-  require stride >= 1
-  claim result.shift == shift
-  claim result.shared == shared_minutes(lower, upper, shift)
   claim result.mismatch <= total_mismatch(lower, upper, shift)
+  claim if stride == 1 { result.mismatch == total_mismatch(lower, upper, shift) }
 
+  end = lower.start + lower.temperatures.size
   var shared = 0, mismatch = 0, minute = lower.start
-  while minute < lower.start + lower.temperatures.size {
-    invariant lower.start <= minute <= lower.start + lower.temperatures.size
+  while minute < end {
+    invariant lower.start <= minute <= end
     invariant shared == shared_before(lower, upper, shift, minute)
     invariant mismatch <= mismatch_before(lower, upper, shift, minute)
+    invariant if stride == 1 { mismatch == mismatch_before(lower, upper, shift, minute) }
 
-    length = min(lower.run_from(minute, stride), upper.run_from(minute + shift, stride))
+    length = min(lower.run_from(minute, end - minute), upper.run_from(minute + shift, end - minute))
     proof adds_a_run(lower, upper, shift, minute, length)
     if lower.at(minute) is not none and upper.at(minute + shift) is not none {
       shared += length
-      mismatch += (lower.total(minute, length) - upper.total(minute + shift, length)).abs()
+      mismatch += mismatch_in_run(lower, upper, shift, minute, length, stride)
     }
 
     minute += length
   }
 
   Fit { shift, shared, mismatch }
+}
+
+// Nearly all of a search's time is spent here.
+fn mismatch_in_run(
+  lower: Heating,
+  upper: Heating,
+  shift: Int,
+  from: Int,
+  length: Span,
+  stride: Span,
+) -> Int {
+  proved require stride >= 1 and length >= 1
+  proved require lower.is_unbroken(from, length) and upper.is_unbroken(from + shift, length)
+  proved require lower.at_any(from) is not none and upper.at_any(from + shift) is not none
+  spec before = mismatch_before(lower, upper, shift, from)
+  spec exact = mismatch_before(lower, upper, shift, from + length) - before
+  claim result <= exact and (stride > 1 or result == exact)
+
+  below = lower.totals[from - lower.start..][..length + 1]
+  above = upper.totals[from + shift - upper.start..][..length + 1]
+  var mismatch: Total = 0, lead = below[0] - above[0], done: Span = 0
+  while done + stride < length {
+    spec so_far = mismatch_before(lower, upper, shift, from + done) - before
+
+    invariant mismatch <= so_far and (stride > 1 or mismatch == so_far)
+    invariant done < length and lead == below[done] - above[done]
+
+    proof adds_a_run(lower, upper, shift, from + done, stride)
+    done += stride
+    mismatch += (below[done] - above[done] - lead).abs()
+    lead = below[done] - above[done]
+  }
+
+  proof adds_a_run(lower, upper, shift, from + done, length - done)
+  mismatch + (below[length] - above[length] - lead).abs()
 }
 
 // How many minutes from this one, up to `most`, are all ash or all readable.
@@ -188,10 +212,6 @@ spec fn Heating.is_unbroken(self, from: Int, length: Int) -> Bool {
   every minute in from..from + length { (@at_any(minute) is none) == (@at_any(from) is none) }
 }
 
-fn Heating.total(self, from: Int, length: Int) -> Int {
-  @totals[from - @start + length] - @totals[from - @start]
-}
-
 proof fn adds_a_run(lower: Heating, upper: Heating, shift: Int, from: Int, length: Int) {
   require lower.start <= from and length >= 0
   require lower.is_unbroken(from, length) and upper.is_unbroken(from + shift, length)
@@ -204,7 +224,9 @@ proof fn adds_a_run(lower: Heating, upper: Heating, shift: Int, from: Int, lengt
     (i, j) = (from - lower.start, from + shift - upper.start)
     below = lower.totals[i + length] - lower.totals[i]
     above = upper.totals[j + length] - upper.totals[j]
-    shared == length and -mismatch <= below - above <= mismatch
+    shared == length
+      and -mismatch <= below - above <= mismatch
+      and (length > 1 or mismatch == max(below - above, above - below))
   } else {
     shared == 0 and mismatch == 0
   }
