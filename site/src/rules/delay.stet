@@ -1,6 +1,8 @@
 // Estimates how much later a section heated than the one below it, or declines to.
 import ./heating { Fit, Heating, compare, shared_minutes, total_mismatch }
 
+part proofs/delay
+
 // Two sections have to share this many readable minutes, both as logged and after sliding.
 pub const least_shared = 3 * 60
 
@@ -24,7 +26,54 @@ pub fn Delay.minutes(self) -> Int? {
   if self is :found(minutes, _) { minutes } else { none }
 }
 
+// The whole rule. It has its own numbers, so that a slip in a constant above doesn't change it.
+pub spec fn is_delay(lower: Heating, upper: Heating, shift: Int) -> Bool {
+  shared_minutes(lower, upper, 0) >= 180
+    and lower.climb() >= 500
+    and upper.climb() >= 500
+    and is_best(lower, upper, shift)
+    and is_clearly_better(lower, upper, shift, shift - 15)
+    and is_clearly_better(lower, upper, shift, shift + 15)
+}
+
+spec fn is_best(lower: Heating, upper: Heating, shift: Int) -> Bool {
+  is_allowed(lower, upper, shift)
+    and (every other in -1455..=1455 {
+      if is_allowed(lower, upper, other) { not is_preferred(lower, upper, other, shift) }
+    })
+}
+
+spec fn is_allowed(lower: Heating, upper: Heating, shift: Int) -> Bool {
+  -1455 <= shift <= 1455 and shared_minutes(lower, upper, shift) >= 180
+}
+
+spec fn is_preferred(lower: Heating, upper: Heating, shift: Int, other: Int) -> Bool {
+  wins_a_tie = shift.abs() < other.abs() or (shift > 0 and shift == -other)
+  fits_better(lower, upper, shift, other)
+    or (wins_a_tie and not fits_better(lower, upper, other, shift))
+}
+
+spec fn is_clearly_better(lower: Heating, upper: Heating, shift: Int, other: Int) -> Bool {
+  shared_minutes(lower, upper, other) >= 180 and fits_better(lower, upper, shift, other)
+}
+
+// Whether `shift` leaves a smaller average difference than `other` does.
+spec fn fits_better(lower: Heating, upper: Heating, shift: Int, other: Int) -> Bool {
+  total_mismatch(lower, upper, shift) * shared_minutes(lower, upper, other)
+    < total_mismatch(lower, upper, other) * shared_minutes(lower, upper, shift)
+}
+
 pub fn estimate(lower: Heating, upper: Heating) -> Delay {
+  // A delay is given whenever the rule has one, and it's that one.
+  claim if result.minutes() is some(minutes) { is_delay(lower, upper, minutes) }
+  claim every shift: Int {
+    if is_delay(lower, upper, shift) { result.minutes() == shift }
+  }
+
+  claim if result is :too_little_shared(shared) | :no_clear_fit(shared) {
+    shared == shared_minutes(lower, upper, 0)
+  }
+
   claim (result is :too_little_shared(_)) == (shared_minutes(lower, upper, 0) < 180)
 
   // A delay never rests on a sliver of overlap that sliding has left.
@@ -44,27 +93,56 @@ pub fn estimate(lower: Heating, upper: Heating) -> Delay {
 // Tries every shift at ever shorter strides, and gives one up as soon as it has no chance. The
 // likeliest go first, so that few of the rest get as far as being compared minute by minute.
 fn best_fit(lower: Heating, upper: Heating, as_logged: Fit) -> Fit {
-  shifts = List.filled_by(2 * widest_shift + 1, i => i - widest_shift)
-  candidates = shifts
-    .map(shift => compare(lower, upper, shift, stride: 240))
+  proved require is_measured(lower, upper, as_logged)
+  claim is_measured(lower, upper, result) and is_best(lower, upper, result.shift)
+
+  fits =
+    List.filled_by(2 * widest_shift + 1, i => compare(lower, upper, i - widest_shift, stride: 240))
+  candidates = fits
     .filter(rough => rough.shared >= least_shared)
     .sorted_by(rough => rough.mismatch / rough.shared)
 
+  prove every rough in candidates { is_floor(lower, upper, rough) }
+  prove every shift in -1455..=1455 {
+    if is_allowed(lower, upper, shift) {
+      any rough in candidates { rough.shift == shift }
+    }
+  } by {
+    prove fits[shift + 1455].shift == shift
+    prove candidates.has(fits[shift + 1455])
+  }
+
   var best = as_logged
-  for rough in candidates {
-    if beats(rough, best) { best = challenge(lower, upper, best, rough.shift) }
+  for i, rough in candidates {
+    invariant is_measured(lower, upper, best)
+    invariant every tried in candidates[..i] {
+      not is_preferred(lower, upper, tried.shift, best.shift)
+    }
+
+    spec holder = best.shift
+    best = better_of(lower, upper, best, rough)
+    prove every tried in candidates[..i] {
+      not is_preferred(lower, upper, tried.shift, best.shift)
+    } by {
+      preference_carries(lower, upper, best.shift, holder, tried.shift)
+    }
   }
 
   best
 }
 
-// The better of `best` and the fit at this shift.
-fn challenge(lower: Heating, upper: Heating, best: Fit, shift: Int) -> Fit {
+fn better_of(lower: Heating, upper: Heating, best: Fit, rough: Fit) -> Fit {
+  proved require is_measured(lower, upper, best) and is_floor(lower, upper, rough)
+  claim is_measured(lower, upper, result)
+  claim not is_preferred(lower, upper, best.shift, result.shift)
+  claim not is_preferred(lower, upper, rough.shift, result.shift)
+
+  if not beats(rough, best) { return best }
   for stride in [48, 12, 4] {
-    if not beats(compare(lower, upper, shift, stride), best) { return best }
+    if not beats(compare(lower, upper, rough.shift, stride), best) { return best }
   }
 
-  fit = compare(lower, upper, shift)
+  fit = compare(lower, upper, rough.shift)
   if beats(fit, best) { fit } else { best }
 }
 
@@ -78,6 +156,11 @@ fn beats(fit: Fit, other: Fit) -> Bool {
 // A fit is only believed if sliding on, either way, makes it worse. Flat curves fit anywhere, and
 // a fit that was still improving when the shared time ran out marks the log's end and not a delay.
 fn is_clear(lower: Heating, upper: Heating, best: Fit) -> Bool {
+  proved require is_measured(lower, upper, best)
+  claim result
+    == (is_clearly_better(lower, upper, best.shift, best.shift - 15)
+      and is_clearly_better(lower, upper, best.shift, best.shift + 15))
+
   [best.shift - nudge, best.shift + nudge].all(shift => {
     nearby = compare(lower, upper, shift)
     nearby.shared >= least_shared and nearby.mismatch * best.shared > best.mismatch * nearby.shared

@@ -109,6 +109,7 @@ pub fn Heating.climb(self) -> Int {
 pub data Fit { shift: Int, shared: Int, mismatch: Int }
 
 pub spec fn shared_minutes(lower: Heating, upper: Heating, shift: Int) -> Int {
+  opaque
   shared_before(lower, upper, shift, lower.start + lower.temperatures.size)
 }
 
@@ -119,6 +120,7 @@ spec fn shared_before(lower: Heating, upper: Heating, shift: Int, end: Int) -> I
 }
 
 pub spec fn total_mismatch(lower: Heating, upper: Heating, shift: Int) -> Int {
+  opaque
   mismatch_before(lower, upper, shift, lower.start + lower.temperatures.size)
 }
 
