@@ -1,0 +1,153 @@
+// A section beside its neighbor at the same stage, and where it idled while the neighbor went on.
+import ./curve { Curve, Minute, Tenths }
+import ./firing { Scale }
+
+// A section is idling if it gains no more than this many degrees Celsius in this many minutes.
+const idle_gain = 20
+pub const window = 120
+
+// The temperatures of both sections at one stage, in whole tenths of the log's own scale, so that
+// no rounding decides a case that's exactly on a limit.
+data Pair { own: Tenths, neighbor: Tenths }
+
+// There's a pair for each minute on the section's own clock, or none if either side was ash.
+pub type Pairing { pub readonly scale: Scale, start: Minute, pairs: List<Pair?> }
+
+// `lag` is how much later this section heated than its neighbor.
+pub fn Pairing.new(
+  own: Curve,
+  neighbor: Curve,
+  lag: Int,
+  longest_gap: Int,
+  scale: Scale,
+) -> Pairing {
+  claim result.scale == scale
+  claim every minute: Int {
+    if result.at_any(minute) is some(pair) {
+      own.heat_at(minute, longest_gap).tenths() == pair.own
+        and neighbor.heat_at(minute - lag, longest_gap).tenths() == pair.neighbor
+    } else {
+      not (own.is_readable(minute, longest_gap) and neighbor.is_readable(minute - lag, longest_gap))
+    }
+  }
+
+  last = own.readings.last() else return Pairing { scale, start: 0, pairs: [] }
+  start = own.readings[0].minute
+  pairs: List<Pair?> = List.filled_by(last.minute - start + 1, i => Pair {
+    own: try own.heat_at(start + i, longest_gap).tenths(),
+    neighbor: try neighbor.heat_at(start + i - lag, longest_gap).tenths(),
+  })
+
+  Pairing { scale, start, pairs }
+}
+
+spec fn Pairing.at_any(self, minute: Int) -> Pair? { try @pairs.get(minute - @start) }
+
+// Whether the section idled for the two hours from this minute: there was no ash, it gained at most
+// 20 °C or 36 °F, and its neighbor climbed, by over twice as much.
+pub spec fn Pairing.idles_from(self, minute: Int) -> Bool {
+  (some(before), some(after)) = (@at_any(minute), @at_any(minute + 120)) else return false
+  @has_no_ash(minute, minute + 120)
+    and after.own - before.own <= (if @scale == :celsius { 200 } else { 360 })
+    and after.neighbor - before.neighbor > max(2 * (after.own - before.own), 0)
+}
+
+// Whether this lasted two hours or more, and the section idled in every two hours of it.
+pub spec fn Pairing.idles(self, from: Int, to: Int) -> Bool {
+  to - from >= 120
+    and @has_no_ash(from, to)
+    and (every minute in from..=to - 120 { @idles_from(minute) })
+}
+
+spec fn Pairing.has_no_ash(self, from: Int, to: Int) -> Bool {
+  every minute in from..=to { @at_any(minute) is not none }
+}
+
+// How many more tenths the neighbor gained. A section that fell is taken to have gained nothing.
+pub spec fn Pairing.cost(self, from: Int, to: Int) -> Int {
+  (some(before), some(after)) = (@at_any(from), @at_any(to)) else return 0
+  after.neighbor - before.neighbor - max(after.own - before.own, 0)
+}
+
+// A run is idling that can't be made longer at either end.
+pub spec fn Pairing.is_run(self, from: Int, to: Int) -> Bool {
+  @idles(from, to) and not @idles_from(from - 1) and not @idles_from(to - 119)
+}
+
+pub fn Pairing.idle_runs(self) -> List<(Int, Int)> {
+  claim every (from, to) in result { @is_run(from, to) }
+  claim every minute: Int {
+    if @idles_from(minute) {
+      any (from, to) in result { from <= minute <= to - 120 }
+    }
+  }
+
+  var runs = List<(Int, Int)>(), since: Int = @start
+
+  // The minute after the last is ash, which ends any run that's still going.
+  for minute in @start..@start + @pairs.size + 1 {
+    invariant since <= minute and @has_no_ash(since, minute - 1) and not @idles_from(since - 1)
+    invariant every earlier in since..minute - 120 { @idles_from(earlier) }
+    invariant every (from, to) in runs { @is_run(from, to) }
+    invariant every earlier in @start..since {
+      if @idles_from(earlier) {
+        any (from, to) in runs { from <= earlier <= to - 120 }
+      }
+    }
+
+    is_ash = @at(minute) is none
+    if is_ash or (minute - since >= window and not @is_idling(minute - window, minute)) {
+      if minute - since > window { runs.push((since, minute - 1)) }
+      since = if is_ash { minute + 1 } else { minute + 1 - window }
+    }
+  }
+
+  runs
+}
+
+// Whether idling that began at `from` had cost the most at `to`, and not as much before.
+pub spec fn Pairing.is_costliest_end(self, from: Int, to: Int) -> Bool {
+  @idles(from, to)
+    and (every other: Int {
+      if @idles(from, other) {
+        @cost(from, other) < @cost(from, to)
+          or (@cost(from, other) == @cost(from, to) and to <= other)
+      }
+    })
+}
+
+pub fn Pairing.costliest_end(self, from: Int, run_end: Int) -> Int {
+  proved require @is_run(from, run_end)
+  claim @is_costliest_end(from, result)
+
+  var costliest = from + window
+  for to in from + window..run_end + 1 {
+    invariant from + 120 <= costliest <= min(to, run_end)
+    invariant every other in from + 120..to { @cost(from, other) <= @cost(from, costliest) }
+    invariant every other in from + 120..costliest { @cost(from, other) < @cost(from, costliest) }
+
+    if @loss(from, to) > @loss(from, costliest) { costliest = to }
+  }
+
+  costliest
+}
+
+pub fn Pairing.loss(self, from: Int, to: Int) -> Int {
+  claim result == @cost(from, to)
+
+  (own, neighbor) = @gains(from, to)
+  neighbor - own
+}
+
+// A hold that both sections went through was planned, so it doesn't count.
+fn Pairing.is_idling(self, from: Int, to: Int) -> Bool {
+  (own, neighbor) = @gains(from, to)
+  own <= @scale.tenths_in(idle_gain) and neighbor > 2 * own
+}
+
+fn Pairing.gains(self, from: Int, to: Int) -> (Int, Int) {
+  (some(before), some(after)) = (@at(from), @at(to)) else panic("ash is never measured")
+  (max(after.own - before.own, 0), after.neighbor - before.neighbor)
+}
+
+fn Pairing.at(self, minute: Int) -> Pair? { try @pairs.get(minute - @start) }
