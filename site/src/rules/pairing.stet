@@ -2,6 +2,8 @@
 import ./curve { Curve, Minute, Tenths }
 import ./firing { Scale }
 
+part proofs/pairing
+
 // A section is idling if it gains no more than this many degrees Celsius in this many minutes.
 const idle_gain = 20
 pub const window = 120
@@ -116,6 +118,14 @@ pub spec fn Pairing.is_costliest_end(self, from: Int, to: Int) -> Bool {
     })
 }
 
+// A whole stretch runs from where the idling began to where it had cost the most, or to `until` if
+// that's sooner.
+pub spec fn Pairing.is_whole(self, from: Int, to: Int, until: Int) -> Bool {
+  @idles(from, to)
+    and not @idles_from(from - 1)
+    and (any uncut: Int { @is_costliest_end(from, uncut) and to == min(uncut, until) })
+}
+
 pub fn Pairing.costliest_end(self, from: Int, run_end: Int) -> Int {
   proved require @is_run(from, run_end)
   claim @is_costliest_end(from, result)
@@ -130,6 +140,36 @@ pub fn Pairing.costliest_end(self, from: Int, run_end: Int) -> Int {
   }
 
   costliest
+}
+
+// The costliest stretch of two hours or more within some idling. Two more hours of idling always
+// add to the cost, so it begins in the first two hours and ends in the last two.
+pub fn Pairing.costliest_part(self, first: Int, last: Int) -> (Int, Int) {
+  proved require @idles(first, last)
+  claim first <= result.0 and result.0 + 120 <= result.1 <= last
+  claim every from in first..=last {
+    every to in from + 120..=last { @cost(from, to) <= @cost(result.0, result.1) }
+  }
+
+  var part = (first, first + window)
+  for from in first..first + window {
+    invariant first <= part.0 and part.0 + 120 <= part.1 <= last
+    invariant every tried in first..from {
+      @costs_at_most(tried, last - 119, last + 1, @cost(part.0, part.1))
+    }
+
+    spec cost_so_far = @cost(part.0, part.1)
+    for to in max(from + window, last - window + 1)..last + 1 {
+      invariant first <= part.0 and part.0 + 120 <= part.1 <= last
+      invariant cost_so_far <= @cost(part.0, part.1)
+      invariant @costs_at_most(from, last - 119, to, @cost(part.0, part.1))
+
+      if @loss(from, to) > @loss(part.0, part.1) { part = (from, to) }
+    }
+  }
+
+  proof no_part_costs_more(self, first, last, @cost(part.0, part.1))
+  part
 }
 
 pub fn Pairing.loss(self, from: Int, to: Int) -> Int {

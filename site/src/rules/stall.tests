@@ -1,3 +1,6 @@
+import random
+
+import ./firings { plain_temperatures, uneven_section }
 import ./helpers { curve_of, ramp }
 
 // Climbs for five hours from `start`, holds at 320 degrees for `hold` minutes, and climbs on.
@@ -99,3 +102,59 @@ test "a sag isn't cooling if the section comes back to within 20 degrees of its 
 }
 
 expect stall_of([], ramp(0, 900)) is none
+
+test "a quick climb up to a plateau doesn't hide what the plateau cost" {
+  own = after_climb([320, 320, 320, 320, 320, 500])
+  expect stall_of(own, steady(0, 100, 34, hours: 12)) == Stall { from: 1300, to: 1450 }
+  expect stall_of(own, steady(0, 100, 32, hours: 12)) is none
+}
+
+test "idling that runs on into the cooling doesn't hide a stall that was over by then" {
+  own = after_climb([320, 320, 320, 320, 320, 320, 250, 200])
+  neighbor = ramp(0, 300) + [(360, 330), (450, 410), (480, 395), (540, 600)]
+  expect stall_of(own, neighbor) == Stall { from: 1280, to: 1450 }
+}
+
+test "of two stalls the costlier is given, and of equals the first" {
+  (short, long) = (List.filled(4, 320), List.filled(6, 400))
+  expect stall_of(after_climb(short + long + [500]), ramp(0, 900))?.to == 1600
+  expect stall_of(after_climb(short + long[1..] + [500]), ramp(0, 900))?.to == 1420
+}
+
+// Every stretch that's a stall as README.md defines one, found by trying them all.
+fn plain_stalls(points: [(Int, Int)], neighbor_points: [(Int, Int)], scale: Scale) -> List<Stall> {
+  (own, neighbor) = (plain_temperatures(points, 120), plain_temperatures(neighbor_points, 120))
+  (twenty, eighty) = if scale == :celsius { (200, 800) } else { (360, 1440) }
+  (cooling_after, _) = points.last_where(
+    point => points.all(other => (other.1 - point.1) * 10 <= twenty)
+  ) else return []
+  var stalls = List<Stall>()
+  for from, _ in own {
+    for to in from..=cooling_after {
+      if not own.has(to) or not neighbor.has(to - 1000) { break }
+      if to - from < 120 { continue }
+      gained = max(own[to] - own[to - 120], 0)
+      if gained > twenty or neighbor[to - 1000] - neighbor[to - 1120] <= 2 * gained { break }
+      if neighbor[to - 1000] - neighbor[from - 1000] - max(own[to] - own[from], 0) > eighty {
+        stalls.push(Stall { from, to })
+      }
+    }
+  }
+
+  stalls
+}
+
+test "a stall is given just when trying every stretch finds one, and it's one of those" (
+  seed: u32,
+  scale: Scale,
+) {
+  var rng = random.new(seed)
+  own = uneven_section(edit rng, 1000, 900)
+  neighbor = uneven_section(edit rng, 0, 900)
+  stalls = plain_stalls(own, neighbor, scale)
+  expect if stall_of(own, neighbor, scale) is some(found) {
+    stalls.has(found)
+  } else {
+    stalls.is_empty()
+  }
+}
