@@ -167,3 +167,48 @@ fn worst_of(paired: Pairing, stretches: [Stall]) -> Stall? {
   worst = try stretches.max_by(stretch => paired.loss(stretch.from, stretch.to))
   if paired.loss(worst.from, worst.to) > paired.scale.tenths_in(least_loss) { worst } else { none }
 }
+
+// A section that gained over 20 °C, or 36 °F, in every two readable hours until it began to cool is
+// never blamed, whatever its neighbor did.
+pub proof fn steady_climbs_never_stall(
+  own: Curve,
+  neighbor: Curve,
+  lag: Int,
+  longest_gap: Int,
+  scale: Scale,
+) {
+  require every minute: Minute {
+    match (
+      own.heat_at(minute, longest_gap).tenths(),
+      own.heat_at(minute + 120, longest_gap).tenths(),
+    ) {
+      (some(before), some(after)) => is_cooling(own, minute + 120, scale)
+        or after - before > (if scale == :celsius { 200 } else { 360 })
+      else => true
+    }
+  }
+
+  claim if find(own, neighbor, lag, longest_gap, scale) returns shown { shown is none }
+}
+
+// Nor is one that kept pace with its neighbor, however much cooler it ran.
+pub proof fn keeping_pace_never_stalls(
+  own: Curve,
+  neighbor: Curve,
+  lag: Minute,
+  longest_gap: Int,
+  scale: Scale,
+  cooler_by: Int,
+) {
+  require every minute: Minute {
+    match (
+      own.heat_at(minute, longest_gap).tenths(),
+      neighbor.heat_at(minute - lag, longest_gap).tenths(),
+    ) {
+      (some(here), some(there)) => here == there - cooler_by
+      else => true
+    }
+  }
+
+  claim if find(own, neighbor, lag, longest_gap, scale) returns shown { shown is none }
+}

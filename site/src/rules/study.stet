@@ -1,9 +1,10 @@
 // A firing with all that's been worked out from it, which is what the page shows.
 import ./curve { Curve, Heat }
-import ./delay { Delay }
+import ./delay { Delay, is_delay }
 import ./firing { Firing }
 import ./heating { Heating, shared_minutes }
-import ./stall { Stall, is_cooling }
+import ./pairing { Pairing }
+import ./stall { Stall, is_cooling, is_worst }
 
 // `delays[i]` is how far section i + 1 ran behind section i. There's a stall, or none, for each
 // section.
@@ -37,6 +38,33 @@ pub fn Study.new(firing: Firing, longest_gap: Int) -> Study {
     }
   }
 
+  // Each section is given just the delay that the rule has for it and the one below.
+  claim every i, given in result.delays {
+    lower = Heating(firing.sections[i].curve, longest_gap)
+    upper = Heating(firing.sections[i + 1].curve, longest_gap)
+    every shift: Int { (given.minutes() == shift) == is_delay(lower, upper, shift) }
+  }
+
+  // Each is given its worst stall against the one below, or else against the one above.
+  claim every i, section in firing.sections {
+    (own, shown) = (section.curve, result.stalls[i])
+    if result.delays.get(i - 1) is some(:found(behind, _)) {
+      is_worst(
+        Pairing(own, firing.sections[i - 1].curve, behind, longest_gap, firing.scale),
+        own,
+        shown,
+      )
+    } else if result.delays.get(i) is some(:found(ahead, _)) {
+      is_worst(
+        Pairing(own, firing.sections[i + 1].curve, -ahead, longest_gap, firing.scale),
+        own,
+        shown,
+      )
+    } else {
+      shown is none
+    }
+  }
+
   heatings = firing.sections.map(section => Heating(section.curve, longest_gap))
   delays = List.filled_by(heatings.size - 1, i => delay.estimate(heatings[i], heatings[i + 1]))
   stalls = List.filled_by(heatings.size, i => {
@@ -55,7 +83,13 @@ fn yardstick(delays: [Delay], section: Int) -> (Int, Int)? {
   (section + 1, -(try (try delays.get(section)).minutes()))
 }
 
-pub fn Study.can_judge(self, section: Int) -> Bool { yardstick(@delays, section) is not none }
+pub fn Study.can_judge(self, section: Int) -> Bool {
+  claim result
+    == (@delays.get(section - 1) is some(:found(_, _))
+      or @delays.get(section) is some(:found(_, _)))
+
+  yardstick(@delays, section) is not none
+}
 
 pub fn Study.curve(self, section: Int) -> read Curve { @firing.sections[section].curve }
 

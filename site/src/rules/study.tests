@@ -28,6 +28,14 @@ test "the lowest section is judged against the one above it" {
   expect study_of([stuck, ramp(100, 900)]).stalls == [Stall { from: 640, to: 900 }, none]
 }
 
+test "a section with a delay on both sides is judged against the one below" {
+  stuck = ramp(0, 900).map(((minute, degrees)) => (minute, min(degrees, 680)))
+  stuck_later = stuck.map(((minute, degrees)) => (minute + 50, degrees))
+  study = study_of([stuck, stuck_later, ramp(150, 900)])
+  expect study.delays.map(delay => delay.minutes()) == [50, 100]
+  expect study.stalls == [none, none, none]
+}
+
 type HoursBehind = Int where 1 <= it <= 5
 type DegreesAnHour = Int where 25 <= it <= 150
 
