@@ -1,8 +1,9 @@
 // Reads a pasted log. It's taken whole or not at all, so that no reading is dropped unnoticed.
 import csv
 
+import ./temperature { read_reading }
 import ./clock
-import ./curve { Curve, Minute, Reading, Tenths }
+import ./curve { Curve, Minute }
 import ./firing { Firing, Note, Scale, Section }
 
 // These limits keep the dragon legible and the page quick.
@@ -135,24 +136,6 @@ fn Draft.add_note(edit self, row: Row, minute: Minute, cells: [Text]) fails Prob
   }
 
   @notes.push(Note { minute, text: cells.join(", ") })
-}
-
-fn read_reading(cell: Str, minute: Minute, scale: Scale) -> Reading? {
-  claim if result is some(reading) { reading.minute == minute }
-
-  letter = if scale == :celsius { "C" } else { "F" }
-  unlettered = (cell.strip_suffix(letter) else cell).trim()
-  written = (unlettered.strip_suffix("°") else unlettered).trim()
-  Reading { minute, tenths: try read_tenths(written), written }
-}
-
-fn read_tenths(written: Str) -> Tenths? {
-  if not written.bytes.all(byte => byte is '0'..='9' | '-' | '.' | ',') { return none }
-
-  // A comma marks the thousands in 1,250, and the decimals in 812,5.
-  marks_thousands = written.cut(',').1?.cut('.').0.size == 3
-  degrees = try written.replace(",", if marks_thousands { "" } else { "." }).to_float()
-  Tenths.of(try (degrees * 10.0).round().to_int())
 }
 
 fn Draft.finish(self, header: Row, title: Str) -> Firing fails Problem {
