@@ -2,6 +2,8 @@
 import time
 
 import ./curve { Minute }
+import ./numerals
+import ./written_times { clock_face, day_written, minute_meant, time_of_day_written }
 
 pub const minutes_a_day = 24 * 60
 
@@ -17,7 +19,12 @@ pub table TimeError | message: Str {
 }
 
 // Reads a log's times in order, since a time with no day takes its day from the line above.
-pub type Reader { pub readonly style: Style?, previous: Minute?, counts_hours: Bool }
+pub type Reader {
+  pub readonly style: Style?,
+  pub readonly previous: Minute?,
+  pub readonly counts_hours: Bool,
+}
+  claim (@style is none) == (@previous is none)
 
 // With `counts_hours`, a plain number is hours and not minutes.
 pub fn Reader.new(counts_hours: Bool = false) -> Reader {
@@ -25,6 +32,15 @@ pub fn Reader.new(counts_hours: Bool = false) -> Reader {
 }
 
 pub fn Reader.read(edit self, text: Str) -> Minute fails TimeError {
+  spec meant = minute_meant(text, old @previous, old @counts_hours)
+  claim @counts_hours == old @counts_hours
+  claim if succeeds { meant == result and @previous == result } else { identical(self, old self) }
+
+  // A time that makes sense is refused only if the lines above count time in another way.
+  claim if meant is some(minute) and minute.abs() <= 5_000_000_000 {
+    succeeds or fails :mixed_styles
+  }
+
   (style, count) = @interpret(text.trim().lower_ascii())
   minute = Minute.of(count) else fail TimeError.unreadable
   if (@style else style) != style { fail TimeError.mixed_styles }
@@ -34,7 +50,7 @@ pub fn Reader.read(edit self, text: Str) -> Minute fails TimeError {
 }
 
 fn Reader.interpret(self, text: Str) -> (Style, Int) fails TimeError {
-  if read_elapsed(text, if @counts_hours { 60.0 } else { 1.0 }) is some(elapsed) {
+  if read_elapsed(text, if @counts_hours { 60 } else { 1 }) is some(elapsed) {
     return (if @counts_hours { :hours } else { :minutes }, elapsed)
   }
 
@@ -56,6 +72,9 @@ fn Reader.follow_on(self, time_of_day: Int) -> (Style, Int) fails TimeError {
 
 // Reads the day that begins a time, and returns the text that follows it.
 fn Reader.read_day(self, text: Str) -> (Style, Int, Text)? {
+  spec written = day_written(text, @previous)
+  claim if result is some((_, day, rest)) { written == (day, rest.bytes) } else { written is none }
+
   if time.Date.parse(text.first_bytes(10)) is some(date) {
     rest = try text.slice(10, text.size)
     return (:date, date.day_number(), rest.strip_prefix("t") else rest)
@@ -76,15 +95,16 @@ fn Reader.nearest_day(self, weekday: Int) -> Int {
   today + (weekday - today + 3).floor_mod(7) - 3
 }
 
-fn read_elapsed(text: Str, minutes_each: F64) -> Int? {
+fn read_elapsed(text: Str, minutes_each: numerals.Units) -> Int? {
   // A number such as 0630 is surely a time of day that lacks its colon.
   if text.size > 1 and text[0] == '0' and text[1].is_digit() { return none }
-  if not text.bytes.all(byte => byte.is_digit() or byte == '.') { return none }
-  ((try text.to_float()) * minutes_each).round().to_int()
+  numerals.read(text, minutes_each)
 }
 
 // Reads "18:30", "6:30 pm", "6pm" or a data logger's "18:30:15" as minutes after midnight.
 fn read_time_of_day(text: Str) -> Int? {
+  claim result == time_of_day_written(text)
+
   for half, suffix in ["am", "pm"] {
     digits = (text.strip_suffix(suffix) else continue).trim()
     minutes = try read_digits(if digits.has(':') { digits } else { "{digits}:00" })
@@ -95,6 +115,8 @@ fn read_time_of_day(text: Str) -> Int? {
 }
 
 fn read_digits(text: Str) -> Int? {
+  claim result == clock_face(text)
+
   parts = text.split(':').list()
   if not (2 <= parts.size <= 3) or parts[1..].any(part => part.size != 2) { return none }
   (hour, minute) = (try parts[0].parse_digits(10), try parts[1].parse_digits(10))

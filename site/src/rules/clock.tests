@@ -25,6 +25,13 @@ expect rewritten(["0.5", "2", "26.25"], counts_hours: true) == ["30 min", "2 h",
 expect minutes_between("Sun 23:00", "Mon 01:00") == 120
 expect minutes_between("Mon 01:00", "Sun 23:00") == -120
 expect minutes_between("1969-12-31 23:00", "01:00") == 120
+expect minutes_between("Mon 01:00", "Thu 01:00") == 3 * 1440
+expect minutes_between("Mon 01:00", "Fri 01:00") == -3 * 1440
+
+test "a time with no day may be 12 hours on, but not a minute more" {
+  expect minutes_between("18:00", "6:00") == 720
+  expect minutes_between("18:00", "6:01") fails TimeError.needs_day
+}
 
 test "a time whose day would be a guess is refused" {
   expect rewritten(["14:35", "14:30"]) fails TimeError.needs_day
