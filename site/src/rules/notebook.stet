@@ -1,10 +1,13 @@
 // Reads a pasted log. It's taken whole or not at all, so that no reading is dropped unnoticed.
 import csv
 
-import ./temperature { read_reading }
 import ./clock
-import ./curve { Curve, Minute }
+import ./curve { Curve, Minute, Reading }
 import ./firing { Firing, Note, Scale, Section }
+import ./temperature { is_read_from, read_reading }
+import ./written_times { minute_meant }
+
+part proofs/notebook
 
 // These limits keep the dragon legible and the page quick.
 const most_sections = 12
@@ -17,26 +20,95 @@ const blanks = ["", "-", "--", "–", "—", "?", "n/a"]
 pub data Problem { line: Size, message: Text }
 pub data Unreadable { problems: List<Problem> }
 
-data Row { line: Size, cells: List<Text> }
+data Row { line: Size, cells: List<Text> } where not cells.is_empty()
 
 fn Row.problem(self, message: Str) -> Problem { Problem { line: @line, message } }
 
 fn only(problem: Problem) -> Unreadable { Unreadable { problems: [problem] } }
 
 pub fn read(text: Str, scale: Scale) -> Firing fails Unreadable {
-  lines = (text.strip_prefix("\u{feff}") else text).lines()
-  rows = split_rows(lines)
+  claim if succeeds {
+    result.scale == scale and is_faithful(result.sections, split_rows(lines_of(text)))
+  }
+
+  lines = lines_of(text)
+  title = lines.filter_map(line => comment_in(line)).first() else "Your firing"
+  read_rows(split_rows(lines), title, scale)
+}
+
+// Each section is named by its column's heading. It has a reading for every cell of that column
+// that isn't blank, at the minute that the cell's row begins with, and it has no others.
+spec fn is_faithful(sections: [Section], rows: [Row]) -> Bool {
+  rows.size > 0
+    and leaves_only_notes(rows[0], sections.size)
+    and (every i, section in sections {
+      rows[0].cells.get(i + 1) == section.name
+        and holds_column(section.curve, rows, i + 1, rows.size)
+    })
+}
+
+spec fn leaves_only_notes(header: Row, section_count: Size) -> Bool {
+  every column in section_count + 1..header.cells.size {
+    header.cells[column].lower_ascii() is "" | "note" | "notes" | "comments" | "remarks"
+  }
+}
+
+spec fn holds_column(curve: Curve, rows: [Row], column: Int, row_count: Int) -> Bool {
+  require row_count <= rows.size
+
+  (every row in 1..row_count {
+    if is_filled(rows[row], column) {
+      any reading in curve.readings { is_from(reading, rows, row, column) }
+    }
+  })
+    and (every reading in curve.readings {
+      any row in 1..row_count { is_from(reading, rows, row, column) }
+    })
+}
+
+spec fn is_filled(row: Row, column: Int) -> Bool {
+  row.cells.get(column) is some(cell)
+    and cell.lower_ascii() is not "" | "-" | "--" | "–" | "—" | "?" | "n/a"
+}
+
+spec fn is_from(reading: Reading, rows: [Row], row: Int, column: Int) -> Bool {
+  require 1 <= row < rows.size
+
+  rows[row].cells.get(column) is some(cell)
+    and is_read_from(reading, cell)
+    and minute_of(rows, row) == reading.minute
+}
+
+// A row's time is read in the light of the row above. The first row has the headings.
+spec fn minute_of(rows: [Row], row: Int) -> Int? {
+  require row < rows.size
+
+  if row <= 0 { return none }
+  minute_meant(rows[row].cells[0], minute_of(rows, row - 1), names_hours(rows[0].cells[0]))
+}
+
+fn read_rows(rows: [Row], title: Str, scale: Scale) -> Firing fails Unreadable {
+  claim if succeeds { result.scale == scale and is_faithful(result.sections, rows) }
+
   header = rows.first() else fail only(Problem { line: 1, message: "There's no log here yet." })
   var draft = Draft(header, scale) catch problem { fail only(problem) }
   var problems = List<Problem>()
-  for row in rows[1..] {
-    draft.add_row(row) catch problem { problems.push(problem) }
+  for i in 1..rows.size {
+    invariant draft.scale == scale
+    invariant if problems.is_empty() { draft.has_read(rows, i) }
+
+    spec before = draft
+    draft.add_row(rows[i]) catch problem { problems.push(problem) }
+    prove if problems.is_empty() { draft.has_read(rows, i + 1) } by {
+      reads_on(before, draft, rows, i)
+    }
   }
 
   if not problems.is_empty() { fail Unreadable { problems } }
-  title = lines.filter_map(line => comment_in(line)).first() else "Your firing"
   draft.finish(header, title) catch problem { fail only(problem) }
 }
+
+fn lines_of(text: Str) -> List<Str> { (text.strip_prefix("\u{feff}") else text).lines() }
 
 fn comment_in(line: Str) -> Text? { (try line.trim().strip_prefix("#")).trim() }
 
@@ -68,6 +140,8 @@ type Draft {
 }
 
 fn Draft.new(header: Row, scale: Scale) -> Draft fails Problem {
+  claim if succeeds { result.scale == scale and result.is_fresh(header) }
+
   if is_time(header.cells[0]) {
     fail header.problem("The first line has to name the columns, as in: Time, Firebox, Chamber 1")
   }
@@ -104,6 +178,9 @@ fn is_time(text: Str) -> Bool {
 }
 
 fn Draft.add_row(edit self, row: Row) fails Problem {
+  claim @scale == old @scale
+  claim if succeeds { @follows(old self, row) }
+
   minute = @times.read(row.cells[0]) catch error {
     fail row.problem("“{row.cells[0]}” {error.message}")
   }
@@ -114,17 +191,33 @@ fn Draft.add_row(edit self, row: Row) fails Problem {
   }
 
   @span = (min(start, minute), max(end, minute))
-  temperatures = row.cells[1..].first_items(@sections.size)
-  for i, cell in temperatures {
-    if blanks.has(cell.lower_ascii()) { continue }
-    reading = read_reading(cell, minute, @scale)
-      else fail row.problem("“{cell}” isn't a kiln temperature in {@scale.symbol}.")
-    if not @sections[i].curve.add(reading) {
-      fail row.problem("{@sections[i].name} already has a reading at this minute.")
+  count = min(row.cells.size - 1, @sections.size)
+  spec before = @sections
+  for i in 0..count {
+    invariant @sections.size == before.size
+    invariant every done in 0..i {
+      took_cell(@sections[done], before[done], row, done + 1, minute)
     }
+
+    invariant every later in i..before.size { identical(@sections[later], before[later]) }
+
+    add_cell(edit @sections[i], row, i + 1, minute, @scale)
   }
 
-  @add_note(row, minute, row.cells[1 + temperatures.size..].filter(cell => not cell.is_empty()))
+  @add_note(row, minute, row.cells[1 + count..].filter(cell => not cell.is_empty()))
+}
+
+fn add_cell(edit section: Section, row: Row, column: Int, minute: Minute, scale: Scale)
+    fails Problem {
+  claim if succeeds { took_cell(section, old section, row, column, minute) }
+
+  cell = row.cells[column]
+  if blanks.has(cell.lower_ascii()) { return }
+  reading = read_reading(cell, minute, scale)
+    else fail row.problem("“{cell}” isn't a kiln temperature in {scale.symbol}.")
+  if not section.curve.add(reading) {
+    fail row.problem("{section.name} already has a reading at this minute.")
+  }
 }
 
 // A note's own commas may have split it into several cells. One that begins with a bare number is

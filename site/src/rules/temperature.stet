@@ -5,6 +5,7 @@ import ./numerals { are_digits, value_of, value_of_parts }
 
 // Whether a reading has the cell's own figures and marks, and the value that they spell.
 pub spec fn is_read_from(reading: Reading, cell: [u8]) -> Bool {
+  opaque
   reading.written.bytes == cell.filter(byte => is_in_numbers(byte))
     and tenths_spelled(reading.written) == reading.tenths
 }

@@ -5,6 +5,7 @@ import ./numerals { are_digits, value_of }
 
 // `above` is the minute of the line above, if there is one.
 pub spec fn minute_meant(written: [u8], above: Int?, counts_hours: Bool) -> Int? {
+  opaque
   text = written.trim().lower_ascii()
   has_leading_zero = text.size > 1 and text[0] == '0' and '0' <= text[1] <= '9'
   if not has_leading_zero and value_of(text, if counts_hours { 60 } else { 1 }) is some(elapsed) {
