@@ -17,6 +17,9 @@ const most_readings = 50_000
 // What people write where nobody took a reading.
 const blanks = ["", "-", "--", "–", "—", "?", "n/a"]
 
+// These begin as a comment does, but stand where a time should be, with readings after them.
+const spreadsheet_errors = ["#REF!", "#VALUE!", "#N/A", "#NAME?", "#NUM!", "#DIV/0!", "#ERROR!"]
+
 pub data Problem { line: Size, message: Text }
 pub data Unreadable { problems: List<Problem> }
 
@@ -110,7 +113,10 @@ fn read_rows(rows: [Row], title: Str, scale: Scale) -> Firing fails Unreadable {
 
 fn lines_of(text: Str) -> List<Str> { (text.strip_prefix("\u{feff}") else text).lines() }
 
-fn comment_in(line: Str) -> Text? { (try line.trim().strip_prefix("#")).trim() }
+fn comment_in(line: Str) -> Text? {
+  if spreadsheet_errors.any(error => line.trim().starts_with(error)) { return none }
+  (try line.trim().strip_prefix("#")).trim()
+}
 
 fn split_rows(lines: [Str]) -> List<Row> fails Unreadable {
   // Comments are blanked and not removed, so that the other lines keep their numbers.
@@ -125,8 +131,27 @@ fn split_rows(lines: [Str]) -> List<Row> fails Unreadable {
 
     if not has_row { return rows }
     cells = reader.row.map(cell => "{cell.trim()}")
-    if cells.any(cell => not cell.is_empty()) { rows.push(Row { line: reader.line, cells }) }
+    if cells.all(cell => cell.is_empty()) { continue }
+    row = Row { line: reader.line, cells }
+    if reader.row.any(cell => hides_readings(cell, separator)) {
+      fail only(
+        row.problem("A quote mark here runs on over the readings below. Close it, or take it out.")
+      )
+    }
+
+    rows.push(row)
   }
+}
+
+// A quoted cell may have several lines, so two ditto marks would make a note of all between them.
+fn hides_readings(cell: Str, separator: csv.Separator) -> Bool {
+  (_, some(later_lines)) = cell.cut('\n') else return false
+  later_lines.lines().any(line => {
+    (first, some(rest)) = line.cut(separator) else return false
+    is_time(first)
+      and rest.split(separator)
+        .any(part => Scale.all.any(scale => read_reading(part, 0, scale) is not none))
+  })
 }
 
 // A firing that's partly read. `span` has the earliest and the latest time so far.

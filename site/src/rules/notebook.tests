@@ -86,3 +86,19 @@ test "stepping finds the nearest reading of any section" {
 
 expect ["Time(hours)", "elapsed_h", "Hr."].all(heading => names_hours(heading))
 expect not names_hours("Minutes since lighting")
+
+test "a quote mark in the notes can't swallow the lines below it" {
+  (opening, closing) = each(("\"", "\""), ("\"Big logs", "Ash 2\""))
+  expect complaints("t,A,B,Notes\n0,1,2,Stoked\n5,3,4,{opening}\n9,-,6,{closing}\n12,7,8")
+    == ["3: A quote mark here runs on over the readings below. Close it, or take it out."]
+}
+
+test "a spreadsheet's note may have several lines" {
+  expect listed("t,A,B,Notes\n0,1,2,\"Lit\n18:30, rain\"\n5,3,4") == ["0=1 5=3", "0=2 5=4"]
+}
+
+test "a spreadsheet's error in place of a time doesn't turn its line into a comment" {
+  error = each("#REF!", "#VALUE!", "#N/A")
+  expect complaints("t\tA\tB\n0\t1\t2\n{error}\t3\t4\n9\t5\t6")[0]
+    .starts_with("3: “{error}” isn't a time")
+}
