@@ -63,3 +63,9 @@ test "a curve that's slid past the calendar's end still has a time to show" {
 }
 
 expect [0, 45, 60, -135].map(duration) == ["0 min", "45 min", "1 h", "−2 h 15 min"]
+
+test "any date and time is written back as it was read" (day: u32, time_of_day: u16) {
+  date = time.date(Moment.epoch() + 24h * (Int(day) % 3_652_059 - 719_162))
+  written = "{date} {(time_of_day % 24).zero_pad(2)}:{(time_of_day / 24 % 60).zero_pad(2)}"
+  expect rewritten([written]) == [written]
+}

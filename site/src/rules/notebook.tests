@@ -102,3 +102,65 @@ test "a spreadsheet's error in place of a time doesn't turn its line into a comm
   expect complaints("t\tA\tB\n0\t1\t2\n{error}\t3\t4\n9\t5\t6")[0]
     .starts_with("3: “{error}” isn't a time")
 }
+
+type Wait = Int where 1 <= it <= 720
+type Degrees = Int where -99 <= it <= 3499
+data Visit { wait: Wait, names_day: Bool, is_twelve_hour: Bool, low: Degrees?, high: Degrees? }
+type Visits = List<Visit> where it.size <= 25
+
+// A time as a crew might write it, counted from a midnight that was a Friday, or 2028-02-28.
+fn handwritten(minute: Int, style: clock.Style, visit: Visit) -> Text {
+  (day, hour, past) = (minute / 1440, minute % 1440 / 60, (minute % 60).zero_pad(2))
+  half = if hour < 12 { "AM" } else { "pm" }
+  time = if visit.is_twelve_hour { "{(hour + 11) % 12 + 1}:{past} {half}" } else { "{hour}:{past}" }
+  match style {
+    :minutes => "{minute}"
+    :hours => (F64(minute) / 60.0).to_fixed(2)
+    _ if not visit.names_day => time
+    :day_number => "Day {day + 1} {time}"
+    :weekday => "{["Fri", "sat", "Sunday", "MON", "Tues", "Wed", "Thurs"][day % 7]} {time}"
+    :date if day < 2 => "2028-02-{28 + day} {time}"
+    :date => "2028-03-{(day - 1).zero_pad(2)} {time}"
+  }
+}
+
+test "a log in any style is accepted, and has just the readings that were written" (
+  visits: Visits,
+  style: clock.Style,
+) {
+  (separator, mark, line_end) =
+    each((", ", ".", "\n"), ("\t", ",", "\r\n"), (";", ",", "\n# Aside\n\n"))
+  heading = if style == :hours { "Hours" } else { "Time" }
+  origin = match style {
+    :weekday => 4 * 1440
+    :date => 21_242 * 1440
+    else => 0
+  }
+
+  opening = Visit { wait: 30, names_day: true, is_twelve_hour: false, low: 20, high: 18 }
+  var text = [heading, "Low", "High"].join(separator), minute = 0
+  var expected = List.filled(2, List<Reading>())
+  for visit in List.filled(2, opening) + visits {
+    minute += visit.wait
+    text.add("{line_end}{handwritten(minute, style, visit)}")
+    for i, temperature in [visit.low, visit.high] {
+      text.add(separator)
+      degrees = temperature else continue
+      (written, tenths) = ("{degrees}{mark}50", degrees * 10 + (if degrees < 0 { -5 } else { 5 }))
+      text.add(written)
+      expected[i].push(Reading { minute: origin + minute, tenths, written })
+    }
+  }
+
+  firing = read(text, :celsius)
+  expect firing.sections.map(section => section.curve.readings) == expected
+  expect (firing.style, firing.start, firing.end) == (style, origin + 30, origin + minute)
+}
+
+test "a log may have 50,000 readings" {
+  var text = "t,A,B"
+  for minute in 0..25_000 { text.add("\n{minute},1,2") }
+
+  expect complaints(text).is_empty()
+  expect complaints("{text}\n25000,1") == ["1: The page can replay up to 50,000 readings."]
+}
