@@ -126,6 +126,11 @@ fn read_digits(text: Str) -> Int? {
 }
 
 pub fn Style.format(self, minute: Int) -> Text {
+  // The time of day that's shown means what the log's did.
+  claim if self is :day_number | :weekday | :date {
+    result.size > 5 and clock_face(result.bytes[result.size - 5..]) == minute.floor_mod(1440)
+  }
+
   day = minute.floor_div(minutes_a_day)
   match self {
     :minutes => "minute {minute}"
@@ -137,6 +142,8 @@ pub fn Style.format(self, minute: Int) -> Text {
 }
 
 fn format_time_of_day(minute: Int) -> Text {
+  claim result.size == 5 and clock_face(result) == minute.floor_mod(1440)
+
   since_midnight = minute.floor_mod(minutes_a_day)
   "{(since_midnight / 60).zero_pad(2)}:{(since_midnight % 60).zero_pad(2)}"
 }
