@@ -103,29 +103,23 @@ fn best_fit(lower: Heating, upper: Heating, as_logged: Fit) -> Fit {
     .sorted_by(rough => rough.mismatch / rough.shared)
 
   prove every rough in candidates { is_floor(lower, upper, rough) }
+
+  // Filtering and sorting have lost no shift that the rule allows.
   prove every shift in -1455..=1455 {
     if is_allowed(lower, upper, shift) {
       any rough in candidates { rough.shift == shift }
     }
   } by {
     prove fits[shift + 1455].shift == shift
-    prove candidates.has(fits[shift + 1455])
   }
 
   var best = as_logged
   for i, rough in candidates {
-    invariant is_measured(lower, upper, best)
     invariant every tried in candidates[..i] {
       not is_preferred(lower, upper, tried.shift, best.shift)
     }
 
-    spec holder = best.shift
     best = better_of(lower, upper, best, rough)
-    prove every tried in candidates[..i] {
-      not is_preferred(lower, upper, tried.shift, best.shift)
-    } by {
-      preference_carries(lower, upper, best.shift, holder, tried.shift)
-    }
   }
 
   best

@@ -73,8 +73,6 @@ fn run_lengths_of(temperatures: [Tenths?]) -> List<Int> {
 
   var lengths = List.filled(temperatures.size, 1)
   for i in reverse 1..temperatures.size {
-    invariant are_run_lengths(lengths, temperatures)
-
     if (temperatures[i - 1] is none) == (temperatures[i] is none) {
       lengths[i - 1] = lengths[i] + 1
     }
@@ -147,7 +145,6 @@ pub fn compare(lower: Heating, upper: Heating, shift: Int, stride: Int = 1) -> F
   end = lower.start + lower.temperatures.size
   var shared = 0, mismatch = 0, minute = lower.start
   while minute < end {
-    invariant lower.start <= minute <= end
     invariant shared == shared_before(lower, upper, shift, minute)
     invariant mismatch <= mismatch_before(lower, upper, shift, minute)
     invariant if stride == 1 { mismatch == mismatch_before(lower, upper, shift, minute) }

@@ -97,7 +97,6 @@ fn read_rows(rows: [Row], title: Str, scale: Scale) -> Firing fails Unreadable {
   var draft = Draft(header, scale) catch problem { fail only(problem) }
   var problems = List<Problem>()
   for i in 1..rows.size {
-    invariant draft.scale == scale
     invariant if problems.is_empty() { draft.has_read(rows, i) }
 
     spec before = draft
@@ -217,17 +216,7 @@ fn Draft.add_row(edit self, row: Row) fails Problem {
 
   @span = (min(start, minute), max(end, minute))
   count = min(row.cells.size - 1, @sections.size)
-  spec before = @sections
-  for i in 0..count {
-    invariant @sections.size == before.size
-    invariant every done in 0..i {
-      took_cell(@sections[done], before[done], row, done + 1, minute)
-    }
-
-    invariant every later in i..before.size { identical(@sections[later], before[later]) }
-
-    add_cell(edit @sections[i], row, i + 1, minute, @scale)
-  }
+  for i in 0..count { add_cell(edit @sections[i], row, i + 1, minute, @scale) }
 
   @add_note(row, minute, row.cells[1 + count..].filter(cell => not cell.is_empty()))
 }

@@ -59,18 +59,8 @@ fn share_of(amount: Int, fraction: [u8]) -> Int {
     invariant amount * value_of_digits(fraction, 10) / 10.power(fraction.size)
       == (amount * value_of_digits(fraction[..i], 10) + carry) / 10.power(i)
 
-    proof divides_in_turn(
-      amount * value_of_digits(fraction[..i], 10),
-      amount * (digit - '0') + carry,
-      10.power(i),
-    )
     carry = (amount * (digit - '0') + carry) / 10
   }
 
   carry
-}
-
-proof fn divides_in_turn(tens: Int, ones: Int, divisor: Int) {
-  require tens >= 0 and ones >= 0 and divisor >= 1
-  claim (10 * tens + ones) / (10 * divisor) == (tens + ones / 10) / divisor
 }

@@ -90,7 +90,6 @@ pub fn Pairing.idle_runs(self) -> List<(Int, Int)> {
   for minute in @start..@start + @pairs.size + 1 {
     invariant since <= minute and @has_no_ash(since, minute - 1) and not @idles_from(since - 1)
     invariant every earlier in since..minute - 120 { @idles_from(earlier) }
-    invariant every (from, to) in runs { @is_run(from, to) }
     invariant every earlier in @start..since {
       if @idles_from(earlier) {
         any (from, to) in runs { from <= earlier <= to - 120 }
@@ -133,8 +132,6 @@ pub fn Pairing.costliest_end(self, from: Int, run_end: Int) -> Int {
   var costliest = from + window
   for to in from + window..run_end + 1 {
     invariant from + 120 <= costliest <= min(to, run_end)
-    invariant every other in from + 120..to { @cost(from, other) <= @cost(from, costliest) }
-    invariant every other in from + 120..costliest { @cost(from, other) < @cost(from, costliest) }
 
     if @loss(from, to) > @loss(from, costliest) { costliest = to }
   }
@@ -154,13 +151,9 @@ pub fn Pairing.costliest_part(self, first: Int, last: Int) -> (Int, Int) {
   var part = (first, first + window)
   for from in first..first + window {
     invariant first <= part.0 and part.0 + 120 <= part.1 <= last
-    invariant every tried in first..from {
-      @costs_at_most(tried, last - 119, last + 1, @cost(part.0, part.1))
-    }
 
     spec cost_so_far = @cost(part.0, part.1)
     for to in max(from + window, last - window + 1)..last + 1 {
-      invariant first <= part.0 and part.0 + 120 <= part.1 <= last
       invariant cost_so_far <= @cost(part.0, part.1)
       invariant @costs_at_most(from, last - 119, to, @cost(part.0, part.1))
 

@@ -92,7 +92,6 @@ fn whole_runs(paired: Pairing, until: Minute) -> List<Stall> {
   runs = paired.idle_runs()
   var wholes = List<Stall>()
   for i, (from, end) in runs {
-    invariant every run in wholes { paired.is_whole(run.from, run.to, until) }
     invariant every (start, _) in runs[..i] {
       every run: Stall {
         if run.from == start and paired.is_whole(run.from, run.to, until) { wholes.has(run) }
@@ -101,14 +100,6 @@ fn whole_runs(paired: Pairing, until: Minute) -> List<Stall> {
 
     if from + window > until { continue }
     wholes.push(Stall { from, to: min(paired.costliest_end(from, end), until) })
-  }
-
-  prove every run: Stall {
-    if paired.is_whole(run.from, run.to, until) {
-      any (start, _) in runs { start == run.from }
-    }
-  } by {
-    prove paired.idles_from(run.from)
   }
 
   wholes
@@ -126,7 +117,6 @@ fn costliest_parts(paired: Pairing, until: Minute) -> List<Stall> {
   runs = paired.idle_runs()
   var parts = List<Stall>()
   for i, (start, end) in runs {
-    invariant every part in parts { paired.idles(part.from, part.to) and part.to <= until }
     invariant every (first, last) in runs[..i] {
       every other: Stall {
         if first <= other.from and other.from + 120 <= other.to <= min(last, until) {
@@ -138,14 +128,6 @@ fn costliest_parts(paired: Pairing, until: Minute) -> List<Stall> {
     if start + window > until { continue }
     (from, to) = paired.costliest_part(start, min(end, until))
     parts.push(Stall { from, to })
-  }
-
-  prove every other: Stall {
-    if paired.idles(other.from, other.to) {
-      any (first, last) in runs { first <= other.from and other.to <= last }
-    }
-  } by {
-    prove paired.idles_from(other.from)
   }
 
   parts

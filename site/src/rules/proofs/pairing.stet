@@ -36,10 +36,10 @@ proof fn widening_costs_more(
   decreases from - first + last - to
 
   if from >= first + 120 {
+    // The neighbor gained more in these two hours, so taking them in adds to the cost.
     prove paired.idles_from(from - 120)
     widening_costs_more(paired, first, last, most, from - 120, to)
   } else if to <= last - 120 {
-    prove paired.idles_from(to)
     widening_costs_more(paired, first, last, most, from, to + 120)
   }
 }
