@@ -1,6 +1,8 @@
 // The heating part of a curve, and how well two of them fit when one is slid through time.
 import ./curve { Curve, Tenths }
 
+part proofs/heating
+
 // These ranges follow from those of Minute and Tenths, and spare JavaScript its BigInts.
 type Span = Int where 0 <= it <= 10_000_000_001
 type Total = Int where -1000 * 10_000_000_001 <= it <= 35_000 * 10_000_000_001
@@ -209,28 +211,6 @@ fn Heating.run_from(self, minute: Int, most: Int) -> Int {
 
 spec fn Heating.is_unbroken(self, from: Int, length: Int) -> Bool {
   every minute in from..from + length { (@at_any(minute) is none) == (@at_any(from) is none) }
-}
-
-proof fn adds_a_run(lower: Heating, upper: Heating, shift: Int, from: Int, length: Int) {
-  require lower.start <= from and length >= 0
-  require lower.is_unbroken(from, length) and upper.is_unbroken(from + shift, length)
-
-  spec shared =
-    shared_before(lower, upper, shift, from + length) - shared_before(lower, upper, shift, from)
-  spec mismatch =
-    mismatch_before(lower, upper, shift, from + length) - mismatch_before(lower, upper, shift, from)
-  claim if lower.at_any(from) is not none and upper.at_any(from + shift) is not none {
-    (i, j) = (from - lower.start, from + shift - upper.start)
-    below = lower.totals[i + length] - lower.totals[i]
-    above = upper.totals[j + length] - upper.totals[j]
-    shared == length
-      and -mismatch <= below - above <= mismatch
-      and (length > 1 or mismatch == max(below - above, above - below))
-  } else {
-    shared == 0 and mismatch == 0
-  }
-
-  if length > 0 { adds_a_run(lower, upper, shift, from, length - 1) }
 }
 
 // No minute inside a long gap ever has a temperature to compare.
