@@ -116,3 +116,17 @@ test "a section that sags and recovers has stalled" {
   paste_log(tab, hourly_log(climb(200, 1300), climb(100, 600) + [550, 500, 600, 1000, 1100, 1200]))
   expect rows(tab)[1] == "High +1 h 10 h 1 min compared 1200°C at 11 h 3 h from 4 h 12 min"
 }
+
+test "a plateau beside a slow neighbor is a stall, though the climb up to it was quick" {
+  tab = open_page()
+  low = climb(200, 700) + [730, 760, 790, 820, 990, 1090, 1190]
+  paste_log(tab, hourly_log(low, climb(100, 800) + [800, 800, 800, 990, 1090]))
+  expect rows(tab)[1] == "High +1 h 11 h 1 min compared 1090°C at 12 h 3 h from 7 h"
+}
+
+test "a delay is the best slide of all, even if the curves fit nearly as well unslid" {
+  tab = open_page()
+  low_rows = "0,100,100\n60,250\n80,200\n160,400\n190,550,450\n210,700\n250,650\n340,750"
+  paste_log(tab, "Minutes,Low,High\n{low_rows}\n30,,250\n70,,350\n280,,550\n400,,750\n450,,800")
+  expect verdict(tab).starts_with("The heat took 1 h 7 min to climb from Low to High.")
+}
