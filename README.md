@@ -22,7 +22,8 @@ The page opens on one of two made-up firings. Press **Play** to watch the heat c
 - Name 2 to 12 sections, from the firebox up. The title and the notes are optional. A log may have 31 days and 50,000 readings, in °C or °F.
 - A time is `18:45`, `6:45 pm`, `Fri 18:45`, `Day 2 18:45` or `2027-05-14 18:45`. A plain number is minutes, or hours if the heading says so.
 - A time with no day has to be within 12 hours after the line above. A weekday is the one nearest to the line above. Seconds are dropped, and a change to summer time isn't allowed for.
-- A blank or a dash means no reading. If any line can't be read, or a section has two readings in one minute, the log is refused and the lines are named.
+- A comma marks the thousands in `1,250`, and the decimals in `812,5` or `0,250`. A point always marks decimals, even in `1.250`. The page calculates with the nearest tenth of a degree, and the nearest minute to a plain number.
+- A blank or a dash means no reading, and a line that begins with `#` is skipped, unless that's a spreadsheet's error such as `#REF!`. If any line can't be read, a section has two readings in one minute, or a quote mark runs on over readings, the log is refused and the lines are named.
 
 ## The rules that it keeps
 
@@ -32,36 +33,56 @@ The page opens on one of two made-up firings. Press **Play** to watch the heat c
 
 The brief leaves the rest open, and this is what was decided.
 
-- A *delay* is the slide, up to about a day either way, that leaves the least average difference between two neighbors. Each curve counts only up to its peak. A section that just runs cooler reaches each temperature later, and that counts as delay too.
-- There's also no delay if no slide clearly fits best, or if either curve rose by less than 50 degrees.
+- A *delay* is the slide, up to 24 h 15 min either way, that leaves the least average difference between two neighbors. A tie goes to the smaller slide, and then to the upper section being later. Each curve counts only up to its peak. A section that just runs cooler reaches each temperature later, and that counts as delay too.
+- There's also no delay if no slide clearly fits best, or if either curve rose by less than 50 degrees of the log's own scale. The best is clear if 15 minutes more and 15 minutes less both fit worse, and both still share 3 hours. A distant slide that fits nearly as well doesn't count against it.
 - The lever leaves an unknown delay in, so that section moves only as far as the one below it.
-- A *stall* is a stretch with no ash in which a section gained at most 20 °C in every two hours, while its neighbor at the same stage gained over twice as much, and over 80 °C more in all. The neighbor is the one below, or the one above if there's no delay to the one below. Each section's worst stall is shown.
-- A section is *cooling* after its last reading that's within 20 °C (36 °F) of its peak, and exactly 20 °C below is within. No minute of cooling is part of a stall, or counts toward its loss. A stall that would run on into the cooling ends at that reading, and is shown only if what's left is still a stall, of two hours or more. So a section that sticks near its peak has stalled, and so has one that sags and recovers.
+- A *stall* is a stretch, with no ash on either curve, in which a section gained at most 20 °C in every two hours, while its neighbor at the same stage gained over twice as much, and over 80 °C more in all. The neighbor is the one below, or the one above if there's no delay to the one below. A stall lasts two hours or more, and a fall counts as no gain.
+- Each section's worst stall is shown. It's measured *whole*, from where the idling began to where it had cost the most. If nothing is a stall when it's measured that way, the costliest part that is one is shown.
+- A section is *cooling* after its last reading that's within 20 °C (36 °F) of its peak, and exactly 20 °C below is within. No minute of cooling is part of a stall, or counts toward its loss. A stall that would run on into the cooling ends at that reading, and is shown only if what's left is still a stall, of two hours or more, whole or in part. So a section that sticks near its peak has stalled, and so has one that sags and recovers.
 - A log can't say why a section fell. A fire that dies for good reads as cooling, and very slow cooling can read as a stall.
 
 ## What's proved
 
 These hold for every input to the functions in site/src/rules, whenever they return.
 
-- Adding a reading to a section keeps it and all the others. It's refused only if its minute is taken.
-- Asking a section about a reading's minute gives that very reading, and nothing else is passed off as one. An estimate lies between the readings on either side.
+**Readings.** The proof starts once the text has been split into rows and cells, and stops at the values that the views are given.
+
+- In a log that's accepted, every named column but the time and the notes is a section. Each of its cells that isn't blank is a reading, and it has no other readings.
+- A reading's text is its cell's own figures, sign and marks, and its value is the number that they spell, to the nearest tenth. Its minute is the one that its row's time means, in any of the styles above. Whether the heading says hours is only tested.
+- Asking a section about a reading's minute gives that very reading, and nothing else is passed off as one. An estimate lies on the straight line between the readings on either side, to within a tenth.
 - A minute is ash exactly when it has no reading and isn't in a short gap.
+- A time of day is written back as the minute's own. A section's peak is its hottest reading, and the last of equals.
+
+**Delays and stalls.** These are proved from the stored readings up to the study, which the sentence, the table and the chart all read.
+
 - A minute inside a long gap has no temperature to compare. Comparing two curves counts and adds up just the minutes at which both have one.
 - No delay is given for neighbors with under 3 hours of readable heating in common, as logged or after sliding.
-- A stall never includes a minute at which its section was cooling, or was ash.
-- At rest, the lever moves nothing. Fully pulled, it removes each known delay exactly. It never moves a pair with no delay against each other.
-- The span of time that the replay and the chart are given reaches every reading, wherever it has been slid.
+- A delay is the best fit of all the slides in range that share 3 hours. One is given exactly when the rules above have one.
+- The whole climb is the sum of the delays, and is given exactly when they're all known.
+- A stall that's shown meets every part of the rule above, against the right neighbor and at its delay. It never includes a minute at which its section was cooling, or was ash.
+- If a section has a delay to a neighbor and any stretch of it is a stall, one is shown, and it's the worst as described above.
+- A section is never said to have stalled if it gained over 20 °C in every two hours until it cooled, or if it stayed a fixed amount from its neighbor at the same stage.
+
+**The lever and the replay.**
+
+- At rest, the lever moves nothing. Fully pulled, it removes each known delay exactly, and so moves the top section by the whole climb. Part of the way, it removes that share of each, less any fraction of a minute, and pulling further never moves a pair back apart. It never moves a pair with no delay against each other.
+- The span of time that the replay and the chart are given reaches every reading, wherever it has been slid. The minutes that the arrows are given have a reading, and skip none.
 
 ## What's only tested
 
-- Reading the pasted text and its times, and writing times back.
-- That a delay is found at all, and is the right one. Copies of a curve are found to the minute, and the delays that the noisy autumn sample was made with to within 6 minutes. No real kiln's log has been tried.
-- That a stall is found at all, and where it begins and ends.
-- Adding up the whole climb.
-- What the page shows and does. Page tests read back the gauges, the tables and the pixels of both canvases. Apart from the spacing of the chart's times, the lettering on the canvases has only been checked by eye.
+- Splitting the text into rows and cells, and that a sound log is accepted. Generated logs in every style of time, with each separator, are read back in full.
+- Which headings mean hours, the title and the notes, the first and last times, a log's limits, and the refusal of mixed styles or of a reading past the last section.
+- Writing back a time's day, and a plain number of minutes or hours.
+- That the best fit is the time that the heat really took. Copies of a curve are found to the minute, and the delays that the noisy autumn sample was made with to within 6 minutes. No real kiln's log has been tried.
+- Which is shown of two stalls that cost the same.
+- What the page shows, says and does. Page tests read back the gauges, the tables and the pixels of both canvases. Apart from the spacing of the chart's times, the lettering on the canvases has only been checked by eye.
+
+Tests also compare the delays with trying every slide, and the stalls with trying every stretch, on generated curves that are unlike each other.
+
+It isn't proved that these functions never panic. Indexes and ranges that the compiler couldn't prove, such as a firing's having two sections and two times, are checked as the page runs.
 
 ## The code
 
-In site/src, rules/ has the plain functions, paint/ draws on the canvases, and views/ has the markup. The state is in logbook.stet, replay.stet and lever.stet.
+In site/src, rules/ has the plain functions, paint/ draws on the canvases, and views/ has the markup. The state is in logbook.stet, replay.stet and lever.stet. The rules that the proofs are held to are the spec functions `is_faithful`, `minute_meant`, `is_delay` and `is_worst`, and rules/proofs/ has their lemmas.
 
 It uses Stet's look, data_table, code_view's field, dialog, tooltips, uploads and icons. It leaves out zoomable, since a drag on the chart moves through time and the dragon always fits. It leaves out shortcuts, tabs and toasts too, since its few controls take the keyboard already, everything is on one page, and a mistake is best shown beside the log.
