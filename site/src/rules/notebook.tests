@@ -164,3 +164,19 @@ test "a log may have 50,000 readings" {
   expect complaints(text).is_empty()
   expect complaints("{text}\n25000,1") == ["1: The page can replay up to 50,000 readings."]
 }
+
+test "nor does any other error, or the hashes of a column that's too narrow" {
+  error = each("########", "#NULL!", "#WERT!", "#NV")
+  expect complaints("t\tA\tB\n0\t1\t2\n{error}\t3\t4\n9\t5\t6")
+    .any(complaint => complaint.starts_with("3: “{error}” isn't a time"))
+}
+
+test "ditto marks can't swallow a line that has a slip in it" {
+  expect complaints("t,A,B,Notes\n0,1,2,Stoked\n5,3,4,\"\n9h,5,6,\"\n12,7,8")
+    == ["3: A quote mark here runs on over the readings below. Close it, or take it out."]
+}
+
+test "lines may end as an old Mac ends them" {
+  expect complaints("t,A,B,Notes\r0,1,2,Stoked\r5,3,4,\"\r9,5,6,\"\r12,7,8").size == 1
+  expect listed("# Title\rt,A,B\r0,1,2\r5,3,4") == ["0=1 5=3", "0=2 5=4"]
+}
