@@ -180,3 +180,33 @@ test "lines may end as an old Mac ends them" {
   expect complaints("t,A,B,Notes\r0,1,2,Stoked\r5,3,4,\"\r9,5,6,\"\r12,7,8").size == 1
   expect listed("# Title\rt,A,B\r0,1,2\r5,3,4") == ["0=1 5=3", "0=2 5=4"]
 }
+
+// What may stand where a time should be, and what may be written beside the readings.
+const spoiled_times = ["9h", "", "###", "#DIV/0!", "#N/A", "#¡VALOR!", "#ЗНАЧ!", "#GETTING_DATA"]
+const odd_notes = ["", "Stoked", "\"", "#2 damper", "Ash 2\" deep"]
+
+data Line { spoiled_by: u8?, note: u8 }
+type Lines = List<Line> where it.size <= 4
+
+test "however its lines are spoiled, a log is refused or has all of their readings" (lines: Lines) {
+  (separator, line_end) = (each(",", "\t", ";", "|"), each("\n", "\r\n", "\r"))
+  var rows: List<Text> = ["t,A,B,Notes", "0,1,2", "1,1,2"], is_sound = true
+  for i, line in lines {
+    time = line.spoiled_by.map(n => "{spoiled_times[n % spoiled_times.size]}") else "{i + 2}"
+    note = odd_notes[line.note % odd_notes.size]
+    rows.push("{time},30,40,{note}")
+    if line.spoiled_by is not none or note == "\"" { is_sound = false }
+  }
+
+  firing = read(rows.join(line_end).replace(",", separator), :celsius) catch _ {
+    expect not is_sound
+    return
+  }
+
+  expect firing.sections.all(section => section.curve.readings.size == lines.size + 2)
+}
+
+test "a comment is skipped, even if it's a rule of hashes or a line that was struck out" {
+  comment = each("########", "####,,", "#May, 2027", "# MAY, 2027", "#3,9,9", "#18:30, 9, 9", "#")
+  expect listed("t,A,B\n0,1,2\n{comment}\n5,3,4") == ["0=1 5=3", "0=2 5=4"]
+}
