@@ -17,8 +17,7 @@ const most_readings = 50_000
 // What people write where nobody took a reading.
 const blanks = ["", "-", "--", "–", "—", "?", "n/a"]
 
-// These begin as a comment does, but stand where a time should be, with readings after them.
-const spreadsheet_errors = ["#REF!", "#VALUE!", "#N/A", "#NAME?", "#NUM!", "#DIV/0!", "#ERROR!"]
+const separators = ascii_set(",;\t|")
 
 pub data Problem { line: Size, message: Text }
 pub data Unreadable { problems: List<Problem> }
@@ -110,14 +109,26 @@ fn read_rows(rows: [Row], title: Str, scale: Scale) -> Firing fails Unreadable {
   draft.finish(header, title) catch problem { fail only(problem) }
 }
 
-fn lines_of(text: Str) -> List<Str> { (text.strip_prefix("\u{feff}") else text).lines() }
-
-fn comment_in(line: Str) -> Text? {
-  if spreadsheet_errors.any(error => line.trim().starts_with(error)) { return none }
-  (try line.trim().strip_prefix("#")).trim()
+fn lines_of(text: Str) -> List<Text> {
+  // Some programs end a line with two CRs and an LF, and an old Mac with a CR alone.
+  plain = text.replace("\r\r\n", "\n").replace("\r\n", "\n").replace("\r", "\n")
+  plain.lines().map(line => "{line}")
 }
 
-fn split_rows(lines: [Str]) -> List<Row> fails Unreadable {
+fn comment_in(line: Str) -> Text? {
+  after_hash = try line.trim().strip_prefix("#")
+  if is_spoiled_row(after_hash) { none } else { after_hash.trim() }
+}
+
+// A spreadsheet may put #REF!, #WERT! or ######## where a time should be. In any language that's
+// one word with no small letters, and the row's other cells follow it.
+fn is_spoiled_row(after_hash: Str) -> Bool {
+  (first, some(rest)) = after_hash.cut_in(separators) else return false
+  is_error = not first.is_empty() and not first.bytes.any(byte => byte is ' ' | 'a'..='z')
+  is_error and not is_time(first) and not rest.split_in(separators).all(cell => cell.is_blank())
+}
+
+fn split_rows(lines: [Text]) -> List<Row> fails Unreadable {
   // Comments are blanked and not removed, so that the other lines keep their numbers.
   text = lines.map(line => if comment_in(line) is none { "{line}" } else { "" }).join("\n")
   separator = csv.guess_separator(text)
@@ -145,6 +156,11 @@ fn split_rows(lines: [Str]) -> List<Row> fails Unreadable {
 // A quoted cell may have several lines, so two ditto marks would make a note of all between them.
 fn hides_readings(cell: Str, separator: csv.Separator) -> Bool {
   (_, some(later_lines)) = cell.cut('\n') else return false
+
+  // A mark that begins a later row's cell was never meant to close this one.
+  last_cells = (cell.cut_last('\n').1 else "").split(separator).list()
+  if last_cells.size > 2 and last_cells[last_cells.size - 1].is_blank() { return true }
+
   later_lines.lines().any(line => {
     (first, some(rest)) = line.cut(separator) else return false
     is_time(first)
