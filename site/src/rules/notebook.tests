@@ -210,3 +210,35 @@ test "a comment is skipped, even if it's a rule of hashes or a line that was str
   comment = each("########", "####,,", "#May, 2027", "# MAY, 2027", "#3,9,9", "#18:30, 9, 9", "#")
   expect listed("t,A,B\n0,1,2\n{comment}\n5,3,4") == ["0=1 5=3", "0=2 5=4"]
 }
+
+test "a point that may mark the thousands isn't taken for a decimal point" {
+  expect complaints("Zeit;A;B\n18:00;980;812,5\n19:00;1.250;900")
+    == ["3: Is “1.250” 1250? If so, take out its point. If not, write 1.2500."]
+  expect complaints("Minutes;A;B\n990;20;18\n1.080;90;30")
+    == ["3: Is “1.080” 1080? If so, take out its point. If not, write 1.0800."]
+}
+
+test "a data logger's three decimals are still decimals on a cold morning" {
+  readings = read("t,A,B\n0,1.250,2.000\n5,20.125,3.500", :celsius).sections[0].curve.readings
+  expect readings.map(reading => reading.tenths) == [13, 201]
+}
+
+test "a number's own comma doesn't split it into two readings" {
+  (row, number) = each(
+    ("19:00, 1,050, 950, -", "1,050"),
+    ("19:00, 812,5, 950", "812,5"),
+    ("19:00,990,1,150", "1,150"),
+  )
+
+  expect complaints("Time, A, B, C, Notes\n18:00, 980, 900, 800\n{row}")
+    == ["3: Is “{number}” one reading? If so, write it with no comma. If not, add a space."]
+}
+
+test "a cold probe beside a hot one is believed in a spreadsheet's even rows" {
+  expect listed("t,A,B\n0,1,250\n5,2,300") == ["0=1 5=2", "0=250 5=300"]
+}
+
+test "a reading can't slip into the notes behind a dash" {
+  expect complaints("t,A,B,Notes\n0,1,2\n5,,,-,950")
+    == ["3: “950” comes after the last section. Is there a comma too many?"]
+}
