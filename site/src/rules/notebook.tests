@@ -242,3 +242,33 @@ test "a reading can't slip into the notes behind a dash" {
   expect complaints("t,A,B,Notes\n0,1,2\n5,,,-,950")
     == ["3: “950” comes after the last section. Is there a comma too many?"]
 }
+
+type KilnTenths = Int where 0 <= it <= 25_000
+type Heats = List<KilnTenths> where 1 <= it.size <= 3
+
+fn with_marks(tenths: Int, thousands: Str, decimals: Str) -> Text {
+  whole = (tenths / 10).with_commas().replace(",", thousands)
+  if tenths % 10 == 0 { whole } else { "{whole}{decimals}{tenths % 10}" }
+}
+
+test "whatever marks its numbers have, a log is refused or has the values that were meant" (
+  heats: Heats,
+  is_rounded: Bool,
+) {
+  (thousands, decimals) = each(("", "."), (",", "."), ("", ","), (".", ","))
+  separator = each(", ", ",", ";", "\t")
+
+  // Nothing could tell 812,5 from two readings if no comma has a space after it.
+  if separator == "," and decimals == "," { return }
+  meant = heats.map(tenths => if is_rounded { tenths / 10 * 10 } else { tenths })
+  cells = meant.map(tenths => with_marks(tenths, thousands, decimals))
+  text = "t A B C D E F Notes\n0 20 20\n5 {cells.join(" ")}".replace(" ", separator)
+  firing = read(text, :celsius) catch _ {
+    expect thousands == "." or cells.any(cell => cell.contains(separator.first_bytes(1)))
+    return
+  }
+
+  for i, section in firing.sections {
+    expect section.curve.first_after(0).map(reading => Int(reading.tenths)) == meant.get(i)
+  }
+}
