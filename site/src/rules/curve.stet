@@ -3,8 +3,10 @@
 // This is wide enough to count minutes from 1970 to any date that has a four-digit year.
 pub type Minute = Int where -5_000_000_000 <= it <= 5_000_000_000
 
+pub const most_degrees = 3500
+
 // Tenths of a degree, from a winter morning to beyond any pottery kiln, in either scale.
-pub type Tenths = Int where -1000 <= it <= 35_000
+pub type Tenths = Int where -1000 <= it <= 10 * most_degrees
 
 // The page draws and calculates with `tenths`, but it only ever prints a reading as `written`.
 pub data Reading { minute: Minute, tenths: Tenths, written: Text }

@@ -2,8 +2,9 @@
 import csv
 
 import ./clock
-import ./curve { Curve, Minute, Reading }
+import ./curve { Curve, Minute, Reading, most_degrees }
 import ./firing { Firing, Note, Scale, Section }
+import ./marks
 import ./temperature { is_read_from, read_reading }
 import ./written_times { minute_meant }
 
@@ -22,7 +23,8 @@ const separators = ascii_set(",;\t|")
 pub data Problem { line: Size, message: Text }
 pub data Unreadable { problems: List<Problem> }
 
-data Row { line: Size, cells: List<Text> } where not cells.is_empty()
+// `split_at` is a column that may hold just the front of a number, which its own comma has split.
+data Row { line: Size, cells: List<Text>, split_at: Int? = none } where not cells.is_empty()
 
 fn Row.problem(self, message: Str) -> Problem { Problem { line: @line, message } }
 
@@ -106,7 +108,34 @@ fn read_rows(rows: [Row], title: Str, scale: Scale) -> Firing fails Unreadable {
   }
 
   if not problems.is_empty() { fail Unreadable { problems } }
-  draft.finish(header, title) catch problem { fail only(problem) }
+  firing = draft.finish(header, title) catch problem { fail only(problem) }
+
+  var doubts = doubtful_points(rows[1..], 1, firing.sections.size, most_degrees)
+  if firing.style == :minutes {
+    doubts += doubtful_points(rows[1..], 0, 1, most_days * clock.minutes_a_day)
+  }
+
+  if not doubts.is_empty() { fail Unreadable { problems: doubts } }
+  firing
+}
+
+// The point in 1.250 marks decimals only if another number in these columns shows that points do.
+fn doubtful_points(rows: [Row], first_column: Int, columns: Int, largest: Int) -> List<Problem> {
+  var doubts = List<Problem>()
+  for row in rows {
+    cells = row.cells[first_column..].first_items(columns)
+    if cells.any(cell => marks.has_decimal_point(cell, largest)) { return [] }
+    for cell in cells {
+      whole = marks.as_thousands(cell, largest) else continue
+      longer = (F64(whole) / 1000.0).to_fixed(4)
+      doubts.push(
+        row.problem("Is “{cell}” {whole}? If so, take out its point. If not, write {longer}.")
+      )
+      break
+    }
+  }
+
+  doubts
 }
 
 fn lines_of(text: Str) -> List<Text> {
@@ -139,10 +168,9 @@ fn split_rows(lines: [Text]) -> List<Row> fails Unreadable {
       fail only(Problem { line: error.line, message: "{error.kind.message()}" })
     }
 
-    if not has_row { return rows }
-    cells = reader.row.map(cell => "{cell.trim()}")
-    if cells.all(cell => cell.is_empty()) { continue }
-    row = Row { line: reader.line, cells }
+    if not has_row { break }
+    if reader.row.all(cell => cell.is_blank()) { continue }
+    row = Row { line: reader.line, cells: reader.row }
     if reader.row.any(cell => hides_readings(cell, separator)) {
       fail only(
         row.problem("A quote mark here runs on over the readings below. Close it, or take it out.")
@@ -151,6 +179,13 @@ fn split_rows(lines: [Text]) -> List<Row> fails Unreadable {
 
     rows.push(row)
   }
+
+  is_ragged = rows.any(row => row.cells.size != rows[0].cells.size)
+  rows.map(row => Row {
+    line: row.line,
+    cells: row.cells.map(cell => "{cell.trim()}"),
+    split_at: if separator == ',' { marks.split_number(row.cells, is_ragged) } else { none },
+  })
 }
 
 // A quoted cell may have several lines, so two ditto marks would make a note of all between them.
@@ -230,6 +265,13 @@ fn Draft.add_row(edit self, row: Row) fails Problem {
     fail row.problem("“{row.cells[0]}” would make the firing longer than {most_days} days.")
   }
 
+  if row.split_at is some(column) and column < @sections.size {
+    number = row.cells[column..column + 2].join(",")
+    fail row.problem(
+      "Is “{number}” one reading? If so, write it with no comma. If not, add a space."
+    )
+  }
+
   @span = (min(start, minute), max(end, minute))
   count = min(row.cells.size - 1, @sections.size)
   for i in 0..count { add_cell(edit @sections[i], row, i + 1, minute, @scale) }
@@ -253,7 +295,8 @@ fn add_cell(edit section: Section, row: Row, column: Int, minute: Minute, scale:
 // A note's own commas may have split it into several cells. One that begins with a bare number is
 // more likely a reading that a stray comma has pushed out of its column.
 fn Draft.add_note(edit self, row: Row, minute: Minute, cells: [Text]) fails Problem {
-  first = cells.first() else return
+  if cells.is_empty() { return }
+  first = cells.first_where(cell => not blanks.has(cell.lower_ascii())) else cells[0]
   if not @has_notes or read_reading(first, minute, @scale) is not none {
     fail row.problem("“{first}” comes after the last section. Is there a comma too many?")
   }

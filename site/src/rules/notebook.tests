@@ -251,6 +251,15 @@ fn with_marks(tenths: Int, thousands: Str, decimals: Str) -> Text {
   if tenths % 10 == 0 { whole } else { "{whole}{decimals}{tenths % 10}" }
 }
 
+// Between bare commas, readings of 1 and 100 are written just as one of 1,100 is.
+fn run_together(cells: [Text]) -> Bool {
+  for i in 1..cells.size {
+    if cells[i - 1] is "1" | "2" | "3" and cells[i].cut('.').0.size == 3 { return true }
+  }
+
+  false
+}
+
 test "whatever marks its numbers have, a log is refused or has the values that were meant" (
   heats: Heats,
   is_rounded: Bool,
@@ -264,7 +273,9 @@ test "whatever marks its numbers have, a log is refused or has the values that w
   cells = meant.map(tenths => with_marks(tenths, thousands, decimals))
   text = "t A B C D E F Notes\n0 20 20\n5 {cells.join(" ")}".replace(" ", separator)
   firing = read(text, :celsius) catch _ {
-    expect thousands == "." or cells.any(cell => cell.contains(separator.first_bytes(1)))
+    expect (separator == "," and run_together(cells))
+      or cells.any(cell => cell.contains(separator.first_bytes(1)))
+      or (thousands == "." and meant.any(tenths => tenths >= 10_000))
     return
   }
 
