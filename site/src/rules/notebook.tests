@@ -283,3 +283,12 @@ test "whatever marks its numbers have, a log is refused or has the values that w
     expect section.curve.first_after(0).map(reading => Int(reading.tenths)) == meant.get(i)
   }
 }
+
+test "the day on which the kiln is opened isn't taken for a day of the firing" {
+  expect complaints("Time,A,B\nThu 18:00,20,20\nSun 12:00,1280,1250\nFri 10:00,60,70")
+    .any(complaint => complaint.starts_with("4: “Fri 10:00” could be before or after"))
+}
+
+test "a weekday that wasn't changed at midnight doesn't move the night back a day" {
+  expect complaints("Time,A,B\nFri 23:00,500,400\nFri 00:30,600,500\n01:30,700,600").size == 1
+}
