@@ -36,6 +36,11 @@ pub fn Reader.read(edit self, text: Str) -> Minute fails TimeError {
   claim @counts_hours == old @counts_hours
   claim if succeeds { meant == result and @previous == result } else { identical(self, old self) }
 
+  // A log that doesn't say which week it is never has a line put long before the one above.
+  claim if succeeds and @style == :weekday and old @previous is some(above) {
+    result >= above - 720
+  }
+
   // A time that makes sense is refused only if the lines above count time in another way.
   claim if meant is some(minute) and minute.abs() <= 5_000_000_000 {
     succeeds or fails :mixed_styles
