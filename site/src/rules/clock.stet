@@ -15,6 +15,7 @@ pub type Style = minutes | hours | day_number | weekday | date
 pub table TimeError | message: Str {
   unreadable        | "isn't a time. Try 18:30, Fri 18:30, Day 2 18:30 or 2027-05-14 18:30."
   needs_day         | "isn't in the 12 hours after the line above. Write its day in front of it."
+  needs_week        | "could be before or after the line above. Check its day, or use dates or Day 1, Day 2 throughout."
   mixed_styles      | "isn't written in the same way as the times above it."
 }
 
@@ -41,14 +42,22 @@ pub fn Reader.read(edit self, text: Str) -> Minute fails TimeError {
     result >= above - 720
   }
 
-  // A time that makes sense is refused only if the lines above count time in another way.
+  // Short of that, a time that makes sense is refused only if the lines above are in another style.
   claim if meant is some(minute) and minute.abs() <= 5_000_000_000 {
-    succeeds or fails :mixed_styles
+    succeeds
+      or fails :mixed_styles
+      or (old @style == :weekday and old @previous is some(above) and minute < above - 720)
   }
 
   (style, count) = @interpret(text.trim().lower_ascii())
   minute = Minute.of(count) else fail TimeError.unreadable
   if (@style else style) != style { fail TimeError.mixed_styles }
+
+  // A weekday that's far behind could just as well be in the week to come.
+  if style == :weekday and minute < (@previous else minute) - minutes_a_day / 2 {
+    fail TimeError.needs_week
+  }
+
   @style = style
   @previous = minute
   minute

@@ -26,7 +26,12 @@ expect minutes_between("Sun 23:00", "Mon 01:00") == 120
 expect minutes_between("Mon 01:00", "Sun 23:00") == -120
 expect minutes_between("1969-12-31 23:00", "01:00") == 120
 expect minutes_between("Mon 01:00", "Thu 01:00") == 3 * 1440
-expect minutes_between("Mon 01:00", "Fri 01:00") == -3 * 1440
+
+test "a weekday may be 12 hours back, but not a minute more, and a numbered day may be any" {
+  expect minutes_between("Mon 01:00", "Sun 13:00") == -720
+  expect minutes_between("Mon 01:00", each("Sun 12:59", "Fri 01:00")) fails TimeError.needs_week
+  expect minutes_between("Day 4 01:00", "Day 1 01:00") == -3 * 1440
+}
 
 test "a time with no day may be 12 hours on, but not a minute more" {
   expect minutes_between("18:00", "6:00") == 720
