@@ -292,3 +292,18 @@ test "the day on which the kiln is opened isn't taken for a day of the firing" {
 test "a weekday that wasn't changed at midnight doesn't move the night back a day" {
   expect complaints("Time,A,B\nFri 23:00,500,400\nFri 00:30,600,500\n01:30,700,600").size == 1
 }
+
+test "seconds, days and times of day aren't counted as minutes or hours" {
+  heading = each("Seconds", "Days", "Time (24h)")
+  expect complaints("{heading},A,B\n1800,1,2\n1845,3,4")
+    .any(complaint => complaint.starts_with("1: Plain numbers have to count minutes or hours"))
+}
+
+test "minutes aren't counted as hours because their heading names the hour of lighting" {
+  expect listed("Minutes after 18h,A,B\n0,1,2\n30,3,4") == ["0=1 30=3", "0=2 30=4"]
+}
+
+test "a column that's headed °F isn't shown as °C" {
+  expect complaints("t,Low (°F),High (°F)\n0,2300,2200\n5,2310,2210")
+    == ["1: “Low (°F)” isn't in °C. Choose the log's own scale below."]
+}
