@@ -307,3 +307,43 @@ test "a column that's headed °F isn't shown as °C" {
   expect complaints("t,Low (°F),High (°F)\n0,2300,2200\n5,2310,2210")
     == ["1: “Low (°F)” isn't in °C. Choose the log's own scale below."]
 }
+
+test "however a heading gives its unit, a log is refused or lasts as long as it really did" {
+  (unit, six_hours) = each(
+    ("s", "21600"),
+    ("sec", "21600"),
+    ("Seconds", "21600"),
+    ("min", "360"),
+    ("Minutes", "360"),
+    ("h", "6"),
+    ("HRS", "6"),
+    ("hours", "6"),
+    ("d", "0.25"),
+    ("Days", "0.25"),
+    ("24h", "600"),
+    ("24-hour", "600"),
+    ("hhmm", "600"),
+    ("h mm", "600"),
+  )
+  heading = each("U", "Time (U)", "elapsed_U", "U after 18h", "U from day 1").replace("U", unit)
+  firing = read("{heading},A,B\n0,1,2\n{six_hours},3,4", :celsius) catch _ {
+    expect six_hours is not "360" | "6"
+    return
+  }
+
+  expect firing.length() == 360
+}
+
+test "a time that gives its own units is read under any heading" {
+  heading = each("Time (24h)", "Day and time", "Time (h:mm:ss)")
+  expect read("{heading},A,B\n0:00,1,2\n6:00,3,4", :celsius).length() == 360
+}
+
+test "wherever a log names its scale, it's accepted in just that one" (
+  named: Scale,
+  chosen: Scale,
+) {
+  text = each("t,A U,B\n0,1,2", "t,A,B (U)\n0,1,2", "t,A,B\n0,1U,2").replace("U", named.symbol)
+  is_accepted = (read("{text}\n5,3,4", chosen).scale == chosen) catch _ { false }
+  expect is_accepted == (named == chosen)
+}
