@@ -19,8 +19,8 @@ The page opens on one of two made-up firings. Press **Play** to watch the heat c
     Fri 18:00, 20, 18, 18, Lit
     18:45, 95, -, 21
 
-- Name 2 to 12 sections, from the firebox up. The title and the notes are optional. A log may have 31 days and 50,000 readings, in °C or °F.
-- A time is `18:45`, `6:45 pm`, `Fri 18:45`, `Day 2 18:45` or `2027-05-14 18:45`. A plain number is minutes, or hours if the heading says so.
+- Name 2 to 12 sections, from the firebox up. The title and the notes are optional. A log may have 31 days and 50,000 readings, in °C or °F, and is refused if a heading or a cell names the scale that wasn't chosen.
+- A time is `18:45`, `6:45 pm`, `Fri 18:45`, `Day 2 18:45` or `2027-05-14 18:45`. A plain number is minutes, or hours if that's the first unit in the heading. It's refused under a heading in seconds, days or clock time, such as `Time (24h)`. Under a heading that names no unit in English, even `1845` and `18.45` are minutes.
 - A time with no day has to be within 12 hours after the line above. A weekday is the one nearest to the line above, and is refused if that's over 12 hours back, since it could as well be in the next week. Seconds are dropped, and a change to summer time isn't allowed for.
 - A comma marks the thousands in `1,250`, and the decimals in `812,5` or `0,250`. A point marks decimals. The page calculates with the nearest tenth of a degree, and the nearest minute to a plain number.
 - A mark that could be read in two ways gets the log refused. So `1.250` needs another number in the log whose point can only mark decimals. Where commas separate the cells, a comma between figures is refused if the row's time has a space after its comma, and `1,250` is refused if the rows differ in width. Otherwise it separates two readings.

@@ -235,15 +235,37 @@ fn Draft.new(header: Row, scale: Scale) -> Draft fails Problem {
     fail header.problem("Each section needs a name of its own.")
   }
 
+  other_scale = if scale == :celsius { Scale.fahrenheit } else { Scale.celsius }
+  if names.first_where(name => name.contains(other_scale.symbol)) is some(name) {
+    fail header.problem("“{name}” isn't in {scale.symbol}. Choose the log's own scale below.")
+  }
+
   sections = names.map(name => Section { name, curve: Curve() })
   Draft { scale, times: clock.Reader(names_hours(header.cells[0])), sections, has_notes }
 }
 
 // Whether a heading such as "Hours", "Time (hr)" or "elapsed_h" says that its numbers are hours.
-fn names_hours(heading: Str) -> Bool {
-  heading.lower_ascii().bytes
-    .split_where(byte => byte is not 'a'..='z')
-    .any(word => { word.utf8() is some("h" | "hr" | "hrs" | "hour" | "hours") })
+fn names_hours(heading: Str) -> Bool { unit_of(heading) == :hours }
+
+type Unit = minutes | hours | other
+
+// The first unit that's named is the one that counts, as in "Minutes after 18h".
+fn unit_of(heading: Str) -> Unit {
+  text = heading.lower_ascii()
+  words = text.bytes.split_where(byte => byte is not 'a'..='z').map(word => word.utf8_lossy())
+  if words.has("mm") or words.has("hhmm") { return :other }
+  unit = words.filter_map(word => unit_named(word)).first() else :minutes
+  names_a_clock = ["24h", "24 h", "24-h", "12h", "12 h", "12-h"].any(name => text.contains(name))
+  if unit == :hours and names_a_clock { :other } else { unit }
+}
+
+fn unit_named(word: Str) -> Unit? {
+  match word {
+    "min" | "mins" | "minute" | "minutes" => :minutes
+    "h" | "hr" | "hrs" | "hour" | "hours" => :hours
+    "ms" | "s" | "sec" | "secs" | "seconds" | "d" | "day" | "days" => :other
+    else => none
+  }
 }
 
 fn is_time(text: Str) -> Bool {
@@ -316,6 +338,12 @@ fn Draft.finish(self, header: Row, title: Str) -> Firing fails Problem {
   }
 
   style = @times.style else panic("a log with readings has times")
+  if style == :minutes and unit_of(header.cells[0]) != :minutes {
+    fail header.problem(
+      "Plain numbers have to count minutes or hours, as this heading should say. Write a time of day as 18:30."
+    )
+  }
+
   notes = @notes.sorted_by(note => note.minute)
   Firing { title, scale: @scale, style, sections: @sections, notes, start, end }
 }
