@@ -48,6 +48,12 @@ test "curves that only share a plateau fit anywhere along it, so they have no de
   expect delay_between([(-5000, 20)] + plateau, [(-9000, 20)] + plateau) == :no_clear_fit(571)
 }
 
+test "nor do they if the plateau wobbles, and the climb to it was lost in the ash" {
+  lower = [(0, 20), (900, 1204), (960, 1195), (1020, 1208), (1140, 1197), (1260, 1210)]
+  upper = [(0, 20), (900, 1196), (960, 1207), (1020, 1201), (1140, 1203), (1260, 1209)]
+  expect delay_between(lower, upper) == :no_clear_fit(362)
+}
+
 test "there's no delay if the curves only meet once the shared time has run out" {
   hotter = ramp(0, 600).map(((minute, degrees)) => (minute, degrees + 500))
   expect delay_between(hotter, ramp(0, 600)) == :no_clear_fit(601)
