@@ -1,6 +1,6 @@
 import random
 
-import ./firings { plain_temperatures, stoked_section, uneven_section }
+import ./firings { held_degrees, plain_temperatures, stoked_section, uneven_section }
 import ./helpers { curve_of, ramp }
 
 fn delay_between(lower: [(Int, Int)], upper: [(Int, Int)], longest_gap: Int = 120) -> Delay {
@@ -183,4 +183,27 @@ test "the search agrees with trying every slide, on curves that keep crossing" (
   lower = stoked_section(edit rng, 0, 500)
   upper = stoked_section(edit rng, lag, 500)
   expect delay_between(lower, upper) == plain_delay(lower, upper, 120)
+}
+
+test "a long hold that's logged only by day gets the true delay or none, and mostly gets it" {
+  hours_a_day = each(8, 12)
+  var given = 0
+  for seed in 0..60 {
+    var rng = random.new(seed), lower = List<(Int, Int)>(), upper = List<(Int, Int)>(), minute = 0
+    (lag, since_waking) = (60 + rng.below(240), rng.below(1440))
+    while minute < 5500 {
+      if (minute + since_waking) % 1440 < hours_a_day * 60 {
+        lower.push((minute, held_degrees(edit rng, 0, minute)))
+        upper.push((minute, held_degrees(edit rng, lag, minute)))
+      }
+
+      minute += 25 + rng.below(35)
+    }
+
+    found = delay_between(lower, upper).minutes() else continue
+    expect lag - 30 <= found <= lag + 30
+    given += 1
+  }
+
+  expect given >= 45
 }

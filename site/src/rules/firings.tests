@@ -42,3 +42,8 @@ pub fn plain_temperatures(points: [(Int, Int)], longest_gap: Int) -> Map<Int, In
 
   tenths
 }
+
+// A section that climbs for 20 hours from `lit_at` and is then held, on a gauge that wavers.
+pub fn held_degrees(edit rng: random.Rng, lit_at: Int, minute: Int) -> Int {
+  (15 + minute - lit_at).clamp(15, 1200) + rng.below(21) - 10
+}
