@@ -12,7 +12,8 @@ const widest_shift = 24 * 60 + 15
 // A fit has to be better than those that are this many minutes to each side of it.
 const nudge = 15
 
-// A curve that rose by fewer tenths of a degree than this has only its noise to be matched by.
+// A curve that spans fewer tenths than this where it's compared has only its noise to be matched
+// by.
 const least_climb = 500
 
 type Shift = Int where -widest_shift <= it <= widest_shift
@@ -29,8 +30,8 @@ pub fn Delay.minutes(self) -> Int? {
 // The whole rule. It has its own numbers, so that a slip in a constant above doesn't change it.
 pub spec fn is_delay(lower: Heating, upper: Heating, shift: Int) -> Bool {
   shared_minutes(lower, upper, 0) >= 180
-    and lower.climb() >= 500
-    and upper.climb() >= 500
+    and lower.climb_beside(upper, shift) >= 500
+    and upper.climb_beside(lower, -shift) >= 500
     and is_best(lower, upper, shift)
     and is_clearly_better(lower, upper, shift, shift - 15)
     and is_clearly_better(lower, upper, shift, shift + 15)
@@ -83,10 +84,13 @@ pub fn estimate(lower: Heating, upper: Heating) -> Delay {
 
   as_logged = compare(lower, upper, 0)
   if as_logged.shared < least_shared { return :too_little_shared(as_logged.shared) }
-  if min(lower.climb(), upper.climb()) < least_climb { return :no_clear_fit(as_logged.shared) }
 
   best = best_fit(lower, upper, as_logged)
-  if not is_clear(lower, upper, best) { return :no_clear_fit(as_logged.shared) }
+  climb = min(lower.climb_beside(upper, best.shift), upper.climb_beside(lower, -best.shift))
+  if climb < least_climb or not is_clear(lower, upper, best) {
+    return :no_clear_fit(as_logged.shared)
+  }
+
   :found(best.shift, best.shared)
 }
 

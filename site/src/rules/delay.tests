@@ -120,9 +120,6 @@ fn plain_delay(lower: [(Int, Int)], upper: [(Int, Int)], longest_gap: Int) -> De
   (below, above) = (plain_heating(lower, longest_gap), plain_heating(upper, longest_gap))
   as_logged = differences(below, above, 0).size
   if as_logged < 180 { return :too_little_shared(as_logged) }
-  for tenths in [below.values().sorted(), above.values().sorted()] {
-    if tenths[tenths.size - 1] - tenths[0] < 500 { return :no_clear_fit(as_logged) }
-  }
 
   var averages = Map<Int, F64>()
   for shift in -1470..=1470 {
@@ -141,6 +138,19 @@ fn plain_delay(lower: [(Int, Int)], upper: [(Int, Int)], longest_gap: Int) -> De
     if not averages.has(nearby) or averages[nearby] <= averages[best] {
       return :no_clear_fit(as_logged)
     }
+  }
+
+  compared = below.keys().filter(minute => {
+    above.has(minute + best) and (above[minute + best] - below[minute]).abs() <= 2000
+  })
+
+  if compared.is_empty() { return :no_clear_fit(as_logged) }
+  for side in [
+    compared.map(minute => below[minute]),
+    compared.map(minute => above[minute + best]),
+  ] {
+    tenths = side.sorted()
+    if tenths[tenths.size - 1] - tenths[0] < 500 { return :no_clear_fit(as_logged) }
   }
 
   :found(best, differences(below, above, best).size)
@@ -186,9 +196,10 @@ test "the search agrees with trying every slide, on curves that keep crossing" (
 }
 
 test "a long hold that's logged only by day gets the true delay or none, and mostly gets it" {
+  set_time_limit(2m)
   hours_a_day = each(8, 12)
   var given = 0
-  for seed in 0..60 {
+  for seed in 0..200 {
     var rng = random.new(seed), lower = List<(Int, Int)>(), upper = List<(Int, Int)>(), minute = 0
     (lag, since_waking) = (60 + rng.below(240), rng.below(1440))
     while minute < 5500 {
@@ -205,5 +216,5 @@ test "a long hold that's logged only by day gets the true delay or none, and mos
     given += 1
   }
 
-  expect given >= 45
+  expect given >= 150
 }

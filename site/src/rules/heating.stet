@@ -3,6 +3,9 @@ import ./curve { Curve, Tenths }
 
 part proofs/heating
 
+// Curves that are further apart than this many tenths of a degree aren't at the same stage.
+const nearness = 2000
+
 // These ranges follow from those of Minute and Tenths, and spare JavaScript its BigInts.
 type Span = Int where 0 <= it <= 10_000_000_001
 type Total = Int where -1000 * 10_000_000_001 <= it <= 35_000 * 10_000_000_001
@@ -88,21 +91,38 @@ fn Heating.at(self, minute: Int) -> Tenths? { try @temperatures.get(minute - @st
 // The same for claims, whose minutes have no limit.
 spec fn Heating.at_any(self, minute: Int) -> Tenths? { try @temperatures.get(minute - @start) }
 
-// How many tenths of a degree it rose in all.
-pub fn Heating.climb(self) -> Int {
-  claim every a in @temperatures {
-    every b in @temperatures {
-      if a is some(low) and b is some(high) { high - low <= result }
+// How many tenths of a degree it spans, in the minutes at which it's near `other` as that was
+// `shift` minutes later.
+pub fn Heating.climb_beside(self, other: Heating, shift: Int) -> Int {
+  claim every a in 0..@temperatures.size {
+    every b in 0..@temperatures.size {
+      if @beside(other, shift, a) is some(low) and @beside(other, shift, b) is some(high) {
+        high - low <= result
+      }
     }
   }
 
   claim result == 0
-    or (any a in @temperatures {
-      any b in @temperatures { a is some(low) and b is some(high) and high - low == result }
+    or (any a in 0..@temperatures.size {
+      any b in 0..@temperatures.size {
+        @beside(other, shift, a) is some(low)
+          and @beside(other, shift, b) is some(high)
+          and high - low == result
+      }
     })
 
-  readable = @temperatures.filter_map(tenths => tenths)
+  compared: List<Tenths?> = List.filled_by(@temperatures.size, i => {
+    (own, others) = (try @temperatures[i], try other.at(@start + i + shift))
+    if (own - others).abs() <= nearness { own } else { none }
+  })
+
+  readable = compared.filter_map(tenths => tenths)
   (readable.max() else 0) - (readable.min() else 0)
+}
+
+spec fn Heating.beside(self, other: Heating, shift: Int, position: Int) -> Tenths? {
+  (own, others) = (try @at_any(@start + position), try other.at_any(@start + position + shift))
+  if others - 2000 <= own <= others + 2000 { own } else { none }
 }
 
 // `shared` counts the minutes that were compared, and `mismatch` adds up their differences.
