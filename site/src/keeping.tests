@@ -1,4 +1,5 @@
 // Nothing that a crew has typed or saved is lost without a word.
+import random
 import test_tabs { css, role, wait }
 
 import ./helpers { open_page, paste_log, temperatures }
@@ -51,4 +52,49 @@ test "a saved log that's no longer accepted doesn't seem to have gone" {
   tab.click("Edit your log")
   tab.click("Light the kiln")
   expect tab.texts(css(".problems p"))[0].starts_with("Line 3: Is “1.250” 1250?")
+}
+
+test "whatever two tabs do by turns, no line is lost without a warning, and no warning is idle" {
+  set_time_limit(5m)
+  var rng = random.new(each(1, 2))
+  tabs = [open_page(), open_page()]
+  for tab in tabs { tab.set_reduced_motion(true) }
+
+  paste_log(tabs[0], log)
+
+  // A tab's draft is none if it has nothing unsaved.
+  var saved = "{log}", drafts: List<Text?> = [none, none]
+  for step in 10..40 {
+    turn = rng.below(2)
+    tab = tabs[turn]
+    text = copy (drafts[turn] else saved)
+    tab.click("Edit your log")
+    expect tab.value("Readings") == text
+    match rng.below(7) {
+      0..=2 => {
+        tab.type("Readings", "{text}\n{step},5,6")
+        tab.click("Close")
+        drafts[turn] = "{text}\n{step},5,6"
+      }
+      3..=5 => {
+        tab.click("Light the kiln")
+        is_warned = tab.count(role(:dialog)) == 1
+        expect is_warned == not text.starts_with(saved)
+        if is_warned {
+          expect tab.has_text(css("form"), "Another tab has saved")
+          tab.click("Light the kiln")
+        }
+
+        wait(200ms)
+        saved = text
+        drafts[turn] = none
+      }
+      else => {
+        asked_before = tab.browser_messages().size
+        tab.reload()
+        expect (tab.browser_messages().size > asked_before) == (drafts[turn] is not none)
+        drafts[turn] = none
+      }
+    }
+  }
 }
