@@ -12,7 +12,7 @@ It's written in Stet, whose pages are experimental, and has been tried only in C
 
 The page opens on one of two made-up firings. Press **Play** to watch the heat climb, and **Pull the lever** to stack the curves. The arrows step from reading to reading. On the chart, point at a dot to see its reading, or drag to move through time.
 
-**Paste your log** takes text or a file, with commas, tabs or semicolons. The browser keeps one log, and sends it nowhere.
+**Paste your log** takes text or a file, with commas, tabs or semicolons. The browser keeps one log, and sends it nowhere. The page asks before unsaved text is left or replaced by a file, and before it saves over another tab's changes.
 
     # Spring firing
     Time, Firebox, Middle, Top, Notes

@@ -31,6 +31,8 @@ h1 { font-size: 1.7rem; font-weight: 500; color: #ffd9a3 }
 h2 { margin: 0; font: 500 1.4rem var(--font-heading); color: #ffd9a3 }
 hgroup p { margin: 0; color: var(--muted-foreground); font-size: 0.9rem }
 
+.unread-log { margin: 0; color: #ffb4a0 }
+
 .verdict {
   margin: 0;
   font: 1.15rem / 1.3 var(--font-heading);

@@ -22,6 +22,12 @@ view Page() {
       <FiringChooser/>
       <Editor/>
     </header>
+    if logbook.is_own_log_refused {
+      <p class="unread-log" role="alert">
+        "This is a sample. Your log is still saved, but some of its lines can't be read. "
+        "To see which, choose Edit your log, and then Light the kiln."
+      </p>
+    }
     <Kiln/>
     <Gauges/>
     <Transport/>

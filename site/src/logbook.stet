@@ -25,9 +25,12 @@ Pasted is Json
 live saved = storage.slot("log", Pasted {})
 
 // This comes before the saved log, so that a browser with no room left can still replay it.
-var just_pasted: Pasted? = none
-pub live own_log = @just_pasted else @saved.value
+pub var unsaved: Pasted? = none
+pub live own_log = @unsaved else @saved.value
 live own_firing: Firing? = notebook.read(@own_log.text, @own_log.scale) catch _ { none }
+
+// An earlier version of the page may have saved a log that this one refuses.
+pub live is_own_log_refused = @own_firing is none and not @own_log.text.is_empty()
 
 // The crew's own firing comes first, if there is one.
 pub live firings = [@own_firing].filter_map(own => own) + Sample.all.map(sample => sample.read())
@@ -46,7 +49,7 @@ pub fn set_longest_gap(minutes: Int) { @longest_gap = minutes }
 // A log that can't be read changes nothing.
 pub fn keep(log: Pasted) fails notebook.Unreadable {
   _ = notebook.read(log.text, log.scale)
-  @just_pasted = log
   @saved.set(log)
+  @unsaved = if @saved.has_failed { log } else { none }
   @chosen = 0
 }

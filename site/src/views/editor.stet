@@ -1,5 +1,7 @@
 // The button and the dialog for pasting a log.
+import browser
 import icons { Icon }
+import router
 import uploads
 import extra/code_view
 import widgets/dialog
@@ -24,6 +26,18 @@ const example = """
 var draft = Pasted {}
 var is_open = false
 
+// The crew's log as it was when the draft began, and a newer one that they've been warned of.
+var begun_from = Pasted {}
+var warned_of: Pasted? = none
+
+live is_edited = @draft != @begun_from and not @draft.text.is_blank()
+
+task guard_unsaved_work {
+  run while @is_edited or logbook.unsaved is not none
+
+  await router.ask_before_leaving("Your log hasn't been saved. Leave anyway?")
+}
+
 // Why the last try was refused, and the draft that was tried.
 var refused: (Pasted, List<Problem>)? = none
 var file_notice = ""
@@ -41,7 +55,12 @@ live marks: List<code_view.Mark> = if @refused?.0 == @draft {
 }
 
 fn open() {
-  if @draft.text.is_blank() { start_from(logbook.own_log) }
+  if not @is_edited {
+    @begun_from = logbook.own_log
+    start_from(logbook.own_log)
+  }
+
+  @warned_of = none
   @is_open = true
 }
 
@@ -57,11 +76,17 @@ fn clear_complaints() {
 
 fn submit() {
   clear_complaints()
+  if logbook.own_log != @begun_from and logbook.own_log != @warned_of {
+    @warned_of = logbook.own_log
+    return
+  }
+
   logbook.keep(@draft) catch refusal {
     @refused = (@draft, refusal.problems)
     return
   }
 
+  @begun_from = @draft
   @is_open = false
   replay.reset()
   replay.toggle_playing()
@@ -71,6 +96,7 @@ action open_file(file: File) {
   restart if running
 
   if Files.size(file) <= largest_file and await Files.read_text(file) is some(text) {
+    if @is_edited and not window.confirm("Replace your unsaved text with this file?") { return }
     start_from(Pasted { text, scale: @draft.scale })
   } else {
     @file_notice = "That isn't a text file of up to 2 MB. Try saving the log as CSV (UTF-8)."
@@ -97,7 +123,7 @@ view Form() {
     <p class="muted">
       "Paste from a spreadsheet, or type with commas. Put the time first, and then each section "
       "from the firebox up. Leave a blank or a dash where nobody took a reading. "
-      "The log stays in this browser."
+      "The log stays in this browser, in place of any earlier one."
     </p>
     // The field keeps Tab for itself, so Escape has to lead out of it without closing the dialog.
     <div on.keydown.escape.prevent={Window.focus("scale")}>
@@ -138,6 +164,11 @@ view Form() {
 }
 
 view Complaints() {
+  if @warned_of is not none {
+    <p role="alert" class="danger">
+      "Another tab has saved a log since you began this one. Press Light the kiln again to replace it."
+    </p>
+  }
   if not @file_notice.is_empty() { <p role="alert" class="danger">{@file_notice}</p> }
   if not @problems.is_empty() {
     <div role="alert" class="problems">
