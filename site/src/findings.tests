@@ -130,3 +130,10 @@ test "a delay is the best slide of all, even if the curves fit nearly as well un
   paste_log(tab, "Minutes,Low,High\n{low_rows}\n30,,250\n70,,350\n280,,550\n400,,750\n450,,800")
   expect verdict(tab).starts_with("The heat took 1 h 7 min to climb from Low to High.")
 }
+
+test "a section that stuck too early to be timed isn't cleared of a stall" {
+  tab = open_page()
+  paste_log(tab, "Hours,A,B,C\n0,200,100,20\n2,400,300,200\n4,600,500,199\n6,800,700,198")
+  expect rows(tab)[2].ends_with("Can't tell")
+  expect verdict(tab).ends_with("No stall shows in the readable time, but C can't be judged.")
+}
