@@ -15,10 +15,17 @@ pub fn climb_sentence(study: Study) -> Text {
 }
 
 pub fn stall_sentence(study: Study) -> Text {
-  stalled = names_where(study, section => study.stalls[section] is not none)
-  if not stalled.is_empty() { return "{list_of(stalled, "and")} stalled." }
   if study.delays.all(found => found.minutes() is none) { return "Stalls can't be judged." }
-  "No stall shows in the readable time."
+  stalled = names_where(study, section => study.stalls[section] is not none)
+  unjudged = names_where(study, section => not study.can_judge(section))
+  ending = if unjudged.is_empty() {
+    "."
+  } else {
+    ", but {list_of(unjudged, "and")} can't be judged."
+  }
+
+  if stalled.is_empty() { return "No stall shows in the readable time{ending}" }
+  "{list_of(stalled, "and")} stalled{ending}"
 }
 
 // What someone has to know to read the chart while the lever is pulled.
