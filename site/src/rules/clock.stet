@@ -37,6 +37,11 @@ pub fn Reader.read(edit self, text: Str) -> Minute fails TimeError {
   claim @counts_hours == old @counts_hours
   claim if succeeds { meant == result and @previous == result } else { identical(self, old self) }
 
+  // A plain number is written back in the unit that it was read in.
+  claim if succeeds {
+    @style != some(if @counts_hours { Style.minutes } else { Style.hours })
+  }
+
   // A log that doesn't say which week it is never has a line put long before the one above.
   claim if succeeds and @style == :weekday and old @previous is some(above) {
     result >= above - 720

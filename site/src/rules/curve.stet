@@ -17,6 +17,10 @@ pub type Heat = logged(Reading) | between(Tenths) | ash
 pub fn Heat.tenths(self) -> Tenths? {
   claim (result is none) == (self is :ash)
 
+  // The claims on delays and stalls see each minute's temperature only through this.
+  claim if self is :logged(reading) { result == reading.tenths }
+  claim if self is :between(tenths) { result == tenths }
+
   match self {
     :logged(reading) => reading.tenths
     :between(tenths) => tenths

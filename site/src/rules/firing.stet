@@ -17,7 +17,11 @@ pub fn Scale.tenths_in(self, celsius_degrees: Int) -> Int {
   celsius_degrees * if self == :celsius { 10 } else { 18 }
 }
 
-pub fn Scale.quote(self, reading: Reading) -> Text { "{reading.written}{@symbol}" }
+pub fn Scale.quote(self, reading: Reading) -> Text {
+  claim result == reading.written + (if self == :celsius { "°C" } else { "°F" })
+
+  "{reading.written}{@symbol}"
+}
 
 pub data Section { name: Text, curve: Curve }
 pub data Note { minute: Int, text: Text }

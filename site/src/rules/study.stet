@@ -94,6 +94,13 @@ pub fn Study.can_judge(self, section: Int) -> Bool {
 pub fn Study.curve(self, section: Int) -> read Curve { @firing.sections[section].curve }
 
 pub fn Study.heat_at(self, section: Int, minute: Int) -> Heat {
+  require 0 <= section < @firing.sections.size
+
+  // The gauges and both canvases ask here, so they see the same readings and ash as the delays do.
+  spec own = @firing.sections[section].curve
+  claim every reading in own.readings { (result == :logged(reading)) == (reading.minute == minute) }
+  claim (result is :ash) == not own.is_readable(minute, @longest_gap)
+
   @curve(section).heat_at(minute, @longest_gap)
 }
 
