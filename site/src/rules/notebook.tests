@@ -347,3 +347,12 @@ test "wherever a log names its scale, it's accepted in just that one" (
   is_accepted = (read("{text}\n5,3,4", chosen).scale == chosen) catch _ { false }
   expect is_accepted == (named == chosen)
 }
+
+test "a spreadsheet's empty cells aren't part of the title" {
+  expect read("# Spring,,\nt,A,B\n0,1,2\n5,3,4", :celsius).title == "Spring"
+}
+
+test "two notes at one minute are both shown" {
+  firing = read("t,A,B,Notes\n0,1,,Lit\n0,,2,Rain\n5,3,4", :celsius)
+  expect firing.latest_note(0)?.text == "Lit; Rain"
+}
