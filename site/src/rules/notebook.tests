@@ -356,3 +356,21 @@ test "two notes at one minute are both shown" {
   firing = read("t,A,B,Notes\n0,1,,Lit\n0,,2,Rain\n5,3,4", :celsius)
   expect firing.latest_note(0)?.text == "Lit; Rain"
 }
+
+test "the title is the first comment with any words, whatever pads it" {
+  (above, separator) = (each("", "#\n", "#,,\n", "######\n"), each(",", ";", "\t"))
+  text = "{above}# Spring,,\nt,A,B\n0,1,2\n5,3,4".replace(",", separator)
+  expect read(text, :celsius).title == "Spring"
+}
+
+test "every note is on show at its minute, in whatever order the lines come" (minutes: List<u8>) {
+  var text = "t,A,B,Notes\n0,1,2\n9,3,4"
+  for i, minute in minutes { text.add("\n{minute % 10},,,<{i}>") }
+
+  firing = read(text, :celsius)
+  for i, minute in minutes {
+    expect firing.latest_note(minute % 10) is some(note)
+      and note.minute == minute % 10
+      and note.text.contains("<{i}>")
+  }
+}
