@@ -18,6 +18,7 @@ const most_readings = 50_000
 // What people write where nobody took a reading.
 const blanks = ["", "-", "--", "–", "—", "?", "n/a"]
 
+const hashes = ascii_set("#")
 const separators = ascii_set(",;\t|")
 
 pub data Problem { line: Size, message: Text }
@@ -36,7 +37,7 @@ pub fn read(text: Str, scale: Scale) -> Firing fails Unreadable {
   }
 
   lines = lines_of(text)
-  title = lines.filter_map(line => comment_in(line)).first() else "Your firing"
+  title = lines.filter_map(line => title_in(line)).first() else "Your firing"
   read_rows(split_rows(lines), title, scale)
 }
 
@@ -149,6 +150,13 @@ fn comment_in(line: Str) -> Text? {
   if is_spoiled_row(after_hash) { none } else { after_hash.trim() }
 }
 
+// A spreadsheet pads a title with empty cells, and a row of hashes may come before it.
+fn title_in(line: Str) -> Text? {
+  comment = try comment_in(line)
+  title = comment.trim_start_chars(hashes).trim_end_chars(separators).trim()
+  if title.is_empty() { none } else { title }
+}
+
 // A spreadsheet may put #REF!, #WERT! or ######## where a time should be. In any language that's
 // one word with no small letters, and the row's other cells follow it.
 fn is_spoiled_row(after_hash: Str) -> Bool {
@@ -210,7 +218,7 @@ type Draft {
   times: clock.Reader,
   sections: List<Section>,
   has_notes: Bool,
-  notes: List<Note> = [],
+  notes: Map<Int, List<Text>> = Map(),
   span: (Int, Int)? = none,
 }
 
@@ -323,7 +331,7 @@ fn Draft.add_note(edit self, row: Row, minute: Minute, cells: [Text]) fails Prob
     fail row.problem("“{first}” comes after the last section. Is there a comma too many?")
   }
 
-  @notes.push(Note { minute, text: cells.join(", ") })
+  @notes.get_or_insert(minute, []).push(cells.join(", "))
 }
 
 fn Draft.finish(self, header: Row, title: Str) -> Firing fails Problem {
@@ -344,6 +352,8 @@ fn Draft.finish(self, header: Row, title: Str) -> Firing fails Problem {
     )
   }
 
-  notes = @notes.sorted_by(note => note.minute)
+  notes = @notes
+    .map((minute, texts) => Note { minute, text: texts.join("; ") })
+    .sorted_by(note => note.minute)
   Firing { title, scale: @scale, style, sections: @sections, notes, start, end }
 }
