@@ -186,3 +186,12 @@ test "the times under the chart stand apart, however a log counts time" {
   wait(400ms)
   expect 10 < longest_time_label(tab) < 120
 }
+
+test "a drag can come back to where it began" {
+  tab = open_staircase()
+  point_at(tab, 1.0, 650.0)
+  tab.pointer_down()
+  point_at(tab, 2.5, 650.0)
+  point_at(tab, 1.0, 650.0)
+  expect shown_time(tab) == "Day 1 01:00"
+}

@@ -6,6 +6,7 @@ import ./helpers { open_page, paste_log, shown_time, temperatures }
 with test_tabs
 
 const log = "# Ours\nTime,Low,High\n23:30,1150.50,020\n00:15,1200,\n"
+const saved_log = `{"text":"t,A,B\n0,1,2\n5,3,4","scale":"celsius"}`
 
 test "a pasted log plays from its start, and is still there after a reload" {
   tab = open_page()
@@ -104,4 +105,12 @@ test "a tab that's playing with the lever pulled follows a log that another tab 
   paste_log(open_page(), log)
   wait(1s)
   expect shown_time(watching) == "Day 2 00:15" and temperatures(watching) == ["1200°C", "Ash"]
+}
+
+test "a sample that was chosen stays on show when another tab saves a log" {
+  tab = open_page()
+  tab.type("Firing", "A short-handed firing (a made-up sample)")
+  tab.store(:local, "log", saved_log)
+  wait(400ms)
+  expect temperatures(tab) == ["2345°F", "2278°F", "2209°F", "Ash"]
 }
