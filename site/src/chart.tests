@@ -195,3 +195,15 @@ test "a drag can come back to where it began" {
   point_at(tab, 1.0, 650.0)
   expect shown_time(tab) == "Day 1 01:00"
 }
+
+test "once a drag has begun, the playhead follows it to every pixel" {
+  tab = open_staircase()
+  (x, y) = spot(tab, 1.0, 650.0)
+  tab.point_at(chart(), x, y)
+  tab.pointer_down()
+  for offset in reverse -5..=5 {
+    tab.point_at(chart(), x + F64(offset), y)
+    shown = tab.bounding_box(css(".playhead")).x - tab.bounding_box(chart()).x
+    expect shown.is_near(x + F64(offset), 1.5)
+  }
+}

@@ -114,3 +114,16 @@ test "a sample that was chosen stays on show when another tab saves a log" {
   wait(400ms)
   expect temperatures(tab) == ["2345°F", "2278°F", "2209°F", "Ash"]
 }
+
+test "whichever sample was chosen, it stays as the saved log comes and goes" {
+  tab = open_page()
+  tab.store(:local, "log", saved_log)
+  wait(400ms)
+  tab.type("Firing", "{each("The autumn", "A short-handed")} firing (a made-up sample)")
+  before = temperatures(tab)
+  for stored in [`{}`, saved_log] {
+    tab.store(:local, "log", stored)
+    wait(400ms)
+    expect temperatures(tab) == before
+  }
+}
