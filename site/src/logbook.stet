@@ -34,15 +34,18 @@ pub live is_own_log_refused = @own_firing is none and not @own_log.text.is_empty
 
 // The crew's own firing comes first, if there is one.
 pub live firings = [@own_firing].filter_map(own => own) + Sample.all.map(sample => sample.read())
-pub var chosen = 0
+
+// Another tab may save or erase the crew's log, so a choice isn't kept as a position in the list.
+var chosen_sample: Sample? = none
+live first_sample = @firings.size - Sample.all.size
+pub live chosen: Int = if @chosen_sample is some(sample) { @first_sample + Int(sample) } else { 0 }
 
 var longest_gap = 120
 
-// Another tab may have erased the saved log, and so shortened the list.
-pub live shown = @firings[min(@chosen, @firings.size - 1)]
+pub live shown = @firings[@chosen]
 pub live studied = Study(@shown, @longest_gap)
 
-pub fn choose(position: Int) { @chosen = position }
+pub fn choose(position: Int) { @chosen_sample = Sample.all.get(position - @first_sample) }
 
 pub fn set_longest_gap(minutes: Int) { @longest_gap = minutes }
 
@@ -51,5 +54,5 @@ pub fn keep(log: Pasted) fails notebook.Unreadable {
   _ = notebook.read(log.text, log.scale)
   @saved.set(log)
   @unsaved = if @saved.has_failed { log } else { none }
-  @chosen = 0
+  @chosen_sample = none
 }

@@ -16,7 +16,10 @@ const tremor = 3.0
 
 var surface = Surface { width: 1.0, height: 1.0, density: 1.0 }
 var pointer: (F64, F64)? = none
-var pressed_x: F64? = none
+
+type Grip = released | pressed(x: F64) | dragging
+
+var grip = Grip.released
 
 live layout = Plot(@surface, logbook.shown, lever.slides)
 live picked: Pick? = if @pointer is some((x, y)) { @layout.pick(logbook.shown, x, y) } else { none }
@@ -25,7 +28,7 @@ live picked: Pick? = if @pointer is some((x, y)) { @layout.pick(logbook.shown, x
 fn press(event: PointerEvent) {
   if event.button != 0 { return }
   @pointer = (event.x, event.y)
-  @pressed_x = event.x
+  @grip = :pressed(event.x)
   if @picked is some(pick) {
     replay.seek_in(pick.section, pick.reading.minute)
   } else {
@@ -35,9 +38,8 @@ fn press(event: PointerEvent) {
 
 fn move(event: PointerEvent) {
   @pointer = (event.x, event.y)
-  if @pressed_x is some(x) and (event.x - x).abs() > tremor {
-    replay.seek(@layout.minute_at(event.x))
-  }
+  if @grip is :pressed(x) and (event.x - x).abs() > tremor { @grip = :dragging }
+  if @grip is :dragging { replay.seek(@layout.minute_at(event.x)) }
 }
 
 fn watch_size(canvas: HTMLCanvasElement) {
@@ -64,8 +66,8 @@ pub view Chart() {
       on.mount={watch_size(element)}
       on.pointerdown={press(event)}
       on.pointermove={move(event)}
-      on.pointerup={@pressed_x = none}
-      on.pointercancel={(@pressed_x, @pointer) = (none, none)}
+      on.pointerup={@grip = :released}
+      on.pointercancel={(@grip, @pointer) = (:released, none)}
       on.pointerleave={if not event.touch { @pointer = none }}
     ></canvas>
     if lever.slides.any(slide => slide != 0) {
