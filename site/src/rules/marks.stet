@@ -23,8 +23,9 @@ pub fn as_thousands(number: Str, largest: Int) -> Int? {
   if value <= largest { value } else { none }
 }
 
-pub fn has_decimal_point(number: Str, largest: Int) -> Bool {
-  number.has('.') and as_thousands(number, largest) is none
+// Whether this is a number such as 20.125, whose three or more figures can only be decimals.
+pub fn has_long_decimals(number: Str, largest: Int) -> Bool {
+  leading_figures(number.cut('.').1 else "") >= 3 and as_thousands(number, largest) is none
 }
 
 fn leading_figures(text: Str) -> Int {

@@ -120,12 +120,12 @@ fn read_rows(rows: [Row], title: Str, scale: Scale) -> Firing fails Unreadable {
   firing
 }
 
-// The point in 1.250 marks decimals only if another number in these columns shows that points do.
+// The point in 1.250 marks decimals only if another number in these columns has as many.
 fn doubtful_points(rows: [Row], first_column: Int, columns: Int, largest: Int) -> List<Problem> {
   var doubts = List<Problem>()
   for row in rows {
     cells = row.cells[first_column..].first_items(columns)
-    if cells.any(cell => marks.has_decimal_point(cell, largest)) { return [] }
+    if cells.any(cell => marks.has_long_decimals(cell, largest)) { return [] }
     for cell in cells {
       whole = marks.as_thousands(cell, largest) else continue
       longer = (F64(whole) / 1000.0).to_fixed(4)
@@ -145,15 +145,14 @@ fn lines_of(text: Str) -> List<Text> {
   plain.lines().map(line => "{line}")
 }
 
-fn comment_in(line: Str) -> Text? {
-  after_hash = try line.trim().strip_prefix("#")
-  if is_spoiled_row(after_hash) { none } else { after_hash.trim() }
+fn is_comment(line: Str) -> Bool {
+  line.trim().strip_prefix("#") is some(after_hash) and not is_spoiled_row(after_hash)
 }
 
 // A spreadsheet pads a title with empty cells, and a row of hashes may come before it.
 fn title_in(line: Str) -> Text? {
-  comment = try comment_in(line)
-  title = comment.trim_start_chars(hashes).trim_end_chars(separators).trim()
+  if not is_comment(line) { return none }
+  title = line.trim().trim_start_chars(hashes).trim_end_chars(separators).trim()
   if title.is_empty() { none } else { title }
 }
 
@@ -167,7 +166,7 @@ fn is_spoiled_row(after_hash: Str) -> Bool {
 
 fn split_rows(lines: [Text]) -> List<Row> fails Unreadable {
   // Comments are blanked and not removed, so that the other lines keep their numbers.
-  text = lines.map(line => if comment_in(line) is none { "{line}" } else { "" }).join("\n")
+  text = lines.map(line => if is_comment(line) { "" } else { "{line}" }).join("\n")
   separator = csv.guess_separator(text)
   repaired = csv.repair(text, separator, csv.Leniency { quotes: :allow_bare })
   var reader = csv.reader(repaired, separator), rows = List<Row>()

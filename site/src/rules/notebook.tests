@@ -218,6 +218,10 @@ test "a point that may mark the thousands isn't taken for a decimal point" {
     == ["3: Is “1.080” 1080? If so, take out its point. If not, write 1.0800."]
 }
 
+test "one stoker's 18.5 doesn't settle what another meant by 1.250" {
+  expect complaints("t;A;B\n0;980;18.5\n5;1.250;900").size == 1
+}
+
 test "a data logger's three decimals are still decimals on a cold morning" {
   readings = read("t,A,B\n0,1.250,2.000\n5,20.125,3.500", :celsius).sections[0].curve.readings
   expect readings.map(reading => reading.tenths) == [13, 201]
@@ -351,6 +355,8 @@ test "wherever a log names its scale, it's accepted in just that one" (
 test "a spreadsheet's empty cells aren't part of the title" {
   expect read("# Spring,,\nt,A,B\n0,1,2\n5,3,4", :celsius).title == "Spring"
 }
+
+expect read("# #3 kiln\nt,A,B\n0,1,2\n5,3,4", :celsius).title == "#3 kiln"
 
 test "two notes at one minute are both shown" {
   firing = read("t,A,B,Notes\n0,1,,Lit\n0,,2,Rain\n5,3,4", :celsius)
