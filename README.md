@@ -8,6 +8,16 @@ It's written in Stet, whose pages are experimental, and has been tried only in C
     stet test           # needs Node 22.15 or later, and Chromium
     stet prove
 
+## Questions for the owner
+
+The first four can give a wrong answer that looks right.
+
+1. **Should plain numbers need a unit in their heading?** Under `Time`, `1845` is minute 1845 and not 18:45, and `Stunden` counts minutes too. Asking for a unit would also refuse sound logs of minutes.
+2. **Should a distant near-tie stop a delay?** A log of nothing but repeated stoking cycles can be out by a whole cycle. Stopping that needs a margin, which would decline some true delays too.
+3. **Should one wild reading count as the peak?** If 1500 is typed for 500, all that follows is cooling, so the delay moves and a later stall reads "None seen". The page could leave a lone spike out of both, and still show it.
+4. **Should a dated log take a time zone?** When the clocks go back, the repeated hour's readings are shuffled together, or refused if two share a minute.
+5. **Should the browser keep more than one log?** A new firing replaces the last, as the editor says, and there's no undo.
+
 ## Using it
 
 The page opens on one of two made-up firings. Press **Play** to watch the heat climb, and **Pull the lever** to stack the curves. The arrows step from reading to reading. On the chart, point at a dot to see its reading, or drag to move through time.
@@ -19,11 +29,11 @@ The page opens on one of two made-up firings. Press **Play** to watch the heat c
     Fri 18:00, 20, 18, 18, Lit
     18:45, 95, -, 21
 
-- Name 2 to 12 sections, from the firebox up. The title and the notes are optional. A log may have 31 days and 50,000 readings, in °C or °F, and is refused if a heading or a cell names the scale that wasn't chosen.
+- Name 2 to 12 sections, from the firebox up. The title and the notes are optional, and notes at one minute are shown together. A log may have 31 days and 50,000 readings, in °C or °F, and is refused if a heading or a cell names the scale that wasn't chosen.
 - A time is `18:45`, `6:45 pm`, `Fri 18:45`, `Day 2 18:45` or `2027-05-14 18:45`. A plain number is minutes, or hours if that's the first unit in the heading. It's refused under a heading in seconds, days or clock time, such as `Time (24h)`. Under a heading that names no unit in English, even `1845` and `18.45` are minutes.
 - A time with no day has to be within 12 hours after the line above. A weekday is the one nearest to the line above, and is refused if that's over 12 hours back, since it could as well be in the next week. Seconds are dropped, and a change to summer time isn't allowed for.
 - A comma marks the thousands in `1,250`, and the decimals in `812,5` or `0,250`. A point marks decimals. The page calculates with the nearest tenth of a degree, and the nearest minute to a plain number.
-- A mark that could be read in two ways gets the log refused. So `1.250` needs another number in the log whose point can only mark decimals. Where commas separate the cells, a comma between figures is refused if the row's time has a space after its comma, and `1,250` is refused if the rows differ in width. Otherwise it separates two readings.
+- A mark that could be read in two ways gets the log refused. So `1.250` needs another number such as `20.125` to show that the log has three decimals. Where commas separate the cells, a comma between figures is refused if the row's time has a space after its comma, and `1,250` is refused if the rows differ in width. Otherwise it separates two readings.
 - A blank or a dash means no reading, and a line that begins with `#` is skipped, unless that's a spreadsheet's error such as `#REF!` or `########`, with other cells after it. If any line can't be read, a section has two readings in one minute, or a quote mark runs on over readings, the log is refused and the lines are named.
 
 ## The rules that it keeps
@@ -35,9 +45,10 @@ The page opens on one of two made-up firings. Press **Play** to watch the heat c
 The brief leaves the rest open, and this is what was decided.
 
 - A *delay* is the slide, up to 24 h 15 min either way, that leaves the least average difference between two neighbors. A tie goes to the smaller slide, and then to the upper section being later. Each curve counts only up to its peak. A section that just runs cooler reaches each temperature later, and that counts as delay too.
-- There's also no delay if no slide clearly fits best, or if the best one matches only a flat stretch: each curve has to span 50 degrees, of the log's own scale, in the shared minutes that the slide brings within 200 degrees of each other. The best is clear if 15 minutes more and 15 minutes less both fit worse, and both still share 3 hours. A distant slide that fits nearly as well doesn't count against it, so a log of nothing but repeated stoking cycles can be out by a whole cycle.
+- There's also no delay if no slide clearly fits best, or if the best one matches only a flat stretch: each curve has to span 50 degrees, of the log's own scale, in the shared minutes that the slide brings within 200 degrees of each other. The best is clear if 15 minutes more and 15 minutes less both fit worse, and both still share 3 hours. A distant slide that fits nearly as well doesn't count against it.
 - The lever leaves an unknown delay in, so that section moves only as far as the one below it.
 - A *stall* is a stretch, with no ash on either curve, in which a section gained at most 20 °C in every two hours, while its neighbor at the same stage gained over twice as much, and over 80 °C more in all. The neighbor is the one below, or the one above if there's no delay to the one below. A stall lasts two hours or more, and a fall counts as no gain.
+- A section with no delay to either neighbor can't be judged, and the sentence above the chart says so.
 - Each section's worst stall is shown. It's measured *whole*, from where the idling began to where it had cost the most. If nothing is a stall when it's measured that way, the costliest part that is one is shown.
 - A section is *cooling* after its last reading that's within 20 °C (36 °F) of its peak, and exactly 20 °C below is within. No minute of cooling is part of a stall, or counts toward its loss. A stall that would run on into the cooling ends at that reading, and is shown only if what's left is still a stall, of two hours or more, whole or in part. So a section that sticks near its peak has stalled, and so has one that sags and recovers.
 - A log can't say why a section fell. A fire that dies for good reads as cooling, and very slow cooling can read as a stall.
@@ -49,8 +60,8 @@ These hold for every input to the functions in site/src/rules, whenever they ret
 **Readings.** The proof starts once the text has been split into rows and cells, and stops at the values that the views are given.
 
 - In a log that's accepted, every named column but the time and the notes is a section. Each of its cells that isn't blank is a reading, and it has no other readings.
-- A reading's text is its cell's own figures, sign and marks, and its value is the number that they spell, to the nearest tenth. Its minute is the one that its row's time means, in any of the styles above. Whether the heading says hours is only tested.
-- Asking a section about a reading's minute gives that very reading, and nothing else is passed off as one. An estimate lies on the straight line between the readings on either side, to within a tenth.
+- A reading's text is its cell's own figures, sign and marks, and its value is the number that they spell, to the nearest tenth. Its minute is the one that its row's time means, in any of the styles above. Whether the heading says hours is only tested. In a log of weekdays, no line is put over 12 hours before the one above.
+- Asking a section about a reading's minute gives that very reading, and nothing else is passed off as one. It's quoted as its own text and the scale's symbol. An estimate lies on the straight line between the readings on either side, to within a tenth.
 - A minute is ash exactly when it has no reading and isn't in a short gap.
 - A time of day is written back as the minute's own. A section's peak is its hottest reading, and the last of equals.
 
@@ -72,10 +83,12 @@ These hold for every input to the functions in site/src/rules, whenever they ret
 ## What's only tested
 
 - Splitting the text into rows and cells, and that a sound log is accepted. Generated logs in every style of time, with each separator, are read back in full.
+- The refusal of a spoiled line, of a comma or a point that could be read in two ways, and of a heading in another unit or scale.
 - Which headings mean hours, the title and the notes, the first and last times, a log's limits, and the refusal of mixed styles or of a reading past the last section.
 - Writing back a time's day, and a plain number of minutes or hours.
-- That the best fit is the time that the heat really took. Copies of a curve are found to the minute, and the delays that the noisy autumn sample was made with to within 6 minutes. No real kiln's log has been tried.
+- That the best fit is the time that the heat really took. Copies of a curve are found to the minute, and the delays that the noisy autumn sample was made with to within 6 minutes. Of 400 made-up long holds that were logged only by day, at least three in four get a delay, and none is over 30 minutes out. No real kiln's log has been tried.
 - Which is shown of two stalls that cost the same.
+- That a typed or saved log isn't lost without a warning, with two tabs acting by turns.
 - What the page shows, says and does. Page tests read back the gauges, the tables and the pixels of both canvases. Apart from the spacing of the chart's times, the lettering on the canvases has only been checked by eye.
 
 Tests also compare the delays with trying every slide, and the stalls with trying every stretch, on generated curves that are unlike each other.
@@ -86,4 +99,4 @@ It isn't proved that these functions never panic. Indexes and ranges that the co
 
 In site/src, rules/ has the plain functions, paint/ draws on the canvases, and views/ has the markup. The state is in logbook.stet, replay.stet and lever.stet. The rules that the proofs are held to are the spec functions `is_faithful`, `minute_meant`, `is_delay` and `is_worst`, and rules/proofs/ has their lemmas.
 
-It uses Stet's look, data_table, code_view's field, dialog, tooltips, uploads and icons. It leaves out zoomable, since a drag on the chart moves through time and the dragon always fits. It leaves out shortcuts, tabs and toasts too, since its few controls take the keyboard already, everything is on one page, and a mistake is best shown beside the log.
+It uses Stet's look, data_table, code_view's field, dialog, tooltips, uploads and icons. It leaves out zoomable, since a drag on the chart moves through time and the dragon always fits. It leaves out shortcuts, tabs and toasts too, since its few controls take the keyboard already, everything is on one page, and a mistake is best shown beside the log. The question before a file replaces text is the browser's own, since the editor is a dialog already.

@@ -12,8 +12,7 @@ const widest_shift = 24 * 60 + 15
 // A fit has to be better than those that are this many minutes to each side of it.
 const nudge = 15
 
-// A curve that spans fewer tenths than this where it's compared has only its noise to be matched
-// by.
+// If a slide matches fewer tenths of a curve's rise than this, it has only matched noise.
 const least_climb = 500
 
 type Shift = Int where -widest_shift <= it <= widest_shift
