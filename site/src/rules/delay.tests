@@ -84,6 +84,16 @@ test "readings that go missing never change a delay, though they may take it awa
   expect delay_between(lower, upper, longest_gap: 45).minutes() is none | some(77)
 }
 
+test "there's no delay if the true slide shares too little, though those around it share enough" {
+  lower = thinned(ramp(0, 900), Set.of([u8(0), 4, 5, 9, 21, 25, 27]))
+  upper = thinned(ramp(77, 900), Set.of([u8(4), 9, 13, 15, 17, 25, 32]))
+  expect delay_between(lower, upper, longest_gap: 45) is :no_clear_fit(_)
+}
+
+test "nor is there if it's just beyond the widest slide" {
+  expect delay_between(ramp(0, 1800), ramp(each(-1456, 1456, 1462), 1800)) is :no_clear_fit(_)
+}
+
 fn thinned(points: [(Int, Int)], missing: Set<u8>) -> List<(Int, Int)> {
   points.filter(((minute, _)) => not missing.any(place => place % 34 == minute / 30))
 }
