@@ -81,6 +81,11 @@ pub fn estimate(lower: Heating, upper: Heating) -> Delay {
     shared == shared_minutes(lower, upper, minutes) and shared >= 180
   }
 
+  // Nor is it just where the search had to stop, with the fit still improving.
+  claim if result.minutes() is some(minutes) {
+    every nearby in minutes - 1..=minutes + 1 { not fits_better(lower, upper, nearby, minutes) }
+  }
+
   as_logged = compare(lower, upper, 0)
   if as_logged.shared < least_shared { return :too_little_shared(as_logged.shared) }
 
