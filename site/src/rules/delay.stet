@@ -32,6 +32,8 @@ pub spec fn is_delay(lower: Heating, upper: Heating, shift: Int) -> Bool {
     and lower.climb_beside(upper, shift) >= 500
     and upper.climb_beside(lower, -shift) >= 500
     and is_best(lower, upper, shift)
+    and not fits_better(lower, upper, shift - 1, shift)
+    and not fits_better(lower, upper, shift + 1, shift)
     and is_clearly_better(lower, upper, shift, shift - 15)
     and is_clearly_better(lower, upper, shift, shift + 15)
 }
@@ -91,7 +93,7 @@ pub fn estimate(lower: Heating, upper: Heating) -> Delay {
 
   best = best_fit(lower, upper, as_logged)
   climb = min(lower.climb_beside(upper, best.shift), upper.climb_beside(lower, -best.shift))
-  if climb < least_climb or not is_clear(lower, upper, best) {
+  if climb < least_climb or is_cut_short(lower, upper, best) or not is_clear(lower, upper, best) {
     return :no_clear_fit(as_logged.shared)
   }
 
@@ -155,8 +157,20 @@ fn beats(fit: Fit, other: Fit) -> Bool {
     < (other.mismatch * fit.shared, other.shift.abs(), -other.shift)
 }
 
-// A fit is only believed if sliding on, either way, makes it worse. Flat curves fit anywhere, and
-// a fit that was still improving when the shared time ran out marks the log's end and not a delay.
+// A fit that was still improving when the shared time ran out marks the log's end and not a delay.
+fn is_cut_short(lower: Heating, upper: Heating, best: Fit) -> Bool {
+  proved require is_measured(lower, upper, best)
+  claim result
+    == (fits_better(lower, upper, best.shift - 1, best.shift)
+      or fits_better(lower, upper, best.shift + 1, best.shift))
+
+  [best.shift - 1, best.shift + 1].any(shift => {
+    next = compare(lower, upper, shift)
+    next.mismatch * best.shared < best.mismatch * next.shared
+  })
+}
+
+// A fit is only believed if sliding on, either way, makes it worse, since flat curves fit anywhere.
 fn is_clear(lower: Heating, upper: Heating, best: Fit) -> Bool {
   proved require is_measured(lower, upper, best)
   claim result

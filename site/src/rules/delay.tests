@@ -144,6 +144,11 @@ fn plain_delay(lower: [(Int, Int)], upper: [(Int, Int)], longest_gap: Int) -> De
     }
   }
 
+  for next in [best - 1, best + 1] {
+    apart = differences(below, above, next)
+    if F64(apart.sum()) / F64(apart.size) < averages[best] { return :no_clear_fit(as_logged) }
+  }
+
   for nearby in [best - 15, best + 15] {
     if not averages.has(nearby) or averages[nearby] <= averages[best] {
       return :no_clear_fit(as_logged)
