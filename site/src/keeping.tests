@@ -6,7 +6,7 @@ import ./helpers { open_page, paste_log, temperatures }
 
 with test_tabs
 
-const log = "t,A,B\n0,1,2\n5,3,4"
+const log = "min,A,B\n0,1,2\n5,3,4"
 
 test "a tab that has saved a log follows the lines that another tab adds to it" {
   (first, second) = (open_page(), open_page())
@@ -46,7 +46,7 @@ test "a file replaces a half-typed log only if the crew agrees" {
 test "a saved log that's no longer accepted doesn't seem to have gone" {
   tab = open_page()
   expect tab.count(css(".unread-log")) == 0
-  tab.store(:local, "log", `{"text":"t;A;B\n0;980;2\n5;1.250;4","scale":"celsius"}`)
+  tab.store(:local, "log", `{"text":"min;A;B\n0;980;2\n5;1.250;4","scale":"celsius"}`)
   tab.reload()
   expect tab.count(css(".unread-log")) == 1
   tab.click("Edit your log")

@@ -66,6 +66,6 @@ test "releasing the lever before the lighting doesn't hold up the replay" {
 
 test "the lever is locked if there's no delay to remove" {
   tab = open_page()
-  paste_log(tab, "t,A,B\n0,20,20\n60,90,40")
+  paste_log(tab, "min,A,B\n0,20,20\n60,90,40")
   expect tab.is_disabled("No delay to remove") and tab.is_disabled("Delay removed")
 }

@@ -6,7 +6,7 @@ import ./helpers { open_page, paste_log, shown_time, temperatures }
 with test_tabs
 
 const log = "# Ours\nTime,Low,High\n23:30,1150.50,020\n00:15,1200,\n"
-const saved_log = `{"text":"t,A,B\n0,1,2\n5,3,4","scale":"celsius"}`
+const saved_log = `{"text":"min,A,B\n0,1,2\n5,3,4","scale":"celsius"}`
 
 test "a pasted log plays from its start, and is still there after a reload" {
   tab = open_page()

@@ -19,19 +19,19 @@ test "readings may be uneven, missing and out of order" {
 
 test "a spreadsheet's tabs, semicolons, decimal commas and thousands are understood" {
   expect listed("\u{feff}Hours\tA\tB\t\r\n1\t\t5\r\n1.5\t6\t7\r\n") == ["90=6", "60=5 90=7"]
-  readings = read("t;A;B\n0;812,5;1\n1;1,250;2\n2;1,250.5", :celsius).sections[0].curve.readings
+  readings = read("min;A;B\n0;812,5;1\n1;1,250;2\n2;1,250.5", :celsius).sections[0].curve.readings
   expect readings.map(reading => reading.tenths) == [8125, 12_500, 12_505]
   expect readings.map(reading => reading.written) == ["812,5", "1,250", "1,250.5"]
 }
 
 test "the first comment is the title, and a last column may hold notes" {
-  firing = read("# May, \"wet\"\n# more\nt,A,B,Notes\n9,1,2,Rain, 2\" deep\n3,,,Lit", :celsius)
+  firing = read("# May, \"wet\"\n# more\nmin,A,B,Notes\n9,1,2,Rain, 2\" deep\n3,,,Lit", :celsius)
   expect (firing.title, firing.start, firing.end) == ("May, \"wet\"", 3, 9)
   expect firing.notes.map(note => note.text) == ["Lit", "Rain, 2\" deep"]
 }
 
 test "every line that can't be read is reported by its number" {
-  expect complaints("# Title\nt,A,B\n0,1,2\n\n5,hot,2\n0,,3\n9,1,2,3\n10,9500\n11,70°F") == [
+  expect complaints("# Title\nmin,A,B\n0,1,2\n\n5,hot,2\n0,,3\n9,1,2,3\n10,9500\n11,70°F") == [
     "5: “hot” isn't a kiln temperature in °C.",
     "6: B already has a reading at this minute.",
     "7: “3” comes after the last section. Is there a comma too many?",
@@ -41,25 +41,25 @@ test "every line that can't be read is reported by its number" {
 }
 
 test "a reading can't slip into the notes" {
-  expect complaints("t,A,B,Notes\n0,1,2\n5,,10,20")[0].starts_with("3: “20” comes after")
+  expect complaints("min,A,B,Notes\n0,1,2\n5,,10,20")[0].starts_with("3: “20” comes after")
 }
 
 test "a log needs a header, two sections and two times" {
   expect complaints(" \n") == ["1: There's no log here yet."]
   expect complaints("18:00,20,20\n19:00,90,40")[0].contains("has to name the columns")
-  expect complaints("t,A\n0,1\n1,2")[0].contains("name 2 to 12 sections")
-  expect complaints("t,a,b,c,d,e,f,g,h,i,j,k,l,m")[0].contains("name 2 to 12 sections")
-  expect complaints("t,A,A") == ["1: Each section needs a name of its own."]
-  expect complaints("t,A,B\n0,1,2")[0].contains("two different times")
-  expect complaints("t,A,B\n0\n1")[0].contains("two different times")
+  expect complaints("min,A\n0,1\n1,2")[0].contains("name 2 to 12 sections")
+  expect complaints("min,a,b,c,d,e,f,g,h,i,j,k,l,m")[0].contains("name 2 to 12 sections")
+  expect complaints("min,A,A") == ["1: Each section needs a name of its own."]
+  expect complaints("min,A,B\n0,1,2")[0].contains("two different times")
+  expect complaints("min,A,B\n0\n1")[0].contains("two different times")
 }
 
 test "a firing may last 31 days" {
-  expect complaints("t,A,B\n0,1,2\n44640,1,2").is_empty()
-  expect complaints("t,A,B\n0,1,2\n44641,1,2")[0].contains("longer than 31 days")
+  expect complaints("min,A,B\n0,1,2\n44640,1,2").is_empty()
+  expect complaints("min,A,B\n0,1,2\n44641,1,2")[0].contains("longer than 31 days")
 }
 
-expect complaints("t,A,B\n0,1,2\n5,\"1,2")[0].starts_with("3: ")
+expect complaints("min,A,B\n0,1,2\n5,\"1,2")[0].starts_with("3: ")
 
 test "every reading in a log is kept, as written, at its minute" (rows: Map<u8, (u8?, u8?)>) {
   var text = "minutes,A,B\n300,1,1\n301,1,1"
@@ -77,7 +77,7 @@ test "every reading in a log is kept, as written, at its minute" (rows: Map<u8, 
 fn cell_for(degrees: u8?) -> Text { "{degrees else return ""}.50" }
 
 test "stepping finds the nearest reading of any section" {
-  firing = read("t,A,B\n0,1,\n5,,2\n9,3,", :celsius)
+  firing = read("min,A,B\n0,1,\n5,,2\n9,3,", :celsius)
   expect [0, 5, 9].map(minute => firing.next_reading([0, 0], minute)) == [5, 9, none]
   expect [0, 5, 9].map(minute => firing.previous_reading([0, 0], minute)) == [none, 0, 5]
   expect firing.next_reading([0, 3], 0) == 2 and firing.previous_reading([0, 7], 0) == -2
@@ -89,17 +89,17 @@ expect not names_hours("Minutes since lighting")
 
 test "a quote mark in the notes can't swallow the lines below it" {
   (opening, closing) = each(("\"", "\""), ("\"Big logs", "Ash 2\""))
-  expect complaints("t,A,B,Notes\n0,1,2,Stoked\n5,3,4,{opening}\n9,-,6,{closing}\n12,7,8")
+  expect complaints("min,A,B,Notes\n0,1,2,Stoked\n5,3,4,{opening}\n9,-,6,{closing}\n12,7,8")
     == ["3: A quote mark here runs on over the readings below. Close it, or take it out."]
 }
 
 test "a spreadsheet's note may have several lines" {
-  expect listed("t,A,B,Notes\n0,1,2,\"Lit\n18:30, rain\"\n5,3,4") == ["0=1 5=3", "0=2 5=4"]
+  expect listed("min,A,B,Notes\n0,1,2,\"Lit\n18:30, rain\"\n5,3,4") == ["0=1 5=3", "0=2 5=4"]
 }
 
 test "a spreadsheet's error in place of a time doesn't turn its line into a comment" {
   error = each("#REF!", "#VALUE!", "#N/A")
-  expect complaints("t\tA\tB\n0\t1\t2\n{error}\t3\t4\n9\t5\t6")[0]
+  expect complaints("min\tA\tB\n0\t1\t2\n{error}\t3\t4\n9\t5\t6")[0]
     .starts_with("3: “{error}” isn't a time")
 }
 
@@ -158,7 +158,7 @@ test "a log in any style is accepted, and has just the readings that were writte
 }
 
 test "a log may have 50,000 readings" {
-  var text = "t,A,B"
+  var text = "min,A,B"
   for minute in 0..25_000 { text.add("\n{minute},1,2") }
 
   expect complaints(text).is_empty()
@@ -167,18 +167,18 @@ test "a log may have 50,000 readings" {
 
 test "nor does any other error, or the hashes of a column that's too narrow" {
   error = each("########", "#NULL!", "#WERT!", "#NV")
-  expect complaints("t\tA\tB\n0\t1\t2\n{error}\t3\t4\n9\t5\t6")
+  expect complaints("min\tA\tB\n0\t1\t2\n{error}\t3\t4\n9\t5\t6")
     .any(complaint => complaint.starts_with("3: “{error}” isn't a time"))
 }
 
 test "ditto marks can't swallow a line that has a slip in it" {
-  expect complaints("t,A,B,Notes\n0,1,2,Stoked\n5,3,4,\"\n9h,5,6,\"\n12,7,8")
+  expect complaints("min,A,B,Notes\n0,1,2,Stoked\n5,3,4,\"\n9h,5,6,\"\n12,7,8")
     == ["3: A quote mark here runs on over the readings below. Close it, or take it out."]
 }
 
 test "lines may end as an old Mac ends them" {
-  expect complaints("t,A,B,Notes\r0,1,2,Stoked\r5,3,4,\"\r9,5,6,\"\r12,7,8").size == 1
-  expect listed("# Title\rt,A,B\r0,1,2\r5,3,4") == ["0=1 5=3", "0=2 5=4"]
+  expect complaints("min,A,B,Notes\r0,1,2,Stoked\r5,3,4,\"\r9,5,6,\"\r12,7,8").size == 1
+  expect listed("# Title\rmin,A,B\r0,1,2\r5,3,4") == ["0=1 5=3", "0=2 5=4"]
 }
 
 // What may stand where a time should be, and what may be written beside the readings.
@@ -190,7 +190,7 @@ type Lines = List<Line> where it.size <= 4
 
 test "however its lines are spoiled, a log is refused or has all of their readings" (lines: Lines) {
   (separator, line_end) = (each(",", "\t", ";", "|"), each("\n", "\r\n", "\r"))
-  var rows: List<Text> = ["t,A,B,Notes", "0,1,2", "1,1,2"], is_sound = true
+  var rows: List<Text> = ["min,A,B,Notes", "0,1,2", "1,1,2"], is_sound = true
   for i, line in lines {
     time = line.spoiled_by.map(n => "{spoiled_times[n % spoiled_times.size]}") else "{i + 2}"
     note = odd_notes[line.note % odd_notes.size]
@@ -208,7 +208,7 @@ test "however its lines are spoiled, a log is refused or has all of their readin
 
 test "a comment is skipped, even if it's a rule of hashes or a line that was struck out" {
   comment = each("########", "####,,", "#May, 2027", "# MAY, 2027", "#3,9,9", "#18:30, 9, 9", "#")
-  expect listed("t,A,B\n0,1,2\n{comment}\n5,3,4") == ["0=1 5=3", "0=2 5=4"]
+  expect listed("min,A,B\n0,1,2\n{comment}\n5,3,4") == ["0=1 5=3", "0=2 5=4"]
 }
 
 test "a point that may mark the thousands isn't taken for a decimal point" {
@@ -219,11 +219,11 @@ test "a point that may mark the thousands isn't taken for a decimal point" {
 }
 
 test "one stoker's 18.5 doesn't settle what another meant by 1.250" {
-  expect complaints("t;A;B\n0;980;18.5\n5;1.250;900").size == 1
+  expect complaints("min;A;B\n0;980;18.5\n5;1.250;900").size == 1
 }
 
 test "a data logger's three decimals are still decimals on a cold morning" {
-  readings = read("t,A,B\n0,1.250,2.000\n5,20.125,3.500", :celsius).sections[0].curve.readings
+  readings = read("min,A,B\n0,1.250,2.000\n5,20.125,3.500", :celsius).sections[0].curve.readings
   expect readings.map(reading => reading.tenths) == [13, 201]
 }
 
@@ -239,11 +239,11 @@ test "a number's own comma doesn't split it into two readings" {
 }
 
 test "a cold probe beside a hot one is believed in a spreadsheet's even rows" {
-  expect listed("t,A,B\n0,1,250\n5,2,300") == ["0=1 5=2", "0=250 5=300"]
+  expect listed("min,A,B\n0,1,250\n5,2,300") == ["0=1 5=2", "0=250 5=300"]
 }
 
 test "a reading can't slip into the notes behind a dash" {
-  expect complaints("t,A,B,Notes\n0,1,2\n5,,,-,950")
+  expect complaints("min,A,B,Notes\n0,1,2\n5,,,-,950")
     == ["3: “950” comes after the last section. Is there a comma too many?"]
 }
 
@@ -275,7 +275,7 @@ test "whatever marks its numbers have, a log is refused or has the values that w
   if separator == "," and decimals == "," { return }
   meant = heats.map(tenths => if is_rounded { tenths / 10 * 10 } else { tenths })
   cells = meant.map(tenths => with_marks(tenths, thousands, decimals))
-  text = "t A B C D E F Notes\n0 20 20\n5 {cells.join(" ")}".replace(" ", separator)
+  text = "min A B C D E F Notes\n0 20 20\n5 {cells.join(" ")}".replace(" ", separator)
   firing = read(text, :celsius) catch _ {
     expect (separator == "," and run_together(cells))
       or cells.any(cell => cell.contains(separator.first_bytes(1)))
@@ -308,7 +308,7 @@ test "minutes aren't counted as hours because their heading names the hour of li
 }
 
 test "a column that's headed °F isn't shown as °C" {
-  expect complaints("t,Low (°F),High (°F)\n0,2300,2200\n5,2310,2210")
+  expect complaints("min,Low (°F),High (°F)\n0,2300,2200\n5,2310,2210")
     == ["1: “Low (°F)” isn't in °C. Choose the log's own scale below."]
 }
 
@@ -347,30 +347,31 @@ test "wherever a log names its scale, it's accepted in just that one" (
   named: Scale,
   chosen: Scale,
 ) {
-  text = each("t,A U,B\n0,1,2", "t,A,B (U)\n0,1,2", "t,A,B\n0,1U,2").replace("U", named.symbol)
+  text =
+    each("min,A U,B\n0,1,2", "min,A,B (U)\n0,1,2", "min,A,B\n0,1U,2").replace("U", named.symbol)
   is_accepted = (read("{text}\n5,3,4", chosen).scale == chosen) catch _ { false }
   expect is_accepted == (named == chosen)
 }
 
 test "a spreadsheet's empty cells aren't part of the title" {
-  expect read("# Spring,,\nt,A,B\n0,1,2\n5,3,4", :celsius).title == "Spring"
+  expect read("# Spring,,\nmin,A,B\n0,1,2\n5,3,4", :celsius).title == "Spring"
 }
 
-expect read("# #3 kiln\nt,A,B\n0,1,2\n5,3,4", :celsius).title == "#3 kiln"
+expect read("# #3 kiln\nmin,A,B\n0,1,2\n5,3,4", :celsius).title == "#3 kiln"
 
 test "two notes at one minute are both shown" {
-  firing = read("t,A,B,Notes\n0,1,,Lit\n0,,2,Rain\n5,3,4", :celsius)
+  firing = read("min,A,B,Notes\n0,1,,Lit\n0,,2,Rain\n5,3,4", :celsius)
   expect firing.latest_note(0)?.text == "Lit; Rain"
 }
 
 test "the title is the first comment with any words, whatever pads it" {
   (above, separator) = (each("", "#\n", "#,,\n", "######\n"), each(",", ";", "\t"))
-  text = "{above}# Spring,,\nt,A,B\n0,1,2\n5,3,4".replace(",", separator)
+  text = "{above}# Spring,,\nmin,A,B\n0,1,2\n5,3,4".replace(",", separator)
   expect read(text, :celsius).title == "Spring"
 }
 
 test "every note is on show at its minute, in whatever order the lines come" (minutes: List<u8>) {
-  var text = "t,A,B,Notes\n0,1,2\n9,3,4"
+  var text = "min,A,B,Notes\n0,1,2\n9,3,4"
   for i, minute in minutes { text.add("\n{minute % 10},,,<{i}>") }
 
   firing = read(text, :celsius)
