@@ -381,3 +381,17 @@ test "every note is on show at its minute, in whatever order the lines come" (mi
       and note.text.contains("<{i}>")
   }
 }
+
+fn asks_for_a_unit(line: Int, time: Str) -> Text {
+  "{line}: “{time}” is a plain number. Head the column Minutes or Hours if it counts those, or write clock times such as 18:45."
+}
+
+test "clock times with no colon aren't read as minutes" {
+  (heading, ending) = each(("Time", "00"), ("Stunden", "00"), ("", "00"), ("Time", ".00"))
+  var text = "{heading},Firebox,Top"
+  for i in 0..9 {
+    text.add("\n{14 + i}{ending},{20 + 100 * i},{20 + 100 * max(i - 1, 0)}")
+  }
+
+  expect complaints(text) == [asks_for_a_unit(2, "14{ending}")]
+}
