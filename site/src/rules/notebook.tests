@@ -395,3 +395,44 @@ test "clock times with no colon aren't read as minutes" {
 
   expect complaints(text) == [asks_for_a_unit(2, "14{ending}")]
 }
+
+// Ways to write a time of day that leave it a plain number, as in 930, 0930, 9.30 and 09.
+fn without_colon(minute: Int, way: u8) -> Text {
+  (hour, past) = (minute % 1440 / 60, (minute % 60).zero_pad(2))
+  endings: List<Text> = [past, ".{past}", ""]
+  "{hour.zero_pad(1 + way % 2)}{endings[way % 3]}"
+}
+
+test "with no unit above them, plain numbers get one message, and clock times need none" (
+  visits: List<(Wait, u8?)>,
+) {
+  heading = each("Time", "", "t", "Stunden", "Elapsed", "Seconds", "Days", "Time (24h)")
+  separator = each(",", "\t", ";")
+  var text = "# Title\n{heading},A,B", minute = 0, expected = List<Text>()
+  for i, (wait, way) in visits.first_items(20) + [(60, none), (60, none)] {
+    minute += wait
+    time = way.map(n => without_colon(minute, n)) else clock.Style.day_number.format(minute)
+    text.add("\n{time},10,20")
+    if way is not none and expected.is_empty() { expected.push(asks_for_a_unit(i + 3, time)) }
+  }
+
+  expect complaints(text.replace(",", separator)) == expected
+}
+
+test "a log of plain numbers is accepted just if its heading names minutes or hours" (
+  start: u16,
+  wait: Wait,
+) {
+  (heading, minutes_each) = each(
+    ("Minutes", some(1)),
+    ("Time (min)", some(1)),
+    ("Hours", some(60)),
+    ("Time", none),
+    ("", none),
+    ("Minuten", none),
+    ("Timing", none),
+  )
+  text = "{heading},A,B\n{start},10,20\n{Int(start) + wait},30,40"
+  length: Int? = some(read(text, :celsius).length()) catch _ { none }
+  expect length == minutes_each.map(minutes => minutes * wait)
+}
