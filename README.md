@@ -8,21 +8,11 @@ It's written in Stet, whose pages are experimental, and has been tried only in C
     stet test           # needs Node 22.15 or later, and Chromium
     stet prove
 
-## Questions for the owner
-
-The first four can give a wrong answer that looks right.
-
-1. **Should plain numbers need a unit in their heading?** Under `Time`, `1845` is minute 1845 and not 18:45, and `Stunden` counts minutes too. Asking for a unit would also refuse sound logs of minutes.
-2. **Should a distant near-tie stop a delay?** A log of nothing but repeated stoking cycles can be out by a whole cycle. Stopping that needs a margin, which would decline some true delays too.
-3. **Should one wild reading count as the peak?** If 1500 is typed for 500, all that follows is cooling, so the delay moves and a later stall reads "None seen". The page could leave a lone spike out of both, and still show it.
-4. **Should a dated log take a time zone?** When the clocks go back, the repeated hour's readings are shuffled together, or refused if two share a minute.
-5. **Should the browser keep more than one log?** A new firing replaces the last, as the editor says, and there's no undo.
-
 ## Using it
 
 The page opens on one of two made-up firings. Press **Play** to watch the heat climb, and **Pull the lever** to stack the curves. The arrows step from reading to reading. On the chart, point at a dot to see its reading, or drag to move through time.
 
-**Paste your log** takes text or a file, with commas, tabs or semicolons. The browser keeps one log, and sends it nowhere. The page asks before unsaved text is left or replaced by a file, and before it saves over another tab's changes.
+**Paste your log** takes text or a file, with commas, tabs or semicolons. The browser keeps one log, with no undo, and sends it nowhere. If a saved log is no longer accepted, the page says so and keeps its text. The page asks before unsaved text is left or replaced by a file, and before it saves over another tab's changes.
 
     # Spring firing
     Time, Firebox, Middle, Top, Notes
@@ -30,7 +20,8 @@ The page opens on one of two made-up firings. Press **Play** to watch the heat c
     18:45, 95, -, 21
 
 - Name 2 to 12 sections, from the firebox up. The title and the notes are optional, and notes at one minute are shown together. A log may have 31 days and 50,000 readings, in °C or °F, and is refused if a heading or a cell names the scale that wasn't chosen.
-- A time is `18:45`, `6:45 pm`, `Fri 18:45`, `Day 2 18:45` or `2027-05-14 18:45`. A plain number is minutes, or hours if that's the first unit in the heading. It's refused under a heading in seconds, days or clock time, such as `Time (24h)`. Under a heading that names no unit in English, even `1845` and `18.45` are minutes.
+- A time is `18:45`, `6:45 pm`, `Fri 18:45`, `Day 2 18:45` or `2027-05-14 18:45`. These need no unit in their heading.
+- A plain number is a time only if the first unit that its heading names, in English, is minutes or hours. Under any other heading, such as `Time`, `Stunden`, `Seconds` or `Time (24h)`, the log is refused with one message, which names the first such line. Under `Minutes`, `1845` is minute 1845.
 - A time with no day has to be within 12 hours after the line above. A weekday is the one nearest to the line above, and is refused if that's over 12 hours back, since it could as well be in the next week. Seconds are dropped, and a change to summer time isn't allowed for.
 - A comma marks the thousands in `1,250`, and the decimals in `812,5` or `0,250`. A point marks decimals. The page calculates with the nearest tenth of a degree, and the nearest minute to a plain number.
 - A mark that could be read in two ways gets the log refused. So `1.250` needs another number such as `20.125` to show that the log has three decimals. Where commas separate the cells, a comma between figures is refused if the row's time has a space after its comma, and `1,250` is refused if the rows differ in width. Otherwise it separates two readings.
@@ -60,7 +51,7 @@ These hold for every input to the functions in site/src/rules, whenever they ret
 **Readings.** The proof starts once the text has been split into rows and cells, and stops at the values that the views are given.
 
 - In a log that's accepted, every named column but the time and the notes is a section. Each of its cells that isn't blank is a reading, and it has no other readings.
-- A reading's text is its cell's own figures, sign and marks, and its value is the number that they spell, to the nearest tenth. Its minute is the one that its row's time means, in any of the styles above. Whether the heading says hours is only tested. In a log of weekdays, no line is put over 12 hours before the one above.
+- A reading's text is its cell's own figures, sign and marks, and its value is the number that they spell, to the nearest tenth. Its minute is the one that its row's time means, in any of the styles above. No time is a plain number unless the heading names minutes or hours. Which unit a heading names is only tested. In a log of weekdays, no line is put over 12 hours before the one above.
 - Asking a section about a reading's minute gives that very reading, and nothing else is passed off as one. It's quoted as its own text and the scale's symbol. An estimate lies on the straight line between the readings on either side, to within a tenth.
 - A minute is ash exactly when it has no reading and isn't in a short gap.
 - A time of day is written back as the minute's own. A section's peak is its hottest reading, and the last of equals.
@@ -84,7 +75,7 @@ These hold for every input to the functions in site/src/rules, whenever they ret
 
 - Splitting the text into rows and cells, and that a sound log is accepted. Generated logs in every style of time, with each separator, are read back in full.
 - The refusal of a spoiled line, of a comma or a point that could be read in two ways, and of a heading in another unit or scale.
-- Which headings mean hours, the title and the notes, the first and last times, a log's limits, and the refusal of mixed styles or of a reading past the last section.
+- Which headings name minutes or hours, the title and the notes, the first and last times, a log's limits, and the refusal of mixed styles or of a reading past the last section.
 - Writing back a time's day, and a plain number of minutes or hours.
 - That the best fit is the time that the heat really took. Copies of a curve are found to the minute, and the delays that the noisy autumn sample was made with to within 6 minutes. Of 400 made-up long holds that were logged only by day, at least three in four get a delay, and none is over 30 minutes out. No real kiln's log has been tried.
 - Which is shown of two stalls that cost the same.

@@ -137,3 +137,20 @@ test "a section that stuck too early to be timed isn't cleared of a stall" {
   expect rows(tab)[2].ends_with("Can't tell")
   expect verdict(tab).ends_with("No stall shows in the readable time, but C can't be judged.")
 }
+
+test "the delay is the same in clock times, minutes and hours" {
+  (heading, first, step, ending) = each(
+    ("Time", 14, 1, ":00"),
+    ("Minutes", 0, 60, ""),
+    ("Time (min)", 0, 60, ""),
+    ("Hours", 0, 1, ""),
+  )
+  var log = "{heading},Firebox,Top"
+  for i, top in [20] + climb(20, 720) {
+    log.add("\n{first + i * step}{ending},{20 + 100 * i},{top}")
+  }
+
+  tab = open_page()
+  paste_log(tab, log)
+  expect verdict(tab).starts_with("The heat took 1 h to climb from Firebox to Top.")
+}

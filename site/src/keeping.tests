@@ -54,6 +54,22 @@ test "a saved log that's no longer accepted doesn't seem to have gone" {
   expect tab.texts(css(".problems p"))[0].starts_with("Line 3: Is “1.250” 1250?")
 }
 
+test "a saved log of plain numbers with no unit is kept, and opens once its heading has one" {
+  tab = open_page()
+  tab.store(:local, "log", `{"text":"Time,A,B\n0,1,2\n5,3,4","scale":"celsius"}`)
+  tab.reload()
+  expect tab.count(css(".unread-log")) == 1
+  tab.click("Edit your log")
+  tab.click("Light the kiln")
+  expect tab.texts(css(".problems p")) == [
+    "Line 2: “0” is a plain number. Head the column Minutes or Hours if it counts those, or write clock times such as 18:45.",
+  ]
+
+  tab.type("Readings", tab.value("Readings").replace("Time", "Minutes"))
+  tab.click("Light the kiln")
+  expect tab.count(css(".unread-log")) == 0 and temperatures(tab) == ["1°C", "2°C"]
+}
+
 test "whatever two tabs do by turns, no line is lost without a warning, and no warning is idle" {
   set_time_limit(5m)
   var rng = random.new(each(1, 2))

@@ -5,6 +5,7 @@ import ./clock
 import ./curve { Curve, Minute, Reading, most_degrees }
 import ./firing { Firing, Note, Scale, Section }
 import ./marks
+import ./numerals { value_of }
 import ./temperature { is_read_from, read_reading }
 import ./written_times { minute_meant }
 
@@ -35,6 +36,8 @@ pub fn read(text: Str, scale: Scale) -> Firing fails Unreadable {
   claim if succeeds {
     result.scale == scale and is_faithful(result.sections, split_rows(lines_of(text)))
   }
+
+  claim if succeeds { guesses_no_unit(split_rows(lines_of(text))) }
 
   lines = lines_of(text)
   title = lines.filter_map(line => title_in(line)).first() else "Your firing"
@@ -92,11 +95,22 @@ spec fn minute_of(rows: [Row], row: Int) -> Int? {
   minute_meant(rows[row].cells[0], minute_of(rows, row - 1), names_hours(rows[0].cells[0]))
 }
 
+// A time is a plain number only under a heading that says what it counts.
+spec fn guesses_no_unit(rows: [Row]) -> Bool {
+  every row in 1..rows.size {
+    if value_of(rows[row].cells[0], 1) is not none {
+      unit_of(rows[0].cells[0]) is :minutes | :hours
+    }
+  }
+}
+
 fn read_rows(rows: [Row], title: Str, scale: Scale) -> Firing fails Unreadable {
   claim if succeeds { result.scale == scale and is_faithful(result.sections, rows) }
+  claim if succeeds { guesses_no_unit(rows) }
 
   header = rows.first() else fail only(Problem { line: 1, message: "There's no log here yet." })
   var draft = Draft(header, scale) catch problem { fail only(problem) }
+  check_unit(rows) catch problem { fail only(problem) }
   var problems = List<Problem>()
   for i in 1..rows.size {
     invariant if problems.is_empty() { draft.has_read(rows, i) }
@@ -118,6 +132,19 @@ fn read_rows(rows: [Row], title: Str, scale: Scale) -> Firing fails Unreadable {
 
   if not doubts.is_empty() { fail Unreadable { problems: doubts } }
   firing
+}
+
+// With no unit, 1845 could be a count or a time of day. The whole column has to be mended, so only
+// its first such line is named.
+fn check_unit(rows: [Row]) fails Problem {
+  require not rows.is_empty()
+  claim succeeds == guesses_no_unit(rows)
+
+  if unit_of(rows[0].cells[0]) != :other { return }
+  row = rows[1..].first_where(row => numerals.is_number(row.cells[0])) else return
+  fail row.problem(
+    "“{row.cells[0]}” is a plain number. Head the column Minutes or Hours if it counts those, or write clock times such as 18:45."
+  )
 }
 
 // The point in 1.250 marks decimals only if another number in these columns has as many.
@@ -261,7 +288,7 @@ fn unit_of(heading: Str) -> Unit {
   text = heading.lower_ascii()
   words = text.bytes.split_where(byte => byte is not 'a'..='z').map(word => word.utf8_lossy())
   if words.has("mm") or words.has("hhmm") { return :other }
-  unit = words.filter_map(word => unit_named(word)).first() else :minutes
+  unit = words.filter_map(word => unit_named(word)).first() else :other
   names_a_clock = ["24h", "24 h", "24-h", "12h", "12 h", "12-h"].any(name => text.contains(name))
   if unit == :hours and names_a_clock { :other } else { unit }
 }
@@ -345,12 +372,6 @@ fn Draft.finish(self, header: Row, title: Str) -> Firing fails Problem {
   }
 
   style = @times.style else panic("a log with readings has times")
-  if style == :minutes and unit_of(header.cells[0]) != :minutes {
-    fail header.problem(
-      "Plain numbers have to count minutes or hours, as this heading should say. Write a time of day as 18:30."
-    )
-  }
-
   notes = @notes
     .map((minute, texts) => Note { minute, text: texts.join("; ") })
     .sorted_by(note => note.minute)

@@ -130,7 +130,12 @@ test "a log in any style is accepted, and has just the readings that were writte
 ) {
   (separator, mark, line_end) =
     each((", ", ".", "\n"), ("\t", ",", "\r\n"), (";", ",", "\n# Aside\n\n"))
-  heading = if style == :hours { "Hours" } else { "Time" }
+  heading = match style {
+    :minutes => "Minutes"
+    :hours => "Hours"
+    else => "Time"
+  }
+
   origin = match style {
     :weekday => 4 * 1440
     :date => 21_242 * 1440
@@ -299,8 +304,7 @@ test "a weekday that wasn't changed at midnight doesn't move the night back a da
 
 test "seconds, days and times of day aren't counted as minutes or hours" {
   heading = each("Seconds", "Days", "Time (24h)")
-  expect complaints("{heading},A,B\n1800,1,2\n1845,3,4")
-    .any(complaint => complaint.starts_with("1: Plain numbers have to count minutes or hours"))
+  expect complaints("{heading},A,B\n1800,1,2\n1845,3,4") == [asks_for_a_unit(2, "1800")]
 }
 
 test "minutes aren't counted as hours because their heading names the hour of lighting" {
@@ -395,6 +399,9 @@ test "clock times with no colon aren't read as minutes" {
 
   expect complaints(text) == [asks_for_a_unit(2, "14{ending}")]
 }
+
+expect complaints("ms,A,B\n1799400000000,1,2\n1799400060000,3,4")
+  == [asks_for_a_unit(2, "1799400000000")]
 
 // Ways to write a time of day that leave it a plain number, as in 930, 0930, 9.30 and 09.
 fn without_colon(minute: Int, way: u8) -> Text {

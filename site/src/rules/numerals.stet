@@ -26,6 +26,17 @@ pub spec fn value_of(text: [u8], units: Int) -> Int? {
   value_of_parts(whole, fraction else [], units)
 }
 
+// Whether it's written as a number, even one that's too large to read.
+pub fn is_number(text: Str) -> Bool {
+  claim result == (value_of(text, 1) is not none)
+
+  (whole, after_point) = text.cut('.')
+  fraction = after_point else ""
+  whole.size + fraction.size > 0
+    and whole.bytes.all(byte => byte.is_digit())
+    and fraction.bytes.all(byte => byte.is_digit())
+}
+
 pub fn read(text: Str, units: Units) -> Int? {
   claim if result is some(count) { count >= 0 and value_of(text, units) == count }
   claim if value_of(text, units) is some(count) and count <= largest_whole { result == count }
