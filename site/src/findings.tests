@@ -154,3 +154,23 @@ test "the delay is the same in clock times, minutes and hours" {
   paste_log(tab, log)
   expect verdict(tab).starts_with("The heat took 1 h to climb from Firebox to Top.")
 }
+
+const stoking_cycle = [1100, 1140, 1180, 1220, 1180, 1140]
+
+test "a log of nothing but stoking cycles can't tell one cycle from the next" {
+  low = List.filled_by(25, hour => stoking_cycle[hour % 6])
+  high = List.filled_by(25, hour => stoking_cycle[(hour + 2) % 6])
+  tab = open_page()
+  paste_log(tab, hourly_log(low, high))
+  expect verdict(tab)
+    == "The log doesn't show how long the heat took to reach High. Stalls can't be judged."
+  expect rows(tab)[1]
+    .starts_with("High No delay given 19 h 1 min shared, but no slide clearly fits best")
+}
+
+test "a climb before the stoking cycles settles their delay" {
+  low = climb(100, 1000) + List.filled_by(25, hour => stoking_cycle[hour % 6])
+  tab = open_page()
+  paste_log(tab, hourly_log(low, List.filled(4, 100) + low))
+  expect verdict(tab).starts_with("The heat took 4 h to climb from Low to High.")
+}
