@@ -65,6 +65,31 @@ spec fn fits_better(lower: Heating, upper: Heating, shift: Int, other: Int) -> B
     < total_mismatch(lower, upper, other) * shared_minutes(lower, upper, shift)
 }
 
+// Whether `other` fits nearly as well as `best`, with a ridge of much worse fit between them.
+spec fn is_rival(lower: Heating, upper: Heating, best: Int, other: Int) -> Bool {
+  is_near_tie(lower, upper, best, other)
+    and (any between in min(best, other) + 1..max(best, other) {
+      is_ridge(lower, upper, best, between)
+    })
+}
+
+spec fn is_near_tie(lower: Heating, upper: Heating, best: Int, other: Int) -> Bool {
+  is_allowed(lower, upper, other)
+    and not is_times_worse(lower, upper, best, other, 2)
+    and lower.climb_beside(upper, other) >= 500
+    and upper.climb_beside(lower, -other) >= 500
+}
+
+spec fn is_ridge(lower: Heating, upper: Heating, best: Int, other: Int) -> Bool {
+  is_allowed(lower, upper, other) and is_times_worse(lower, upper, best, other, 3)
+}
+
+// Whether `other` leaves over so many times the average difference that `best` does.
+spec fn is_times_worse(lower: Heating, upper: Heating, best: Int, other: Int, times: Int) -> Bool {
+  total_mismatch(lower, upper, other) * shared_minutes(lower, upper, best)
+    > times * total_mismatch(lower, upper, best) * shared_minutes(lower, upper, other)
+}
+
 pub fn estimate(lower: Heating, upper: Heating) -> Delay {
   // A delay is given whenever the rule has one, and it's that one.
   claim if result.minutes() is some(minutes) { is_delay(lower, upper, minutes) }
@@ -86,6 +111,11 @@ pub fn estimate(lower: Heating, upper: Heating) -> Delay {
   // Nor is it just where the search had to stop, with the fit still improving.
   claim if result.minutes() is some(minutes) {
     every nearby in minutes - 1..=minutes + 1 { not fits_better(lower, upper, nearby, minutes) }
+  }
+
+  // Nor is it one of two separate slides that the log can't tell apart.
+  claim if result.minutes() is some(minutes) {
+    every other in -1455..=1455 { not is_rival(lower, upper, minutes, other) }
   }
 
   as_logged = compare(lower, upper, 0)

@@ -1,6 +1,8 @@
 import random
 
-import ./firings { held_degrees, plain_temperatures, stoked_section, uneven_section }
+import ./firings {
+  cycling_section, held_degrees, plain_temperatures, stoked_section, uneven_section,
+}
 import ./helpers { curve_of, ramp }
 
 fn delay_between(lower: [(Int, Int)], upper: [(Int, Int)], longest_gap: Int = 120) -> Delay {
@@ -232,4 +234,13 @@ test "a long hold that's logged only by day gets the true delay or none, and mos
   }
 
   expect given >= 150
+}
+
+test "stoking cycles of any length get the true delay or none" (seed: u32) {
+  var rng = random.new(seed)
+  (period, lag) = (120 + 40 * rng.below(7), 20 * rng.below(20))
+  lower = cycling_section(edit rng, period, 0, 0)
+  upper = cycling_section(edit rng, period, lag, 0)
+  found = delay_between(lower, upper).minutes()
+  expect found is none or found == lag
 }
