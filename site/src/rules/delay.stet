@@ -15,6 +15,11 @@ const nudge = 15
 // If a slide matches fewer tenths of a curve's rise than this, it has only matched noise.
 const least_climb = 500
 
+// A rival leaves at most the first of these times the best's average difference, and a ridge
+// between the two leaves over the second.
+const rival_times = 2
+const ridge_times = 3
+
 type Shift = Int where -widest_shift <= it <= widest_shift
 
 pub type Delay =
@@ -36,6 +41,7 @@ pub spec fn is_delay(lower: Heating, upper: Heating, shift: Int) -> Bool {
     and not fits_better(lower, upper, shift + 1, shift)
     and is_clearly_better(lower, upper, shift, shift - 15)
     and is_clearly_better(lower, upper, shift, shift + 15)
+    and (every other in -1455..=1455 { not is_rival(lower, upper, shift, other) })
 }
 
 spec fn is_best(lower: Heating, upper: Heating, shift: Int) -> Bool {
@@ -67,10 +73,7 @@ spec fn fits_better(lower: Heating, upper: Heating, shift: Int, other: Int) -> B
 
 // Whether `other` fits nearly as well as `best`, with a ridge of much worse fit between them.
 spec fn is_rival(lower: Heating, upper: Heating, best: Int, other: Int) -> Bool {
-  is_near_tie(lower, upper, best, other)
-    and (any between in min(best, other) + 1..max(best, other) {
-      is_ridge(lower, upper, best, between)
-    })
+  is_near_tie(lower, upper, best, other) and has_ridge(lower, upper, best, other)
 }
 
 spec fn is_near_tie(lower: Heating, upper: Heating, best: Int, other: Int) -> Bool {
@@ -78,6 +81,10 @@ spec fn is_near_tie(lower: Heating, upper: Heating, best: Int, other: Int) -> Bo
     and not is_times_worse(lower, upper, best, other, 2)
     and lower.climb_beside(upper, other) >= 500
     and upper.climb_beside(lower, -other) >= 500
+}
+
+spec fn has_ridge(lower: Heating, upper: Heating, best: Int, other: Int) -> Bool {
+  any between in min(best, other) + 1..max(best, other) { is_ridge(lower, upper, best, between) }
 }
 
 spec fn is_ridge(lower: Heating, upper: Heating, best: Int, other: Int) -> Bool {
@@ -122,8 +129,10 @@ pub fn estimate(lower: Heating, upper: Heating) -> Delay {
   if as_logged.shared < least_shared { return :too_little_shared(as_logged.shared) }
 
   best = best_fit(lower, upper, as_logged)
-  climb = min(lower.climb_beside(upper, best.shift), upper.climb_beside(lower, -best.shift))
-  if climb < least_climb or is_cut_short(lower, upper, best) or not is_clear(lower, upper, best) {
+  if is_flat(lower, upper, best.shift)
+      or is_cut_short(lower, upper, best)
+      or not is_clear(lower, upper, best)
+      or has_rival(lower, upper, best) {
     return :no_clear_fit(as_logged.shared)
   }
 
@@ -211,4 +220,57 @@ fn is_clear(lower: Heating, upper: Heating, best: Fit) -> Bool {
     nearby = compare(lower, upper, shift)
     nearby.shared >= least_shared and nearby.mismatch * best.shared > best.mismatch * nearby.shared
   })
+}
+
+fn is_flat(lower: Heating, upper: Heating, shift: Int) -> Bool {
+  lower.climb_beside(upper, shift) < least_climb or upper.climb_beside(lower, -shift) < least_climb
+}
+
+// Stoking cycles fit a whole cycle away too. Near ties within the best slide's own dip don't count.
+fn has_rival(lower: Heating, upper: Heating, best: Fit) -> Bool {
+  proved require is_measured(lower, upper, best)
+  claim result == (any other in -1455..=1455 { is_rival(lower, upper, best.shift, other) })
+
+  dip_start = nearest_ridge(lower, upper, best, -1) else -widest_shift
+  dip_end = nearest_ridge(lower, upper, best, 1) else widest_shift
+  for shift in -widest_shift..=widest_shift {
+    if dip_start <= shift <= dip_end { continue }
+    if nearly_ties(lower, upper, best, shift) { return true }
+  }
+
+  false
+}
+
+fn nearest_ridge(lower: Heating, upper: Heating, best: Fit, step: Int) -> Int? {
+  proved require is_measured(lower, upper, best) and step is -1 | 1
+  claim if result is some(ridge) {
+    (ridge - best.shift) * step > 0 and is_ridge(lower, upper, best.shift, ridge)
+  }
+
+  claim not has_ridge(lower, upper, best.shift, result else (1456 * step))
+
+  var shift = best.shift + step
+  while shift.abs() <= widest_shift {
+    fit = compare(lower, upper, shift)
+    if fit.shared >= least_shared and leaves_over(fit, ridge_times, best) { return shift }
+    shift += step
+  }
+
+  none
+}
+
+fn nearly_ties(lower: Heating, upper: Heating, best: Fit, shift: Shift) -> Bool {
+  proved require is_measured(lower, upper, best)
+  claim result == is_near_tie(lower, upper, best.shift, shift)
+
+  for stride in [240, 48, 12, 4, 1] {
+    fit = compare(lower, upper, shift, stride)
+    if fit.shared < least_shared or leaves_over(fit, rival_times, best) { return false }
+  }
+
+  not is_flat(lower, upper, shift)
+}
+
+fn leaves_over(fit: Fit, times: Int, best: Fit) -> Bool {
+  fit.mismatch * best.shared > times * best.mismatch * fit.shared
 }

@@ -120,11 +120,26 @@ test "a rise of 50 degrees is enough for a delay, and one of 49 is not" {
   expect delay_between(short, enough) == :no_clear_fit(241)
 }
 
-test "of slides that fit equally well, the smallest is taken, and then the later" {
+// Hourly readings that are `low` and `high` by turns.
+fn waves(start: Int, count: Int, low: Int, high: Int) -> List<(Int, Int)> {
+  List.filled_by(count, hour => (start + hour * 60, if hour % 2 == 0 { low } else { high }))
+}
+
+test "of slides that fit equally well, with no ridge between, the smallest is taken, and then the later" {
   (lag, expected) = each((30, 30), (90, -30), (60, 60))
-  waves = List.filled_by(12, hour => (hour * 60, 500 + hour % 2 * 60))
-  later = waves.map(((minute, degrees)) => (minute + lag, degrees))
-  expect delay_between(waves, later).minutes() == expected
+  expect delay_between(waves(-1800, 72, 500, 560), waves(lag, 12, 440, 620)).minutes() == expected
+}
+
+test "slides that fit perfectly, with worse ones between, are rivals" {
+  later = waves(each(30, 90, 60), 12, 500, 560)
+  expect delay_between(waves(0, 12, 500, 560), later) is :no_clear_fit(_)
+}
+
+// Waves of 470 to 590 are on average 15 degrees from the lower ones in step, and 45 out of step.
+test "a slide that leaves three times the best's difference isn't a ridge, and a little more is" {
+  lower = waves(-1800, 72, 500, 560)
+  expect delay_between(lower, waves(0, 12, 470, 590)) == :found(0, 661)
+  expect delay_between(lower, waves(0, 12, 471, 589)) == :no_clear_fit(661)
 }
 
 // The rule as README.md gives it, by trying every slide in full.
@@ -157,20 +172,36 @@ fn plain_delay(lower: [(Int, Int)], upper: [(Int, Int)], longest_gap: Int) -> De
     }
   }
 
-  compared = below.keys().filter(minute => {
-    above.has(minute + best) and (above[minute + best] - below[minute]).abs() <= 2000
-  })
+  if not matches_a_climb(below, above, best) { return :no_clear_fit(as_logged) }
 
-  if compared.is_empty() { return :no_clear_fit(as_logged) }
-  for side in [
-    compared.map(minute => below[minute]),
-    compared.map(minute => above[minute + best]),
-  ] {
-    tenths = side.sorted()
-    if tenths[tenths.size - 1] - tenths[0] < 500 { return :no_clear_fit(as_logged) }
+  counted = averages.keys().filter(shift => shift.abs() <= 1455)
+  much_worse = counted.filter(shift => averages[shift] > 3.0 * averages[best])
+  for other in counted {
+    if averages[other] <= 2.0 * averages[best]
+        and much_worse.any(between => best < between < other or other < between < best)
+        and matches_a_climb(below, above, other) {
+      return :no_clear_fit(as_logged)
+    }
   }
 
   :found(best, differences(below, above, best).size)
+}
+
+fn matches_a_climb(below: Map<Int, Int>, above: Map<Int, Int>, shift: Int) -> Bool {
+  compared = below.keys().filter(minute => {
+    above.has(minute + shift) and (above[minute + shift] - below[minute]).abs() <= 2000
+  })
+
+  if compared.is_empty() { return false }
+  for side in [
+    compared.map(minute => below[minute]),
+    compared.map(minute => above[minute + shift]),
+  ] {
+    tenths = side.sorted()
+    if tenths[tenths.size - 1] - tenths[0] < 500 { return false }
+  }
+
+  true
 }
 
 fn plain_heating(points: [(Int, Int)], longest_gap: Int) -> Map<Int, Int> {
@@ -243,4 +274,43 @@ test "stoking cycles of any length get the true delay or none" (seed: u32) {
   upper = cycling_section(edit rng, period, lag, 0)
   found = delay_between(lower, upper).minutes()
   expect found is none or found == lag
+}
+
+test "the search agrees with trying every slide, on cycles that noise nearly drowns" (seed: u32) {
+  var rng = random.new(seed)
+  (period, lag, noise) = (120 + rng.below(600), rng.below(400), 40 + rng.below(60))
+  lower = cycling_section(edit rng, period, 0, noise)
+  upper = cycling_section(edit rng, period, lag, noise)
+  expect delay_between(lower, upper) == plain_delay(lower, upper, 120)
+}
+
+// Four hours with one sharp dip in them, which makes any slide but the true one fit worse.
+fn dip(start: Int, degrees: Int, depth: Int = 50) -> List<(Int, Int)> {
+  [0, 100, 110, 120, 240].map(minute => {
+    (start + minute, if minute == 110 { degrees - depth } else { degrees })
+  })
+}
+
+test "a slide that leaves twice the best's difference is a rival, and a little more is not" {
+  side = each(-900, 900)
+  for (hotter, expected) in [(4, Delay.no_clear_fit(241)), (5, Delay.found(0, 241))] {
+    upper = dip(0, 502) + dip(side, 500 + hotter) + [(5000, 900)]
+    expect delay_between(dip(0, 500), upper) == expected
+  }
+}
+
+test "a slide that matches 50 degrees is a rival, and one that matches 49 is not" {
+  expect delay_between(dip(0, 500), dip(0, 502) + dip(900, 502)) == :no_clear_fit(241)
+  expect delay_between(dip(0, 500), dip(0, 502) + dip(900, 502, depth: 49)) == :found(0, 241)
+  expect delay_between(dip(0, 502) + dip(900, 502, depth: 49), dip(0, 500)) == :found(0, 241)
+}
+
+test "a slide isn't a rival if it's out of range, or shares under three hours" {
+  once = dip(0, 500)
+  expect delay_between(once, once + dip(1455, 500)) == :no_clear_fit(241)
+  expect delay_between(once, once + dip(1456, 500)) == :found(0, 241)
+
+  cut_short = once + dip(900, 500)[..4]
+  expect delay_between(once, cut_short + [(1079, 500)]) == :no_clear_fit(241)
+  expect delay_between(once, cut_short + [(1078, 500)]) == :found(0, 241)
 }

@@ -50,7 +50,12 @@ pub fn held_degrees(edit rng: random.Rng, lit_at: Int, minute: Int) -> Int {
 
 // A section that's stoked up by 120 degrees and sinks back, over and over, and is read every 20
 // minutes on a gauge that wavers by up to `noise`.
-pub fn cycling_section(edit rng: random.Rng, period: Int, lag: Int, noise: Int) -> List<(Int, Int)> {
+pub fn cycling_section(
+  edit rng: random.Rng,
+  period: Int,
+  lag: Int,
+  noise: Int,
+) -> List<(Int, Int)> {
   var points = List<(Int, Int)>()
   for minute in 0..=1440 by 20 {
     from_crest = ((minute - lag).floor_mod(period) - period / 2).abs()
