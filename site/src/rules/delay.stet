@@ -1,5 +1,5 @@
 // Estimates how much later a section heated than the one below it, or declines to.
-import ./heating { Fit, Heating, compare, shared_minutes, total_mismatch }
+import ./heating { Fit, Heating, compare, compare_next, shared_minutes, total_mismatch }
 
 part proofs/delay
 
@@ -241,6 +241,7 @@ fn has_rival(lower: Heating, upper: Heating, best: Fit) -> Bool {
   false
 }
 
+// A dip may be thousands of shifts wide, so one is measured only if its ceiling could be a ridge.
 fn nearest_ridge(lower: Heating, upper: Heating, best: Fit, step: Int) -> Int? {
   proved require is_measured(lower, upper, best) and step is -1 | 1
   claim if result is some(ridge) {
@@ -249,11 +250,16 @@ fn nearest_ridge(lower: Heating, upper: Heating, best: Fit, step: Int) -> Int? {
 
   claim not has_ridge(lower, upper, best.shift, result else (1456 * step))
 
-  var shift = best.shift + step
-  while shift.abs() <= widest_shift {
-    fit = compare(lower, upper, shift)
-    if fit.shared >= least_shared and leaves_over(fit, ridge_times, best) { return shift }
-    shift += step
+  var fit = best
+  while (fit.shift + step).abs() <= widest_shift {
+    invariant fit.mismatch >= total_mismatch(lower, upper, fit.shift)
+    invariant (fit.shift - best.shift) * step >= 0 and fit.shift.abs() <= widest_shift
+    invariant not has_ridge(lower, upper, best.shift, fit.shift + step)
+
+    fit = compare_next(lower, upper, fit, step)
+    if fit.shared < least_shared or not leaves_over(fit, ridge_times, best) { continue }
+    fit = compare(lower, upper, fit.shift)
+    if leaves_over(fit, ridge_times, best) { return fit.shift }
   }
 
   none

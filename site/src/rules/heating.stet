@@ -12,15 +12,17 @@ type Total = Int where -1000 * 10_000_000_001 <= it <= 35_000 * 10_000_000_001
 
 // The temperature at every minute from a section's first reading to its peak, with none for ash.
 // Cooling is left out, because a sealed kiln cools everywhere at once, which would hide the delay.
-// The other two lists let `compare` take many minutes at once.
+// The other lists let `compare` and `compare_next` take many minutes at once.
 pub type Heating {
   start: Int,
   temperatures: List<Tenths?>,
   totals: List<Total>,
   run_lengths: List<Int>,
+  travels: List<Int>,
 }
   claim are_totals(@totals, @temperatures)
   claim are_run_lengths(@run_lengths, @temperatures)
+  claim are_travels(@travels, @temperatures)
 
 pub fn Heating.new(curve: Curve, longest_gap: Int) -> Heating {
   claim every minute: Int {
@@ -42,7 +44,8 @@ pub fn Heating.new(curve: Curve, longest_gap: Int) -> Heating {
 
 fn heating_from(start: Int, take temperatures: List<Tenths?>) -> Heating {
   (totals, run_lengths) = (totals_of(temperatures), run_lengths_of(temperatures))
-  Heating { start, temperatures, totals, run_lengths }
+  travels = travels_of(temperatures)
+  Heating { start, temperatures, totals, run_lengths, travels }
 }
 
 // Each total adds up the temperatures before its position.
@@ -84,6 +87,25 @@ fn run_lengths_of(temperatures: [Tenths?]) -> List<Int> {
   }
 
   lengths
+}
+
+// Each travel adds up the rises and the falls as far as its position, taking ash as 0.
+spec fn are_travels(travels: [Int], temperatures: [Tenths?]) -> Bool {
+  travels.size == temperatures.size
+    and (every i in 1..travels.size {
+      travels[i] == travels[i - 1] + ((temperatures[i] else 0) - (temperatures[i - 1] else 0)).abs()
+    })
+}
+
+fn travels_of(temperatures: [Tenths?]) -> List<Int> {
+  claim are_travels(result, temperatures)
+
+  var travels = List.filled(temperatures.size, 0)
+  for i in 1..temperatures.size {
+    travels[i] = travels[i - 1] + ((temperatures[i] else 0) - (temperatures[i - 1] else 0)).abs()
+  }
+
+  travels
 }
 
 fn Heating.at(self, minute: Int) -> Tenths? { try @temperatures.get(minute - @start) }
@@ -217,6 +239,43 @@ fn mismatch_in_run(
 
   proof adds_a_run(lower, upper, shift, from + done, length - done)
   mismatch + (below[length] - above[length] - lead).abs()
+}
+
+// Given a ceiling over the mismatch at one shift, this quickly gives one for the next, either way.
+// A minute's slide can add no more than the upper curve travels, and a minute at each end of a run.
+pub fn compare_next(lower: Heating, upper: Heating, last: Fit, step: Int) -> Fit {
+  proved require step is -1 | 1 and last.mismatch >= total_mismatch(lower, upper, last.shift)
+  claim result.shift == last.shift + step
+  claim result.shared == shared_minutes(lower, upper, result.shift)
+  claim result.mismatch >= total_mismatch(lower, upper, result.shift)
+
+  (shift, end) = (last.shift + step, lower.start + lower.temperatures.size)
+  var shared = 0, added = 0, minute = lower.start
+  while minute < end {
+    invariant shared == shared_before(lower, upper, shift, minute)
+    invariant mismatch_before(lower, upper, shift, minute)
+      <= mismatch_before(lower, upper, last.shift, minute) + added
+
+    length = min(lower.run_from(minute, end - minute), upper.run_from(minute + shift, end - minute))
+    proof adds_a_run(lower, upper, shift, minute, length)
+    proof slides_a_run(lower, upper, last.shift, shift, minute, length)
+    if lower.at(minute) is not none and upper.at(minute + shift) is not none {
+      travels = upper.travels[minute + shift - upper.start..][..length]
+      shared += length
+      added += travels[length - 1] - travels[0]
+      added += apart(lower, upper, shift, minute) + apart(lower, upper, shift, minute + length - 1)
+    }
+
+    minute += length
+  }
+
+  Fit { shift, shared, mismatch: last.mismatch + added }
+}
+
+fn apart(lower: Heating, upper: Heating, shift: Int, minute: Int) -> Int {
+  (some(below), some(above)) =
+    (lower.at(minute), upper.at(minute + shift)) else panic("a shared minute is readable")
+  (below - above).abs()
 }
 
 // How many minutes from this one, up to `most`, are all ash or all readable.
