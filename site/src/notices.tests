@@ -1,5 +1,7 @@
 // What the page asks about, beside its findings.
-import test_tabs { BrowserTab, css }
+import json
+import random
+import test_tabs { BrowserTab, css, wait }
 
 import ./helpers { climb, hourly_log, open_page, paste_log }
 
@@ -29,4 +31,58 @@ test "with the slip mended, there's no notice, and the stall shows" {
   tab = open_page()
   paste_log(tab, mistyped(500))
   expect notices(tab).is_empty() and verdict(tab).ends_with("High stalled.")
+}
+
+// Saves a log as another tab would, which is quicker than pasting it.
+fn show(tab: BrowserTab, log: Text, scale: Str = "celsius") {
+  tab.store(:local, "log", "\{\"text\":{json.encode(log)},\"scale\":\"{scale}\"}")
+  wait(400ms)
+  expect tab.count(css(".unread-log")) == 0
+}
+
+// Of all the `names`, the page has to give the first five that are `doubted`, and count the rest.
+fn expect_named(tab: BrowserTab, names: [Text], doubted: [Text]) {
+  shown = notices(tab)
+  expect shown.size == min(doubted.size, 1)
+  notice = shown.join("").replace(",", "")
+  expect names.filter(name => notice.contains(name)) == doubted.first_items(5)
+  expect notice.contains(" more") == (doubted.size > 5)
+  expect doubted.size <= 5 or notice.contains(" and {doubted.size - 5} more")
+}
+
+test "in any log, in either scale, just the wild readings are named" {
+  set_time_limit(3m)
+  (scale, symbol, far) = each(("celsius", "°C", 300), ("fahrenheit", "°F", 540))
+  var rng = random.new(far)
+  tab = open_page()
+  tab.set_reduced_motion(true)
+  for size in 3..33 {
+    var log = "Minutes,A,B", minute = 0, readings = List<(Text, Int, Int)>()
+    for _ in 0..size {
+      minute += [1, 60, 60, 60, 120, 121][rng.below(6)]
+      log.add("\n{minute}")
+      for section in ["A", "B"] {
+        log.add(",")
+        if rng.below(8) == 0 { continue }
+        degrees = [20, 20, 20 + far, 21 + far, 1500][rng.below(5)]
+        log.add("{degrees}")
+        readings.push((section, minute, degrees))
+      }
+    }
+
+    var names = List<Text>(), wild = List<Text>()
+    for (section, at, degrees) in readings {
+      name = "{section}'s {degrees}{symbol} at minute {at} "
+      names.push(name)
+      near = readings.filter(other => other.0 == section and (other.1 - at).abs() <= 120)
+      (_, _, before) = near.last_where(other => other.1 < at) else continue
+      (_, _, after) = near.first_where(other => other.1 > at) else continue
+      if degrees > max(before, after) + far or degrees < min(before, after) - far {
+        wild.push(name)
+      }
+    }
+
+    show(tab, log, scale)
+    expect_named(tab, names, wild)
+  }
 }
