@@ -45,6 +45,10 @@ The brief leaves the rest open, and this is what was decided.
 - A section is *cooling* after its last reading that's within 20 °C (36 °F) of its peak, and exactly 20 °C below is within. No minute of cooling is part of a stall, or counts toward its loss. A stall that would run on into the cooling ends at that reading, and is shown only if what's left is still a stall, of two hours or more, whole or in part. So a section that sticks near its peak has stalled, and so has one that sags and recovers.
 - A log can't say why a section fell. A fire that dies for good reads as cooling, and very slow cooling can read as a stall.
 
+The page also asks about what looks wrong, in *notices* below the sentence of findings. A notice changes no reading, delay, peak or stall. It names the first five, and counts the rest.
+
+- A reading is *wild* if it's over 300 °C (540 °F) above both its section's previous and next readings, or over that much below both, with no long gap on either side. Each is named by its section, text and time, earliest first and then from the firebox up. It still counts, so it may have changed the delays and stalls. A smaller slip goes unnoticed, and so do two in a row, one beside a long gap, and one in a section's first or last reading.
+
 ## What's proved
 
 These hold for every input to the functions in site/src/rules, whenever they return.
@@ -67,6 +71,10 @@ These hold for every input to the functions in site/src/rules, whenever they ret
 - If a section has a delay to a neighbor and any stretch of it is a stall, one is shown, and it's the worst as described above.
 - A section is never said to have stalled if it gained over 20 °C in every two hours until it cooled, or if it stayed a fixed amount from its neighbor at the same stage.
 
+**Notices.** The proof stops at the lists that the wording is given.
+
+- The list of wild readings has every reading that's wild by the rule above, and no other, earliest first.
+
 **The lever and the replay.**
 
 - At rest, the lever moves nothing. Fully pulled, it removes each known delay exactly, and so moves the top section by the whole climb. Part of the way, it removes that share of each, less any fraction of a minute, and pulling further never moves a pair back apart. It never moves a pair with no delay against each other.
@@ -79,6 +87,7 @@ These hold for every input to the functions in site/src/rules, whenever they ret
 - Which headings name minutes or hours, the title and the notes, the first and last times, a log's limits, and the refusal of mixed styles or of a reading past the last section.
 - Writing back a time's day, and a plain number of minutes or hours.
 - That the best fit is the time that the heat really took. Copies of a curve are found to the minute, and the delays that the noisy autumn sample was made with to within 6 minutes. Of 400 made-up long holds that were logged only by day, at least three in four get a delay, and none is over 30 minutes out. No real kiln's log has been tried.
+- That a notice names the first five of its list, counts the rest, and fits a phone.
 - Which is shown of two stalls that cost the same.
 - That a typed or saved log isn't lost without a warning, with two tabs acting by turns.
 - What the page shows, says and does. Page tests read back the gauges, the tables and the pixels of both canvases. Apart from the spacing of the chart's times, the lettering on the canvases has only been checked by eye.

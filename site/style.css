@@ -40,6 +40,8 @@ hgroup p { margin: 0; color: var(--muted-foreground); font-size: 0.9rem }
   overflow-wrap: anywhere;
 }
 
+.notice { margin: 0.5rem 0 0; overflow-wrap: anywhere }
+
 .bench { display: grid; grid-template-columns: minmax(0, 1fr) 10.5rem; gap: 0.65rem }
 
 @media (width < 760px) {

@@ -2,7 +2,6 @@ import widgets/tooltips
 
 import ./logbook
 import ./replay
-import ./rules/wording
 import ./views/chart { Chart }
 import ./views/editor { Editor }
 import ./views/findings { Findings }
@@ -11,6 +10,7 @@ import ./views/kiln { Kiln }
 import ./views/lever_panel { LeverPanel }
 import ./views/readings { Readings }
 import ./views/transport { Transport }
+import ./views/verdict { Verdict }
 
 view Page() {
   <main class="dark">
@@ -31,9 +31,7 @@ view Page() {
     <Kiln/>
     <Gauges/>
     <Transport/>
-    <p class="verdict" role="status">
-      "{wording.climb_sentence(logbook.studied)} {wording.stall_sentence(logbook.studied)}"
-    </p>
+    <Verdict/>
     <div class="bench">
       <Chart/>
       <LeverPanel/>

@@ -33,6 +33,14 @@ test "with the slip mended, there's no notice, and the stall shows" {
   expect notices(tab).is_empty() and verdict(tab).ends_with("High stalled.")
 }
 
+test "a reading beside a gap is asked about once that gap is no longer ash" {
+  tab = open_page()
+  paste_log(tab, mistyped(1500).replace("3,400,300\n4,500,400", "3,400\n4,500"))
+  expect notices(tab).is_empty()
+  tab.type("A gap is ash if it's longer than", "3 h")
+  expect notices(tab)[0].contains("High's 1500°C at 5 h is")
+}
+
 // Saves a log as another tab would, which is quicker than pasting it.
 fn show(tab: BrowserTab, log: Text, scale: Str = "celsius") {
   tab.store(:local, "log", "\{\"text\":{json.encode(log)},\"scale\":\"{scale}\"}")

@@ -1,7 +1,11 @@
 // What a study found, in words.
 import ./clock { duration }
 import ./delay { Delay, least_shared }
+import ./doubts
 import ./study { Study }
+
+// A notice names this many readings or lines, and counts the rest.
+const most_named = 5
 
 pub fn climb_sentence(study: Study) -> Text {
   sections = study.firing.sections
@@ -26,6 +30,25 @@ pub fn stall_sentence(study: Study) -> Text {
 
   if stalled.is_empty() { return "No stall shows in the readable time{ending}" }
   "{list_of(stalled, "and")} stalled{ending}"
+}
+
+pub fn wild_notice(study: Study) -> Text? {
+  firing = study.firing
+  names = doubts.wild_readings(firing, study.longest_gap).map(wild => {
+    (name, time) = (firing.sections[wild.section].name, firing.style.format(wild.reading.minute))
+    "{name}'s {firing.scale.quote(wild.reading)} at {time}"
+  })
+
+  match names.size {
+    0 => none
+    1 => "Is this a slip? {names[0]} is far from the readings before and after. It still counts, and may have changed the delays and stalls."
+    else => "Are these slips? {first_few(names)} are far from the readings before and after. They still count, and may have changed the delays and stalls."
+  }
+}
+
+fn first_few(names: [Text]) -> Text {
+  if names.size <= most_named { return list_of(names, "and") }
+  "{names[..most_named].join(", ")} and {(names.size - most_named).with_commas()} more"
 }
 
 // What someone has to know to read the chart while the lever is pulled.

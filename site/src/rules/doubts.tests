@@ -1,0 +1,32 @@
+import ./notebook
+
+// The hours at which Top is wild, given its cells for each hour from 0.
+fn wild_hours(cells: Str, longest_gap: Int = 120, scale: Scale = :celsius) -> List<Int> {
+  var log = "Hours,Firebox,Top"
+  for hour, cell in cells.split(' ').list() { log.add("\n{hour},{100 * hour + 100},{cell}") }
+
+  wild_readings(notebook.read(log, scale), longest_gap).map(wild => wild.reading.minute / 60)
+}
+
+test "a reading is wild if it's over 300°C above both its neighbors, or below both" {
+  for cell in ["1500", "901", "900.1", "99"] { expect wild_hours("300 400 {cell} 600 700") == [2] }
+  for cell in ["500", "900", "100"] { expect wild_hours("300 400 {cell} 600 700").is_empty() }
+
+  expect wild_hours("20 500 1000").is_empty()
+}
+
+test "in Fahrenheit, it has to be over 540 degrees from both" {
+  (cell, count) = each((1541, 1), (1540, 0), (260, 0), (259, 1))
+  expect wild_hours("800 {cell} 1000", scale: :fahrenheit).size == count
+}
+
+test "a reading beside a long gap isn't wild" {
+  (cells, hour) = each(("100 100 200 - - 1500 600 700", 5), ("400 1500 - - 700", 1))
+  expect wild_hours(cells).is_empty() and wild_hours(cells, longest_gap: 179).is_empty()
+  expect wild_hours(cells, longest_gap: each(180, 240, 360)) == [hour]
+}
+
+test "nor is a section's first or last reading, or either of two slips in a row" {
+  cells = each("1500 200 300", "100 200 1500", "- 1500 300", "- 1500 -", "- -", "400 1500 1600 700")
+  expect wild_hours(cells).is_empty()
+}

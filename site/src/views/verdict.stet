@@ -1,0 +1,14 @@
+// The sentence of findings, and whatever in the log puts them in doubt.
+import ../logbook
+import ../rules/wording
+
+pub view Verdict() {
+  <div role="status">
+    <p class="verdict">
+      "{wording.climb_sentence(logbook.studied)} {wording.stall_sentence(logbook.studied)}"
+    </p>
+    if wording.wild_notice(logbook.studied) is some(notice) {
+      <p class="notice alert warning">{notice}</p>
+    }
+  </div>
+}
