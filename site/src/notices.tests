@@ -3,7 +3,7 @@ import json
 import random
 import test_tabs { BrowserTab, css, wait }
 
-import ./helpers { climb, hourly_log, open_page, paste_log }
+import ./helpers { climb, hourly_log, open_page, paste_log, shown_time, temperatures }
 
 with test_tabs
 
@@ -39,6 +39,53 @@ test "a reading beside a gap is asked about once that gap is no longer ash" {
   expect notices(tab).is_empty()
   tab.type("A gap is ash if it's longer than", "3 h")
   expect notices(tab)[0].contains("High's 1500°C at 5 h is")
+}
+
+test "a line that runs backward is named, and is read as it was written" {
+  (times, in_order) = each(
+    (["Day 1 22:00", "Day 1 23:00", "Day 1 00:10", "Day 2 01:40"], [2, 0, 1, 3]),
+    (
+      ["2027-10-31 01:20", "2027-10-31 01:50", "2027-10-31 01:10", "2027-10-31 01:40"],
+      [2, 0, 3, 1],
+    ),
+  )
+  var log = "Time,Firebox,Top"
+  for i, time in times { log.add("\n{time},{500 + i},{400 + i}") }
+
+  tab = open_page()
+  paste_log(tab, log)
+  tab.click("Pause")
+  for i in in_order {
+    expect shown_time(tab) == times[i] and temperatures(tab) == ["{500 + i}°C", "{400 + i}°C"]
+    if i != in_order[3] { tab.click("Next reading") }
+  }
+
+  expect notices(tab) == [
+    "Time runs backward at line 4 (“{times[2]}”). Times are taken as written, so check for a wrong day or a change of the clocks.",
+  ]
+}
+
+// High follows Low by an hour, and the lines come in this order.
+fn shuffled(hours: [Int]) -> Text {
+  lines = hours.map(hour => "{hour},{20 + 100 * hour},{20 + 100 * max(hour - 1, 0)}")
+  "Hours,Low,High\n{lines.join("\n")}"
+}
+
+test "a log that's newest first throughout has no notice" {
+  tab = open_page()
+  paste_log(tab, shuffled([8, 7, 6, 5, 4, 3, 2, 1, 0]))
+  expect notices(tab).is_empty() and verdict(tab).starts_with("The heat took 1 h to climb")
+}
+
+test "the first five lines that run backward are named, and the rest are counted" {
+  tab = open_page()
+  paste_log(tab, shuffled([0, 8, 7, 6, 5, 4, 3, 2, 1]))
+  expect verdict(tab).starts_with("The heat took 1 h to climb")
+  expect notices(tab)
+    .join("")
+    .starts_with(
+      "Time runs backward at line 4 (“7”), line 5 (“6”), line 6 (“5”), line 7 (“4”), line 8 (“3”) and 2 more."
+    )
 }
 
 // Saves a log as another tab would, which is quicker than pasting it.
