@@ -141,3 +141,32 @@ test "in any log, in either scale, just the wild readings are named" {
     expect_named(tab, names, wild)
   }
 }
+
+test "in any log, whatever lies between its lines, just those that run backward are named" {
+  set_time_limit(3m)
+  var rng = random.new(1)
+  tab = open_page()
+  tab.set_reduced_motion(true)
+  for size in 2..32 {
+    var minutes = List.filled_by(size, i => 10 + i)
+    rng.shuffle(edit minutes)
+    if size % 5 == 0 { minutes.sort() }
+    is_newest_first = size % 5 == 2
+    if is_newest_first { minutes.sort_by(minute => -minute) }
+
+    var lines: List<Text> = ["Time,A,B,Notes"], last_read = 0
+    var names = List<Text>(), backward = List<Text>()
+    for i, minute in minutes {
+      if rng.below(4) == 0 { lines.push(["", "# Aside", ",,,"][rng.below(3)]) }
+      kind = if i == 0 { 0 } else { rng.below(5) }
+      lines.push("day 2 9:{minute} PM,{["50,40", "50", "-,40", ",,Rain", "-,?"][kind]}")
+      name = "line {lines.size} (“day 2 9:{minute} PM”)"
+      names.push(name)
+      if minute < last_read and not is_newest_first { backward.push(name) }
+      if kind < 3 { last_read = minute }
+    }
+
+    show(tab, lines.join("\n"))
+    expect_named(tab, names, backward)
+  }
+}
