@@ -48,6 +48,7 @@ The brief leaves the rest open, and this is what was decided.
 The page also asks about what looks wrong, in *notices* below the sentence of findings. A notice changes no reading, delay, peak or stall. It names the first five, and counts the rest.
 
 - A reading is *wild* if it's over 300 °C (540 °F) above both its section's previous and next readings, or over that much below both, with no long gap on either side. Each is named by its section, text and time, earliest first and then from the firebox up. It still counts, so it may have changed the delays and stalls. A smaller slip goes unnoticed, and so do two in a row, one beside a long gap, and one in a section's first or last reading.
+- A line *runs backward* if its time is earlier than that of the nearest line above it that has a reading. Each is named by its number and its time as written, and is still read at that time, since a late entry is sound. Nothing is said of a log that's newest first throughout, where no line's time is later than the one above. There are no time zones, so when the clocks go back, that hour's readings are shuffled together, or refused if a section has two in one minute. A wrong time that still runs forward goes unnoticed.
 
 ## What's proved
 
@@ -74,6 +75,7 @@ These hold for every input to the functions in site/src/rules, whenever they ret
 **Notices.** The proof stops at the lists that the wording is given.
 
 - The list of wild readings has every reading that's wild by the rule above, and no other, earliest first.
+- The list of backward lines has every line that runs backward, and no other, in the log's order. It's empty for a log that's oldest first or newest first throughout. Each line has its row's number, its time as written, and the minute that this means. Numbering the rows is only tested.
 
 **The lever and the replay.**
 

@@ -1,3 +1,5 @@
+import ./rules/wording
+
 test "the delays and the stall that the sample was made with are found through its noise" {
   found = Study(notebook.read(autumn_log, :celsius), 120)
   for i, made_with in [170, 215, 250, 200, 230] {
@@ -5,4 +7,8 @@ test "the delays and the stall that the sample was made with are found through i
   }
 
   expect found.stalls.map(stall => stall is not none) == [false, false, false, true, false, false]
+}
+
+test "the samples have no notices" {
+  expect wording.notices(Study(each(Sample.all).read(), each(120, 360))).is_empty()
 }

@@ -170,3 +170,11 @@ test "in any log, whatever lies between its lines, just those that run backward 
     expect_named(tab, names, backward)
   }
 }
+
+test "both notices fit a phone, even with a long name" {
+  tab = open_page()
+  tab.resize(320, 700)
+  show(tab, "{mistyped(1500)}\n0.5,150".replace("High", "Chamber".repeat(9)))
+  expect notices(tab).size == 2 and not tab.overflows_horizontally(css(".verdict + .notice"))
+  expect not tab.overflows_horizontally(css("html"))
+}

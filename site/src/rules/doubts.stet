@@ -1,6 +1,6 @@
 // What looks wrong in a log that was accepted. The page asks about these, and changes nothing.
 import ./curve { Curve, Reading }
-import ./firing { Firing, Scale }
+import ./firing { Firing, LogLine, Scale }
 
 // A wild reading is over this many degrees Celsius from both of those around it.
 const widest_swing = 300
@@ -58,4 +58,57 @@ pub fn wild_readings(firing: Firing, longest_gap: Int) -> List<WildReading> {
   }
 
   found.sorted_by(wild => wild.reading.minute)
+}
+
+// Whether a line's time is earlier than that of the nearest line of readings above it.
+spec fn runs_backward(lines: [LogLine], position: Int) -> Bool {
+  0 <= position < lines.size
+    and (any above in 0..position {
+      lines[above].has_readings
+        and (every between in above + 1..position { not lines[between].has_readings })
+        and lines[position].minute < lines[above].minute
+    })
+}
+
+spec fn backward_before(lines: [LogLine], end: Int) -> [LogLine] {
+  range_list(0, end).flat_map(i => if runs_backward(lines, i) { [lines[i]] } else { [] })
+}
+
+pub fn backward_lines(lines: [LogLine]) -> List<LogLine> {
+  spec is_newest_first = every i in 1..lines.size { lines[i].minute <= lines[i - 1].minute }
+  claim if is_newest_first {
+    result.is_empty()
+  } else {
+    result == backward_before(lines, lines.size)
+  }
+
+  // A crew that kept its log in order is never told otherwise.
+  spec is_oldest_first = every i, line in lines {
+    every above in 0..i { lines[above].minute <= line.minute }
+  }
+
+  claim if is_oldest_first { result.is_empty() }
+
+  if not ever_runs_forward(lines) { return [] }
+  var found = List<LogLine>(), last_read: Int? = none
+  for i, line in lines {
+    invariant found == backward_before(lines, i)
+    invariant if last_read is some(above) { 0 <= above < i and lines[above].has_readings }
+    invariant every since in (last_read else -1) + 1..i { not lines[since].has_readings }
+
+    if last_read is some(above) and line.minute < lines[above].minute { found.push(line) }
+    if line.has_readings { last_read = i }
+  }
+
+  found
+}
+
+fn ever_runs_forward(lines: [LogLine]) -> Bool {
+  claim result == (any i in 1..lines.size { lines[i].minute > lines[i - 1].minute })
+
+  for i in 1..lines.size {
+    if lines[i].minute > lines[i - 1].minute { return true }
+  }
+
+  false
 }

@@ -30,3 +30,26 @@ test "nor is a section's first or last reading, or either of two slips in a row"
   cells = each("1500 200 300", "100 200 1500", "- 1500 300", "- 1500 -", "- -", "400 1500 1600 700")
   expect wild_hours(cells).is_empty()
 }
+
+// The numbers of the lines that run backward, given the lines from 2 on.
+fn backward_numbers(lines: Str) -> List<Int> {
+  firing = notebook.read("min,A,B,Notes {lines}".replace(" ", "\n"), :celsius)
+  backward_lines(firing.lines).map(line => Int(line.number))
+}
+
+test "a line is held to the one above it, and not to the latest so far" {
+  expect backward_numbers("0,1 90,1 10,1 20,1") == [4]
+}
+
+test "two lines at one minute run neither backward nor forward" {
+  expect backward_numbers(each("0,1 5,1 5,,2 9,1", "9,1 5,1 5,,2 0,1")).is_empty()
+}
+
+test "a line with no readings can run backward, but no line is held to it" {
+  expect backward_numbers("0,1 50,-,,Rain 40,1").is_empty()
+  expect backward_numbers("0,1 50,1 10,,,Rain 20,1") == [4, 5]
+}
+
+test "a note of several lines doesn't put the numbers below it out" {
+  expect backward_numbers("0,1,2,\"Lit Rain Wind\" 50,1 10,1") == [6]
+}

@@ -26,6 +26,9 @@ pub fn Scale.quote(self, reading: Reading) -> Text {
 pub data Section { name: Text, curve: Curve }
 pub data Note { minute: Int, text: Text }
 
+// A line of the notebook that has a time, which is `written` there. It may hold only a note.
+pub data LogLine { number: Size, written: Text, minute: Int, has_readings: Bool }
+
 // The sections run uphill from the firebox. `start` and `end` are the first and last logged times.
 pub data Firing {
   title: Text,
@@ -33,6 +36,7 @@ pub data Firing {
   style: clock.Style,
   sections: List<Section>,
   notes: List<Note>,
+  lines: List<LogLine>,
   start: Int,
   end: Int,
 } where sections.size >= 2 and start < end

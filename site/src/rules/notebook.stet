@@ -3,7 +3,7 @@ import csv
 
 import ./clock
 import ./curve { Curve, Minute, Reading, most_degrees }
-import ./firing { Firing, Note, Scale, Section }
+import ./firing { Firing, LogLine, Note, Scale, Section }
 import ./marks
 import ./numerals { value_of }
 import ./temperature { is_read_from, read_reading }
@@ -38,6 +38,10 @@ pub fn read(text: Str, scale: Scale) -> Firing fails Unreadable {
   }
 
   claim if succeeds { guesses_no_unit(split_rows(lines_of(text))) }
+  claim if succeeds {
+    rows = split_rows(lines_of(text))
+    lists_rows(result.lines, rows, result.sections.size, rows.size)
+  }
 
   lines = lines_of(text)
   title = lines.filter_map(line => title_in(line)).first() else "Your firing"
@@ -95,6 +99,22 @@ spec fn minute_of(rows: [Row], row: Int) -> Int? {
   minute_meant(rows[row].cells[0], minute_of(rows, row - 1), names_hours(rows[0].cells[0]))
 }
 
+// There's a line for each row below the headings, in the log's own order.
+spec fn lists_rows(lines: [LogLine], rows: [Row], section_count: Size, row_count: Int) -> Bool {
+  require row_count <= rows.size
+
+  lines.size == row_count - 1
+    and (every i, line in lines {
+      is_line_of(line, rows[i + 1], section_count) and minute_of(rows, i + 1) == line.minute
+    })
+}
+
+spec fn is_line_of(line: LogLine, row: Row, section_count: Size) -> Bool {
+  line.number == row.line
+    and line.written == row.cells[0]
+    and line.has_readings == (any column in 1..=section_count { is_filled(row, column) })
+}
+
 // A time is a plain number only under a heading that says what it counts.
 spec fn guesses_no_unit(rows: [Row]) -> Bool {
   every row in 1..rows.size {
@@ -107,6 +127,9 @@ spec fn guesses_no_unit(rows: [Row]) -> Bool {
 fn read_rows(rows: [Row], title: Str, scale: Scale) -> Firing fails Unreadable {
   claim if succeeds { result.scale == scale and is_faithful(result.sections, rows) }
   claim if succeeds { guesses_no_unit(rows) }
+  claim if succeeds {
+    lists_rows(result.lines, rows, result.sections.size, rows.size)
+  }
 
   header = rows.first() else fail only(Problem { line: 1, message: "There's no log here yet." })
   var draft = Draft(header, scale) catch problem { fail only(problem) }
@@ -245,6 +268,7 @@ type Draft {
   sections: List<Section>,
   has_notes: Bool,
   notes: Map<Int, List<Text>> = Map(),
+  lines: List<LogLine> = [],
   span: (Int, Int)? = none,
 }
 
@@ -332,6 +356,8 @@ fn Draft.add_row(edit self, row: Row) fails Problem {
   count = min(row.cells.size - 1, @sections.size)
   for i in 0..count { add_cell(edit @sections[i], row, i + 1, minute, @scale) }
 
+  has_readings = row.cells[1..1 + count].any(cell => not blanks.has(cell.lower_ascii()))
+  @lines.push(LogLine { number: row.line, written: row.cells[0], minute, has_readings })
   @add_note(row, minute, row.cells[1 + count..].filter(cell => not cell.is_empty()))
 }
 
@@ -375,5 +401,5 @@ fn Draft.finish(self, header: Row, title: Str) -> Firing fails Problem {
   notes = @notes
     .map((minute, texts) => Note { minute, text: texts.join("; ") })
     .sorted_by(note => note.minute)
-  Firing { title, scale: @scale, style, sections: @sections, notes, start, end }
+  Firing { title, scale: @scale, style, sections: @sections, notes, lines: @lines, start, end }
 }

@@ -4,7 +4,16 @@ import ./helpers { curve_of, ramp }
 fn study_of(curves: [List<(Int, Int)>]) -> Study {
   sections = curves.map(points => Section { name: "", curve: curve_of(points) })
   Study(
-    Firing { title: "", scale: :celsius, style: :minutes, sections, notes: [], start: 0, end: 1 },
+    Firing {
+      title: "",
+      scale: :celsius,
+      style: :minutes,
+      sections,
+      notes: [],
+      lines: [],
+      start: 0,
+      end: 1,
+    },
     120,
   )
 }

@@ -2,6 +2,7 @@
 import ./clock { duration }
 import ./delay { Delay, least_shared }
 import ./doubts
+import ./firing { Firing }
 import ./study { Study }
 
 // A notice names this many readings or lines, and counts the rest.
@@ -32,7 +33,12 @@ pub fn stall_sentence(study: Study) -> Text {
   "{list_of(stalled, "and")} stalled{ending}"
 }
 
-pub fn wild_notice(study: Study) -> Text? {
+// Whatever in the log puts the findings in doubt.
+pub fn notices(study: Study) -> List<Text> {
+  [wild_notice(study), backward_notice(study.firing)].filter_map(notice => notice)
+}
+
+fn wild_notice(study: Study) -> Text? {
   firing = study.firing
   names = doubts.wild_readings(firing, study.longest_gap).map(wild => {
     (name, time) = (firing.sections[wild.section].name, firing.style.format(wild.reading.minute))
@@ -44,6 +50,12 @@ pub fn wild_notice(study: Study) -> Text? {
     1 => "Is this a slip? {names[0]} is far from the readings before and after. It still counts, and may have changed the delays and stalls."
     else => "Are these slips? {first_few(names)} are far from the readings before and after. They still count, and may have changed the delays and stalls."
   }
+}
+
+fn backward_notice(firing: Firing) -> Text? {
+  names = doubts.backward_lines(firing.lines).map(line => "line {line.number} (“{line.written}”)")
+  if names.is_empty() { return none }
+  "Time runs backward at {first_few(names)}. Times are taken as written, so check for a wrong day or a change of the clocks."
 }
 
 fn first_few(names: [Text]) -> Text {

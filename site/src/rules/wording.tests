@@ -25,6 +25,7 @@ test "the sentence on stalls names just the sections that the table doesn't clea
     style: :minutes,
     sections,
     notes: [],
+    lines: [],
     start: 0,
     end: 1,
   }

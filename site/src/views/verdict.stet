@@ -7,7 +7,7 @@ pub view Verdict() {
     <p class="verdict">
       "{wording.climb_sentence(logbook.studied)} {wording.stall_sentence(logbook.studied)}"
     </p>
-    if wording.wild_notice(logbook.studied) is some(notice) {
+    for notice in wording.notices(logbook.studied) {
       <p class="notice alert warning">{notice}</p>
     }
   </div>

@@ -3,6 +3,7 @@ part of notebook
 // Whether a draft has the headings and nothing else.
 spec fn Draft.is_fresh(self, header: Row) -> Bool {
   @times.previous is none
+    and @lines.is_empty()
     and leaves_only_notes(header, @sections.size)
     and @times.counts_hours == names_hours(header.cells[0])
     and (every i, section in @sections {
@@ -17,6 +18,7 @@ spec fn Draft.has_read(self, rows: [Row], count: Int) -> Bool {
   @times.counts_hours == names_hours(rows[0].cells[0])
     and leaves_only_notes(rows[0], @sections.size)
     and minute_of(rows, count - 1) == @times.previous
+    and lists_rows(@lines, rows, @sections.size, count)
     and (every i, section in @sections {
       rows[0].cells.get(i + 1) == section.name and holds_column(section.curve, rows, i + 1, count)
     })
@@ -25,8 +27,12 @@ spec fn Draft.has_read(self, rows: [Row], count: Int) -> Bool {
 // Whether a draft is `before` with one more row in it.
 spec fn Draft.follows(self, before: Draft, row: Row) -> Bool {
   minute = @times.previous else return false
+  line = @lines.last() else return false
   @times.counts_hours == before.times.counts_hours
     and minute_meant(row.cells[0], before.times.previous, before.times.counts_hours) == minute
+    and @lines == before.lines + [line]
+    and is_line_of(line, row, @sections.size)
+    and line.minute == minute
     and @sections.size == before.sections.size
     and (every i, section in @sections {
       took_cell(section, before.sections[i], row, i + 1, minute)
