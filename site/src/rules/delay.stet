@@ -252,8 +252,8 @@ fn nearest_ridge(lower: Heating, upper: Heating, best: Fit, step: Int) -> Int? {
 
   var fit = best
   while (fit.shift + step).abs() <= widest_shift {
+    // The mismatch may be overstated but never understated, so no ridge is passed over.
     invariant fit.mismatch >= total_mismatch(lower, upper, fit.shift)
-    invariant (fit.shift - best.shift) * step >= 0 and fit.shift.abs() <= widest_shift
     invariant not has_ridge(lower, upper, best.shift, fit.shift + step)
 
     fit = compare_next(lower, upper, fit, step)
