@@ -74,7 +74,7 @@ These hold for every input to the functions in site/src/rules, whenever they ret
 
 **Notices.** The proof stops at the lists that the wording is given.
 
-- The list of wild readings has every reading that's wild by the rule above, and no other, earliest first.
+- The list of wild readings has every reading that's wild by the rule above, and no other, earliest first. A section that never fell has none.
 - The list of backward lines has every line that runs backward, and no other, in the log's order. It's empty for a log that's oldest first or newest first throughout. Each line has its row's number, its time as written, and the minute that this means. Numbering the rows is only tested.
 
 **The lever and the replay.**
@@ -88,7 +88,7 @@ These hold for every input to the functions in site/src/rules, whenever they ret
 - The refusal of a spoiled line, of a comma or a point that could be read in two ways, and of a heading in another unit or scale.
 - Which headings name minutes or hours, the title and the notes, the first and last times, a log's limits, and the refusal of mixed styles or of a reading past the last section.
 - Writing back a time's day, and a plain number of minutes or hours.
-- That the best fit is the time that the heat really took. Copies of a curve are found to the minute, and the delays that the noisy autumn sample was made with to within 6 minutes. Of 400 made-up long holds that were logged only by day, at least three in four get a delay, and none is over 30 minutes out. No real kiln's log has been tried.
+- That the best fit is the time that the heat really took. Copies of a curve are found to the minute, and the delays that the noisy autumn sample was made with to within 6 minutes. Of 400 made-up long holds that were logged only by day, at least three in four get a delay, and none is over 30 minutes out. Exactly repeated stoking cycles get the true delay or none. No real kiln's log has been tried.
 - That a notice names the first five of its list, counts the rest, and fits a phone.
 - Which is shown of two stalls that cost the same.
 - That a typed or saved log isn't lost without a warning, with two tabs acting by turns.
@@ -100,6 +100,6 @@ It isn't proved that these functions never panic. Indexes and ranges that the co
 
 ## The code
 
-In site/src, rules/ has the plain functions, paint/ draws on the canvases, and views/ has the markup. The state is in logbook.stet, replay.stet and lever.stet. The rules that the proofs are held to are the spec functions `is_faithful`, `minute_meant`, `is_delay` and `is_worst`, and rules/proofs/ has their lemmas.
+In site/src, rules/ has the plain functions, paint/ draws on the canvases, and views/ has the markup. The state is in logbook.stet, replay.stet and lever.stet. The rules that the proofs are held to are the spec functions `is_faithful`, `minute_meant`, `is_delay`, `is_worst`, `is_wild` and `runs_backward`, and rules/proofs/ has their lemmas.
 
 It uses Stet's look, data_table, code_view's field, dialog, tooltips, uploads and icons. It leaves out zoomable, since a drag on the chart moves through time and the dragon always fits. It leaves out shortcuts, tabs and toasts too, since its few controls take the keyboard already, everything is on one page, and a mistake is best shown beside the log. The question before a file replaces text is the browser's own, since the editor is a dialog already.

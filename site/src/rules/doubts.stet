@@ -40,6 +40,14 @@ pub fn wild_readings(firing: Firing, longest_gap: Int) -> List<WildReading> {
 
   claim every i in 1..result.size { result[i - 1].reading.minute <= result[i].reading.minute }
 
+  // A section that only ever climbed is never doubted, however fast it went.
+  claim every wild in result {
+    firing.sections.get(wild.section) is some(section)
+      and (any i in 1..section.curve.readings.size {
+        section.curve.readings[i].tenths < section.curve.readings[i - 1].tenths
+      })
+  }
+
   far = firing.scale.tenths_in(widest_swing)
   var found = List<WildReading>()
   for section in 0..firing.sections.size {
