@@ -37,7 +37,7 @@ The brief leaves the rest open, and this is what was decided.
 
 - A *delay* is the slide, up to 24 h 15 min either way, that leaves the least average difference between two neighbors. A tie goes to the smaller slide, and then to the upper section being later. Each curve counts only up to its peak. A section that just runs cooler reaches each temperature later, and that counts as delay too.
 - There's also no delay if no slide clearly fits best, or if the best one matches only a flat stretch: each curve has to span 50 degrees, of the log's own scale, in the shared minutes that the slide brings within 200 degrees of each other. The best is clear if 15 minutes more and 15 minutes less both fit worse, and both still share 3 hours. It isn't if the next minute's slide fits better, and was left out only for its range or its shared time.
-- Nor is the best clear if it has a *rival*, as in a log of nothing but stoking cycles. That's another slide which leaves at most twice the best's average difference and matches more than a flat stretch, where some slide between the two leaves over three times the best's. Only slides that are in range and share 3 hours count, as either. So one broad dip, as a stalled section has, still gives a delay. So do cycles that are too noisy or too unlike for any slide to be three times worse, and that delay can be a whole cycle out.
+- Nor is the best clear if it has a *rival*, as in a log of nothing but stoking cycles. That's another slide which leaves at most twice the best's average difference and matches more than a flat stretch, where some slide between the two leaves over three times the best's. Only slides that are in range and share 3 hours count, as either. So one broad dip, as a stalled section has, still gives a delay. So do cycles that are too noisy or too unlike for any slide to be three times worse, as when they span 120 degrees and one section runs 30 cooler. That delay can be out by whole cycles.
 - The lever leaves an unknown delay in, so that section moves only as far as the one below it.
 - A *stall* is a stretch, with no ash on either curve, in which a section gained at most 20 °C in every two hours, while its neighbor at the same stage gained over twice as much, and over 80 °C more in all. The neighbor is the one below, or the one above if there's no delay to the one below. A stall lasts two hours or more, and a fall counts as no gain.
 - A section with no delay to either neighbor can't be judged, and the sentence above the chart says so.
