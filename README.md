@@ -32,6 +32,9 @@ The page opens on one of two made-up firings. Press **Play** to watch the heat c
 1. **Every logged reading is shown unchanged at its recorded minute.** `812,50` is printed as `812,50`, and a temperature between readings is marked ≈. The lever moves where a reading is drawn, but it's still quoted with its own time.
 2. **Long gaps appear as ash, and contribute nothing to a delay.** A long gap is more than 2 hours between one section's readings, which can be changed on the page until it's reloaded. The dragon also shows ash before a section's first reading and after its last.
 3. **Two sections that share too little readable time get no delay.** They need 3 hours of readable heating in common, both as logged and after sliding.
+4. **Ash never times an arrival, gives a lag or adds to a soak.**
+5. **For one section, a hotter milestone never has an earlier arrival or a longer soak.**
+6. **Milestones change no reading, delay, peak or stall.**
 
 The brief leaves the rest open, and this is what was decided.
 
@@ -47,8 +50,24 @@ The brief leaves the rest open, and this is what was decided.
 
 The page also asks about what looks wrong, in *notices* below the sentence of findings. A notice changes no reading, delay, peak or stall. It names the first five, and counts the rest.
 
-- A reading is *wild* if it's over 300 °C (540 °F) above both its section's previous and next readings, or over that much below both, with no long gap on either side. Each is named by its section, text and time, earliest first and then from the firebox up. It still counts, so it may have changed the delays and stalls. A smaller slip goes unnoticed, and so do two in a row, one beside a long gap, and one in a section's first or last reading.
+- A reading is *wild* if it's over 300 °C (540 °F) above both its section's previous and next readings, or over that much below both, with no long gap on either side. Each is named by its section, text and time, earliest first and then from the firebox up. It still counts, so it may have changed the delays and stalls, and the arrivals, lags and soaks too. A smaller slip goes unnoticed, and so do two in a row, one beside a long gap, and one in a section's first or last reading.
 - A line *runs backward* if its time is earlier than that of the nearest line above it that has a reading. Each is named by its number and its time as written, and is still read at that time, since a late entry is sound. Nothing is said of a log that's newest first throughout, where no line's time is later than the one above. There are no time zones, so when the clocks go back, that hour's readings are shuffled together, or refused if a section has two in one minute. A wrong time that still runs forward goes unnoticed.
+
+### Milestones
+
+A *milestone* is a temperature at which each section is timed. There are up to four, in rising order. Each is a whole number of degrees from 1 to 3000, typed in figures alone. Anything else, a repeat or a fifth is refused with a reason. They start as 600, 1000 and 1200 °C, or 1100, 1800 and 2200 °F. The browser keeps one list for each scale, even an empty one, across logs, tabs and reloads.
+
+Their table follows the long-gap setting, and never the lever. A minute is *hot* if its temperature, logged or estimated, in tenths, is at or above the milestone. Here ash includes the time before a section's first reading and after its last.
+
+- The *arrival* is the first hot minute, marked ≈ if it has no reading. If the minute before is ash, it's *untimed*, and reads "by" that time. With no hot minute, the section shows just "Not seen". Choosing an arrival shows that section at that minute.
+- The *lag* is the arrival less that of the section below, and may be zero, negative or over a day. Both arrivals must be timed, and the two must share 3 hours of readable heating, as logged and after sliding by the lag. Otherwise there's none, and the table gives the first of those reasons. A lag needs no clear fit, so the rule on rivals stands for delays, and doesn't stop a lag.
+- The *soak* counts each step from a hot minute to the next minute, if that's hot too. Cooling counts, and so does every return after a dip. It reads "at least" if any hot minute is next to ash.
+- A milestone's *whole climb* is the sum of its lags, and is given if they're all known.
+- The chart has a dashed line for each milestone, labeled on the axis, and doesn't stretch to reach one. Each timed arrival is a hollow diamond, which slides with its curve.
+- **Line up by** has the lever remove a milestone's lags in place of the delays. Part of a pull removes that share, and an unknown lag is left in. The dragon, its labels, the gauges and the replay follow, and the chart's caption names the milestone and any lag left in, even when nothing moves. The sentence of findings and "How the heat traveled" still use the best fit.
+- Changing that choice leaves the lever where it is. The choice returns to Best fit when its milestone is removed, a log is opened or the page is reloaded. That includes another tab's removing the milestone, or replacing the log on show.
+
+These figures have limits. Ash can hide an earlier arrival or more soak, even where the table has no "by" or "at least", or says "Not seen", since a section may have heated and cooled again unread. And one high reading makes an arrival, even a wild one.
 
 ## What's proved
 
