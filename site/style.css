@@ -74,4 +74,5 @@ hgroup p { margin: 0; color: var(--muted-foreground); font-size: 0.9rem }
 
 @media (width >= 1150px) {
   .records { grid-template-columns: minmax(0, 1fr) 24rem }
+  .timings { grid-area: 2 / span 2 }
 }

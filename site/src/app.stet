@@ -9,6 +9,7 @@ import ./views/gauges { Gauges }
 import ./views/kiln { Kiln }
 import ./views/lever_panel { LeverPanel }
 import ./views/readings { Readings }
+import ./views/timings { Timings }
 import ./views/transport { Transport }
 import ./views/verdict { Verdict }
 
@@ -38,6 +39,7 @@ view Page() {
     </div>
     <div class="records">
       <Findings/>
+      <Timings/>
       // The key clears a search that was meant for another firing.
       <Readings key={(logbook.chosen, logbook.own_log.text)}/>
     </div>

@@ -18,6 +18,11 @@ pub fn paste_log(tab: BrowserTab, log: Str) {
   tab.click("Light the kiln")
 }
 
+pub fn add_milestone(tab: BrowserTab, typed: Str) {
+  tab.type("New milestone", typed)
+  tab.click("Add")
+}
+
 // Three sections that climb 100 degrees an hour, with Mid one hour behind Low, and Top two behind
 // Mid.
 pub const staircase = """

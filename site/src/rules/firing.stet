@@ -23,6 +23,8 @@ pub fn Scale.quote(self, reading: Reading) -> Text {
   "{reading.written}{@symbol}"
 }
 
+pub fn Scale.label(self, degrees: Int) -> Text { "{degrees}{@symbol}" }
+
 pub data Section { name: Text, curve: Curve }
 pub data Note { minute: Int, text: Text }
 

@@ -23,7 +23,7 @@ pub type Milestones { pub readonly rising: List<Milestone> }
     every earlier in 0..later { @rising[earlier] < @rising[later] }
   }
 
-Milestones is Json
+pub Milestones is Json
 
 pub fn Milestones.usual(scale: Scale) -> Milestones {
   match scale {
