@@ -1,0 +1,90 @@
+// When a section arrived at a milestone, and how long it soaked there.
+import ./curve { Curve, Minute, Tenths }
+import ./milestone { Milestone }
+
+// An arrival is untimed if it follows ash, and a soak is partial if a hot minute is next to ash.
+pub data Visit { arrival: Int, is_timed: Bool, soak: Int, is_partial: Bool }
+
+pub spec fn is_hot(curve: Curve, longest_gap: Int, degrees: Milestone, minute: Int) -> Bool {
+  curve.heat_at(minute, longest_gap).tenths() is some(tenths) and tenths >= 10 * degrees
+}
+
+// The whole rule. There's no visit if no minute is hot.
+pub spec fn is_visit(curve: Curve, longest_gap: Int, degrees: Milestone, given: Visit?) -> Bool {
+  visit = given else return every minute: Int { not is_hot(curve, longest_gap, degrees, minute) }
+
+  is_hot(curve, longest_gap, degrees, visit.arrival)
+    and (every minute: Int {
+      minute >= visit.arrival or not is_hot(curve, longest_gap, degrees, minute)
+    })
+    and visit.is_timed == curve.is_readable(visit.arrival - 1, longest_gap)
+    and visit.soak == hot_steps(curve, longest_gap, degrees, end_of(curve))
+    and visit.is_partial == (any minute: Int { is_hot_by_ash(curve, longest_gap, degrees, minute) })
+}
+
+// How many of the minutes before `end` are hot, and are followed by a hot one.
+spec fn hot_steps(curve: Curve, longest_gap: Int, degrees: Milestone, end: Int) -> Int {
+  range_list(start_of(curve), end).count(minute => {
+    is_hot(curve, longest_gap, degrees, minute) and is_hot(curve, longest_gap, degrees, minute + 1)
+  })
+}
+
+spec fn is_hot_by_ash(curve: Curve, longest_gap: Int, degrees: Milestone, minute: Int) -> Bool {
+  is_hot(curve, longest_gap, degrees, minute)
+    and not (curve.is_readable(minute - 1, longest_gap)
+      and curve.is_readable(minute + 1, longest_gap))
+}
+
+// The minute of the first reading, and the minute after the last.
+spec fn start_of(curve: Curve) -> Int { curve.readings.first()?.minute else 0 }
+spec fn end_of(curve: Curve) -> Int { (curve.readings.last()?.minute else -1) + 1 }
+
+// A curve's temperature at every minute, with none for ash. It's worked out once, so that a change
+// of milestones is quick.
+pub type Timeline {
+  pub readonly curve: Curve,
+  pub readonly longest_gap: Int,
+  start: Minute,
+  temperatures: List<Tenths?>,
+}
+  claim @start == start_of(@curve) and @start + @temperatures.size == end_of(@curve)
+  claim every minute: Int {
+    tenths_at(@temperatures, minute - @start) == @curve.heat_at(minute, @longest_gap).tenths()
+  }
+
+spec fn tenths_at(temperatures: [Tenths?], position: Int) -> Tenths? {
+  try temperatures.get(position)
+}
+
+pub fn Timeline.new(curve: Curve, longest_gap: Int) -> Timeline {
+  claim identical(result.curve, curve) and result.longest_gap == longest_gap
+
+  last = curve.readings.last()
+    else return Timeline { curve, longest_gap, start: 0, temperatures: [] }
+  start = curve.readings[0].minute
+  temperatures =
+    List.filled_by(last.minute - start + 1, i => curve.heat_at(start + i, longest_gap).tenths())
+
+  Timeline { curve, longest_gap, start, temperatures }
+}
+
+pub fn Timeline.visit(self, degrees: Milestone) -> Visit? {
+  claim is_visit(@curve, @longest_gap, degrees, result)
+
+  var first: Int? = none, soak = 0, is_partial = false
+  for i in 0..@temperatures.size {
+    if not @reaches(degrees, i) { continue }
+    if first is none { first = i }
+    if @reaches(degrees, i + 1) { soak += 1 }
+    if @at(i - 1) is none or @at(i + 1) is none { is_partial = true }
+  }
+
+  arrived = try first
+  Visit { arrival: @start + arrived, is_timed: @at(arrived - 1) is not none, soak, is_partial }
+}
+
+fn Timeline.reaches(self, degrees: Milestone, position: Int) -> Bool {
+  @at(position) is some(tenths) and tenths >= 10 * degrees
+}
+
+fn Timeline.at(self, position: Int) -> Tenths? { try @temperatures.get(position) }
