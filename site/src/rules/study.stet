@@ -5,14 +5,17 @@ import ./firing { Firing }
 import ./heating { Heating, shared_minutes }
 import ./pairing { Pairing }
 import ./stall { Stall, is_cooling, is_worst }
+import ./visit { Timeline }
 
 // `delays[i]` is how far section i + 1 ran behind section i. There's a stall, or none, for each
-// section.
+// section. Each one's heating and timeline are kept for timing the milestones.
 pub type Study {
   pub readonly firing: Firing,
   pub readonly longest_gap: Int,
   pub readonly delays: List<Delay>,
   pub readonly stalls: List<Stall?>,
+  pub readonly heatings: List<Heating>,
+  pub readonly timelines: List<Timeline>,
 }
   // No section is ever blamed for a minute at which it was cooling, or was ash.
   claim @stalls.size == @firing.sections.size
@@ -23,6 +26,13 @@ pub type Study {
           and section.curve.is_readable(minute, @longest_gap)
       }
     }
+  }
+
+  claim @heatings.size == @firing.sections.size and @timelines.size == @firing.sections.size
+  claim every i, section in @firing.sections {
+    identical(@heatings[i], Heating(section.curve, @longest_gap))
+      and identical(@timelines[i].curve, section.curve)
+      and @timelines[i].longest_gap == @longest_gap
   }
 
 pub fn Study.new(firing: Firing, longest_gap: Int) -> Study {
@@ -73,7 +83,8 @@ pub fn Study.new(firing: Firing, longest_gap: Int) -> Study {
     stall.find(own, other, lag, longest_gap, firing.scale)
   })
 
-  Study { firing, longest_gap, delays, stalls }
+  timelines = firing.sections.map(section => Timeline(section.curve, longest_gap))
+  Study { firing, longest_gap, delays, stalls, heatings, timelines }
 }
 
 // The neighbor that a section is judged against, and how far it lagged behind that one. It's the

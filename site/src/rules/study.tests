@@ -1,7 +1,7 @@
 import ./firing { Section }
 import ./helpers { curve_of, ramp }
 
-fn study_of(curves: [List<(Int, Int)>]) -> Study {
+pub fn study_of(curves: [List<(Int, Int)>]) -> Study {
   sections = curves.map(points => Section { name: "", curve: curve_of(points) })
   Study(
     Firing {

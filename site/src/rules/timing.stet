@@ -1,0 +1,97 @@
+// Every section's visit to one milestone, and how far each lagged behind the one below.
+import ./delay { least_shared }
+import ./heating { Heating, compare, shared_minutes }
+import ./milestone { Milestone }
+import ./study { Study }
+import ./visit { Visit, is_visit }
+
+// A lag, or the first reason that there's none.
+pub type Lag =
+  | found(minutes: Int)
+  | not_seen
+  | untimed
+  | not_seen_below
+  | untimed_below
+  | too_little_as_logged(shared: Int)
+  | too_little_slid(shared: Int)
+
+pub fn Lag.minutes(self) -> Int? {
+  if self is :found(minutes) { minutes } else { none }
+}
+
+// The whole rule, given the heating and the visit of each of two neighbors.
+spec fn is_lag(lower: Heating, upper: Heating, below: Visit?, own: Visit?, minutes: Int) -> Bool {
+  (some(from), some(to)) = (below, own) else return false
+  from.is_timed
+    and to.is_timed
+    and minutes == to.arrival - from.arrival
+    and shared_minutes(lower, upper, 0) >= 180
+    and shared_minutes(lower, upper, minutes) >= 180
+}
+
+fn lag_between(lower: Heating, upper: Heating, below: Visit?, own: Visit?) -> Lag {
+  claim every minutes: Int {
+    (result.minutes() == minutes) == is_lag(lower, upper, below, own, minutes)
+  }
+
+  to = own else return :not_seen
+  if not to.is_timed { return :untimed }
+  from = below else return :not_seen_below
+  if not from.is_timed { return :untimed_below }
+
+  as_logged = compare(lower, upper, 0)
+  if as_logged.shared < least_shared { return :too_little_as_logged(as_logged.shared) }
+  slid = compare(lower, upper, to.arrival - from.arrival)
+  if slid.shared < least_shared { return :too_little_slid(slid.shared) }
+  :found(slid.shift)
+}
+
+// There's a visit, or none, for each section. `lags[i]` is section i + 1's, behind section i.
+pub type Timing {
+  pub readonly degrees: Milestone,
+  pub readonly visits: List<Visit?>,
+  pub readonly lags: List<Lag>,
+}
+
+pub fn Timing.new(studied: Study, degrees: Milestone) -> Timing {
+  spec sections = studied.firing.sections
+  spec gap = studied.longest_gap
+  claim result.degrees == degrees
+  claim result.visits.size == sections.size and result.lags.size == sections.size - 1
+  claim every i, section in sections { is_visit(section.curve, gap, degrees, result.visits[i]) }
+
+  // Each section is given just the lag that the rule has for it and the one below.
+  claim every i, given in result.lags {
+    (lower, upper) = (Heating(sections[i].curve, gap), Heating(sections[i + 1].curve, gap))
+    every minutes: Int {
+      (given.minutes() == minutes)
+        == is_lag(lower, upper, result.visits[i], result.visits[i + 1], minutes)
+    }
+  }
+
+  // No lag is ever measured from or to an arrival that may really have come during ash.
+  claim every i, given in result.lags {
+    if given.minutes() is not none {
+      every section in i..=i + 1 {
+        result.visits[section] is some(visit)
+          and sections[section].curve.is_readable(visit.arrival - 1, gap)
+          and sections[section].curve.is_readable(visit.arrival, gap)
+      }
+    }
+  }
+
+  visits = studied.timelines.map(timeline => timeline.visit(degrees))
+  lags = List.filled_by(visits.size - 1, i => {
+    lag_between(studied.heatings[i], studied.heatings[i + 1], visits[i], visits[i + 1])
+  })
+
+  Timing { degrees, visits, lags }
+}
+
+pub fn Timing.whole_climb(self) -> Int? {
+  claim (result is none) == (any lag in @lags { lag.minutes() is none })
+  claim if result is some(total) { total == @lags.sum(lag => lag.minutes() else 0) }
+
+  if @lags.any(lag => lag.minutes() is none) { return none }
+  @lags.sum(lag => lag.minutes() else 0)
+}
