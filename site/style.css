@@ -71,8 +71,11 @@ hgroup p { margin: 0; color: var(--muted-foreground); font-size: 0.9rem }
 .readings :is(th, td) { padding-inline: 0.4rem }
 .readings :is(th, td):first-child { padding-inline-start: 0; text-align: start }
 .readings td button { white-space: nowrap }
+.timings table { table-layout: fixed }
+.timings :is(th, td) { padding-inline: 0 0.4rem; white-space: normal; overflow-wrap: anywhere }
+.timings td button { white-space: normal; text-align: start }
 
 @media (width >= 1150px) {
   .records { grid-template-columns: minmax(0, 1fr) 24rem }
-  .timings { grid-area: 2 / span 2 }
+  .timings { grid-column: span 2 }
 }

@@ -39,9 +39,9 @@ view Page() {
     </div>
     <div class="records">
       <Findings/>
-      <Timings/>
       // The key clears a search that was meant for another firing.
       <Readings key={(logbook.chosen, logbook.own_log.text)}/>
+      <Timings/>
     </div>
     <tooltips.Tooltips/>
   </main>

@@ -1,5 +1,7 @@
 import test_tabs { BrowserTab, css, open_blank_tab }
 
+import ./rules/helpers { firebox_hours, top_hours }
+
 // The fire is painted on every frame, so a low rate keeps the tests quick.
 pub fn open_page() -> BrowserTab {
   tab = open_blank_tab()
@@ -70,4 +72,22 @@ pub fn sealed() -> Text {
 // High peaks at 700 degrees at hour 6, lingers and then falls away, while Low climbs on.
 pub fn lingering(at_hour_9: Int) -> Text {
   hourly_log(climb(200, 1300), climb(100, 700) + [695, 690, at_hour_9, 600, 500])
+}
+
+// Top is an hour behind Firebox at 600 degrees, and four hours behind once it has stuck at 700.
+pub fn falling_behind(top_unread: [Int] = []) -> Text {
+  var log = "Hours,Firebox,Top"
+  for hour, degrees in firebox_hours {
+    log.add("\n{hour},{degrees},")
+    if not top_unread.has(hour) { log.add("{top_hours[hour]}") }
+  }
+
+  log
+}
+
+// With one more hour, this has a lag at 600 degrees, though still no delay.
+pub const too_short = "Hours,Firebox,Top\n0,500,300\n1,700,500\n2,900,700\n3,1100,900"
+
+pub fn rows_at(tab: BrowserTab, milestone: Int) -> List<Text> {
+  tab.texts(css("#milestone-{milestone} tbody tr"))
 }

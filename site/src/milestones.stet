@@ -5,6 +5,7 @@ import storage
 import ./logbook
 import ./rules/firing { Scale }
 import ./rules/milestone { Milestone, Milestones }
+import ./rules/timing { Timing }
 
 data Kept { celsius: Milestones, fahrenheit: Milestones }
 Kept is Json
@@ -19,6 +20,7 @@ live saved = storage.slot("milestones", Kept {
 })
 
 pub live chosen: List<Milestone> = @saved.value.in_scale(logbook.shown.scale).rising
+pub live timings = @chosen.map(degrees => Timing(logbook.studied, degrees))
 
 pub fn add(typed: Str) fails milestone.Refusal {
   (added, scale) = (milestone.read(typed), logbook.shown.scale)

@@ -48,6 +48,12 @@ pub fn seek(target: Int) {
 // Goes to where a section shows this minute of its own log.
 pub fn seek_in(section: Int, own_minute: Int) { seek(own_minute - lever.slides[section]) }
 
+// The same from a table, which may be far below the dragon.
+pub fn show(section: Int, own_minute: Int) {
+  seek_in(section, own_minute)
+  Window.scroll_into_view("dragon")
+}
+
 pub fn toggle_playing() {
   if @is_playing {
     @is_playing = false

@@ -4,6 +4,8 @@ import ./delay { Delay, least_shared }
 import ./doubts
 import ./firing { Firing }
 import ./study { Study }
+import ./timing { Lag, Timing }
+import ./visit { Visit }
 
 // A notice names this many readings or lines, and counts the rest.
 const most_named = 5
@@ -90,8 +92,9 @@ fn list_of(names: [Text], conjunction: Str) -> Text {
 
 expect list_of(["A", "B", "C"], "and") == "A, B and C"
 
-pub fn delay_label(found: Delay) -> Text {
-  minutes = found.minutes() else return "No delay given"
+pub fn delay_label(found: Delay) -> Text { found.minutes().map(signed) else "No delay given" }
+
+fn signed(minutes: Int) -> Text {
   if minutes > 0 { "+{duration(minutes)}" } else { duration(minutes) }
 }
 
@@ -110,4 +113,29 @@ pub fn stall_label(study: Study, section: Int) -> Text {
   }
 
   duration(stall.to - stall.from)
+}
+
+pub fn arrival_label(study: Study, section: Int, visit: Visit) -> Text {
+  time = study.firing.style.format(visit.arrival)
+  if not visit.is_timed { return "by {time}" }
+  if study.heat_at(section, visit.arrival) is :logged(_) { time } else { "≈{time}" }
+}
+
+pub fn lag_label(lag: Lag) -> Text { lag.minutes().map(signed) else "No lag given" }
+
+pub fn why_no_lag(lag: Lag) -> Text {
+  needed = "of the {duration(least_shared)} needed"
+  match lag {
+    :found(_) | :not_seen => ""
+    :untimed => "Its arrival is untimed"
+    :not_seen_below => "No arrival seen below"
+    :untimed_below => "The arrival below is untimed"
+    :too_little_as_logged(shared) => "Only {duration(shared)} shared as logged, {needed}"
+    :too_little_slid(shared) => "Only {duration(shared)} shared after sliding, {needed}"
+  }
+}
+
+pub fn whole_climb_label(timing: Timing) -> Text {
+  minutes = timing.whole_climb() else return "No whole climb without every lag"
+  "Whole climb: {duration(minutes)}"
 }

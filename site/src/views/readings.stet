@@ -54,7 +54,7 @@ pub view Readings() {
           "minute" => <button
             class="link"
             aria-label="Show {row.name} at {row.time}"
-            on.click={show(row)}
+            on.click={replay.show(row.section, row.minute)}
           >
             {row.time}
           </button>
@@ -64,9 +64,4 @@ pub view Readings() {
       }
     </data_table.Table>
   </section>
-}
-
-fn show(entry: Entry) {
-  replay.seek_in(entry.section, entry.minute)
-  Window.scroll_into_view("dragon")
 }

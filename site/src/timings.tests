@@ -1,0 +1,94 @@
+import test_tabs { BrowserTab, css, wait }
+
+import ./helpers {
+  add_milestone, falling_behind, hourly_log, open_page, paste_log, rows_at, temperatures, too_short,
+}
+
+with test_tabs
+
+fn climbs(tab: BrowserTab) -> List<Text> { tab.texts(css(".whole-climb")) }
+
+fn lags_at(tab: BrowserTab, milestone: Int) -> List<Text> {
+  tab.texts(css("#milestone-{milestone} tbody tr > :nth-child(3)"))
+}
+
+test "each section has an arrival, a lag and a soak at each milestone, wherever the lever is" {
+  tab = open_page()
+  paste_log(tab, falling_behind())
+  for pull in ["0", "100"] {
+    tab.type("Delay removed", pull)
+    expect rows_at(tab, 600)
+      == ["Firebox ≈2 h 30 min — at least 11 h 30 min", "Top ≈3 h 30 min +1 h at least 10 h 30 min"]
+    expect rows_at(tab, 1000)
+      == ["Firebox ≈4 h 30 min — 7 h 40 min", "Top ≈8 h 30 min +4 h 4 h 40 min"]
+    expect rows_at(tab, 1200) == ["Firebox 6 h — 4 h 30 min", "Top 10 h +4 h 1 h 30 min"]
+    expect climbs(tab) == ["Whole climb: 1 h", "Whole climb: 4 h", "Whole climb: 4 h"]
+  }
+}
+
+test "a milestone may be passed from the start, or never seen, and changes no finding" {
+  tab = open_page()
+  paste_log(tab, falling_behind())
+  findings = tab.texts(css(".verdict, .findings tbody tr"))
+  expect findings[0] == "The heat took 4 h to climb from Firebox to Top. Top stalled."
+  add_milestone(tab, "1261")
+  expect rows_at(tab, 1261) == ["Firebox Not seen", "Top Not seen"]
+  tab.click("Remove 600°C")
+  add_milestone(tab, "100")
+  expect rows_at(tab, 100) == [
+    "Firebox by 0 min — at least 14 h",
+    "Top by 0 min No lag given Its arrival is untimed at least 14 h",
+  ]
+
+  expect tab.texts(css(".timings h3")) == ["100°C", "1000°C", "1200°C", "1261°C"]
+  expect tab.texts(css(".verdict, .findings tbody tr")) == findings
+}
+
+test "the table follows the long gap" {
+  tab = open_page()
+  paste_log(tab, falling_behind(top_unread: [8, 9]))
+  expect rows_at(tab, 1000)[1]
+    == "Top by 10 h No lag given Its arrival is untimed at least 3 h 10 min"
+  expect rows_at(tab, 600)[1] == "Top ≈3 h 30 min +1 h at least 7 h 30 min"
+  tab.type("A gap is ash if it's longer than", "3 h")
+  expect rows_at(tab, 1000)[1] == "Top ≈8 h 48 min +4 h 18 min 4 h 22 min"
+}
+
+test "a lag that shares too little after sliding is declined, with the reason" {
+  tab = open_page()
+  paste_log(tab, too_short)
+  expect rows_at(tab, 600) == [
+    "Firebox ≈30 min — at least 2 h 30 min",
+    "Top ≈1 h 30 min No lag given Only 2 h 1 min shared after sliding, of the 3 h needed at least 1 h 30 min",
+  ]
+}
+
+test "a section that arrived first has a negative lag, and none if the one below never came" {
+  tab = open_page()
+  paste_log(tab, hourly_log([100, 300, 500, 700, 900], [300, 500, 700, 900, 1100]))
+  expect lags_at(tab, 600) == ["—", "−1 h"] and climbs(tab)[0] == "Whole climb: −1 h"
+  expect lags_at(tab, 1000).last() == "No lag given No arrival seen below"
+}
+
+test "the samples' lags add up to a whole climb, unless ash hid an arrival" {
+  tab = open_page()
+  expect lags_at(tab, 1000)
+    == ["—", "+2 h 44 min", "+3 h 35 min", "+6 h 12 min", "+1 h 30 min", "+3 h 37 min"]
+  expect climbs(tab)[..2] == ["No whole climb without every lag", "Whole climb: 17 h 38 min"]
+  expect rows_at(tab, 600)[2].starts_with("Chamber 2 by Fri 19:49 ")
+  expect lags_at(tab, 600)[2..4]
+    == ["No lag given Its arrival is untimed", "No lag given The arrival below is untimed"]
+  tab.type("Firing", "A short-handed firing (a made-up sample)")
+  expect rows_at(tab, 1800)[3].starts_with("Flue by Day 2 09:30 ")
+}
+
+test "choosing an arrival shows that section at that minute, even with the lever pulled" {
+  tab = open_page()
+  paste_log(tab, falling_behind())
+  tab.type("Delay removed", "100")
+  tab.press_in("Show Top reaching 1000°C, ≈8 h 30 min", "enter")
+  wait(400ms)
+  expect temperatures(tab)[1] == "≈1000°C"
+  expect tab.texts(css(".gauge small"))[1] == "estimate, 8 h 30 min"
+  expect tab.bounding_box(css("#dragon")).y > -1.0
+}
