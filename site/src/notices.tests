@@ -3,7 +3,7 @@ import json
 import random
 import test_tabs { BrowserTab, css, wait }
 
-import ./helpers { climb, hourly_log, open_page, paste_log, shown_time, temperatures }
+import ./helpers { climb, hourly_log, open_page, paste_log, rows_at, shown_time, temperatures }
 
 with test_tabs
 
@@ -22,8 +22,9 @@ test "a wild reading is asked about, and still counts" {
   expect verdict(tab)
     == "The heat took 1 h to climb from Low to High. No stall shows in the readable time."
   expect tab.texts(css(".findings tbody tr"))[1].ends_with("1500°C at 5 h None seen")
+  expect rows_at(tab, 1200)[1] == "High ≈4 h 44 min −6 h 16 min at least 36 min"
   expect notices(tab) == [
-    "Is this a slip? High's 1500°C at 5 h is far from the readings before and after. It still counts, and may have changed the delays and stalls.",
+    "Is this a slip? High's 1500°C at 5 h is far from the readings before and after. It still counts, and may have changed the delays and stalls, and the arrivals, lags and soaks too.",
   ]
 }
 
