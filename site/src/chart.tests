@@ -1,6 +1,9 @@
 import test_tabs { BrowserTab, css, wait }
 
-import ./helpers { lingering, open_page, paste_log, sealed, shown_time, staircase, stalling }
+import ./helpers {
+  add_milestone, falling_behind, lingering, open_page, paste_log, sealed, shown_time, staircase,
+  stalling,
+}
 
 with test_tabs
 
@@ -206,4 +209,52 @@ test "once a drag has begun, the playhead follows it to every pixel" {
     shown = tab.bounding_box(css(".playhead")).x - tab.bounding_box(chart()).x
     expect shown.is_near(x + F64(offset), 1.5)
   }
+}
+
+// Whether the lower tip of an arrival's diamond, which no dot would reach, is under a spot.
+fn is_marked(tab: BrowserTab, hours: F64, degrees: F64, from: F64 = 0.0) -> Bool {
+  (x, y) = spot(tab, hours - from, degrees, axes: Axes { hours: 14.0 - from, degrees: 1310.5 })
+  color = tab.color_at(chart(), x, y + 6.5)
+  color.a >= 120 and color.r - color.b > 100
+}
+
+test "each timed arrival has a mark, which slides with its curve" {
+  tab = open_page()
+  paste_log(tab, falling_behind())
+  wait(400ms)
+  expect [1.5, 2.5, 3.5].map(hours => is_marked(tab, hours, 600.0)) == [false, true, true]
+  expect is_marked(tab, 8.5, 1000.0) and is_marked(tab, 10.0, 1200.0)
+  expect not is_marked(tab, 3.0, 700.0)
+  tab.type("Delay removed", "100")
+  wait(400ms)
+  expect [-0.5, 2.5, 3.5].map(hours => is_marked(tab, hours, 600.0, from: -4.0))
+    == [true, true, false]
+}
+
+test "an untimed arrival has no mark" {
+  tab = open_page()
+  paste_log(tab, falling_behind(top_unread: [8, 9]))
+  wait(400ms)
+  expect [4.5, 8.8, 10.0].map(hours => is_marked(tab, hours, 1000.0)) == [true, false, false]
+  tab.type("A gap is ash if it's longer than", "3 h")
+  wait(400ms)
+  expect is_marked(tab, 8.8, 1000.0)
+}
+
+// Whether the staircase has a line at this temperature, and a label's plate beside it.
+fn is_ruled(tab: BrowserTab, degrees: F64) -> (Bool, Bool) {
+  // The line is one pixel thick, so this needs the axis to the tenth.
+  (x, y) = spot(tab, 0.5, degrees, axes: Axes { degrees: 728.1 })
+  dashes = [0.0, 3.0, 6.0].map(along => tab.color_at(chart(), x + along, y.floor() + 0.5))
+  (dashes.any(color => color.a >= 60), tab.color_at(chart(), 3.0, y).a == 255)
+}
+
+test "each milestone has a labeled line, but the chart doesn't stretch to reach one" {
+  tab = open_staircase()
+  expect is_ruled(tab, 600.0) == (true, true) and is_ruled(tab, 450.0) == (false, false)
+  expect ink(tab, 6.0, 700.0) == orange and is_ruled(tab, 728.0) == (false, false)
+  tab.click("Remove 600°C")
+  add_milestone(tab, "450")
+  wait(400ms)
+  expect is_ruled(tab, 600.0) == (false, false) and is_ruled(tab, 450.0) == (true, true)
 }

@@ -4,33 +4,43 @@ import browser
 import ../rules/firing { Firing }
 import ../rules/stall { Stall }
 import ../rules/study { Study }
+import ../rules/timing { Timing }
+import ./arrivals
 import ./brush { scatter }
 import ./colors
-import ./plot { Plot, left, top }
+import ./plot { Plot, label_height, left, top }
 
 const ash_color = "#a5a3a2"
 
-pub fn paint(pen: CanvasRenderingContext2D, chart: Plot, studied: Study) {
+pub fn paint(pen: CanvasRenderingContext2D, chart: Plot, studied: Study, timings: [Timing]) {
   pen.font = "12px system-ui, sans-serif"
   pen.text_baseline = :middle
   pen.line_join = :round
   pen.line_cap = :round
-  paint_axes(pen, chart, studied.firing)
+
+  // The chart doesn't stretch to reach a milestone.
+  milestones = timings.map(timed => 10 * timed.degrees).filter(tenths => tenths <= chart.high)
+  paint_axes(pen, chart, studied.firing, chart.label_ys(milestones))
+  arrivals.paint_lines(pen, chart, milestones, studied.firing.scale)
   for section, found in studied.stalls {
     if found is some(stalled) { paint_stall(pen, chart, studied, section, stalled) }
     paint_gaps(pen, chart, studied, section)
   }
 
-  // The readings go on last, so that no line or ash covers one.
+  for timed in timings { arrivals.paint_marks(pen, chart, timed) }
+
+  // The readings go on last, so that no line, mark or ash covers one.
   for section in 0..studied.firing.sections.size { paint_readings(pen, chart, studied, section) }
 }
 
-fn paint_axes(pen: CanvasRenderingContext2D, chart: Plot, shown: Firing) {
+// A temperature's label gives way to a milestone's, which are at `taken_ys`.
+fn paint_axes(pen: CanvasRenderingContext2D, chart: Plot, shown: Firing, taken_ys: [F64]) {
   pen.text_align = :right
   for tenths in chart.temperature_ticks() {
     y = chart.y(tenths).round()
     pen.fill_style = "#ffffff10"
     pen.fill_rect(left, y, chart.right - left, 1)
+    if taken_ys.any(taken => (taken - y).abs() < label_height) { continue }
     pen.fill_style = "#a89a8a"
     pen.fill_text("{tenths / 10}{shown.scale.symbol}", left - 8.0, y)
   }

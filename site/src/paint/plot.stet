@@ -12,6 +12,9 @@ const bottom_margin = 26.0
 // The pointer picks a reading from this many pixels away.
 const reach = 14.0
 
+// The room that a label takes on the axis of temperatures.
+pub const label_height = 15.0
+
 const tenths_steps = [10, 20, 50, 100, 200, 500, 1000, 2000, 5000, 10_000]
 const minute_steps = [1, 5, 10, 15, 30, 60, 120, 180, 360, 720, 1440, 2880, 5760, 11_520, 23_040]
 
@@ -82,6 +85,18 @@ pub fn Plot.time_ticks(self, label_width: F64) -> List<Int> {
 
 pub fn Plot.temperature_ticks(self) -> List<Int> {
   ticks(@low, @high, tenths_steps, (@bottom - top) / 24.0)
+}
+
+// Where to label these rising temperatures. Each is at its own height, or as near as it has room.
+pub fn Plot.label_ys(self, rising_tenths: [Int]) -> List<F64> {
+  var ys = List<F64>(), lowest = @bottom
+  for i, tenths in rising_tenths {
+    highest = top + label_height * F64(rising_tenths.size - 1 - i)
+    ys.push(max(min(@y(tenths), lowest), highest))
+    lowest = ys[i] - label_height
+  }
+
+  ys
 }
 
 // The multiples of the finest step that doesn't crowd the axis.

@@ -18,6 +18,10 @@ canvas {
   margin: 0;
   font-size: 0.8rem;
   color: #cdbfae;
+
+  /* This keeps a milestone's line from striking through the words. */
+  -webkit-text-stroke: 4px var(--panel);
+  paint-order: stroke;
 }
 .playhead {
   inset-block: 6px 24px;

@@ -4,6 +4,7 @@ import browser
 
 import ../lever
 import ../logbook
+import ../milestones
 import ../paint/brush { Surface }
 import ../paint/curves
 import ../paint/plot { Pick, Plot }
@@ -48,14 +49,14 @@ fn watch_size(canvas: HTMLCanvasElement) {
 
 pub view Chart() {
   task repaint {
-    restart on @surface, @layout, logbook.studied
+    restart on @surface, @layout, logbook.studied, milestones.timings
 
     await next_draw()
     canvas = document.element("canvas#curves")
     pen = canvas.get_context("2d") else return
     brush.resize(canvas, @surface)
     pen.scale(@surface.density, @surface.density)
-    curves.paint(pen, @layout, logbook.studied)
+    curves.paint(pen, @layout, logbook.studied, milestones.timings)
   }
 
   <div class="chart">

@@ -1,0 +1,6 @@
+test "the labels of close milestones stand apart, and stay on the chart" {
+  chart = Plot { right: 300.0, bottom: 210.0, from: 0, to: 1, low: 0, high: 8000, slides: [] }
+  expect chart.label_ys([2000, 4000]) == [160.0, 110.0]
+  expect chart.label_ys([2000, 2010, 2020, 6000]) == [160.0, 145.0, 130.0, 60.0]
+  expect chart.label_ys([4000, 7970, 7980, 8000]) == [110.0, 40.0, 25.0, 10.0]
+}
