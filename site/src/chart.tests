@@ -231,6 +231,23 @@ test "each timed arrival has a mark, which slides with its curve" {
     == [true, true, false]
 }
 
+test "lined up by a milestone, its marks meet, and a reading is still quoted at its own time" {
+  tab = open_page()
+  paste_log(tab, falling_behind())
+  tab.type("Line up by", "600°C")
+  tab.type("Delay removed", "100")
+  wait(400ms)
+  expect [1.5, 2.5, 3.5].map(hours => is_marked(tab, hours, 600.0, from: -1.0))
+    == [false, true, false]
+
+  // The chart now begins an hour early, and Top's dot of hour 4 covers Firebox's of hour 3.
+  axes = Axes { hours: 15.0, degrees: 1310.5 }
+  (x, y) = spot(tab, 1.0 + 3.0, 700.0, axes: axes)
+  expect tab.color_at(chart(), x, y).g == 0xc1
+  tab.point_at(chart(), x, y)
+  expect tab.texts(css(".tag > *")) == ["Top", "700°C at 4 h"]
+}
+
 test "an untimed arrival has no mark" {
   tab = open_page()
   paste_log(tab, falling_behind(top_unread: [8, 9]))

@@ -36,6 +36,7 @@ pub fn minute_of(section: Int) -> Int { @minute + lever.slides[section] }
 
 pub fn reset() {
   lever.hold_at(0)
+  lever.line_up_by(none)
   @is_playing = false
   @playhead = none
 }

@@ -62,14 +62,14 @@ pub fn Plot.minute_at(self, x: F64) -> Int {
 
 pub data Pick { section: Int, reading: Reading }
 
-// The nearest reading to a point, if any is within reach.
+// The nearest reading to a point, if any is within reach. Of several, it's the one drawn on top.
 pub fn Plot.pick(self, firing: Firing, x: F64, y: F64) -> Pick? {
   var nearest: Pick? = none, least_distance = reach
   for i, section in firing.sections {
     for reading in section.curve.readings {
       (reading_x, reading_y) = @place(i, reading)
       distance = (reading_x - x).hypot(reading_y - y)
-      if distance < least_distance {
+      if distance <= least_distance {
         nearest = Pick { section: i, reading }
         least_distance = distance
       }

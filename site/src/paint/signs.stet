@@ -1,7 +1,8 @@
-// The words on the hill: each section's name, and its delay behind the one below.
+// The words on the hill: each section's name, and its delay or lag behind the one below.
 import browser
 
 import ../rules/study { Study }
+import ../rules/timing { Timing }
 import ../rules/wording
 import ./brush
 import ./colors
@@ -12,10 +13,14 @@ const least_room = 76.0
 
 pub data Sign { name: Text, delay: Text }
 
-pub fn of(studied: Study) -> List<Sign> {
+pub fn of(studied: Study, lined_up: Timing?) -> List<Sign> {
   List.filled_by(studied.firing.sections.size, i => Sign {
     name: studied.firing.sections[i].name,
-    delay: studied.delays.get(i - 1).map(wording.delay_label) else "",
+    delay: match lined_up {
+      none => studied.delays.get(i - 1).map(wording.delay_label) else ""
+      some(timed) if i == 0 => "Lags at {studied.firing.scale.label(timed.degrees)}"
+      some(timed) => wording.lag_label(timed.lags[i - 1])
+    },
   })
 }
 

@@ -1,7 +1,13 @@
-import ../helpers { staircase }
+import ../helpers { falling_behind, staircase }
 import ../rules/notebook
 
 test "each sign has its own section's delay" {
-  written = of(Study(notebook.read(staircase, :celsius), 120))
+  written = of(Study(notebook.read(staircase, :celsius), 120), none)
   expect written.map(sign => "{sign.name}/{sign.delay}") == ["Low/", "Mid/+1 h", "Top/+2 h"]
+}
+
+test "lined up by a milestone, the signs have its lags" {
+  studied = Study(notebook.read(falling_behind(top_unread: [8, 9]), :celsius), 120)
+  expect of(studied, Timing(studied, 600)).map(sign => sign.delay) == ["Lags at 600°C", "+1 h"]
+  expect of(studied, Timing(studied, 1000))[1].delay == "No lag given"
 }

@@ -2,7 +2,7 @@
 import ./delay { least_shared }
 import ./heating { Heating, compare, shared_minutes }
 import ./milestone { Milestone }
-import ./study { Study }
+import ./study { Study, slides }
 import ./visit { Visit, is_visit }
 
 // A lag, or the first reason that there's none.
@@ -88,10 +88,25 @@ pub fn Timing.new(studied: Study, degrees: Milestone) -> Timing {
   Timing { degrees, visits, lags }
 }
 
+pub fn Timing.lag_minutes(self) -> List<Int?> { @lags.map(lag => lag.minutes()) }
+
 pub fn Timing.whole_climb(self) -> Int? {
   claim (result is none) == (any lag in @lags { lag.minutes() is none })
   claim if result is some(total) { total == @lags.sum(lag => lag.minutes() else 0) }
 
   if @lags.any(lag => lag.minutes() is none) { return none }
   @lags.sum(lag => lag.minutes() else 0)
+}
+
+// A full pull brings the arrivals of two neighbors that have a lag to the same minute.
+pub proof fn a_full_pull_lines_up(studied: Study, degrees: Milestone, i: Int) {
+  require 0 <= i < studied.firing.sections.size - 1
+
+  spec timed = Timing(studied, degrees)
+  spec slid = slides(timed.lag_minutes(), 100)
+  claim if timed.lags[i].minutes() is not none {
+    timed.visits[i] is some(below)
+      and timed.visits[i + 1] is some(own)
+      and own.arrival - slid[i + 1] == below.arrival - slid[i]
+  }
 }

@@ -1,6 +1,7 @@
 // The canvas with the dragon on it.
 import browser
 
+import ../lever
 import ../logbook
 import ../paint/brush { Surface }
 import ../paint/dragon
@@ -12,7 +13,7 @@ live heats: List<F64?> = List.filled_by(logbook.shown.sections.size, i => {
   logbook.shown.scale.to_celsius(try logbook.studied.heat_at(i, replay.minute_of(i)).tenths())
 })
 
-live hill_signs = signs.of(logbook.studied)
+live hill_signs = signs.of(logbook.studied, lever.lined_up)
 
 pub view Kiln() {
   <canvas

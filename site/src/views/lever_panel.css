@@ -1,4 +1,5 @@
-.lever { display: grid; grid-template-rows: minmax(0, 1fr) auto; gap: 0.6rem }
+.lever { display: grid; grid-template-rows: auto minmax(0, 1fr) auto; gap: 0.6rem }
+label { gap: 0.15rem; font-size: 0.8rem; font-weight: normal; color: #cdbfae }
 
 .gate {
   display: grid;
@@ -60,6 +61,6 @@ input::-moz-range-thumb {
 }
 
 @media (width < 760px) {
-  .lever { grid-template: 7rem / 1fr auto; align-items: center }
-  .gate { height: 100%; grid-template-rows: repeat(2, minmax(0, 1fr)) }
+  .lever { grid-template: 1fr auto / 1fr auto }
+  .gate { grid-area: 1 / 1 / span 2; height: 7rem; min-height: 100%; grid-template-rows: repeat(2, minmax(0, 1fr)) }
 }
