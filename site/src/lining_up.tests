@@ -12,6 +12,8 @@ fn choice(tab: BrowserTab) -> Text {
   if tab.value("Line up by") == "0" { "Best fit" } else { tab.value("Line up by") }
 }
 
+fn captions(tab: BrowserTab) -> List<Text> { tab.texts(css(".caption")) }
+
 // The minute of its own log that each section is showing.
 fn own_times(tab: BrowserTab) -> List<Text> { tab.texts(css(".gauge small > :last-child")) }
 
@@ -26,11 +28,13 @@ test "lined up by a milestone, the lever removes its lags, until it's removed" {
   tab.type("Delay removed", "100")
   expect own_times(tab) == ["3 h", "4 h"] and temperatures(tab) == ["700°C", "700°C"]
   expect tab.texts(css(".verdict, .findings tr, .timings tr")) == findings
+  expect captions(tab) == ["The lever lines up by 600°C, to match Firebox, whose times these are."]
   tab.click("Remove 1000°C")
   add_milestone(tab, "500")
   expect choice(tab) == "600"
   tab.click("Remove 600°C")
   expect choice(tab) == "Best fit" and own_times(tab) == ["3 h", "7 h"]
+  expect captions(tab) == ["Slid to match Firebox, whose times these are."]
   add_milestone(tab, "600")
   expect choice(tab) == "Best fit"
 }
@@ -41,6 +45,19 @@ test "an unknown lag is left in, so its section moves only as far as the one bel
   tab.type("Delay removed", "100")
   tab.type("Time", "360")
   expect own_times(tab)[..5] == ["Fri 00:00", "Fri 02:40", "Fri 02:40", "Fri 02:40", "Fri 06:06"]
+  expect captions(tab)[0].ends_with("The unknown lags of Chamber 2 and Chamber 3 are left in.")
+}
+
+test "the caption says that an unknown lag is left in, even though nothing moves" {
+  tab = open_page()
+  paste_log(tab, falling_behind(top_unread: [8, 9]))
+  tab.type("Time", "180")
+  tab.type("Delay removed", each("0", "100"))
+  tab.type("Line up by", "1000°C")
+  expect own_times(tab) == ["3 h", "3 h"]
+  expect captions(tab) == [
+    "The lever lines up by 1000°C, to match Firebox, whose times these are. Top's unknown lag is left in.",
+  ]
 }
 
 test "a full pull has the whole dragon arrive at once, and reaches the top's first reading" {

@@ -72,6 +72,18 @@ pub fn slid_caption(study: Study) -> Text {
   "{caption} The unknown delay to {list_of(untimed(study), "and")} is left in."
 }
 
+// The same for a milestone. It's true at any pull, since unknown lags may leave nothing to move.
+pub fn lined_up_caption(study: Study, timing: Timing) -> Text {
+  (milestone, bottom) = (study.firing.scale.label(timing.degrees), study.firing.sections[0].name)
+  caption = "The lever lines up by {milestone}, to match {bottom}, whose times these are."
+  unknown = names_where(study, section => section > 0 and timing.lags[section - 1].minutes() is none)
+  match unknown.size {
+    0 => caption
+    1 => "{caption} {unknown[0]}'s unknown lag is left in."
+    else => "{caption} The unknown lags of {list_of(unknown, "and")} are left in."
+  }
+}
+
 fn untimed(study: Study) -> List<Text> {
   names_where(study, section => section > 0 and study.delays[section - 1].minutes() is none)
 }

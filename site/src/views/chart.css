@@ -10,14 +10,14 @@ canvas {
   touch-action: pan-y;
 }
 
-.caption, .playhead, .ring, .tag { position: absolute; pointer-events: none }
-.caption {
+.caption { margin: 0.35rem 0 0; font-size: 0.8rem; color: #cdbfae; overflow-wrap: anywhere }
+
+.chart .caption, .playhead, .ring, .tag { position: absolute; pointer-events: none }
+.chart .caption {
   top: 12px;
   left: 66px;
   max-width: min(19rem, 34%);
   margin: 0;
-  font-size: 0.8rem;
-  color: #cdbfae;
 
   /* This keeps a milestone's line from striking through the words. */
   -webkit-text-stroke: 4px var(--panel);

@@ -48,6 +48,16 @@ fn watch_size(canvas: HTMLCanvasElement) {
 }
 
 pub view Chart() {
+  <div>
+    <Curves/>
+    // This may name eleven sections, so it goes below the curves and not over them.
+    if lever.lined_up is some(timed) {
+      <p class="caption">{wording.lined_up_caption(logbook.studied, timed)}</p>
+    }
+  </div>
+}
+
+view Curves() {
   task repaint {
     restart on @surface, @layout, logbook.studied, milestones.timings
 
@@ -71,7 +81,7 @@ pub view Chart() {
       on.pointercancel={(@grip, @pointer) = (:released, none)}
       on.pointerleave={if not event.touch { @pointer = none }}
     ></canvas>
-    if lever.slides.any(slide => slide != 0) {
+    if lever.lined_up is none and lever.slides.any(slide => slide != 0) {
       <p class="caption">{wording.slid_caption(logbook.studied)}</p>
     }
     <div class="playhead" style.left="{@layout.x(replay.minute)}px"></div>
