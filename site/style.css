@@ -73,7 +73,20 @@ hgroup p { margin: 0; color: var(--muted-foreground); font-size: 0.9rem }
 .readings td button { white-space: nowrap }
 .timings table { table-layout: fixed }
 .timings :is(th, td) { padding-inline: 0 0.4rem; white-space: normal; overflow-wrap: anywhere }
-.timings td button { white-space: normal; text-align: start }
+.timings td button { white-space: normal; text-align: start; vertical-align: top }
+
+/* Cards would take four lines for each of 48 rows. With its name above it, a row takes two. */
+@media (width < 640px) {
+  .timings :is(table, thead, tbody) { display: block }
+  .timings tr {
+    display: grid;
+    grid-template-columns: 11fr 9fr 8fr;
+    padding-block: 0.3rem;
+    border-bottom: 1px solid var(--border);
+  }
+  .timings :is(th, td) { height: auto; padding-block: 0; border: none; box-shadow: none; font-size: 0.9rem }
+  .timings tr > :first-child { grid-column: 1 / -1 }
+}
 
 @media (width >= 1150px) {
   .records { grid-template-columns: minmax(0, 1fr) 24rem }

@@ -92,3 +92,38 @@ test "choosing an arrival shows that section at that minute, even with the lever
   expect tab.texts(css(".gauge small"))[1] == "estimate, 8 h 30 min"
   expect tab.bounding_box(css("#dragon")).y > -1.0
 }
+
+// Twelve sections over three weeks, with dates. The sixth goes unread as it passes 600 degrees.
+fn long_kiln() -> Text {
+  var log = "Time,{List.filled_by(12, i => "Chamber {i + 1}").join(",")}"
+  for hour in 0..504 by 2 {
+    log.add("\n2027-05-{10 + hour / 24} {(hour % 24).zero_pad(2)}:00")
+    for section in 0..12 {
+      degrees = (5 * hour - 59 * section).clamp(20, 1300 - 10 * section)
+      log.add(if section == 5 and 550 < degrees < 650 { "," } else { ",{degrees}" })
+    }
+  }
+
+  log
+}
+
+test "twelve sections and four milestones fit a phone" {
+  set_time_limit(2m)
+  tab = open_page()
+  tab.resize(360, 800)
+  paste_log(tab, long_kiln())
+  tab.click("Pause")
+  add_milestone(tab, "1201")
+  tab.type("Line up by", "600°C")
+  tab.type("Delay removed", "100")
+  wait(400ms)
+  expect tab.count(css(".timings tbody tr")) == 48
+  expect not tab.overflows_horizontally(css("html"))
+  for milestone in [600, 1000, 1200, 1201] {
+    box = tab.bounding_box(css("#milestone-{milestone} table"))
+    expect box.x + box.width <= 360.0
+  }
+
+  // A date isn't broken across lines.
+  expect tab.bounding_box("Show Chamber 2 reaching 600°C, ≈2027-05-15 11:48").height < 30.0
+}

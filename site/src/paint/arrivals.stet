@@ -9,19 +9,21 @@ import ./plot { Plot, label_height, left }
 const line_color = "#e8d5ba"
 const mark_radius = 7.0
 
-// Each label is in the axis's margin, where it can't hide a reading.
+// Each label is in the axis's margin, where it can't hide a reading. A solid stub leads to its line.
 pub fn paint_lines(pen: CanvasRenderingContext2D, chart: Plot, rising_tenths: [Int], scale: Scale) {
   pen.save()
   pen.text_align = :right
   pen.line_width = 1
   pen.stroke_style = "{line_color}80"
-  pen.set_line_dash([5.0, 5.0])
   for i, label_y in chart.label_ys(rising_tenths) {
     y = chart.y(rising_tenths[i]).floor() + 0.5
     pen.begin_path()
     pen.move_to(left - 6.0, label_y)
     pen.line_to(left, y)
+    pen.set_line_dash([])
+    pen.stroke()
     pen.line_to(chart.right, y)
+    pen.set_line_dash([5.0, 5.0])
     pen.stroke()
 
     pen.fill_style = line_color

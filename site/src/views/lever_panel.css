@@ -1,5 +1,6 @@
 .lever { display: grid; grid-template-rows: auto minmax(0, 1fr) auto; gap: 0.6rem }
 label { gap: 0.15rem; font-size: 0.8rem; font-weight: normal; color: #cdbfae }
+select { font-size: 1rem }
 
 .gate {
   display: grid;
