@@ -275,3 +275,19 @@ test "each milestone has a labeled line, but the chart doesn't stretch to reach 
   wait(400ms)
   expect is_ruled(tab, 600.0) == (false, false) and is_ruled(tab, 450.0) == (true, true)
 }
+
+test "a crowded curve still shows a lone high reading, and the marks on it" {
+  var log = "Minutes,Firebox,Top"
+  for minute in 0..=840 {
+    degrees = if minute == 120 { 500 } else if minute == 840 { 1260 } else { minute }
+    log.add("\n{minute},{degrees},20")
+  }
+
+  tab = open_page()
+  tab.resize(700, 800)
+  paste_log(tab, log)
+  wait(400ms)
+  (x, y) = spot(tab, 2.0, 500.0, axes: Axes { hours: 14.0, degrees: 1310.5 })
+  expect tab.color_at(chart(), x, y).a > 200
+  expect is_marked(tab, 10.0, 600.0) and not is_marked(tab, 9.0, 540.0)
+}

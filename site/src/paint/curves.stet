@@ -27,10 +27,15 @@ pub fn paint(pen: CanvasRenderingContext2D, chart: Plot, studied: Study, timings
     paint_gaps(pen, chart, studied, section)
   }
 
+  // The readings go on last, so that no line, mark or ash covers one. But crowded readings make a
+  // solid band, which would hide the marks.
+  sections = List.filled_by(studied.firing.sections.size, section => section)
+  crowded = sections.filter(section => chart.is_crowded(studied.curve(section).readings.size))
+  for section in crowded { paint_readings(pen, chart, studied, section) }
   for timed in timings { arrivals.paint_marks(pen, chart, timed) }
-
-  // The readings go on last, so that no line, mark or ash covers one.
-  for section in 0..studied.firing.sections.size { paint_readings(pen, chart, studied, section) }
+  for section in sections {
+    if not crowded.has(section) { paint_readings(pen, chart, studied, section) }
+  }
 }
 
 // A temperature's label gives way to a milestone's, which are at `taken_ys`.
@@ -76,7 +81,8 @@ fn paint_gaps(pen: CanvasRenderingContext2D, chart: Plot, studied: Study, sectio
     }
   }
 
-  pen.line_width = 1.3
+  // A hairline is much quicker to draw, and crowded dots cover most of it anyway.
+  pen.line_width = if chart.is_crowded(readings.size) { 0.5 } else { 1.3 }
   pen.stroke_style = colors.of_section(section)
   pen.stroke(line)
 }
@@ -97,10 +103,22 @@ fn paint_readings(pen: CanvasRenderingContext2D, chart: Plot, studied: Study, se
   readings = studied.curve(section).readings
   radius = ((chart.right - left) / F64(readings.size) / 6.0).clamp(1.2, 3.0)
   pen.fill_style = colors.of_section(section)
+
+  // Crowded dots run together, and one square to a pixel is much quicker.
+  var dotted = Set<Int>()
   for reading in readings {
     (x, y) = chart.place(section, reading)
-    brush.dot(pen, x, y, radius)
+    if not chart.is_crowded(readings.size) {
+      brush.dot(pen, x, y, radius)
+    } else if not dotted.has(pixel_number(x, y)) {
+      dotted.add(pixel_number(x, y))
+      pen.fill_rect(x - 1.0, y - 1.0, 2, 2)
+    }
   }
+}
+
+fn pixel_number(x: F64, y: F64) -> Int {
+  y.to_int_clamped(0, 8191) * 8192 + x.to_int_clamped(0, 8191)
 }
 
 fn paint_stall(

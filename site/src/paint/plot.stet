@@ -60,6 +60,9 @@ pub fn Plot.minute_at(self, x: F64) -> Int {
   @from + ((x - left) / (@right - left) * F64(@to - @from)).round().to_int_clamped(0, @to - @from)
 }
 
+// Whether a section has more readings than the chart has pixels across, as a data logger's may.
+pub fn Plot.is_crowded(self, reading_count: Int) -> Bool { F64(reading_count) > @right - left }
+
 pub data Pick { section: Int, reading: Reading }
 
 // The nearest reading to a point, if any is within reach. Of several, it's the one drawn on top.

@@ -39,11 +39,16 @@ fn lag_between(lower: Heating, upper: Heating, below: Visit?, own: Visit?) -> La
   from = below else return :not_seen_below
   if not from.is_timed { return :untimed_below }
 
-  as_logged = compare(lower, upper, 0)
-  if as_logged.shared < least_shared { return :too_little_as_logged(as_logged.shared) }
-  slid = compare(lower, upper, to.arrival - from.arrival)
-  if slid.shared < least_shared { return :too_little_slid(slid.shared) }
-  :found(slid.shift)
+  minutes_behind = to.arrival - from.arrival
+  (as_logged, slid) = (count_shared(lower, upper, 0), count_shared(lower, upper, minutes_behind))
+  if as_logged < least_shared { return :too_little_as_logged(as_logged) }
+  if slid < least_shared { return :too_little_slid(slid) }
+  :found(minutes_behind)
+}
+
+// The count is exact at any stride, and a long one is quick.
+fn count_shared(lower: Heating, upper: Heating, shift: Int) -> Int {
+  compare(lower, upper, shift, stride: 1440).shared
 }
 
 // There's a visit, or none, for each section. `lags[i]` is section i + 1's, behind section i.

@@ -59,7 +59,8 @@ pub view Chart() {
 
 view Curves() {
   task repaint {
-    restart on @surface, @layout, logbook.studied, milestones.timings
+    // The log and the gap stand for the study, which would be slow to copy and compare.
+    restart on @surface, @layout, logbook.shown, logbook.studied.longest_gap, milestones.timings
 
     await next_draw()
     canvas = document.element("canvas#curves")
