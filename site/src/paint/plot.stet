@@ -16,7 +16,11 @@ const reach = 14.0
 pub const label_height = 15.0
 
 const tenths_steps = [10, 20, 50, 100, 200, 500, 1000, 2000, 5000, 10_000]
-const minute_steps = [1, 5, 10, 15, 30, 60, 120, 180, 360, 720, 1440, 2880, 5760, 11_520, 23_040]
+
+const minute_steps = [
+  1, 5, 10, 15, 30, 60, 120, 180, 360, 720, 1440, 2880, 5760, 11_520, 23_040, 46_080, 92_160,
+  184_320,
+]
 
 // `from` and `to` are minutes, and `low` and `high` are tenths of a degree.
 pub data Plot {

@@ -4,3 +4,17 @@ test "the labels of close milestones stand apart, and stay on the chart" {
   expect chart.label_ys([2000, 2010, 2020, 6000]) == [160.0, 145.0, 130.0, 60.0]
   expect chart.label_ys([4000, 7970, 7980, 8000]) == [110.0, 40.0, 25.0, 10.0]
 }
+
+test "a phone's times stand apart, even when lags of weeks have stretched a month to two" {
+  chart = Plot {
+    right: 358.0,
+    bottom: 210.0,
+    from: -44_000,
+    to: 44_640,
+    low: 0,
+    high: 1,
+    slides: [],
+  }
+
+  expect chart.time_ticks(150.0) == [0]
+}
