@@ -10,7 +10,8 @@ const line_color = "#e8d5ba"
 const panel_color = "#191412"
 const mark_radius = 7.0
 
-// Each label is in the axis's margin, where it can't hide a reading. A solid stub leads to its line.
+// Each label is in the axis's margin, where it can't hide a reading. A solid stub leads to its
+// line.
 pub fn paint_lines(pen: CanvasRenderingContext2D, chart: Plot, rising_tenths: [Int], scale: Scale) {
   pen.save()
   pen.text_align = :right

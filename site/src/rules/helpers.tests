@@ -16,8 +16,13 @@ pub fn ramp(start: Int, minutes: Int) -> List<(Int, Int)> {
 }
 
 // Two sections' readings at each hour from 0. Top sticks at 700 degrees, and so falls behind.
-pub const firebox_hours = [100, 300, 500, 700, 900, 1100, 1200, 1260, 1260, 1260, 1260, 1140, 1020, 900, 780]
-pub const top_hours = [100, 100, 300, 500, 700, 700, 700, 700, 900, 1100, 1200, 1260, 1140, 1020, 900]
+pub const firebox_hours = [
+  100, 300, 500, 700, 900, 1100, 1200, 1260, 1260, 1260, 1260, 1140, 1020, 900, 780,
+]
+
+pub const top_hours = [
+  100, 100, 300, 500, 700, 700, 700, 700, 900, 1100, 1200, 1260, 1140, 1020, 900,
+]
 
 pub fn hourly(degrees: [Int], unread: [Int] = []) -> List<(Int, Int)> {
   points = List.filled_by(degrees.size, hour => (hour * 60, degrees[hour]))

@@ -57,6 +57,14 @@ pub type Timing {
   pub readonly visits: List<Visit?>,
   pub readonly lags: List<Lag>,
 }
+  claim @visits.size == @lags.size + 1
+  claim every i, lag in @lags {
+    if lag.minutes() is some(minutes) {
+      @visits[i] is some(below)
+        and @visits[i + 1] is some(own)
+        and minutes == own.arrival - below.arrival
+    }
+  }
 
 pub fn Timing.new(studied: Study, degrees: Milestone) -> Timing {
   spec sections = studied.firing.sections
@@ -104,12 +112,9 @@ pub fn Timing.whole_climb(self) -> Int? {
 }
 
 // A full pull brings the arrivals of two neighbors that have a lag to the same minute.
-pub proof fn a_full_pull_lines_up(studied: Study, degrees: Milestone, i: Int) {
-  require 0 <= i < studied.firing.sections.size - 1
-
-  spec timed = Timing(studied, degrees)
-  spec slid = slides(timed.lag_minutes(), 100)
-  claim if timed.lags[i].minutes() is not none {
+pub proof fn a_full_pull_lines_up(timed: Timing, i: Int) {
+  require 0 <= i < timed.lags.size and timed.lags[i].minutes() is not none
+  claim if slides(timed.lag_minutes(), 100) returns slid {
     timed.visits[i] is some(below)
       and timed.visits[i + 1] is some(own)
       and own.arrival - slid[i + 1] == below.arrival - slid[i]

@@ -73,6 +73,12 @@ pub fn Timeline.visit(self, degrees: Milestone) -> Visit? {
 
   var first: Int? = none, soak = 0, is_partial = false
   for i in 0..@temperatures.size {
+    invariant every earlier in 0..(first else i) { not @reaches(degrees, earlier) }
+    invariant if first is some(found) { 0 <= found < i and @reaches(degrees, found) }
+    invariant soak == hot_steps(@curve, @longest_gap, degrees, @start + i)
+    invariant is_partial
+      == (any minute in @start..@start + i { is_hot_by_ash(@curve, @longest_gap, degrees, minute) })
+
     if not @reaches(degrees, i) { continue }
     if first is none { first = i }
     if @reaches(degrees, i + 1) { soak += 1 }
@@ -88,3 +94,24 @@ fn Timeline.reaches(self, degrees: Milestone, position: Int) -> Bool {
 }
 
 fn Timeline.at(self, position: Int) -> Tenths? { try @temperatures.get(position) }
+
+// A hotter milestone never has an earlier arrival or a longer soak.
+pub proof fn hotter_is_later_and_shorter(timeline: Timeline, cooler: Milestone, hotter: Milestone) {
+  require cooler <= hotter
+  claim if timeline.visit(hotter) is some(high) {
+    timeline.visit(cooler) is some(low) and low.arrival <= high.arrival and low.soak >= high.soak
+  }
+}
+
+// Nothing from the reading before a long gap to the one after it is a timed arrival, or adds to a
+// soak, however hot those two are.
+pub proof fn long_gaps_count_for_nothing(timeline: Timeline, degrees: Milestone, i: Int) {
+  require 1 <= i < timeline.curve.readings.size
+
+  spec (curve, gap) = (timeline.curve, timeline.longest_gap)
+  spec (from, to) = (curve.readings[i - 1].minute, curve.readings[i].minute)
+  claim if to - from > gap >= 1 and timeline.visit(degrees) is some(visit) {
+    not (visit.is_timed and from < visit.arrival <= to)
+      and hot_steps(curve, gap, degrees, to) == hot_steps(curve, gap, degrees, from)
+  }
+}

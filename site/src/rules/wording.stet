@@ -76,7 +76,8 @@ pub fn slid_caption(study: Study) -> Text {
 pub fn lined_up_caption(study: Study, timing: Timing) -> Text {
   (milestone, bottom) = (study.firing.scale.label(timing.degrees), study.firing.sections[0].name)
   caption = "The lever lines up by {milestone}, to match {bottom}, whose times these are."
-  unknown = names_where(study, section => section > 0 and timing.lags[section - 1].minutes() is none)
+  unknown =
+    names_where(study, section => section > 0 and timing.lags[section - 1].minutes() is none)
   match unknown.size {
     0 => caption
     1 => "{caption} {unknown[0]}'s unknown lag is left in."
