@@ -18,8 +18,7 @@ pub fn of(studied: Study, lined_up: Timing?) -> List<Sign> {
     name: studied.firing.sections[i].name,
     delay: match lined_up {
       none => studied.delays.get(i - 1).map(wording.delay_label) else ""
-      some(timed) if i == 0 => "Lags at {studied.firing.scale.label(timed.degrees)}"
-      some(timed) => wording.lag_label(timed.lags[i - 1])
+      some(timed) => timed.lags.get(i - 1).map(wording.lag_label) else ""
     },
   })
 }

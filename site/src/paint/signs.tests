@@ -8,6 +8,6 @@ test "each sign has its own section's delay" {
 
 test "lined up by a milestone, the signs have its lags" {
   studied = Study(notebook.read(falling_behind(top_unread: [8, 9]), :celsius), 120)
-  expect of(studied, Timing(studied, 600)).map(sign => sign.delay) == ["Lags at 600°C", "+1 h"]
+  expect of(studied, Timing(studied, 600)).map(sign => sign.delay) == ["", "+1 h"]
   expect of(studied, Timing(studied, 1000))[1].delay == "No lag given"
 }
