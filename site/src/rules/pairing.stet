@@ -155,6 +155,8 @@ pub fn Pairing.costliest_part(self, first: Int, last: Int) -> (Int, Int) {
     spec cost_so_far = @cost(part.0, part.1)
     for to in max(from + window, last - window + 1)..last + 1 {
       invariant cost_so_far <= @cost(part.0, part.1)
+
+      // No end that has been tried from this start costs more than the part that's kept.
       invariant @costs_at_most(from, last - 119, to, @cost(part.0, part.1))
 
       if @loss(from, to) > @loss(part.0, part.1) { part = (from, to) }
