@@ -10,7 +10,7 @@ It's written in Stet, whose pages are experimental, and has been tried only in C
 
 ## Using it
 
-The page opens on one of two made-up firings. Press **Play** to watch the heat climb, and **Pull the lever** to stack the curves. The arrows step from reading to reading. On the chart, point at a dot to see its reading, or drag to move through time.
+The page opens on one of two made-up firings. Press **Play** to watch the heat climb, and **Pull the lever** to stack the curves. The arrows step from reading to reading. On the chart, point at a dot to see its reading, or drag to move through time. Where dots coincide, that's the one on top. **Arrivals and soaks** times each section at temperatures that you choose, and **Line up by** has the lever stack the curves at one of them.
 
 **Paste your log** takes text or a file, with commas, tabs or semicolons. The browser keeps one log, with no undo, and sends it nowhere. If a saved log is no longer accepted, the page says so and keeps its text. The page asks before unsaved text is left or replaced by a file, and before it saves over another tab's changes.
 
@@ -57,15 +57,15 @@ The page also asks about what looks wrong, in *notices* below the sentence of fi
 
 A *milestone* is a temperature at which each section is timed. There are up to four, in rising order. Each is a whole number of degrees from 1 to 3000, typed in figures alone. Anything else, a repeat or a fifth is refused with a reason. They start as 600, 1000 and 1200 °C, or 1100, 1800 and 2200 °F. The browser keeps one list for each scale, even an empty one, across logs, tabs and reloads.
 
-Their table follows the long-gap setting, and never the lever. A minute is *hot* if its temperature, logged or estimated, in tenths, is at or above the milestone. Here ash includes the time before a section's first reading and after its last.
+Their table has a part for each milestone. It follows the long-gap setting, and never the lever. A minute is *hot* if its temperature, logged or estimated, in tenths, is at or above the milestone. Here ash includes the time before a section's first reading and after its last.
 
 - The *arrival* is the first hot minute, marked ≈ if it has no reading. If the minute before is ash, it's *untimed*, and reads "by" that time. With no hot minute, the section shows just "Not seen". Choosing an arrival shows that section at that minute.
 - The *lag* is the arrival less that of the section below, and may be zero, negative or over a day. Both arrivals must be timed, and the two must share 3 hours of readable heating, as logged and after sliding by the lag. Otherwise there's none, and the table gives the first of those reasons. A lag needs no clear fit, so the rule on rivals stands for delays, and doesn't stop a lag.
 - The *soak* counts each step from a hot minute to the next minute, if that's hot too. Cooling counts, and so does every return after a dip. It reads "at least" if any hot minute is next to ash.
 - A milestone's *whole climb* is the sum of its lags, and is given if they're all known.
-- The chart has a dashed line for each milestone, labeled on the axis, and doesn't stretch to reach one. Each timed arrival is a hollow diamond, which slides with its curve.
+- The chart has a dashed line for each milestone, labeled on the axis, and doesn't stretch to reach one. Each timed arrival is a hollow diamond, which slides with its curve. A section with more readings than the chart has pixels across is drawn with small squares and a hairline, to keep changes quick.
 - **Line up by** has the lever remove a milestone's lags in place of the delays. Part of a pull removes that share, and an unknown lag is left in. The dragon, its labels, the gauges and the replay follow, and the chart's caption names the milestone and any lag left in, even when nothing moves. The sentence of findings and "How the heat traveled" still use the best fit.
-- Changing that choice leaves the lever where it is. The choice returns to Best fit when its milestone is removed, a log is opened or the page is reloaded. That includes another tab's removing the milestone, or replacing the log on show.
+- Changing that choice leaves the lever where it is, and locks it if there's nothing to remove. The choice returns to Best fit when its milestone is removed, a log is opened or the page is reloaded. That includes another tab's removing the milestone, or replacing the log on show.
 
 These figures have limits. Ash can hide an earlier arrival or more soak, even where the table has no "by" or "at least", or says "Not seen", since a section may have heated and cooled again unread. And one high reading makes an arrival, even a wild one.
 
@@ -91,6 +91,14 @@ These hold for every input to the functions in site/src/rules, whenever they ret
 - If a section has a delay to a neighbor and any stretch of it is a stall, one is shown, and it's the worst as described above.
 - A section is never said to have stalled if it gained over 20 °C in every two hours until it cooled, or if it stayed a fixed amount from its neighbor at the same stage.
 
+**Milestones.** These are proved from the stored readings up to the figures that the table, the chart and the lever are given.
+
+- Typed text is taken exactly when it's figures that spell 1 to 3000, and is added unless it's a repeat or a fifth. A list is always rising, and adding or removing one milestone changes no other.
+- An arrival is the first hot minute, and there's none only if no minute is hot. It's timed exactly when the minute before isn't ash. A soak is the count of steps between hot minutes, and is "at least" exactly when a hot minute is next to ash.
+- No arrival is timed inside a long gap or at the reading that ends it, and no step of the gap is counted in a soak.
+- For one section, a hotter milestone never has an earlier arrival or a longer soak.
+- A lag is given exactly when both arrivals are timed and 3 hours are shared, as logged and after sliding, and it's their difference. The whole climb is the sum of the lags, and is given exactly when they're all known.
+
 **Notices.** The proof stops at the lists that the wording is given.
 
 - The list of wild readings has every reading that's wild by the rule above, and no other, earliest first. A section that never fell has none.
@@ -99,6 +107,7 @@ These hold for every input to the functions in site/src/rules, whenever they ret
 **The lever and the replay.**
 
 - At rest, the lever moves nothing. Fully pulled, it removes each known delay exactly, and so moves the top section by the whole climb. Part of the way, it removes that share of each, less any fraction of a minute, and pulling further never moves a pair back apart. It never moves a pair with no delay against each other.
+- The same holds for a milestone's lags, and a full pull brings the arrivals of two neighbors with a lag to the same minute.
 - The span of time that the replay and the chart are given reaches every reading, wherever it has been slid. The minutes that the arrows are given have a reading, and skip none.
 
 ## What's only tested
@@ -109,16 +118,19 @@ These hold for every input to the functions in site/src/rules, whenever they ret
 - Writing back a time's day, and a plain number of minutes or hours.
 - That the best fit is the time that the heat really took. Copies of a curve are found to the minute, and the delays that the noisy autumn sample was made with to within 6 minutes. Of 400 made-up long holds that were logged only by day, at least three in four get a delay, and none is over 30 minutes out. Exactly repeated stoking cycles get the true delay or none. No real kiln's log has been tried.
 - That a notice names the first five of its list, counts the rest, and fits a phone.
+- Which reason is given for a refused milestone or a missing lag, and the ≈ on an arrival.
+- That the milestones are kept for each scale, that the lever is given the lags that were chosen, and when that choice returns to Best fit.
+- That milestones change no reading, delay, peak or stall. The code that finds those is never given the milestones.
 - Which is shown of two stalls that cost the same.
 - That a typed or saved log isn't lost without a warning, with two tabs acting by turns.
 - What the page shows, says and does. Page tests read back the gauges, the tables and the pixels of both canvases. Apart from the spacing of the chart's times, the lettering on the canvases has only been checked by eye.
 
-Tests also compare the delays with trying every slide, and the stalls with trying every stretch, on generated curves that are unlike each other.
+Tests also compare the delays with trying every slide, the stalls with trying every stretch, and the arrivals and soaks with a list of the hot minutes, on generated curves that are unlike each other.
 
 It isn't proved that these functions never panic. Indexes and ranges that the compiler couldn't prove, such as a firing's having two sections and two times, are checked as the page runs.
 
 ## The code
 
-In site/src, rules/ has the plain functions, paint/ draws on the canvases, and views/ has the markup. The state is in logbook.stet, replay.stet and lever.stet. The rules that the proofs are held to are the spec functions `is_faithful`, `minute_meant`, `is_delay`, `is_worst`, `is_wild` and `runs_backward`, and rules/proofs/ has their lemmas.
+In site/src, rules/ has the plain functions, paint/ draws on the canvases, and views/ has the markup. The state is in logbook.stet, milestones.stet, replay.stet and lever.stet. The rules that the proofs are held to are the spec functions `is_faithful`, `minute_meant`, `is_delay`, `is_worst`, `is_visit`, `is_lag`, `is_wild` and `runs_backward`, and rules/proofs/ has their lemmas.
 
-It uses Stet's look, data_table, code_view's field, dialog, tooltips, uploads and icons. It leaves out zoomable, since a drag on the chart moves through time and the dragon always fits. It leaves out shortcuts, tabs and toasts too, since its few controls take the keyboard already, everything is on one page, and a mistake is best shown beside the log. The question before a file replaces text is the browser's own, since the editor is a dialog already.
+It uses Stet's look, data_table, code_view's field, dialog, tooltips, uploads and icons. It leaves out zoomable, since a drag on the chart moves through time and the dragon always fits. It leaves out shortcuts, tabs and toasts too, since its few controls take the keyboard already, everything is on one page, and a mistake is best shown beside the log. It leaves out combobox's MultiSelect for the milestones, since that ends an entry at a comma, and so would take `1,200` as 1 and 200. The question before a file replaces text is the browser's own, since the editor is a dialog already.
