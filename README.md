@@ -25,16 +25,18 @@ The page opens on one of two made-up firings. Press **Play** to watch the heat c
 - A time with no day has to be within 12 hours after the line above. A weekday is the one nearest to the line above, and is refused if that's over 12 hours back, since it could as well be in the next week. Seconds are dropped, and a change to summer time isn't allowed for.
 - A comma marks the thousands in `1,250`, and the decimals in `812,5` or `0,250`. A point marks decimals. The page calculates with the nearest tenth of a degree, and the nearest minute to a plain number.
 - A mark that could be read in two ways gets the log refused. So `1.250` needs another number such as `20.125` to show that the log has three decimals. Where commas separate the cells, a comma between figures is refused if the row's time has a space after its comma, and `1,250` is refused if the rows differ in width. Otherwise it separates two readings.
-- A blank or a dash means no reading, and a line that begins with `#` is skipped, unless that's a spreadsheet's error such as `#REF!` or `########`, with other cells after it. If any line can't be read, a section has two readings in one minute, or a quote mark runs on over readings, the log is refused and the lines are named.
+- To set a doubtful reading aside, put one question mark after it, as in `1700?`, `812,5 ?` or `700°C?`. It's still shown, but isn't counted.
+- A blank, a dash or a lone `?` means no reading, and a line that begins with `#` is skipped, unless that's a spreadsheet's error such as `#REF!` or `########`, with other cells after it. If any line can't be read, a section has two readings in one minute, or a quote mark runs on over readings, the log is refused and the lines are named.
 
 ## The rules that it keeps
 
 1. **Every logged reading is shown unchanged at its recorded minute.** `812,50` is printed as `812,50`, and a temperature between readings is marked ≈. The lever moves where a reading is drawn, but it's still quoted with its own time.
-2. **Long gaps appear as ash, and contribute nothing to a delay.** A long gap is more than 2 hours between one section's readings, which can be changed on the page until it's reloaded. The dragon also shows ash before a section's first reading and after its last.
+2. **Long gaps appear as ash, and contribute nothing to a delay.** A long gap is more than 2 hours between one section's counted readings, which can be changed on the page until it's reloaded. The dragon also shows ash before a section's first counted reading and after its last.
 3. **Two sections that share too little readable time get no delay.** They need 3 hours of readable heating in common, both as logged and after sliding.
 4. **Ash never times an arrival, gives a lag or adds to a soak.**
 5. **For one section, a hotter milestone never has an earlier arrival or a longer soak.**
 6. **Milestones change no reading, delay, peak or stall.**
+7. **Changing a set-aside reading's value changes no delay, peak, stall, arrival, lag or soak.** A log with none set aside has every reading counted.
 
 The brief leaves the rest open, and this is what was decided.
 
@@ -50,8 +52,18 @@ The brief leaves the rest open, and this is what was decided.
 
 The page also asks about what looks wrong, in *notices* below the sentence of findings. A notice changes no reading, delay, peak or stall. It names the first five, and counts the rest.
 
-- A reading is *wild* if it's over 300 °C (540 °F) above both its section's previous and next readings, or over that much below both, with no long gap on either side. Each is named by its section, text and time, earliest first and then from the firebox up. It still counts, so it may have changed the delays and stalls, and the arrivals, lags and soaks too. A smaller slip goes unnoticed, and so do two in a row, one beside a long gap, and one in a section's first or last reading.
+- A reading is *wild* if it's over 300 °C (540 °F) above both its section's previous and next readings, or over that much below both, with no long gap on either side. Each is named by its section, text and time, earliest first and then from the firebox up. It still counts, so it may have changed the delays and stalls, and the arrivals, lags and soaks too, and the notice says how to set it aside. A smaller slip goes unnoticed, and so do two in a row, one beside a long gap, and one in a section's first or last reading.
 - A line *runs backward* if its time is earlier than that of the nearest line above it that has a reading. Each is named by its number and its time as written, and is still read at that time, since a late entry is sound. Nothing is said of a log that's newest first throughout, where no line's time is later than the one above. There are no time zones, so when the clocks go back, that hour's readings are shuffled together, or refused if a section has two in one minute. A wrong time that still runs forward goes unnoticed.
+
+### Readings that are set aside
+
+A reading whose cell ends in one question mark is *set aside*, and any other is *counted*. The rest of the cell has to be a reading, and it's still that section's one reading for its minute, and one of the log's 50,000. Wherever these rules speak of the readings behind a curve, a gap, a peak, a stall or an arrival, they mean the counted ones.
+
+- The curve and the dragon's glow run straight from the counted reading before it to the one after. A curve begins at its first counted reading and ends at its last. So an arrival at a set-aside reading's minute is marked ≈.
+- **If those two are a long gap apart, the stretch is ash,** as rule 2 has it, and not a straight line. A set-aside reading gives no temperature, so it can't shorten a gap. In an hourly log, one set aside is bridged, and two in a row are ash until the long gap is set to 3 hours.
+- It's listed in "Every reading", and the arrows stop at it. The chart marks it with a cross at its own value, on top of any dot, and stretches to reach it. The cross slides with its section, and can be pointed at and chosen. The list, the pointer's label and the gauge at its minute quote it as `1700°C?` and say "set aside", even amid ash. A section with no other readings has "None counted" for its peak.
+- It's never wild, and other readings are judged wild against counted ones only. Nor does `20.125?` show that a log has three decimals.
+- Under Notes, `1200?` is a note, though `1200` is refused there as a stray reading. A quote mark that runs on over set-aside readings to a later row gets the log refused.
 
 ### Milestones
 
