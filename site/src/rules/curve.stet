@@ -9,7 +9,8 @@ pub const most_degrees = 3500
 pub type Tenths = Int where -1000 <= it <= 10 * most_degrees
 
 // The page draws and calculates with `tenths`, but it only ever prints a reading as `written`.
-pub data Reading { minute: Minute, tenths: Tenths, written: Text }
+// One that the crew put a question mark after is set aside, and any other is counted.
+pub data Reading { minute: Minute, tenths: Tenths, written: Text, is_set_aside: Bool = false }
 
 // What's known about one minute. Across a short gap, the heat is taken to move in a straight line.
 pub type Heat = logged(Reading) | between(Tenths) | ash
@@ -52,6 +53,14 @@ fn Curve.count_before(self, minute: Int) -> Int {
   claim every i in 0..@readings.size { (i < result) == (@readings[i].minute < minute) }
 
   @readings.partition_point(reading => reading.minute < minute)
+}
+
+pub fn Curve.reading_at(self, minute: Int) -> Reading? {
+  claim every reading in @readings { (result == reading) == (reading.minute == minute) }
+  claim if result is some(reading) { @readings.has(reading) }
+
+  reading = try @readings.get(@count_before(minute))
+  if reading.minute == minute { reading } else { none }
 }
 
 pub fn Curve.last_before(self, minute: Int) -> Reading? { @readings.get(@count_before(minute) - 1) }

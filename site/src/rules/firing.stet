@@ -25,7 +25,37 @@ pub fn Scale.quote(self, reading: Reading) -> Text {
 
 pub fn Scale.label(self, degrees: Int) -> Text { "{degrees}{@symbol}" }
 
-pub data Section { name: Text, curve: Curve }
+// Every figure is worked out from `curve`, which has the counted readings. The rest are only shown.
+pub type Section {
+  pub readonly name: Text,
+  pub readonly curve: Curve,
+  pub readonly set_aside: Curve,
+}
+  claim every reading in @curve.readings { not reading.is_set_aside }
+  claim every reading in @set_aside.readings { reading.is_set_aside }
+  claim every counted in @curve.readings {
+    every other in @set_aside.readings { counted.minute != other.minute }
+  }
+
+pub fn Section.new(name: Str) -> Section { Section { name, curve: Curve(), set_aside: Curve() } }
+
+// All of its readings, counted or not.
+pub spec fn Section.logged(self) -> [Reading] { @curve.readings + @set_aside.readings }
+
+// Returns false if that minute has a reading already, of either kind.
+pub fn Section.add(edit self, reading: Reading) -> Bool {
+  claim @name == old @name
+  claim result == (every other in (old self).logged() { other.minute != reading.minute })
+  claim if result { is_permutation(@logged(), (old self).logged() + [reading]) }
+  claim if reading.is_set_aside { identical(@curve, old @curve) }
+
+  if reading.is_set_aside {
+    @curve.reading_at(reading.minute) is none and @set_aside.add(reading)
+  } else {
+    @set_aside.reading_at(reading.minute) is none and @curve.add(reading)
+  }
+}
+
 pub data Note { minute: Int, text: Text }
 
 // A line of the notebook that has a time, which is `written` there. It may hold only a note.

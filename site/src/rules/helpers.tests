@@ -1,4 +1,5 @@
 import ./curve { Curve, Reading }
+import ./firing { Section }
 
 // Builds a curve from pairs of a minute and whole degrees.
 pub fn curve_of(points: [(Int, Int)]) -> Curve {
@@ -6,6 +7,13 @@ pub fn curve_of(points: [(Int, Int)]) -> Curve {
   for (minute, degrees) in points {
     _ = built.add(Reading { minute, tenths: degrees * 10, written: "{degrees}" })
   }
+
+  built
+}
+
+pub fn section_of(name: Str, points: [(Int, Int)]) -> Section {
+  var built = Section(name)
+  for reading in curve_of(points).readings { _ = built.add(reading) }
 
   built
 }

@@ -2,7 +2,7 @@
 import csv
 
 import ./clock
-import ./curve { Curve, Minute, Reading, most_degrees }
+import ./curve { Minute, Reading, most_degrees }
 import ./firing { Firing, LogLine, Note, Scale, Section }
 import ./marks
 import ./numerals { value_of }
@@ -54,8 +54,7 @@ spec fn is_faithful(sections: [Section], rows: [Row]) -> Bool {
   rows.size > 0
     and leaves_only_notes(rows[0], sections.size)
     and (every i, section in sections {
-      rows[0].cells.get(i + 1) == section.name
-        and holds_column(section.curve, rows, i + 1, rows.size)
+      rows[0].cells.get(i + 1) == section.name and holds_column(section, rows, i + 1, rows.size)
     })
 }
 
@@ -65,15 +64,15 @@ spec fn leaves_only_notes(header: Row, section_count: Size) -> Bool {
   }
 }
 
-spec fn holds_column(curve: Curve, rows: [Row], column: Int, row_count: Int) -> Bool {
+spec fn holds_column(section: Section, rows: [Row], column: Int, row_count: Int) -> Bool {
   require row_count <= rows.size
 
   (every row in 1..row_count {
     if is_filled(rows[row], column) {
-      any reading in curve.readings { is_from(reading, rows, row, column) }
+      any reading in section.logged() { is_from(reading, rows, row, column) }
     }
   })
-    and (every reading in curve.readings {
+    and (every reading in section.logged() {
       any row in 1..row_count { is_from(reading, rows, row, column) }
     })
 }
@@ -170,12 +169,16 @@ fn check_unit(rows: [Row]) fails Problem {
   )
 }
 
-// The point in 1.250 marks decimals only if another number in these columns has as many.
+// The point in 1.250 marks decimals only if another number in these columns has as many. One that's
+// set aside settles nothing.
 fn doubtful_points(rows: [Row], first_column: Int, columns: Int, largest: Int) -> List<Problem> {
   var doubts = List<Problem>()
   for row in rows {
     cells = row.cells[first_column..].first_items(columns)
-    if cells.any(cell => marks.has_long_decimals(cell, largest)) { return [] }
+    if cells.any(cell => not cell.ends_with("?") and marks.has_long_decimals(cell, largest)) {
+      return []
+    }
+
     for cell in cells {
       whole = marks.as_thousands(cell, largest) else continue
       longer = (F64(whole) / 1000.0).to_fixed(4)
@@ -251,13 +254,15 @@ fn hides_readings(cell: Str, separator: csv.Separator) -> Bool {
 
   // A mark that begins a later row's cell was never meant to close this one.
   last_cells = (cell.cut_last('\n').1 else "").split(separator).list()
-  if last_cells.size > 2 and last_cells[last_cells.size - 1].is_blank() { return true }
+  ends_in_row = last_cells.size > 2
+  if ends_in_row and last_cells[last_cells.size - 1].is_blank() { return true }
 
+  // A note may well ask "18:30, 700?", so that's only a reading if the quote runs on to a row.
   later_lines.lines().any(line => {
     (first, some(rest)) = line.cut(separator) else return false
-    is_time(first)
-      and rest.split(separator)
-        .any(part => Scale.all.any(scale => read_reading(part, 0, scale) is not none))
+    is_time(first) and rest.split(separator).any(part => Scale.all.any(scale => {
+      read_reading(part, 0, scale) is some(reading) and (ends_in_row or not reading.is_set_aside)
+    }))
   })
 }
 
@@ -298,7 +303,7 @@ fn Draft.new(header: Row, scale: Scale) -> Draft fails Problem {
     fail header.problem("“{name}” isn't in {scale.symbol}. Choose the log's own scale below.")
   }
 
-  sections = names.map(name => Section { name, curve: Curve() })
+  sections = names.map(name => Section(name))
   Draft { scale, times: clock.Reader(names_hours(header.cells[0])), sections, has_notes }
 }
 
@@ -369,17 +374,19 @@ fn add_cell(edit section: Section, row: Row, column: Int, minute: Minute, scale:
   if blanks.has(cell.lower_ascii()) { return }
   reading = read_reading(cell, minute, scale)
     else fail row.problem("“{cell}” isn't a kiln temperature in {scale.symbol}.")
-  if not section.curve.add(reading) {
+  if not section.add(reading) {
     fail row.problem("{section.name} already has a reading at this minute.")
   }
 }
 
 // A note's own commas may have split it into several cells. One that begins with a bare number is
-// more likely a reading that a stray comma has pushed out of its column.
+// more likely a reading that a stray comma has pushed out of its column. But "1200?" is a fair
+// note.
 fn Draft.add_note(edit self, row: Row, minute: Minute, cells: [Text]) fails Problem {
   if cells.is_empty() { return }
   first = cells.first_where(cell => not blanks.has(cell.lower_ascii())) else cells[0]
-  if not @has_notes or read_reading(first, minute, @scale) is not none {
+  is_stray = read_reading(first, minute, @scale) is some(reading) and not reading.is_set_aside
+  if not @has_notes or is_stray {
     fail row.problem("“{first}” comes after the last section. Is there a comma too many?")
   }
 
@@ -387,7 +394,7 @@ fn Draft.add_note(edit self, row: Row, minute: Minute, cells: [Text]) fails Prob
 }
 
 fn Draft.finish(self, header: Row, title: Str) -> Firing fails Problem {
-  count = @sections.sum(section => section.curve.readings.size)
+  count = @sections.sum(section => section.curve.readings.size + section.set_aside.readings.size)
   if count > most_readings {
     fail header.problem("The page can replay up to {most_readings.with_commas()} readings.")
   }

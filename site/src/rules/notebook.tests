@@ -443,3 +443,44 @@ test "a log of plain numbers is accepted just if its heading names minutes or ho
   length: Int? = some(read(text, :celsius).length()) catch _ { none }
   expect length == minutes_each.map(minutes => minutes * wait)
 }
+
+test "a set-aside reading is kept apart from the curve" {
+  section = read("min;A;B\n9;812,5 ?;1\n0;20;?\n5;1,250?;2", :celsius).sections[0]
+  expect section.curve.readings.map(reading => reading.minute) == [0]
+  expect section.set_aside.readings.map(reading => (reading.minute, reading.tenths))
+    == [(5, 12_500), (9, 8125)]
+}
+
+test "it's still its section's one reading for that minute" {
+  (first, second) = each(("700", "710?"), ("700?", "710"), ("700?", "710?"))
+  expect complaints("min,A,B\n0,1,2\n5,3,{first}\n5,,{second}")
+    == ["4: B already has a reading at this minute."]
+}
+
+test "and it's one of a log's 50,000" {
+  var text = "min,A,B"
+  for minute in 0..25_000 { text.add("\n{minute},1?,2?") }
+
+  expect complaints(text).is_empty()
+  expect complaints("{text}\n25000,1?") == ["1: The page can replay up to 50,000 readings."]
+}
+
+test "its marks are asked about as any reading's are, and it settles no other's" {
+  expect complaints("min, A, B, C\n0, 1, 2\n5, 812,5?, 900")[0].starts_with("3: Is “812,5?” one")
+  expect complaints("min;A;B\n0;980;20\n5;1.250?;900")[0].starts_with("3: Is “1.250?” 1250?")
+  expect complaints("min;A;B\n0;980;20.125?\n5;1.250;900")[0].starts_with("3: Is “1.250” 1250?")
+  expect complaints("min;A;B\n0;980;20.125\n5;1.250?;900").is_empty()
+}
+
+test "a note that asks about a number is still a note" {
+  (cell, note) = each(("1200?", "1200?"), ("\"Lit\n18:30, 700?\"", "Lit\n18:30, 700?"))
+  expect read("min,A,B,Notes\n0,1,2,{cell}\n5,3,4", :celsius).notes
+    == [Note { minute: 0, text: note }]
+  expect complaints("min,A,B\n0,1,2,1200?\n5,3,4")[0].starts_with("2: “1200?” comes after")
+}
+
+test "a quote mark can't swallow readings that are set aside" {
+  below = each("9,5?,6?,Ash 2\"", "7,5?\n9,,,Ash 2\"")
+  expect complaints("min,A,B,Notes\n0,1,2\n5,3,4,\"Big logs\n{below}\n12,7,8")
+    == ["3: A quote mark here runs on over the readings below. Close it, or take it out."]
+}

@@ -1,8 +1,7 @@
-import ./firing { Section }
-import ./helpers { curve_of, ramp }
+import ./helpers { ramp, section_of }
 
 pub fn study_of(curves: [List<(Int, Int)>]) -> Study {
-  sections = curves.map(points => Section { name: "", curve: curve_of(points) })
+  sections = curves.map(points => section_of("", points))
   Study(
     Firing {
       title: "",

@@ -3,11 +3,13 @@ import ./curve { Minute, Reading, Tenths }
 import ./firing { Scale }
 import ./numerals { are_digits, value_of, value_of_parts }
 
-// Whether a reading has the cell's own figures and marks, and the value that they spell.
+// Whether a reading has the cell's own figures and marks, and the value that they spell, and is
+// set aside just if the cell ends in a question mark.
 pub spec fn is_read_from(reading: Reading, cell: [u8]) -> Bool {
   opaque
   reading.written.bytes == cell.filter(byte => is_in_numbers(byte))
     and tenths_spelled(reading.written) == reading.tenths
+    and reading.is_set_aside == (cell.last() == '?')
 }
 
 spec fn is_in_numbers(byte: u8) -> Bool { byte is '0'..='9' | '-' | '.' | ',' }
@@ -34,8 +36,10 @@ pub fn read_reading(cell: Str, minute: Minute, scale: Scale) -> Reading? {
   claim if result is some(reading) { reading.minute == minute and is_read_from(reading, cell) }
 
   letter = if scale == :celsius { "C" } else { "F" }
-  written = without_ending(without_ending(cell, letter), "°")
-  Reading { minute, tenths: try read_tenths(written), written }
+  is_set_aside = cell.ends_with("?")
+  rest: Text = if is_set_aside { without_ending(cell, "?") } else { cell }
+  written = without_ending(without_ending(rest, letter), "°")
+  Reading { minute, tenths: try read_tenths(written), written, is_set_aside }
 }
 
 fn without_ending(text: Str, ending: Str) -> Text {

@@ -30,3 +30,13 @@ test "any temperature reads back, with either decimal mark" (tenths: Tenths) {
   written = "{sign}{tenths.abs() / 10}{each(".", ",")}{tenths.abs() % 10}"
   expect read_reading("{written}°C", 0, :celsius) == Reading { minute: 0, tenths, written }
 }
+
+test "one question mark at the end sets a reading aside" {
+  expect read_reading(each("812,5?", "812,5 ?", "812,5°C?", "812,5 ° C ?"), 9, :celsius)
+    == Reading { minute: 9, tenths: 8125, written: "812,5", is_set_aside: true }
+}
+
+test "the rest of that cell has to be a reading" {
+  cell = each("700??", "700? ?", "?700", "7?00", "700?°C", "hot?", "7000?", "700°F?", "-?", "?")
+  expect read_reading(cell, 9, :celsius) is none
+}

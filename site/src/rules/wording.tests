@@ -1,5 +1,5 @@
-import ./firing { Firing, Section }
-import ./helpers { curve_of, ramp }
+import ./firing { Firing }
+import ./helpers { ramp, section_of }
 import ./notebook
 
 type Course = steady | stuck | unread
@@ -14,11 +14,7 @@ fn readings_for(course: Course, lit_at: Int) -> List<(Int, Int)> {
 
 test "the sentence on stalls names just the sections that the table doesn't clear" {
   courses = [each(Course.all), each(Course.all), each(Course.all), each(Course.all)]
-  sections = List.filled_by(4, i => Section {
-    name: "#{i}",
-    curve: curve_of(readings_for(courses[i], 50 * i)),
-  })
-
+  sections = List.filled_by(4, i => section_of("#{i}", readings_for(courses[i], 50 * i)))
   firing = Firing {
     title: "",
     scale: :celsius,

@@ -7,7 +7,7 @@ spec fn Draft.is_fresh(self, header: Row) -> Bool {
     and leaves_only_notes(header, @sections.size)
     and @times.counts_hours == names_hours(header.cells[0])
     and (every i, section in @sections {
-      header.cells.get(i + 1) == section.name and section.curve.readings.is_empty()
+      header.cells.get(i + 1) == section.name and section.logged().is_empty()
     })
 }
 
@@ -20,7 +20,7 @@ spec fn Draft.has_read(self, rows: [Row], count: Int) -> Bool {
     and minute_of(rows, count - 1) == @times.previous
     and lists_rows(@lines, rows, @sections.size, count)
     and (every i, section in @sections {
-      rows[0].cells.get(i + 1) == section.name and holds_column(section.curve, rows, i + 1, count)
+      rows[0].cells.get(i + 1) == section.name and holds_column(section, rows, i + 1, count)
     })
 }
 
@@ -41,12 +41,12 @@ spec fn Draft.follows(self, before: Draft, row: Row) -> Bool {
 
 spec fn took_cell(section: Section, before: Section, row: Row, column: Int, minute: Int) -> Bool {
   section.name == before.name
-    and (every reading in before.curve.readings { section.curve.readings.has(reading) })
-    and (every reading in section.curve.readings {
-      before.curve.readings.has(reading) or is_in_cell(reading, row, column, minute)
+    and (every reading in before.logged() { section.logged().has(reading) })
+    and (every reading in section.logged() {
+      before.logged().has(reading) or is_in_cell(reading, row, column, minute)
     })
     and (not is_filled(row, column)
-      or (any reading in section.curve.readings { is_in_cell(reading, row, column, minute) }))
+      or (any reading in section.logged() { is_in_cell(reading, row, column, minute) }))
 }
 
 spec fn is_in_cell(reading: Reading, row: Row, column: Int, minute: Int) -> Bool {

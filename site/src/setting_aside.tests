@@ -1,0 +1,99 @@
+// Readings that the crew has put a question mark after.
+import test_tabs { BrowserTab, css }
+
+import ./helpers { add_milestone, open_page, paste_log, rows_at, temperatures }
+import ./rules/helpers as rules { firebox_hours, top_hours }
+
+with test_tabs
+
+// The log in which Top falls behind, with other cells at some of its hours.
+fn log_with(top: [(Int, Str)] = [], firebox: [(Int, Str)] = []) -> Text {
+  var log = "Hours,Firebox,Top"
+  for hour, degrees in firebox_hours {
+    log.add("\n{hour},{cell_at(hour, degrees, firebox)},{cell_at(hour, top_hours[hour], top)}")
+  }
+
+  log
+}
+
+fn cell_at(hour: Int, degrees: Int, changes: [(Int, Str)]) -> Text {
+  if changes.first_where(change => change.0 == hour) is some((_, cell)) {
+    cell
+  } else {
+    "{degrees}"
+  }
+}
+
+fn open_log(log: Str) -> BrowserTab {
+  tab = open_page()
+  paste_log(tab, log)
+  tab.click("Pause")
+  tab
+}
+
+fn verdict(tab: BrowserTab) -> Text { tab.texts(css(".verdict"))[0] }
+fn notices(tab: BrowserTab) -> List<Text> { tab.texts(css(".notice")) }
+fn top_findings(tab: BrowserTab) -> Text { tab.texts(css(".findings tbody tr"))[1] }
+
+test "one slip blames the wrong section" {
+  tab = open_log(log_with(top: [(5, "1700")]))
+  expect verdict(tab) == "The heat took 1 h to climb from Firebox to Top. Firebox stalled."
+  expect notices(tab)[0].starts_with("Is this a slip? Top's 1700°C at 5 h is far")
+}
+
+test "set aside, it counts for nothing, whatever its value" {
+  tab = open_log(log_with(top: [(5, each("1700?", "70?"))]))
+  expect verdict(tab) == "The heat took 4 h to climb from Firebox to Top. Top stalled."
+  expect top_findings(tab).ends_with("1260°C at 11 h 3 h from 4 h") and notices(tab).is_empty()
+  expect rows_at(tab, 1200)[1] == "Top 10 h +4 h 1 h 30 min"
+}
+
+test "the curve runs straight between the counted readings" {
+  tab = open_log(log_with(firebox: [(6, "1200?")]))
+  tab.type("Time", "330")
+  expect temperatures(tab)[0] == "≈1140°C"
+  expect rows_at(tab, 1200)
+    == ["Firebox ≈6 h 15 min — 4 h 15 min", "Top 10 h +3 h 45 min 1 h 30 min"]
+}
+
+test "a set-aside reading is no peak" {
+  tab = open_log(log_with(top: [(11, "1260°C?")]))
+  expect top_findings(tab).contains("1200°C at 10 h")
+  expect rows_at(tab, 1200)[1] == "Top 10 h +4 h 0 min"
+}
+
+test "an arrival at its minute is an estimate" {
+  tab = open_log(log_with(top: [(9, "1100 ?")]))
+  add_milestone(tab, "1050")
+  expect rows_at(tab, 1050)[1].starts_with("Top ≈9 h +")
+}
+
+test "a curve ends at its last counted reading" {
+  tab = open_log(log_with(top: [(14, "900?")]))
+  expect rows_at(tab, 1000)[1].ends_with("at least 4 h 30 min")
+}
+
+test "set-aside readings don't bridge a long gap" {
+  tab = open_log(log_with(top: [(8, "900?"), (9, "1100?")]))
+  tab.type("Time", "510")
+  expect temperatures(tab)[1] == "Ash"
+  expect rows_at(tab, 1000)[1]
+    == "Top by 10 h No lag given Its arrival is untimed at least 3 h 10 min"
+  tab.type("A gap is ash if it's longer than", "3 h")
+  expect temperatures(tab)[1] == "≈950°C"
+  expect rows_at(tab, 1000)[1] == "Top ≈8 h 48 min +4 h 18 min 4 h 22 min"
+}
+
+test "a question mark excuses nothing else" {
+  (log, problem) = each(
+    (log_with(top: [(5, "700??")]), "Line 7: “700??” isn't a kiln temperature in °C."),
+    (log_with(top: [(5, "?700")]), "Line 7: “?700” isn't a kiln temperature in °C."),
+    (log_with(top: [(5, "hot?")]), "Line 7: “hot?” isn't a kiln temperature in °C."),
+    (log_with(top: [(5, "7000?")]), "Line 7: “7000?” isn't a kiln temperature in °C."),
+    ("{log_with()}\n5,,710?", "Line 17: Top already has a reading at this minute."),
+  )
+
+  tab = open_page()
+  paste_log(tab, log)
+  expect tab.texts(css(".problems p")) == [problem]
+}
