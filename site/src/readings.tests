@@ -4,7 +4,7 @@ import ./helpers { open_page, paste_log, staircase, temperatures }
 
 with test_tabs
 
-fn rows(tab: BrowserTab) -> List<Text> {
+pub fn rows(tab: BrowserTab) -> List<Text> {
   tab.hover(css(".readings thead"))
   wait(600ms)
   tab.texts(css(".readings tbody tr")).filter(row => not row.is_empty())

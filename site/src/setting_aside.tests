@@ -1,7 +1,9 @@
 // Readings that the crew has put a question mark after.
-import test_tabs { BrowserTab, css }
+import test_tabs { BrowserTab, css, wait }
 
-import ./helpers { add_milestone, open_page, paste_log, rows_at, temperatures }
+import ./dragon { chamber_looks }
+import ./helpers { add_milestone, open_page, paste_log, rows_at, shown_time, temperatures }
+import ./readings { rows }
 import ./rules/helpers as rules { firebox_hours, top_hours }
 
 with test_tabs
@@ -34,6 +36,16 @@ fn open_log(log: Str) -> BrowserTab {
 fn verdict(tab: BrowserTab) -> Text { tab.texts(css(".verdict"))[0] }
 fn notices(tab: BrowserTab) -> List<Text> { tab.texts(css(".notice")) }
 fn top_findings(tab: BrowserTab) -> Text { tab.texts(css(".findings tbody tr"))[1] }
+
+fn top_gauge(tab: BrowserTab, minute: Int) -> Text {
+  tab.type("Time", "{minute}")
+  "{temperatures(tab)[1]} {tab.texts(css(".gauge small"))[1]}"
+}
+
+// The list draws just the rows in view, so this asks how many it has, less its headings.
+fn listed_count(tab: BrowserTab) -> Int? {
+  (try (try tab.attribute(css(".readings table"), "aria-rowcount")).to_int()) - 1
+}
 
 test "one slip blames the wrong section" {
   tab = open_log(log_with(top: [(5, "1700")]))
@@ -71,10 +83,13 @@ test "an arrival at its minute is an estimate" {
 test "a curve ends at its last counted reading" {
   tab = open_log(log_with(top: [(14, "900?")]))
   expect rows_at(tab, 1000)[1].ends_with("at least 4 h 30 min")
+  expect top_gauge(tab, 839) == "Ash unread, 13 h 59 min"
+  expect top_gauge(tab, 840) == "900°C? set aside, 14 h" and chamber_looks(tab, 2)[1] == "ash"
 }
 
 test "set-aside readings don't bridge a long gap" {
   tab = open_log(log_with(top: [(8, "900?"), (9, "1100?")]))
+  expect top_gauge(tab, 480) == "900°C? set aside, 8 h"
   tab.type("Time", "510")
   expect temperatures(tab)[1] == "Ash"
   expect rows_at(tab, 1000)[1]
@@ -96,4 +111,29 @@ test "a question mark excuses nothing else" {
   tab = open_page()
   paste_log(tab, log)
   expect tab.texts(css(".problems p")) == [problem]
+}
+
+test "it's still shown, while its chamber glows as the curve does, even after a reload" {
+  tab = open_log(log_with(top: [(5, "1700?")]))
+  if each(false, true) { tab.reload() }
+  expect top_gauge(tab, 299) == "≈700°C estimate, 4 h 59 min"
+  expect top_gauge(tab, 301) == "≈700°C estimate, 5 h 1 min"
+  expect top_gauge(tab, 300) == "1700°C? set aside, 5 h" and chamber_looks(tab, 2)[1] == "red"
+  expect listed_count(tab) == 30
+  tab.type(css(".readings input[type=search]"), "set aside")
+  expect rows(tab) == ["5 h Top 1700°C? set aside"]
+  tab.click("Edit your log")
+  expect tab.value("Readings") == log_with(top: [(5, "1700?")])
+}
+
+test "a lone question mark is still no reading" {
+  expect listed_count(open_log(log_with(top: [(5, "?")]))) == 29
+}
+
+test "the arrows stop at it, even in a section with nothing counted" {
+  tab = open_log("Hours;Firebox;Top\n0;100\n1;;812,5 ?\n2;300")
+  tab.click("Next reading")
+  expect shown_time(tab) == "1 h" and temperatures(tab) == ["≈200°C", "812,5°C?"]
+  expect top_findings(tab).contains("None counted")
+  expect rows(tab) == ["0 min Firebox 100°C", "1 h Top 812,5°C? set aside", "2 h Firebox 300°C"]
 }

@@ -18,9 +18,10 @@ pub fn Scale.tenths_in(self, celsius_degrees: Int) -> Int {
 }
 
 pub fn Scale.quote(self, reading: Reading) -> Text {
-  claim result == reading.written + (if self == :celsius { "°C" } else { "°F" })
+  spec plain = reading.written + (if self == :celsius { "°C" } else { "°F" })
+  claim result == if reading.is_set_aside { plain + "?" } else { plain }
 
-  "{reading.written}{@symbol}"
+  "{reading.written}{@symbol}{if reading.is_set_aside { "?" } else { "" }}"
 }
 
 pub fn Scale.label(self, degrees: Int) -> Text { "{degrees}{@symbol}" }
@@ -56,6 +57,17 @@ pub fn Section.add(edit self, reading: Reading) -> Bool {
   }
 }
 
+// The minutes of its nearest readings to this one, of either kind.
+fn Section.next_minute(self, minute: Int) -> Int? {
+  (counted, other) = (@curve.first_after(minute)?.minute, @set_aside.first_after(minute)?.minute)
+  min(counted else return other, other else return counted)
+}
+
+fn Section.previous_minute(self, minute: Int) -> Int? {
+  (counted, other) = (@curve.last_before(minute)?.minute, @set_aside.last_before(minute)?.minute)
+  max(counted else return other, other else return counted)
+}
+
 pub data Note { minute: Int, text: Text }
 
 // A line of the notebook that has a time, which is `written` there. It may hold only a note.
@@ -86,15 +98,16 @@ pub fn Firing.span(self, slides: [Int]) -> (Int, Int) {
   require slides.size == @sections.size
   claim result.0 <= @start and @end <= result.1
   claim every i, section in @sections {
-    every reading in section.curve.readings { result.0 <= reading.minute - slides[i] <= result.1 }
+    every reading in section.logged() { result.0 <= reading.minute - slides[i] <= result.1 }
   }
 
   var from = @start, to = @end
   for i, section in @sections {
-    readings = section.curve.readings
-    if readings.is_empty() { continue }
-    from = min(from, readings[0].minute - slides[i])
-    to = max(to, readings[readings.size - 1].minute - slides[i])
+    for readings in [section.curve.readings[..], section.set_aside.readings[..]] {
+      if readings.is_empty() { continue }
+      from = min(from, readings[0].minute - slides[i])
+      to = max(to, readings[readings.size - 1].minute - slides[i])
+    }
   }
 
   (from, to)
@@ -104,7 +117,7 @@ pub spec fn Firing.shows_reading(self, slides: [Int], minute: Int) -> Bool {
   require slides.size == @sections.size
 
   any i, section in @sections {
-    any reading in section.curve.readings { reading.minute - slides[i] == minute }
+    any reading in section.logged() { reading.minute - slides[i] == minute }
   }
 }
 
@@ -115,7 +128,7 @@ pub fn Firing.next_reading(self, slides: [Int], minute: Int) -> Int? {
 
   // No reading is stepped over.
   claim every i, section in @sections {
-    every reading in section.curve.readings {
+    every reading in section.logged() {
       shown = reading.minute - slides[i]
       if shown > minute { result is some(found) and shown >= found }
     }
@@ -124,7 +137,7 @@ pub fn Firing.next_reading(self, slides: [Int], minute: Int) -> Int? {
   var minutes = List<Int>()
   for i, section in @sections {
     invariant every done in 0..i {
-      every other in @sections[done].curve.readings {
+      every other in @sections[done].logged() {
         shown = other.minute - slides[done]
         if shown > minute {
           any nearest in minutes { nearest <= shown }
@@ -132,8 +145,8 @@ pub fn Firing.next_reading(self, slides: [Int], minute: Int) -> Int? {
       }
     }
 
-    reading = section.curve.first_after(minute + slides[i]) else continue
-    minutes.push(reading.minute - slides[i])
+    next = section.next_minute(minute + slides[i]) else continue
+    minutes.push(next - slides[i])
   }
 
   minutes.min()
@@ -145,7 +158,7 @@ pub fn Firing.previous_reading(self, slides: [Int], minute: Int) -> Int? {
 
   // No reading is stepped over.
   claim every i, section in @sections {
-    every reading in section.curve.readings {
+    every reading in section.logged() {
       shown = reading.minute - slides[i]
       if shown < minute { result is some(found) and shown <= found }
     }
@@ -154,7 +167,7 @@ pub fn Firing.previous_reading(self, slides: [Int], minute: Int) -> Int? {
   var minutes = List<Int>()
   for i, section in @sections {
     invariant every done in 0..i {
-      every other in @sections[done].curve.readings {
+      every other in @sections[done].logged() {
         shown = other.minute - slides[done]
         if shown < minute {
           any nearest in minutes { nearest >= shown }
@@ -162,8 +175,8 @@ pub fn Firing.previous_reading(self, slides: [Int], minute: Int) -> Int? {
       }
     }
 
-    reading = section.curve.last_before(minute + slides[i]) else continue
-    minutes.push(reading.minute - slides[i])
+    previous = section.previous_minute(minute + slides[i]) else continue
+    minutes.push(previous - slides[i])
   }
 
   minutes.max()

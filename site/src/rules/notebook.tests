@@ -484,3 +484,11 @@ test "a quote mark can't swallow readings that are set aside" {
   expect complaints("min,A,B,Notes\n0,1,2\n5,3,4,\"Big logs\n{below}\n12,7,8")
     == ["3: A quote mark here runs on over the readings below. Close it, or take it out."]
 }
+
+test "stepping and the span take in readings that are set aside, wherever they're slid" {
+  firing = read("min,A,B\n0,1,1?\n3,,2\n5,,3?\n7,,4\n9,5,5?", :celsius)
+  expect [0, 3, 5, 7].map(minute => firing.next_reading([0, 0], minute)) == [3, 5, 7, 9]
+  expect [3, 5, 7, 9].map(minute => firing.previous_reading([0, 0], minute)) == [0, 3, 5, 7]
+  expect firing.next_reading([0, -4], 11) == 13 and firing.previous_reading([0, 4], -1) == -4
+  expect firing.span([0, 4]) == (-4, 9) and firing.span([0, -4]) == (0, 13)
+}

@@ -26,11 +26,13 @@ fn finding(studied: Study, section: Int) -> Finding {
   (scale, style) = (studied.firing.scale, studied.firing.style)
   delay = studied.delays.get(section - 1)
   peak = studied.curve(section).peak()
+  has_set_aside = not studied.firing.sections[section].set_aside.readings.is_empty()
+  no_peak = if has_set_aside { "None counted" } else { "Never read" }
   Finding {
     section,
     delay: delay.map(wording.delay_label) else "—",
     evidence: delay.map(wording.evidence) else "The fire starts here",
-    peak: peak.map(reading => scale.quote(reading)) else "Never read",
+    peak: peak.map(reading => scale.quote(reading)) else no_peak,
     peak_time: peak.map(reading => "at {style.format(reading.minute)}") else "",
     stall: wording.stall_label(studied, section),
     stall_time: studied.stalls[section].map(stall => "from {style.format(stall.from)}") else "",

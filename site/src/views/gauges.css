@@ -28,6 +28,7 @@ small span { display: inline-block }
 .kind { min-width: 4.2em }
 
 .logged { color: #fff3dc }
+.set-aside { font-style: italic }
 .ash { color: #9c9a98; font-style: italic }
 
 .readout { display: grid; gap: 0.5rem 0 }

@@ -26,12 +26,17 @@ pub view Gauges() {
 
 view Gauge(section: Int, minute: Int) {
   live heat = logbook.studied.heat_at(section, minute)
+  live set_aside = logbook.shown.sections[section].set_aside.reading_at(minute)
   live scale = logbook.shown.scale
   live time = logbook.shown.style.format(minute)
 
   <li class="gauge">
     <SectionName section={section}/>
     match @heat {
+      _ if @set_aside is some(reading) => {
+        <strong class="set-aside">{@scale.quote(reading)}</strong>
+        <small><span class="kind">"set aside,"</span>" "<span>{@time}</span></small>
+      }
       :logged(reading) => {
         <strong class="logged">{@scale.quote(reading)}</strong>
         <small><span class="kind">"logged"</span>" "<span>{@time}</span></small>

@@ -7,13 +7,23 @@ import ../replay
 import ../rules/firing { Firing }
 import ./section_name { SectionName }
 
-data Entry { minute: Int, time: Text, section: Int, name: Text, tenths: Int, written: Text }
+data Entry {
+  minute: Int,
+  time: Text,
+  section: Int,
+  name: Text,
+  tenths: Int,
+  written: Text,
+  remark: Text,
+}
+
 Entry is fields.Fields
 
 fn entries(shown: Firing) -> List<Entry> {
   var all = List<Entry>()
   for i, section in shown.sections {
-    for reading in section.curve.readings {
+    readings = section.curve.readings + section.set_aside.readings
+    for reading in readings.sorted_by(logged => logged.minute) {
       all.push(Entry {
         minute: reading.minute,
         time: shown.style.format(reading.minute),
@@ -21,6 +31,7 @@ fn entries(shown: Firing) -> List<Entry> {
         name: section.name,
         tenths: reading.tenths,
         written: shown.scale.quote(reading),
+        remark: if reading.is_set_aside { "set aside" } else { "" },
       })
     }
   }
@@ -33,7 +44,7 @@ pub view Readings() {
   live columns = [
     column("minute", "Logged at", searchable: false, also_shows: ["time"]),
     column("name", "Section", width: 132),
-    column("tenths", "Reading", searchable: false, also_shows: ["written"]),
+    column("tenths", "Reading", searchable: false, also_shows: ["written", "remark"]),
   ]
   live table = data_table.table(
     @rows,
@@ -59,7 +70,8 @@ pub view Readings() {
             {row.time}
           </button>
           "name" => <SectionName section={row.section}/>
-          else => "{row.written}"
+          _ if row.remark.is_empty() => "{row.written}"
+          else => <span>"{row.written} " <small>{row.remark}</small></span>
         }
       }
     </data_table.Table>
