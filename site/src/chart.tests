@@ -1,8 +1,8 @@
 import test_tabs { BrowserTab, css, wait }
 
 import ./helpers {
-  add_milestone, falling_behind, lingering, open_page, paste_log, sealed, shown_time, staircase,
-  stalling,
+  add_milestone, falling_behind, lingering, log_with, open_page, paste_log, sealed, shown_time,
+  staircase, stalling,
 }
 
 with test_tabs
@@ -290,4 +290,46 @@ test "a crowded curve still shows a lone high reading, and the marks on it" {
   (x, y) = spot(tab, 2.0, 500.0, axes: Axes { hours: 14.0, degrees: 1310.5 })
   expect tab.color_at(chart(), x, y).a > 200
   expect is_marked(tab, 10.0, 600.0) and not is_marked(tab, 9.0, 540.0)
+}
+
+// Whether a spot has the four arms of a cross, which no dot would reach.
+fn is_crossed(tab: BrowserTab, at: (F64, F64)) -> Bool {
+  arms = [(-3.0, -3.0), (-3.0, 3.0), (3.0, -3.0), (3.0, 3.0)]
+  arms.all(((right, down)) => tab.color_at(chart(), at.0 + right, at.1 + down).a >= 100)
+}
+
+test "a set-aside reading is a cross at its own value, which slides and can be chosen" {
+  tab = open_page()
+  paste_log(tab, log_with(top: [(5, "1700?")]))
+  if each(false, true) { tab.reload() }
+  wait(400ms)
+  at_rest = Axes { hours: 14.0, degrees: 1768.1 }
+  expect is_crossed(tab, spot(tab, 5.0, 1700.0, axes: at_rest))
+
+  // No line climbs to it.
+  (line_x, line_y) = spot(tab, 4.75, 1450.0, axes: at_rest)
+  expect tab.color_at(chart(), line_x, line_y).a < 60
+
+  // The chart now begins four hours early.
+  tab.type("Delay removed", "100")
+  wait(400ms)
+  pulled = Axes { ..at_rest, hours: 18.0 }
+  expect [1.0, 5.0].map(hours => is_crossed(tab, spot(tab, 4.0 + hours, 1700.0, axes: pulled)))
+    == [true, false]
+  (x, y) = spot(tab, 4.0 + 1.05, 1700.0, axes: pulled)
+  tab.point_at(chart(), x, y)
+  expect tab.texts(css(".tag > *")) == ["Top", "1700°C? at 5 h", "set aside"]
+  tab.pointer_down()
+  tab.pointer_up()
+  expect shown_time(tab) == "1 h" and tab.texts(css(".gauge small"))[1] == "set aside, 5 h"
+}
+
+test "a cross lies on top of a dot, and so is the one that's quoted" {
+  tab = open_page()
+  paste_log(tab, log_with(firebox: [(6, "700?")]))
+  wait(400ms)
+  (x, y) = spot(tab, 6.0, 700.0, axes: Axes { hours: 14.0, degrees: 1310.5 })
+  expect tab.color_at(chart(), x, y).g < 0x90
+  tab.point_at(chart(), x, y)
+  expect tab.texts(css(".tag > *")) == ["Firebox", "700°C? at 6 h", "set aside"]
 }

@@ -85,6 +85,24 @@ pub fn falling_behind(top_unread: [Int] = []) -> Text {
   log
 }
 
+// The same log, with other cells at some of its hours.
+pub fn log_with(top: [(Int, Str)] = [], firebox: [(Int, Str)] = []) -> Text {
+  var log = "Hours,Firebox,Top"
+  for hour, degrees in firebox_hours {
+    log.add("\n{hour},{cell_at(hour, degrees, firebox)},{cell_at(hour, top_hours[hour], top)}")
+  }
+
+  log
+}
+
+fn cell_at(hour: Int, degrees: Int, changes: [(Int, Str)]) -> Text {
+  if changes.first_where(change => change.0 == hour) is some((_, cell)) {
+    cell
+  } else {
+    "{degrees}"
+  }
+}
+
 // With one more hour, this has a lag at 600 degrees, though still no delay.
 pub const too_short = "Hours,Firebox,Top\n0,500,300\n1,700,500\n2,900,700\n3,1100,900"
 

@@ -2,29 +2,10 @@
 import test_tabs { BrowserTab, css, wait }
 
 import ./dragon { chamber_looks }
-import ./helpers { add_milestone, open_page, paste_log, rows_at, shown_time, temperatures }
+import ./helpers { add_milestone, log_with, open_page, paste_log, rows_at, shown_time, temperatures }
 import ./readings { rows }
-import ./rules/helpers as rules { firebox_hours, top_hours }
 
 with test_tabs
-
-// The log in which Top falls behind, with other cells at some of its hours.
-fn log_with(top: [(Int, Str)] = [], firebox: [(Int, Str)] = []) -> Text {
-  var log = "Hours,Firebox,Top"
-  for hour, degrees in firebox_hours {
-    log.add("\n{hour},{cell_at(hour, degrees, firebox)},{cell_at(hour, top_hours[hour], top)}")
-  }
-
-  log
-}
-
-fn cell_at(hour: Int, degrees: Int, changes: [(Int, Str)]) -> Text {
-  if changes.first_where(change => change.0 == hour) is some((_, cell)) {
-    cell
-  } else {
-    "{degrees}"
-  }
-}
 
 fn open_log(log: Str) -> BrowserTab {
   tab = open_page()

@@ -11,6 +11,7 @@ import ./colors
 import ./plot { Plot, label_height, left, top }
 
 const ash_color = "#a5a3a2"
+const cross_reach = 4.0
 
 pub fn paint(pen: CanvasRenderingContext2D, chart: Plot, studied: Study, timings: [Timing]) {
   pen.font = "12px system-ui, sans-serif"
@@ -36,6 +37,8 @@ pub fn paint(pen: CanvasRenderingContext2D, chart: Plot, studied: Study, timings
   for section in sections {
     if not crowded.has(section) { paint_readings(pen, chart, studied, section) }
   }
+
+  for section in sections { paint_set_aside(pen, chart, studied, section) }
 }
 
 // A temperature's label gives way to a milestone's, which are at `taken_ys`.
@@ -114,6 +117,22 @@ fn paint_readings(pen: CanvasRenderingContext2D, chart: Plot, studied: Study, se
       dotted.add(pixel_number(x, y))
       pen.fill_rect(x - 1.0, y - 1.0, 2, 2)
     }
+  }
+}
+
+// A reading that's set aside is a cross, which no line joins.
+fn paint_set_aside(pen: CanvasRenderingContext2D, chart: Plot, studied: Study, section: Int) {
+  pen.line_width = 1.6
+  pen.stroke_style = colors.of_section(section)
+  for reading in studied.firing.sections[section].set_aside.readings {
+    (x, y) = chart.place(section, reading)
+    pen.begin_path()
+    for rise in [-cross_reach, cross_reach] {
+      pen.move_to(x - cross_reach, y - rise)
+      pen.line_to(x + cross_reach, y + rise)
+    }
+
+    pen.stroke()
   }
 }
 

@@ -36,9 +36,11 @@ pub data Plot {
 pub fn Plot.new(surface: Surface, firing: Firing, slides: [Int]) -> Plot {
   var low = 0, high = 0
   for section in firing.sections {
-    for reading in section.curve.readings {
-      low = min(low, reading.tenths)
-      high = max(high, reading.tenths)
+    for readings in [section.curve.readings[..], section.set_aside.readings[..]] {
+      for reading in readings {
+        low = min(low, reading.tenths)
+        high = max(high, reading.tenths)
+      }
     }
   }
 
@@ -72,13 +74,21 @@ pub data Pick { section: Int, reading: Reading }
 // The nearest reading to a point, if any is within reach. Of several, it's the one drawn on top.
 pub fn Plot.pick(self, firing: Firing, x: F64, y: F64) -> Pick? {
   var nearest: Pick? = none, least_distance = reach
-  for i, section in firing.sections {
-    for reading in section.curve.readings {
-      (reading_x, reading_y) = @place(i, reading)
-      distance = (reading_x - x).hypot(reading_y - y)
-      if distance <= least_distance {
-        nearest = Pick { section: i, reading }
-        least_distance = distance
+  for is_set_aside in [false, true] {
+    for i, section in firing.sections {
+      readings = if is_set_aside {
+        section.set_aside.readings[..]
+      } else {
+        section.curve.readings[..]
+      }
+
+      for reading in readings {
+        (reading_x, reading_y) = @place(i, reading)
+        distance = (reading_x - x).hypot(reading_y - y)
+        if distance <= least_distance {
+          nearest = Pick { section: i, reading }
+          least_distance = distance
+        }
       }
     }
   }

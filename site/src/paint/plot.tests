@@ -1,3 +1,5 @@
+import ../rules/notebook
+
 test "the labels of close milestones stand apart, and stay on the chart" {
   chart = Plot { right: 300.0, bottom: 210.0, from: 0, to: 1, low: 0, high: 8000, slides: [] }
   expect chart.label_ys([2000, 4000]) == [160.0, 110.0]
@@ -17,4 +19,10 @@ test "a phone's times stand apart, even when lags of weeks have stretched a mont
   }
 
   expect chart.time_ticks(150.0) == [0]
+}
+
+test "the chart stretches both ways to reach what's set aside" {
+  firing = notebook.read("min,A,B\n0,100,-50?\n5,200,2450?", :celsius)
+  chart = Plot(Surface { width: 400.0, height: 200.0, density: 1.0 }, firing, [0, 0])
+  expect (chart.low, chart.high) == (-500, 25_501)
 }

@@ -98,6 +98,7 @@ view Tag(pick: Pick) {
     <p class="tag">
       <SectionName section={pick.section}/>
       <span>"{scale.quote(pick.reading)} at {style.format(pick.reading.minute)}"</span>
+      if pick.reading.is_set_aside { <em>"set aside"</em> }
     </p>
   </div>
 }
