@@ -24,7 +24,7 @@ test "a wild reading is asked about, and still counts" {
   expect tab.texts(css(".findings tbody tr"))[1].ends_with("1500°C at 5 h None seen")
   expect rows_at(tab, 1200)[1] == "High ≈4 h 44 min −6 h 16 min at least 36 min"
   expect notices(tab) == [
-    "Is this a slip? High's 1500°C at 5 h is far from the readings before and after. It still counts, and may have changed the delays and stalls, and the arrivals, lags and soaks too.",
+    "Is this a slip? High's 1500°C at 5 h is far from the readings before and after. It still counts, and may have changed the delays and stalls, and the arrivals, lags and soaks too. To set it aside, put a question mark after it in the log.",
   ]
 }
 

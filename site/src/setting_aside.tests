@@ -2,7 +2,9 @@
 import test_tabs { BrowserTab, css, wait }
 
 import ./dragon { chamber_looks }
-import ./helpers { add_milestone, log_with, open_page, paste_log, rows_at, shown_time, temperatures }
+import ./helpers {
+  add_milestone, log_with, open_page, paste_log, rows_at, shown_time, temperatures,
+}
 import ./readings { rows }
 
 with test_tabs
@@ -117,4 +119,16 @@ test "the arrows stop at it, even in a section with nothing counted" {
   expect shown_time(tab) == "1 h" and temperatures(tab) == ["≈200°C", "812,5°C?"]
   expect top_findings(tab).contains("None counted")
   expect rows(tab) == ["0 min Firebox 100°C", "1 h Top 812,5°C? set aside", "2 h Firebox 300°C"]
+}
+
+test "the notice names only what's counted, and it and the editor say how to set that aside" {
+  tab = open_log(log_with(top: [(5, "1650?"), (6, "1700")]))
+  expect notices(tab) == [
+    "Is this a slip? Top's 1700°C at 6 h is far from the readings before and after. It still counts, and may have changed the delays and stalls, and the arrivals, lags and soaks too. To set it aside, put a question mark after it in the log.",
+  ]
+  tab.click("Edit your log")
+  expect tab.has_text(
+    css("dialog"),
+    "To set a doubtful reading aside, put a question mark after it",
+  )
 }

@@ -31,6 +31,16 @@ test "nor is a section's first or last reading, or either of two slips in a row"
   expect wild_hours(cells).is_empty()
 }
 
+test "a set-aside reading is never wild, and no other is judged against it" {
+  expect wild_hours(each("400 1500? 600", "400 1500? 500 1500? 600", "400? 1500 600")).is_empty()
+  expect wild_hours("700 1650? 1700 700") == [2]
+}
+
+test "nor does it shorten the gap beside one" {
+  cells = "400 500? 600? 1500 700"
+  expect wild_hours(cells).is_empty() and wild_hours(cells, longest_gap: 180) == [3]
+}
+
 // The numbers of the lines that run backward, given the lines from 2 on.
 fn backward_numbers(lines: Str) -> List<Int> {
   firing = notebook.read("min,A,B,Notes {lines}".replace(" ", "\n"), :celsius)

@@ -49,8 +49,8 @@ fn wild_notice(study: Study) -> Text? {
 
   match names.size {
     0 => none
-    1 => "Is this a slip? {names[0]} is far from the readings before and after. It still counts, and may have changed the delays and stalls, and the arrivals, lags and soaks too."
-    else => "Are these slips? {first_few(names)} are far from the readings before and after. They still count, and may have changed the delays and stalls, and the arrivals, lags and soaks too."
+    1 => "Is this a slip? {names[0]} is far from the readings before and after. It still counts, and may have changed the delays and stalls, and the arrivals, lags and soaks too. To set it aside, put a question mark after it in the log."
+    else => "Are these slips? {first_few(names)} are far from the readings before and after. They still count, and may have changed the delays and stalls, and the arrivals, lags and soaks too. To set one aside, put a question mark after it in the log."
   }
 }
 

@@ -41,7 +41,7 @@ test "the sentence on stalls names just the sections that the table doesn't clea
 test "the five earliest wild readings are quoted as written, and the rest are counted" {
   log = "Time;A;B\nFri 18:00;20;20\n19:00;30;1,500\n20:00;812,50;40\n21:00;050;900\n22:00;700;60\n23:00;80"
   expect wild_notice(Study(notebook.read(log, :celsius), 120))
-    == "Are these slips? B's 1,500°C at Fri 19:00, A's 812,50°C at Fri 20:00, B's 40°C at Fri 20:00, A's 050°C at Fri 21:00, B's 900°C at Fri 21:00 and 1 more are far from the readings before and after. They still count, and may have changed the delays and stalls, and the arrivals, lags and soaks too."
+    == "Are these slips? B's 1,500°C at Fri 19:00, A's 812,50°C at Fri 20:00, B's 40°C at Fri 20:00, A's 050°C at Fri 21:00, B's 900°C at Fri 21:00 and 1 more are far from the readings before and after. They still count, and may have changed the delays and stalls, and the arrivals, lags and soaks too. To set one aside, put a question mark after it in the log."
 }
 
 expect first_few(["A", "B", "C", "D", "E"]) == "A, B, C, D and E"

@@ -123,6 +123,8 @@ view Form() {
     <p class="muted">
       "Paste from a spreadsheet, or type with commas. Put the time first, and then each section "
       "from the firebox up. Leave a blank or a dash where nobody took a reading. "
+      "To set a doubtful reading aside, put a question mark after it, as in “1700?”. "
+      "It's still shown, but isn't counted. "
       "The log stays in this browser, in place of any earlier one."
     </p>
     // The field keeps Tab for itself, so Escape has to lead out of it without closing the dialog.
