@@ -65,11 +65,12 @@ hgroup p { margin: 0; color: var(--muted-foreground); font-size: 0.9rem }
 }
 .records section > p { margin: 0; font-size: 0.9rem }
 .findings label { display: flex; align-items: center; gap: 0.5rem; font-weight: normal }
-.findings small { display: block; line-height: 1.1; color: var(--muted-foreground) }
+:is(.findings, .readings) small { display: block; line-height: 1.1; color: var(--muted-foreground) }
 .findings select { width: auto }
 .readings header > :last-child { flex: 0 1 11rem; min-width: 0 }
 .readings :is(th, td) { padding-inline: 0.4rem }
 .readings :is(th, td):first-child { padding-inline-start: 0; text-align: start }
+.readings td:last-child { white-space: normal; overflow-wrap: anywhere }
 .readings td button { white-space: nowrap }
 .timings table { table-layout: fixed }
 .timings :is(th, td) { padding-inline: 0 0.4rem; white-space: normal; overflow-wrap: anywhere }

@@ -132,3 +132,11 @@ test "the notice names only what's counted, and it and the editor say how to set
     "To set a doubtful reading aside, put a question mark after it",
   )
 }
+
+test "its question mark isn't cut off in a phone's list" {
+  tab = open_log(log_with(top: [(0, "1812.125?")]))
+  tab.resize(360, 700)
+  expect rows(tab)[1] == "0 min Top 1812.125°C? set aside"
+  quoted = tab.bounding_box(css(".readings td small"))
+  expect quoted.x + quoted.width <= 360.0
+}

@@ -44,7 +44,7 @@ pub view Readings() {
   live columns = [
     column("minute", "Logged at", searchable: false, also_shows: ["time"]),
     column("name", "Section", width: 132),
-    column("tenths", "Reading", searchable: false, also_shows: ["written", "remark"]),
+    column("tenths", "Reading", width: 100, searchable: false, also_shows: ["written", "remark"]),
   ]
   live table = data_table.table(
     @rows,
