@@ -333,3 +333,17 @@ test "a cross lies on top of a dot, and so is the one that's quoted" {
   tab.point_at(chart(), x, y)
   expect tab.texts(css(".tag > *")) == ["Firebox", "700°C? at 6 h", "set aside"]
 }
+
+test "crowded crosses still show a lone high one" {
+  var log = "Minutes,Firebox,Top"
+  for minute in 0..=840 {
+    log.add("\n{minute},20,{if minute == 120 { 1260 } else { 500 }}?")
+  }
+
+  tab = open_page()
+  tab.resize(700, 800)
+  paste_log(tab, log)
+  wait(400ms)
+  (x, y) = spot(tab, 2.0, 1260.0, axes: Axes { hours: 14.0, degrees: 1310.5 })
+  expect tab.color_at(chart(), x, y).a >= 100 and tab.color_at(chart(), x, y + 20.0).a < 60
+}

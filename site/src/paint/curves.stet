@@ -122,10 +122,16 @@ fn paint_readings(pen: CanvasRenderingContext2D, chart: Plot, studied: Study, se
 
 // A reading that's set aside is a cross, which no line joins.
 fn paint_set_aside(pen: CanvasRenderingContext2D, chart: Plot, studied: Study, section: Int) {
-  pen.line_width = 1.6
+  readings = studied.firing.sections[section].set_aside.readings
   pen.stroke_style = colors.of_section(section)
-  for reading in studied.firing.sections[section].set_aside.readings {
+
+  // As with dots, it's much quicker to draw crowded ones thin, and one to a pixel.
+  pen.line_width = if chart.is_crowded(readings.size) { 0.5 } else { 1.6 }
+  var crossed = Set<Int>()
+  for reading in readings {
     (x, y) = chart.place(section, reading)
+    if crossed.has(pixel_number(x, y)) { continue }
+    crossed.add(pixel_number(x, y))
     pen.begin_path()
     for rise in [-cross_reach, cross_reach] {
       pen.move_to(x - cross_reach, y - rise)
