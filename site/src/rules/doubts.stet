@@ -40,6 +40,9 @@ pub fn wild_readings(firing: Firing, longest_gap: Int) -> List<WildReading> {
 
   claim every i in 1..result.size { result[i - 1].reading.minute <= result[i].reading.minute }
 
+  // The crew is never asked about a reading that it has set aside already.
+  claim every wild in result { not wild.reading.is_set_aside }
+
   // A section that only ever climbed is never doubted, however fast it went.
   claim every wild in result {
     firing.sections.get(wild.section) is some(section)

@@ -112,6 +112,11 @@ pub fn Study.heat_at(self, section: Int, minute: Int) -> Heat {
   claim every reading in own.readings { (result == :logged(reading)) == (reading.minute == minute) }
   claim (result is :ash) == not own.is_readable(minute, @longest_gap)
 
+  // Nothing passes for a logged temperature at the minute of a reading that's set aside.
+  claim every reading in @firing.sections[section].set_aside.readings {
+    if reading.minute == minute { result is not :logged(_) }
+  }
+
   @curve(section).heat_at(minute, @longest_gap)
 }
 

@@ -1,5 +1,6 @@
 // Every section's visit to one milestone, and how far each lagged behind the one below.
 import ./delay { least_shared }
+import ./firing { Firing }
 import ./heating { Heating, compare, shared_minutes }
 import ./milestone { Milestone }
 import ./study { Study, slides }
@@ -118,5 +119,23 @@ pub proof fn a_full_pull_lines_up(timed: Timing, i: Int) {
     timed.visits[i] is some(below)
       and timed.visits[i + 1] is some(own)
       and own.arrival - slid[i + 1] == below.arrival - slid[i]
+  }
+}
+
+// Two firings with the same counted readings have the same figures, whatever each has set aside.
+pub proof fn only_counted_readings_count(a: Firing, b: Firing, gap: Int, degrees: Milestone) {
+  require a.scale == b.scale and a.sections.size == b.sections.size
+  require every i, section in a.sections { identical(section.curve, b.sections[i].curve) }
+  claim if Study(a, gap) returns one and Study(b, gap) returns other {
+    every i in 0..a.sections.size {
+      one.curve(i).peak() == other.curve(i).peak()
+        and one.delays.get(i) == other.delays.get(i)
+        and one.stalls[i] == other.stalls[i]
+    }
+  }
+
+  claim if Timing(Study(a, gap), degrees) returns one
+      and Timing(Study(b, gap), degrees) returns other {
+    one.visits == other.visits and one.lags == other.lags
   }
 }

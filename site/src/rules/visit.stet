@@ -114,4 +114,22 @@ pub proof fn long_gaps_count_for_nothing(timeline: Timeline, degrees: Milestone,
     not (visit.is_timed and from < visit.arrival <= to)
       and hot_steps(curve, gap, degrees, to) == hot_steps(curve, gap, degrees, from)
   }
+
+  if to - from > gap >= 1 { no_steps_in_gap(curve, gap, degrees, i, to) }
+}
+
+// Every step of a long gap begins or ends in ash.
+proof fn no_steps_in_gap(curve: Curve, gap: Int, degrees: Milestone, i: Int, end: Int) {
+  require 1 <= i < curve.readings.size
+  require curve.readings[i].minute - curve.readings[i - 1].minute > gap >= 1
+  require curve.readings[i - 1].minute <= end <= curve.readings[i].minute
+  decreases end - curve.readings[i - 1].minute
+
+  spec from = curve.readings[i - 1].minute
+  claim hot_steps(curve, gap, degrees, end) == hot_steps(curve, gap, degrees, from)
+
+  if end > from {
+    no_steps_in_gap(curve, gap, degrees, i, end - 1)
+    prove not curve.is_readable(end - 1, gap) or not curve.is_readable(end, gap)
+  }
 }
