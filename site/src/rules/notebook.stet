@@ -303,6 +303,8 @@ fn Draft.new(header: Row, scale: Scale) -> Draft fails Problem {
     fail header.problem("“{name}” isn't in {scale.symbol}. Choose the log's own scale below.")
   }
 
+  prove leaves_only_notes(header, names.size)
+  prove every i, name in names { header.cells.get(i + 1) == name }
   sections = names.map(name => Section(name))
   Draft { scale, times: clock.Reader(names_hours(header.cells[0])), sections, has_notes }
 }
