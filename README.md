@@ -8,9 +8,13 @@ It's written in Stet, whose pages are experimental, and has been tried only in C
     stet test           # needs Node 22.15 or later, and Chromium
     stet prove
 
+## An open question
+
+Should the curve run straight past set-aside readings even where the counted ones on either side are a long gap apart? The ticket that added them says that it runs straight, and the brief says that long gaps are ash and add nothing to a delay. The page keeps to the brief there, and shows ash.
+
 ## Using it
 
-The page opens on one of two made-up firings. Press **Play** to watch the heat climb, and **Pull the lever** to stack the curves. The arrows step from reading to reading. On the chart, point at a dot to see its reading, or drag to move through time. Where dots coincide, that's the one on top. **Arrivals and soaks** times each section at temperatures that you choose, and **Line up by** has the lever stack the curves at one of them.
+The page opens on one of two made-up firings. Press **Play** to watch the heat climb, and **Pull the lever** to stack the curves. The arrows step from reading to reading. On the chart, point at a dot or a cross to see its reading, or drag to move through time. Where dots coincide, that's the one on top. **Arrivals and soaks** times each section at temperatures that you choose, and **Line up by** has the lever stack the curves at one of them.
 
 **Paste your log** takes text or a file, with commas, tabs or semicolons. The browser keeps one log, with no undo, and sends it nowhere. If a saved log is no longer accepted, the page says so and keeps its text. The page asks before unsaved text is left or replaced by a file, and before it saves over another tab's changes.
 
@@ -61,7 +65,7 @@ A reading whose cell ends in one question mark is *set aside*, and any other is 
 
 - The curve and the dragon's glow run straight from the counted reading before it to the one after. A curve begins at its first counted reading and ends at its last. So an arrival at a set-aside reading's minute is marked ≈.
 - **If those two are a long gap apart, the stretch is ash,** as rule 2 has it, and not a straight line. A set-aside reading gives no temperature, so it can't shorten a gap. In an hourly log, one set aside is bridged, and two in a row are ash until the long gap is set to 3 hours.
-- It's listed in "Every reading", and the arrows stop at it. The chart marks it with a cross at its own value, on top of any dot, and stretches to reach it. The cross slides with its section, and can be pointed at and chosen. The list, the pointer's label and the gauge at its minute quote it as `1700°C?` and say "set aside", even amid ash. A section with no other readings has "None counted" for its peak.
+- It's listed in "Every reading", and the arrows stop at it. The chart marks it with a cross at its own value, on top of any dot, and stretches to reach it. Crowded crosses are drawn thin. The cross slides with its section, and can be pointed at and chosen. The list, the pointer's label and the gauge at its minute quote it as `1700°C?` and say "set aside", even amid ash. A section with no other readings has "None counted" for its peak.
 - It's never wild, and other readings are judged wild against counted ones only. Nor does `20.125?` show that a log has three decimals.
 - Under Notes, `1200?` is a note, though `1200` is refused there as a stray reading. A quote mark that runs on over set-aside readings to a later row gets the log refused.
 
@@ -69,9 +73,9 @@ A reading whose cell ends in one question mark is *set aside*, and any other is 
 
 A *milestone* is a temperature at which each section is timed. There are up to four, in rising order. Each is a whole number of degrees from 1 to 3000, typed in figures alone. Anything else, a repeat or a fifth is refused with a reason. They start as 600, 1000 and 1200 °C, or 1100, 1800 and 2200 °F. The browser keeps one list for each scale, even an empty one, across logs, tabs and reloads.
 
-Their table has a part for each milestone. It follows the long-gap setting, and never the lever. A minute is *hot* if its temperature, logged or estimated, in tenths, is at or above the milestone. Here ash includes the time before a section's first reading and after its last.
+Their table has a part for each milestone. It follows the long-gap setting, and never the lever. A minute is *hot* if its temperature, logged or estimated, in tenths, is at or above the milestone. Here ash includes the time before a section's first counted reading and after its last.
 
-- The *arrival* is the first hot minute, marked ≈ if it has no reading. If the minute before is ash, it's *untimed*, and reads "by" that time. With no hot minute, the section shows just "Not seen". Choosing an arrival shows that section at that minute.
+- The *arrival* is the first hot minute, marked ≈ if it has no counted reading. If the minute before is ash, it's *untimed*, and reads "by" that time. With no hot minute, the section shows just "Not seen". Choosing an arrival shows that section at that minute.
 - The *lag* is the arrival less that of the section below, and may be zero, negative or over a day. Both arrivals must be timed, and the two must share 3 hours of readable heating, as logged and after sliding by the lag. Otherwise there's none, and the table gives the first of those reasons. A lag needs no clear fit, so the rule on rivals stands for delays, and doesn't stop a lag.
 - The *soak* counts each step from a hot minute to the next minute, if that's hot too. Cooling counts, and so does every return after a dip. It reads "at least" if any hot minute is next to ash.
 - A milestone's *whole climb* is the sum of its lags, and is given if they're all known.
@@ -88,10 +92,11 @@ These hold for every input to the functions in site/src/rules, whenever they ret
 **Readings.** The proof starts once the text has been split into rows and cells, and stops at the values that the views are given.
 
 - In a log that's accepted, every named column but the time and the notes is a section. Each of its cells that isn't blank is a reading, and it has no other readings.
+- A reading is set aside exactly when its cell ends in a question mark. A section's curve has all of its other readings, and none that's set aside. No minute has one of each.
 - A reading's text is its cell's own figures, sign and marks, and its value is the number that they spell, to the nearest tenth. Its minute is the one that its row's time means, in any of the styles above. No time is a plain number unless the heading names minutes or hours. Which unit a heading names is only tested. In a log of weekdays, no line is put over 12 hours before the one above.
-- Asking a section about a reading's minute gives that very reading, and nothing else is passed off as one. It's quoted as its own text and the scale's symbol. An estimate lies on the straight line between the readings on either side, to within a tenth.
-- A minute is ash exactly when it has no reading and isn't in a short gap.
-- A time of day is written back as the minute's own. A section's peak is its hottest reading, and the last of equals.
+- Asking a section about a reading's minute gives that very reading, and nothing else is passed off as one. It's quoted as its own text and the scale's symbol, with a question mark just if it's set aside. An estimate lies on the straight line between the counted readings on either side, to within a tenth.
+- A minute is ash exactly when it has no counted reading and isn't in a short gap between two.
+- A time of day is written back as the minute's own. A section's peak is its hottest counted reading, and the last of equals.
 
 **Delays and stalls.** These are proved from the stored readings up to the study, which the sentence, the table and the chart all read.
 
@@ -111,6 +116,8 @@ These hold for every input to the functions in site/src/rules, whenever they ret
 - For one section, a hotter milestone never has an earlier arrival or a longer soak.
 - A lag is given exactly when both arrivals are timed and 3 hours are shared, as logged and after sliding, and it's their difference. The whole climb is the sum of the lags, and is given exactly when they're all known.
 
+**Readings that are set aside.** Two firings with the same counted readings have the same delays, peaks, stalls, arrivals, lags and soaks, whatever each has set aside. No set-aside reading is called wild.
+
 **Notices.** The proof stops at the lists that the wording is given.
 
 - The list of wild readings has every reading that's wild by the rule above, and no other, earliest first. A section that never fell has none.
@@ -120,12 +127,14 @@ These hold for every input to the functions in site/src/rules, whenever they ret
 
 - At rest, the lever moves nothing. Fully pulled, it removes each known delay exactly, and so moves the top section by the whole climb. Part of the way, it removes that share of each, less any fraction of a minute, and pulling further never moves a pair back apart. It never moves a pair with no delay against each other.
 - The same holds for a milestone's lags, and a full pull brings the arrivals of two neighbors with a lag to the same minute.
-- The span of time that the replay and the chart are given reaches every reading, wherever it has been slid. The minutes that the arrows are given have a reading, and skip none.
+- The span of time that the replay and the chart are given reaches every reading, counted or set aside, wherever it has been slid. The minutes that the arrows are given have a reading of either kind, and skip none.
 
 ## What's only tested
 
 - Splitting the text into rows and cells, and that a sound log is accepted. Generated logs in every style of time, with each separator, are read back in full.
 - The refusal of a spoiled line, of a comma or a point that could be read in two ways, and of a heading in another unit or scale.
+- The refusal of a cell such as `700??` or `?700`, and that a log's text gives the same figures when its set-aside values are changed or left blank.
+- That the gauge, the list and the chart show a set-aside reading, and that the chart stretches to reach it.
 - Which headings name minutes or hours, the title and the notes, the first and last times, a log's limits, and the refusal of mixed styles or of a reading past the last section.
 - Writing back a time's day, and a plain number of minutes or hours.
 - That the best fit is the time that the heat really took. Copies of a curve are found to the minute, and the delays that the noisy autumn sample was made with to within 6 minutes. Of 400 made-up long holds that were logged only by day, at least three in four get a delay, and none is over 30 minutes out. Exactly repeated stoking cycles get the true delay or none. No real kiln's log has been tried.
