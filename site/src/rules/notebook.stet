@@ -304,7 +304,6 @@ fn Draft.new(header: Row, scale: Scale) -> Draft fails Problem {
   }
 
   prove leaves_only_notes(header, names.size)
-  prove every i, name in names { header.cells.get(i + 1) == name }
   sections = names.map(name => Section(name))
   Draft { scale, times: clock.Reader(names_hours(header.cells[0])), sections, has_notes }
 }

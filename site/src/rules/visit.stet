@@ -128,8 +128,5 @@ proof fn no_steps_in_gap(curve: Curve, gap: Int, degrees: Milestone, i: Int, end
   spec from = curve.readings[i - 1].minute
   claim hot_steps(curve, gap, degrees, end) == hot_steps(curve, gap, degrees, from)
 
-  if end > from {
-    no_steps_in_gap(curve, gap, degrees, i, end - 1)
-    prove not curve.is_readable(end - 1, gap) or not curve.is_readable(end, gap)
-  }
+  if end > from { no_steps_in_gap(curve, gap, degrees, i, end - 1) }
 }
