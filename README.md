@@ -87,30 +87,32 @@ These figures have limits. Ash can hide an earlier arrival or more soak, even wh
 
 ## What's proved
 
-These hold for every input to the functions in site/src/rules, whenever they return.
+These hold for every input to the functions in site/src/rules, whenever they return. They cover working out the figures. Handing the right ones to the gauges, the tables, the chart and the lever, and showing them, is only tested.
 
-**Readings.** The proof starts once the text has been split into rows and cells, and stops at the values that the views are given.
+**Readings.** The proof starts once the text has been split into rows and cells. So it doesn't stop a number such as `1,150?` from being wrongly split at its comma, and REVIEWS.md has logs in which that happens.
 
-- In a log that's accepted, every named column but the time and the notes is a section. Each of its cells that isn't blank is a reading, and it has no other readings.
+- In a log that's accepted, every named column but the time and the notes is a section. Each of its cells is a reading, unless it's blank, a dash, a lone `?` or `n/a`, and it has no other readings.
 - A reading is set aside exactly when its cell ends in a question mark. A section's curve has all of its other readings, and none that's set aside. No minute has one of each.
 - A reading's text is its cell's own figures, sign and marks, and its value is the number that they spell, to the nearest tenth. Its minute is the one that its row's time means, in any of the styles above. No time is a plain number unless the heading names minutes or hours. Which unit a heading names is only tested. In a log of weekdays, no line is put over 12 hours before the one above.
-- Asking a section about a reading's minute gives that very reading, and nothing else is passed off as one. It's quoted as its own text and the scale's symbol, with a question mark just if it's set aside. An estimate lies on the straight line between the counted readings on either side, to within a tenth.
+- At a reading's minute, its section gives that very reading, and an estimate is never passed off as one. A reading is quoted as its own text and the scale's symbol, with a question mark only if it's set aside. An estimate lies on the straight line between the counted readings on either side, to within a tenth.
 - A minute is ash exactly when it has no counted reading and isn't in a short gap between two.
-- A time of day is written back as the minute's own. A section's peak is its hottest counted reading, and the last of equals.
+- A time of day is printed with the right hour and minute.
+- A section's peak is its hottest counted reading, or the last of them if several tie.
 
-**Delays and stalls.** These are proved from the stored readings up to the study, which the sentence, the table and the chart all read.
+**Delays and stalls.**
 
-- A minute inside a long gap has no temperature to compare. Comparing two curves counts and adds up just the minutes at which both have one.
+- A long gap adds nothing to a delay. Two curves are compared only at the minutes when neither is ash.
 - No delay is given for neighbors with under 3 hours of readable heating in common, as logged or after sliding.
 - A delay is the best fit of all the slides in range that share 3 hours. One is given exactly when the rules above have one, so none has a rival.
 - The whole climb is the sum of the delays, and is given exactly when they're all known.
 - A stall that's shown meets every part of the rule above, against the right neighbor and at its delay. It never includes a minute at which its section was cooling, or was ash.
 - If a section has a delay to a neighbor and any stretch of it is a stall, one is shown, and it's the worst as described above.
-- A section is never said to have stalled if it gained over 20 °C in every two hours until it cooled, or if it stayed a fixed amount from its neighbor at the same stage.
+- A section is never said to have stalled if it gained over 20 °C in every two hours until it cooled.
+- Nor is one that stays a fixed number of degrees from its neighbor *once their delay is removed*. That isn't so for the curves as logged. Running cooler counts as delay, so if one section is always 100 °C cooler and the whole kiln is held for three hours, both can be said to have stalled.
 
-**Milestones.** These are proved from the stored readings up to the figures that the table, the chart and the lever are given.
+**Milestones.**
 
-- Typed text is taken exactly when it's figures that spell 1 to 3000, and is added unless it's a repeat or a fifth. A list is always rising, and adding or removing one milestone changes no other.
+- Any whole number from 1 to 3000, typed in figures, is added unless it's a repeat or a fifth, and nothing else is. The list is always in rising order, and adding or removing one milestone changes no other.
 - An arrival is the first hot minute, and there's none only if no minute is hot. It's timed exactly when the minute before isn't ash. A soak is the count of steps between hot minutes, and is "at least" exactly when a hot minute is next to ash.
 - No arrival is timed inside a long gap or at the reading that ends it, and no step of the gap is counted in a soak.
 - For one section, a hotter milestone never has an earlier arrival or a longer soak.
@@ -118,7 +120,7 @@ These hold for every input to the functions in site/src/rules, whenever they ret
 
 **Readings that are set aside.** Two firings with the same counted readings have the same delays, peaks, stalls, arrivals, lags and soaks, whatever each has set aside. No set-aside reading is called wild.
 
-**Notices.** The proof stops at the lists that the wording is given.
+**Notices.**
 
 - The list of wild readings has every reading that's wild by the rule above, and no other, earliest first. A section that never fell has none.
 - The list of backward lines has every line that runs backward, and no other, in the log's order. It's empty for a log that's oldest first or newest first throughout. Each line has its row's number, its time as written, and the minute that this means. Numbering the rows is only tested.
@@ -127,7 +129,7 @@ These hold for every input to the functions in site/src/rules, whenever they ret
 
 - At rest, the lever moves nothing. Fully pulled, it removes each known delay exactly, and so moves the top section by the whole climb. Part of the way, it removes that share of each, less any fraction of a minute, and pulling further never moves a pair back apart. It never moves a pair with no delay against each other.
 - The same holds for a milestone's lags, and a full pull brings the arrivals of two neighbors with a lag to the same minute.
-- The span of time that the replay and the chart are given reaches every reading, counted or set aside, wherever it has been slid. The minutes that the arrows are given have a reading of either kind, and skip none.
+- The replay's and the chart's span of time reaches every reading, counted or set aside, wherever it has been slid. The arrows stop only at readings, of either kind, and skip none.
 
 ## What's only tested
 
@@ -140,7 +142,7 @@ These hold for every input to the functions in site/src/rules, whenever they ret
 - That the best fit is the time that the heat really took. Copies of a curve are found to the minute, and the delays that the noisy autumn sample was made with to within 6 minutes. Of 400 made-up long holds that were logged only by day, at least three in four get a delay, and none is over 30 minutes out. Exactly repeated stoking cycles get the true delay or none. No real kiln's log has been tried.
 - That a notice names the first five of its list, counts the rest, and fits a phone.
 - Which reason is given for a refused milestone or a missing lag, and the ≈ on an arrival.
-- That the milestones are kept for each scale, that the lever is given the lags that were chosen, and when that choice returns to Best fit.
+- That the milestones are kept for each scale, that the lever is given the delays or the lags that were chosen, and when that choice returns to Best fit.
 - That milestones change no reading, delay, peak or stall. The code that finds those is never given the milestones.
 - Which is shown of two stalls that cost the same.
 - That a typed or saved log isn't lost without a warning, with two tabs acting by turns.
