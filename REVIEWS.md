@@ -70,3 +70,72 @@ These follow README.md's rules, but could mislead a crew. None of them brings a 
 - **Should stoking cycles get a delay?** For 10 hours, read every 10 minutes, A swings evenly between 1100 and 1220 each hour. B does so 80 minutes later and 30 cooler. The page says "B ran 5 h 33 min ahead of A."
 - **Should a set-aside reading be able to slip into the notes?** With a comma too many, as in `5, 1100, , 1700?` under `Hours, Firebox, Top, Notes`, it becomes a note, and is missing from the chart and "Every reading".
 - **Should `Hour` or `Time (hrs)` always mean elapsed hours?** The clock time `18.45` is read as 18 h 27 min, and `1400` and `1430` as 30 hours apart.
+
+## 2027-01-08, second review, of 481f5dd
+
+The code is the same as in the review above, so its findings stand, and weren't tried again.
+
+### What was tried
+
+This looked where that review didn't: at quote marks, files, the editor, and the page under a real pointer. It used the built site in headless Chromium, with mouse, touch and key events.
+
+- About seventy logs by hand: ditto marks, commas in headings, notes of several lines, a missing heading, a log pasted twice, late entries, years from 0000 to 9999, and delays of over a day.
+- Files with a byte order mark, in UTF-16, in Latin-1 and with nothing in them. A file over a log that couldn't be saved.
+- 400 random steps in two tabs of one browser, with logs of 2 to 12 sections replacing each other in mid-replay. Nothing panicked, and the controls agreed with what was on show.
+- Letting go of a drag outside the chart, changing the milestones while lined up by one, and the pointer's label at 320 to 414 px.
+- Work on logs of about 50,000 readings. Sorting, searching, the lever, the gap and a key in the editor each took under a second, and a paste took under two. Text that's inserted without a key, as an input method does, took 18 s in a log of 25,000 lines. It does in a bare text box too, so that's Chromium's.
+
+Below, `→` stands for a tab, and *the ticket's log* is as above.
+
+### Bugs, worst first
+
+**6. In a log with tabs, two ditto marks in one row move its readings into the wrong sections.**
+
+    Hours→Firebox→Middle→Top
+    0→900→800→600
+    1→"→"→700
+    2→1000→900→800
+
+- Right: the log is refused, with line 3 named, as it is with commas or semicolons, or with one ditto mark. At the least, the 700 stays Top's. SPEC.md says that every reading is shown unchanged, and README.md that a line which can't be read gets the log refused.
+- Seen: it's accepted, with no notice. At 1 h, Middle reads `700°C`, logged, and Top has only an estimate. With `1→"→200→"`, Middle's 200 becomes Firebox's.
+- It changes the findings. Give the ticket's log a Middle of `100 200 400 600 800 1000 1150 1230 1260 1260 1260 1200 1080 960 840`, and the heat takes 3 h 56 min to climb. Write hour 9 as `9→"→"→1100`, since Firebox and Middle are unchanged, and it takes **1 h**, with no notice. Two blanks there give 3 h 56 min.
+
+**7. A file replaces a log that couldn't be saved, without asking.** With storage full, paste the ticket's log and light the kiln. The page says that it couldn't be saved. Choose Edit your log, and open another log's file.
+
+- Right: "Replace your unsaved text with this file?", as it asks if the kiln hasn't been lit. README.md says that the page "asks before unsaved text is left or replaced by a file".
+- Seen: the text is replaced at once, and closing and reopening the editor doesn't bring it back. Light the kiln then discards the only copy, also without asking.
+
+**8. On a phone, the pointer's label loses a reading's first figures, and so shows another temperature.** Give the ticket's log the times `2027-05-14 5:00` to `2027-05-14 19:00`. At 360 px, tap Firebox's dot at 11:00.
+
+- Right: `1200°C at 2027-05-14 11:00`.
+- Seen: `0°C at 2027-05-14 11:00`, under "irebox". The label runs off the chart's left edge. It loses 10 px of the reading at 390 px too. At 320 px it happens in the short-handed sample, to `1382°F at Day 1 22:35`.
+
+**9. A sound log with decimal commas is refused if each heading has a comma.**
+
+    Time, h;Firebox, °C;Top, °C
+    0;100,5;90,5
+    1;300,5;200,5
+
+- Right: it's accepted. README.md allows semicolons and decimal commas. The same headings are accepted over `100.5`, and the same rows under `Hours;Firebox;Top`.
+- Seen: every row is refused, as in "Line 2: “0;100” isn't a time", and nothing points to the headings. So it is with tabs.
+
+**10. Readings with many decimals are printed over each other in the gauges.** A spreadsheet gives these when it converts from °F. At 1280 px, go to 1 h in this log.
+
+    Hours,A,B,C,D,E,F
+    0,20,20,20,20,20,20
+    1,1037.777778,982.2222222,926.6666667,871.1111111,815.5555556,704.4444444
+
+- Right: six readings that can be read.
+- Seen: each `°C` lies on the next gauge's first figures, so the hundreds of B to F can't be made out. At 360 px they overflow too, and widen the page.
+
+### For the owner to decide
+
+README.md allows these, or doesn't speak of them.
+
+- **Should a late entry set the day of the lines below it?** In `Day 2 08:00`, `Day 1 10:00`, `11:00`, `12:00`, the second is a late entry, and the crew then went on with Day 2. The last two are put on Day 1. The notice names only the late entry, which is sound.
+- **Should a section that stalls along with the one below be cleared?** Call the ticket's Top "Middle", and add a Top that follows it by an hour. Both stick at 700 for three hours while Firebox climbs. The page says "Middle stalled", and Top's stall is "None seen".
+- **Should a line inside a quoted note be a comment?** Potters number their cones. A spreadsheet's note with the lines `Cones:`, `#6 down`, `#7 soft` and `all well` is shown as "Cones: all well", and the firing is titled "6 down". If the note ends on a `#` line, the log is refused with "a quote isn't closed".
+- **Should a row of numbers pass for the headings?** A log with no headings is refused, unless its first time has a slip. `Fri 18.00,20,18` gives sections named "20" and "18", and those two readings are gone.
+- **Should hours take a decimal comma?** Under `Hours;A;B`, the reading `200,5` is accepted, but the time `0,5` "isn't a time". A spreadsheet that writes the one writes the other.
+- **Should shared time count both of its ends?** Readings from minute 0 to minute 179 are said to share "3 h", and get a lag. The ticket's log has "7 h 1 min compared", for seven hours.
+- **Should scrolling past the chart move the replay?** On a phone, a swipe up that begins on the chart scrolls the page. It also pauses the replay, and moved the autumn sample's from Thu 18:05 to Sat 18:40.
