@@ -492,3 +492,50 @@ test "stepping and the span take in readings that are set aside, wherever they'r
   expect firing.next_reading([0, -4], 11) == 13 and firing.previous_reading([0, 4], -1) == -4
   expect firing.span([0, 4]) == (-4, 9) and firing.span([0, -4]) == (0, 13)
 }
+
+fn with_line_4(line: Str) -> Text {
+  "Hours, Firebox, Top, Notes\n0, 900, 800\n1, 1100, 1000\n{line}"
+}
+
+test "the last section's reading isn't cut in two, to make a note of its end" {
+  (line, number) = each(
+    ("2, 1200, 1,150?", "1,150?"),
+    ("2, 1200, 1290,5 ?", "1290,5 ?"),
+    ("2, 1200, 1,150 cone 6 down", "1,150 cone 6 down"),
+    ("2, 1200, 1,150°F", "1,150°F"),
+    ("2,1200,1,150 cone 6 down", "1,150 cone 6 down"),
+  )
+
+  expect complaints(with_line_4(line))
+    == ["4: Is “{number}” one reading? If so, write it with no comma. If not, add a space."]
+}
+
+test "a set-aside reading can't slip into the notes" {
+  (line, stray) =
+    each(("2, 1200, , 1100?", "1100?"), ("2, 1200, 1150, 1200?", "1200?"), ("2,1200,812,5?", "5?"))
+  expect complaints(with_line_4(line))
+    == ["4: “{stray}” comes after the last section. Is there a comma too many?"]
+}
+
+test "a note with words may begin or end with a number" {
+  (line, top, note) = each(
+    ("2, 1200, 1150, 6 logs in", "1150°C", "6 logs in"),
+    ("2,1200,1150,6 logs in", "1150°C", "6 logs in"),
+    ("2,1200,1150, lit, at last", "1150°C", "lit, at last"),
+    ("2, 1200, 1150, about 1200?", "1150°C", "about 1200?"),
+    ("2, 1200, 1150?, 6 logs in", "1150°C?", "6 logs in"),
+    (`2, 1200, 1150,"6 logs, split"`, "1150°C", "6 logs, split"),
+    (`2, ,"1150",6 logs in`, "1150°C", "6 logs in"),
+  )
+
+  firing = read(with_line_4(line), :celsius)
+  expect quoted_at(firing, 120)[1] == top and firing.notes == [Note { minute: 120, text: note }]
+}
+
+// Each section's reading at this minute, as the page quotes it, or "" if it has none.
+fn quoted_at(firing: Firing, minute: Int) -> List<Text> {
+  firing.sections.map(section => {
+    reading = section.curve.reading_at(minute) else section.set_aside.reading_at(minute)
+    reading.map(found => firing.scale.quote(found)) else ""
+  })
+}
