@@ -539,3 +539,41 @@ fn quoted_at(firing: Firing, minute: Int) -> List<Text> {
     reading.map(found => firing.scale.quote(found)) else ""
   })
 }
+
+test "wherever a number stands, and whatever follows it, it's read whole or its line is refused" (
+  tenths: KilnTenths,
+) {
+  number = each(
+    with_marks(tenths, "", "."),
+    with_marks(tenths, "", ","),
+    with_marks(10_000 + tenths / 20 * 10, ",", "."),
+  )
+
+  ending = each("", "?", " ?", "°C", "°C?", "°F", " cone 6 down")
+  (separator, note) = (each(", ", ",", ";", "\t"), each("", "6 logs in"))
+
+  // The last of these columns is Notes, where words make a note of any number.
+  column = each(0..4)
+  is_in_notes = column == 3
+  if is_in_notes and ending is "°F" | " cone 6 down" { return }
+
+  // Nothing could tell 812,5 from two cells if no comma has a space after it.
+  if separator == "," and number.has(',') and number == with_marks(tenths, "", ",") { return }
+
+  var cells = List<Text>.filled(column, "900") + ["{number}{ending}"]
+  if not note.is_empty() { cells += List<Text>.filled(max(2 - column, 0), "-") + [note] }
+  opening = "min A B C Notes\n0 20 20\n5 ".replace(" ", separator)
+  is_sound = not is_in_notes
+    and ending is not "°F" | " cone 6 down"
+    and not (separator.starts_with(",") and number.has(','))
+  firing = read(opening + cells.join(separator), :celsius) catch refusal {
+    expect refusal.problems.map(problem => problem.line) == [3]
+    expect not is_sound
+    return
+  }
+
+  expect is_sound
+  quoted = "{number}°C{if ending.ends_with("?") { "?" } else { "" }}"
+  expect quoted_at(firing, 5)
+    == List<Text>.filled(column, "900°C") + [quoted] + List<Text>.filled(2 - column, "")
+}
