@@ -28,7 +28,8 @@ The page opens on one of two made-up firings. Press **Play** to watch the heat c
 - A plain number is a time only if the first unit that its heading names, in English, is minutes or hours. Under any other heading, such as `Time`, `Stunden`, `Seconds` or `Time (24h)`, the log is refused with one message, which names the first such line. Under `Minutes`, `1845` is minute 1845.
 - A time with no day has to be within 12 hours after the line above. A weekday is the one nearest to the line above, and is refused if that's over 12 hours back, since it could as well be in the next week. Seconds are dropped, and a change to summer time isn't allowed for.
 - A comma marks the thousands in `1,250`, and the decimals in `812,5` or `0,250`. A point marks decimals. The page calculates with the nearest tenth of a degree, and the nearest minute to a plain number.
-- A mark that could be read in two ways gets the log refused. So `1.250` needs another number such as `20.125` to show that the log has three decimals. Where commas separate the cells, a comma between figures is refused if the row's time has a space after its comma, and `1,250` is refused if the rows differ in width. Otherwise it separates two readings.
+- A mark that could be read in two ways gets the log refused. So `1.250` needs another number such as `20.125` to show that the log has three decimals. Where commas separate the cells, a comma between figures is refused if the row's time has a space after its comma, and a reading such as `1,250` is refused if the rows differ in width. That holds between two sections, and between the last section and the notes, whatever follows the figures. Otherwise the comma separates two cells, so `2,1200,812,5 cone 6` gives 812 and the note `5 cone 6`.
+- A reading under Notes, such as `1100` or `1100?`, is refused as a stray. A note with words, such as `6 logs in` or `about 1200?`, is a note.
 - To set a doubtful reading aside, put one question mark after it, as in `1700?`, `812,5 ?` or `700°C?`. It's still shown, but isn't counted.
 - A blank, a dash or a lone `?` means no reading, and a line that begins with `#` is skipped, unless that's a spreadsheet's error such as `#REF!` or `########`, with other cells after it. If any line can't be read, a section has two readings in one minute, or a quote mark runs on over readings, the log is refused and the lines are named.
 
@@ -67,7 +68,7 @@ A reading whose cell ends in one question mark is *set aside*, and any other is 
 - **If those two are a long gap apart, the stretch is ash,** as rule 2 has it, and not a straight line. A set-aside reading gives no temperature, so it can't shorten a gap. In an hourly log, one set aside is bridged, and two in a row are ash until the long gap is set to 3 hours.
 - It's listed in "Every reading", and the arrows stop at it. The chart marks it with a cross at its own value, on top of any dot, and stretches to reach it. Crowded crosses are drawn thin. The cross slides with its section, and can be pointed at and chosen. The list, the pointer's label and the gauge at its minute quote it as `1700°C?` and say "set aside", even amid ash. A section with no other readings has "None counted" for its peak.
 - It's never wild, and other readings are judged wild against counted ones only. Nor does `20.125?` show that a log has three decimals.
-- Under Notes, `1200?` is a note, though `1200` is refused there as a stray reading. A quote mark that runs on over set-aside readings to a later row gets the log refused.
+- A quote mark that runs on over set-aside readings to a later row gets the log refused.
 
 ### Milestones
 

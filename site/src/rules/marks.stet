@@ -1,14 +1,49 @@
 // Finds the commas and points that could be read in two ways, so that the crew can be asked.
+import csv
 
-// The first cell that may be only the front of a number, in a row that was split at its commas and
-// isn't trimmed yet. `is_ragged` says that the log's rows differ in width, as no spreadsheet's do.
-pub fn split_number(cells: [Text], is_ragged: Bool) -> Int? {
-  is_spaced = (try cells.get(1)).starts_with(" ")
+// A cell that isn't trimmed yet.
+pub data Cell { text: Text, is_quoted: Bool }
+
+// The CSV reader doesn't say which cells were quoted, so this finds each one in the log's lines,
+// starting from the row's own.
+pub fn as_written(row: [Text], lines: [Text], separator: csv.Separator) -> List<Cell> {
+  line_count = 1 + row.sum(text => text.bytes.count(byte => byte == '\n'))
+  written = lines[..line_count].join("\n")
+  parts = written.split(separator).list()
+  var cells = List<Cell>(), part = 0
+  for text in row {
+    cells.push(Cell { text, is_quoted: parts[part].starts_with("\"") })
+    part += 1 + text.bytes.count(byte => byte == separator)
+  }
+
+  cells
+}
+
+// `is_ragged` says that the log's rows differ in width, as no spreadsheet's do.
+pub data Layout { separator: csv.Separator, section_count: Size, has_notes: Bool, is_ragged: Bool }
+
+// What to ask the crew, if a row may not have been split as they meant it.
+pub fn Layout.doubt_in(self, cells: [Cell]) -> Text? {
+  if @separator != ',' { return none }
+
+  // The last reading may run on into the notes, unless a quote mark parts them.
+  may_run_on = @has_notes
+    and cells.size > @section_count + 1
+    and cells[@section_count..@section_count + 2].all(cell => not cell.is_quoted)
+  width = 1 + @section_count + (if may_run_on { 1 } else { 0 })
+  number = try split_number(cells.first_items(width), @is_ragged)
+  "Is “{number}” one reading? If so, write it with no comma. If not, add a space."
+}
+
+// The first two cells that may be one reading, which its own comma has split.
+fn split_number(cells: [Cell], is_ragged: Bool) -> Text? {
+  is_spaced = (try cells.get(1)).text.starts_with(" ")
   for column in 1..cells.size - 1 {
-    (front, figures_after) = (cells[column].trim(), leading_figures(cells[column + 1]))
+    (front, rest) = (cells[column].text.trim(), cells[column + 1].text[..])
+    figures_after = leading_figures(rest)
     lacks_space = is_spaced and front.to_int() is not none and figures_after > 0
     if lacks_space or (is_ragged and front is "1" | "2" | "3" and figures_after == 3) {
-      return column
+      return "{front},{rest.trim()}"
     }
   }
 

@@ -25,8 +25,8 @@ const separators = ascii_set(",;\t|")
 pub data Problem { line: Size, message: Text }
 pub data Unreadable { problems: List<Problem> }
 
-// `split_at` is a column that may hold just the front of a number, which its own comma has split.
-data Row { line: Size, cells: List<Text>, split_at: Int? = none } where not cells.is_empty()
+// A row has a `doubt` if it may not have been split into cells as the crew meant it.
+data Row { line: Size, cells: List<Text>, doubt: Text? = none } where not cells.is_empty()
 
 fn Row.problem(self, message: Str) -> Problem { Problem { line: @line, message } }
 
@@ -219,7 +219,8 @@ fn is_spoiled_row(after_hash: Str) -> Bool {
 
 fn split_rows(lines: [Text]) -> List<Row> fails Unreadable {
   // Comments are blanked and not removed, so that the other lines keep their numbers.
-  text = lines.map(line => if is_comment(line) { "" } else { "{line}" }).join("\n")
+  uncommented: List<Text> = lines.map(line => if is_comment(line) { "" } else { "{line}" })
+  text = uncommented.join("\n")
   separator = csv.guess_separator(text)
   repaired = csv.repair(text, separator, csv.Leniency { quotes: :allow_bare })
   var reader = csv.reader(repaired, separator), rows = List<Row>()
@@ -240,12 +241,26 @@ fn split_rows(lines: [Text]) -> List<Row> fails Unreadable {
     rows.push(row)
   }
 
-  is_ragged = rows.any(row => row.cells.size != rows[0].cells.size)
+  header = rows.first() else return []
+  (names, has_notes) = names_in(trimmed(header.cells))
+  is_ragged = rows.any(row => row.cells.size != header.cells.size)
+  layout = marks.Layout { separator, section_count: names.size, has_notes, is_ragged }
   rows.map(row => Row {
     line: row.line,
-    cells: row.cells.map(cell => "{cell.trim()}"),
-    split_at: if separator == ',' { marks.split_number(row.cells, is_ragged) } else { none },
+    cells: trimmed(row.cells),
+    doubt: layout.doubt_in(marks.as_written(row.cells, uncommented[row.line - 1..], separator)),
   })
+}
+
+fn trimmed(cells: [Text]) -> List<Text> { cells.map(cell => "{cell.trim()}") }
+
+// The sections that the headings name, and whether a column of notes follows them.
+fn names_in(headings: [Text]) -> (List<Text>, Bool) {
+  var names = headings[1..].list()
+  while names.last() == "" { _ = names.pop() }
+  has_notes = (names.last() else "").lower_ascii() is "note" | "notes" | "comments" | "remarks"
+  if has_notes { _ = names.pop() }
+  (names, has_notes)
 }
 
 // A quoted cell may have several lines, so two ditto marks would make a note of all between them.
@@ -284,10 +299,7 @@ fn Draft.new(header: Row, scale: Scale) -> Draft fails Problem {
     fail header.problem("The first line has to name the columns, as in: Time, Firebox, Chamber 1")
   }
 
-  var names = header.cells[1..].list()
-  while names.last() == "" { _ = names.pop() }
-  has_notes = (names.last() else "").lower_ascii() is "note" | "notes" | "comments" | "remarks"
-  if has_notes { _ = names.pop() }
+  (names, has_notes) = names_in(header.cells)
   if not (2 <= names.size <= most_sections) {
     fail header.problem(
       "After the time, name 2 to {most_sections} sections, with commas or tabs between them."
@@ -351,12 +363,7 @@ fn Draft.add_row(edit self, row: Row) fails Problem {
     fail row.problem("“{row.cells[0]}” would make the firing longer than {most_days} days.")
   }
 
-  if row.split_at is some(column) and column < @sections.size {
-    number = row.cells[column..column + 2].join(",")
-    fail row.problem(
-      "Is “{number}” one reading? If so, write it with no comma. If not, add a space."
-    )
-  }
+  if row.doubt is some(doubt) { fail row.problem(doubt) }
 
   @span = (min(start, minute), max(end, minute))
   count = min(row.cells.size - 1, @sections.size)
@@ -381,13 +388,11 @@ fn add_cell(edit section: Section, row: Row, column: Int, minute: Minute, scale:
 }
 
 // A note's own commas may have split it into several cells. One that begins with a bare number is
-// more likely a reading that a stray comma has pushed out of its column. But "1200?" is a fair
-// note.
+// more likely a reading that a stray comma has pushed out of its column.
 fn Draft.add_note(edit self, row: Row, minute: Minute, cells: [Text]) fails Problem {
   if cells.is_empty() { return }
   first = cells.first_where(cell => not blanks.has(cell.lower_ascii())) else cells[0]
-  is_stray = read_reading(first, minute, @scale) is some(reading) and not reading.is_set_aside
-  if not @has_notes or is_stray {
+  if not @has_notes or read_reading(first, minute, @scale) is not none {
     fail row.problem("“{first}” comes after the last section. Is there a comma too many?")
   }
 

@@ -473,7 +473,7 @@ test "its marks are asked about as any reading's are, and it settles no other's"
 }
 
 test "a note that asks about a number is still a note" {
-  (cell, note) = each(("1200?", "1200?"), ("\"Lit\n18:30, 700?\"", "Lit\n18:30, 700?"))
+  (cell, note) = each(("about 1200?", "about 1200?"), ("\"Lit\n18:30, 700?\"", "Lit\n18:30, 700?"))
   expect read("min,A,B,Notes\n0,1,2,{cell}\n5,3,4", :celsius).notes
     == [Note { minute: 0, text: note }]
   expect complaints("min,A,B\n0,1,2,1200?\n5,3,4")[0].starts_with("2: “1200?” comes after")
