@@ -1,6 +1,6 @@
 import test_tabs { BrowserTab, css, open_blank_tab }
 
-import ./rules/helpers { firebox_hours, top_hours }
+import ./rules/helpers { firebox_hours, middle_hours, top_hours }
 
 // The fire is painted on every frame, so a low rate keeps the tests quick.
 pub fn open_page() -> BrowserTab {
@@ -101,6 +101,17 @@ fn cell_at(hour: Int, degrees: Int, changes: [(Int, Str)]) -> Text {
   } else {
     "{degrees}"
   }
+}
+
+// The same log with tabs and a middle section. In `hour_9`, → stands for a tab.
+pub fn tabbed_log(hour_9: Str) -> Text {
+  var rows: List<Text> = ["Hours\tFirebox\tMiddle\tTop"]
+  for hour, degrees in firebox_hours {
+    rows.push("{hour}\t{degrees}\t{middle_hours[hour]}\t{top_hours[hour]}")
+  }
+
+  rows[10] = hour_9.replace("→", "\t")
+  rows.join("\n")
 }
 
 // With one more hour, this has a lag at 600 degrees, though still no delay.

@@ -23,9 +23,13 @@ pub fn ramp(start: Int, minutes: Int) -> List<(Int, Int)> {
   List.filled_by(minutes / 30 + 1, i => (start + i * 30, 20 + i * 30))
 }
 
-// Two sections' readings at each hour from 0. Top sticks at 700 degrees, and so falls behind.
+// Three sections' readings at each hour from 0. Top sticks at 700 degrees, and so falls behind.
 pub const firebox_hours = [
   100, 300, 500, 700, 900, 1100, 1200, 1260, 1260, 1260, 1260, 1140, 1020, 900, 780,
+]
+
+pub const middle_hours = [
+  100, 200, 400, 600, 800, 1000, 1150, 1230, 1260, 1260, 1260, 1200, 1080, 960, 840,
 ]
 
 pub const top_hours = [
