@@ -577,3 +577,34 @@ test "wherever a number stands, and whatever follows it, it's read whole or its 
   expect quoted_at(firing, 5)
     == List<Text>.filled(column, "900°C") + [quoted] + List<Text>.filled(2 - column, "")
 }
+
+// Ways to fill a cell, in which N stands for its number.
+const ditto = `"`
+const tabbed = "\"\tN\""
+const fillings = ["N", `"N"`, "", `""`, ditto, tabbed]
+
+test "however its cells are quoted, a row keeps each reading in its section or is refused" {
+  separator = each("\t", ",", ";", "|")
+  time = each("N", `"N"`, ditto, tabbed)
+  sections = [each(fillings), each(fillings), each(fillings)]
+  note = each("", "Big\tlogs")
+  cells = [time.replace("N", "5")]
+    + List.filled_by(3, i => sections[i].replace("N", "{700 + i}"))
+    + [if note.is_empty() { "" } else { "\"{note}\"" }]
+  around = "min,A,B,C,Notes\n0,1,2,3,\"Lit,\nat last\"\nROW\n9,4,5,6".replace(",", separator)
+  is_sound = [ditto, tabbed].all(filling => time != filling and not sections.has(filling))
+  firing = read(around.replace("ROW", cells.join(separator)), :celsius) catch refusal {
+    expect not is_sound and refusal.problems.map(problem => problem.line) == [4]
+    return
+  }
+
+  expect is_sound
+  expect quoted_at(firing, 5)
+    == List<Text>.filled_by(3, i => if sections[i].has('N') { "{700 + i}°C" } else { "" })
+  expect firing.notes[1..].map(found => found.text).join("") == note
+}
+
+test "a tab outside the quote marks, or in a heading or a note, is no ditto" {
+  expect listed("min,A,B\n0,\t1,2\t\n5,3,4") == ["0=1 5=3", "0=2 5=4"]
+  expect listed("min\t\"A\ta\"\tB\tNotes\n0\t1\t2\n\t\t\t\"\t\"\n5\t3\t4") == ["0=1 5=3", "0=2 5=4"]
+}
