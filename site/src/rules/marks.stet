@@ -1,4 +1,5 @@
-// Finds the commas and points that could be read in two ways, so that the crew can be asked.
+// Finds the commas, points and quote marks that could be read in two ways, so that the crew can be
+// asked.
 import csv
 
 // A cell that isn't trimmed yet.
@@ -24,6 +25,12 @@ pub data Layout { separator: csv.Separator, section_count: Size, has_notes: Bool
 
 // What to ask the crew, if a row may not have been split as they meant it.
 pub fn Layout.doubt_in(self, cells: [Cell]) -> Text? {
+  // Two ditto marks make one cell of the tabs between them, which moves the readings that follow.
+  time_and_sections = cells.first_items(1 + @section_count)
+  if time_and_sections.any(cell => cell.is_quoted and cell.text.has('\t')) {
+    return "There's a tab between two quote marks. If they're ditto marks, write the figures in their place."
+  }
+
   if @separator != ',' { return none }
 
   // The last reading may run on into the notes, unless a quote mark parts them.

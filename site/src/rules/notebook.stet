@@ -30,6 +30,8 @@ data Row { line: Size, cells: List<Text>, doubt: Text? = none } where not cells.
 
 fn Row.problem(self, message: Str) -> Problem { Problem { line: @line, message } }
 
+fn Row.is_blank(self) -> Bool { @cells.all(cell => cell.is_blank()) }
+
 fn only(problem: Problem) -> Unreadable { Unreadable { problems: [problem] } }
 
 pub fn read(text: Str, scale: Scale) -> Firing fails Unreadable {
@@ -230,9 +232,8 @@ fn split_rows(lines: [Text]) -> List<Row> fails Unreadable {
     }
 
     if not has_row { break }
-    if reader.row.all(cell => cell.is_blank()) { continue }
     row = Row { line: reader.line, cells: reader.row }
-    if reader.row.any(cell => hides_readings(cell, separator)) {
+    if not row.is_blank() and row.cells.any(cell => hides_readings(cell, separator)) {
       fail only(
         row.problem("A quote mark here runs on over the readings below. Close it, or take it out.")
       )
@@ -241,14 +242,17 @@ fn split_rows(lines: [Text]) -> List<Row> fails Unreadable {
     rows.push(row)
   }
 
-  header = rows.first() else return []
+  header = rows.first_where(row => not row.is_blank()) else return []
   (names, has_notes) = names_in(trimmed(header.cells))
-  is_ragged = rows.any(row => row.cells.size != header.cells.size)
+  is_ragged = rows.any(row => not row.is_blank() and row.cells.size != header.cells.size)
   layout = marks.Layout { separator, section_count: names.size, has_notes, is_ragged }
-  rows.map(row => Row {
-    line: row.line,
-    cells: trimmed(row.cells),
-    doubt: layout.doubt_in(marks.as_written(row.cells, uncommented[row.line - 1..], separator)),
+  rows.filter_map(row => {
+    cells = marks.as_written(row.cells, uncommented[row.line - 1..], separator)
+    doubt = if row.line > header.line { layout.doubt_in(cells) } else { none }
+
+    // A row of nothing but ditto marks only looks blank.
+    if row.is_blank() and doubt is none { return none }
+    Row { line: row.line, cells: trimmed(row.cells), doubt }
   })
 }
 
