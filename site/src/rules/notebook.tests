@@ -608,3 +608,22 @@ test "a tab outside the quote marks, or in a heading or a note, is no ditto" {
   expect listed("min,A,B\n0,\t1,2\t\n5,3,4") == ["0=1 5=3", "0=2 5=4"]
   expect listed("min\t\"A\ta\"\tB\tNotes\n0\t1\t2\n\t\t\t\"\t\"\n5\t3\t4") == ["0=1 5=3", "0=2 5=4"]
 }
+
+fn asks_about_a_time(line: Int, time: Str) -> Text {
+  "{line}: Is “{time}” one time? If so, write it with no comma, as in 2.5 or 1020. If not, add a space after the comma."
+}
+
+test "a time's own comma doesn't move its row's readings" {
+  hours = "Hours, A, B, C\n0, 100, 50, 20\n1, 200\n"
+  expect complaints("{hours}2,5, 350, 300") == [asks_about_a_time(4, "2,5")]
+  expect quoted_at(read("{hours}2.5, 350, 300", :celsius), 150) == ["350°C", "300°C", ""]
+  expect complaints("Minutes, A, B, C\n900, 800, 700, 600\n960, 850, 750\n1,020, 900, 800")
+    == [asks_about_a_time(4, "1,020")]
+}
+
+test "a figure may follow a clock time's comma, or any time's if no section's comma has a space" {
+  expect listed("Hours,A,B\n0,100\n1,200,100\n3,400,300")
+    == ["0=100 60=200 180=400", "60=100 180=300"]
+  expect listed("Time, A, B\n18:00, 20, 18\n18:45,95, 21") == ["1080=20 1125=95", "1080=18 1125=21"]
+  expect listed("min, A, B\n0, 20, 18\n5,\"1,250\", 21") == ["0=20 5=1,250", "0=18 5=21"]
+}
