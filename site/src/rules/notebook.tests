@@ -627,3 +627,34 @@ test "a figure may follow a clock time's comma, or any time's if no section's co
   expect listed("Time, A, B\n18:00, 20, 18\n18:45,95, 21") == ["1080=20 1125=95", "1080=18 1125=21"]
   expect listed("min, A, B\n0, 20, 18\n5,\"1,250\", 21") == ["0=20 5=1,250", "0=18 5=21"]
 }
+
+test "whatever marks a time has, and however its row is spaced, the row is read as meant or refused" (
+  wait: Wait,
+) {
+  // A tenth of an hour is six minutes.
+  minute = 1020 + wait / 6 * 6
+  (heading, time) = each(
+    ("Minutes", "{minute}"),
+    ("Minutes", minute.with_commas()),
+    ("Hours", with_marks(minute / 6, "", ".")),
+    ("Hours", with_marks(minute / 6, "", ",")),
+    ("Time", clock.Style.day_number.format(minute)),
+  )
+
+  (first, second, third) = (each(",", ", "), each(",", ", "), each(",", ", "))
+  note = each("", ", lit, at last")
+  log = "{heading},A,B,C,D,Notes\n{if heading == "Time" { "0:00" } else { "0" }},20\n"
+  row = "{time}{first}700{second}-{third}900{if note.is_empty() { "" } else { ",{note}" }}"
+
+  // Only a space shows that a row's commas aren't all alike.
+  is_spaced = second == ", " or third == ", "
+  if time.has(',') and not is_spaced and first == "," { return }
+
+  is_doubtful = time.has(',') or (heading != "Time" and first == "," and is_spaced)
+  firing = read(log + row, :celsius) catch refusal {
+    expect is_doubtful and refusal.problems.map(problem => problem.line) == [3]
+    return
+  }
+
+  expect quoted_at(firing, minute) == ["700°C", "", "900°C", ""] and not is_doubtful
+}
