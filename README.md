@@ -29,6 +29,7 @@ The page opens on one of two made-up firings. Press **Play** to watch the heat c
 - A time with no day has to be within 12 hours after the line above. A weekday is the one nearest to the line above, and is refused if that's over 12 hours back, since it could as well be in the next week. Seconds are dropped, and a change to summer time isn't allowed for.
 - A comma marks the thousands in `1,250`, and the decimals in `812,5` or `0,250`. A point marks decimals. The page calculates with the nearest tenth of a degree, and the nearest minute to a plain number.
 - A mark that could be read in two ways gets the log refused. So `1.250` needs another number such as `20.125` to show that the log has three decimals. Where commas separate the cells, a comma between figures is refused if the row's time has a space after its comma, and a reading such as `1,250` is refused if the rows differ in width. That holds between two sections, and between the last section and the notes, whatever follows the figures. Otherwise the comma separates two cells, so `2,1200,812,5 cone 6` gives 812 and the note `5 cone 6`.
+- Where commas separate the cells, a plain-number time is refused if its comma has a figure straight after it, and any comma between that row's sections has a space after it, as in `2,5, 350, 300`. With no such space the text can't settle it, so `2,5,350,300` is read as 5, 350 and 300 at time 2, and `1,020,900,800` as 020, 900 and 800 at time 1.
 - A reading under Notes, such as `1100` or `1100?`, is refused as a stray. A note with words, such as `6 logs in` or `about 1200?`, is a note.
 - A time or a section's cell with a tab between its quote marks is refused, since two ditto marks (`"`) in a row of tabs look just like that. A quoted heading or note may have tabs.
 - To set a doubtful reading aside, put one question mark after it, as in `1700?`, `812,5 ?` or `700°C?`. It's still shown, but isn't counted.

@@ -2,6 +2,8 @@
 // asked.
 import csv
 
+import ./numerals
+
 // A cell that isn't trimmed yet.
 pub data Cell { text: Text, is_quoted: Bool }
 
@@ -32,18 +34,32 @@ pub fn Layout.doubt_in(self, cells: [Cell]) -> Text? {
   }
 
   if @separator != ',' { return none }
+  if split_time(time_and_sections) is some(time) {
+    return "Is “{time}” one time? If so, write it with no comma, as in 2.5 or 1020. If not, add a space after the comma."
+  }
 
   // The last reading may run on into the notes, unless a quote mark parts them.
   may_run_on = @has_notes
     and cells.size > @section_count + 1
     and cells[@section_count..@section_count + 2].all(cell => not cell.is_quoted)
   width = 1 + @section_count + (if may_run_on { 1 } else { 0 })
-  number = try split_number(cells.first_items(width), @is_ragged)
+  number = try split_reading(cells.first_items(width), @is_ragged)
   "Is “{number}” one reading? If so, write it with no comma. If not, add a space."
 }
 
+// The time and the next cell, if they may be one number. A space after a later comma is all that
+// shows it.
+fn split_time(time_and_sections: [Cell]) -> Text? {
+  [time, next, ..] = time_and_sections else return none
+  is_split = numerals.is_number(time.text.trim())
+    and not next.is_quoted
+    and leading_figures(next.text) > 0
+    and time_and_sections[2..].any(cell => not cell.is_quoted and cell.text.starts_with(" "))
+  if is_split { "{time.text.trim()},{next.text.trim()}" } else { none }
+}
+
 // The first two cells that may be one reading, which its own comma has split.
-fn split_number(cells: [Cell], is_ragged: Bool) -> Text? {
+fn split_reading(cells: [Cell], is_ragged: Bool) -> Text? {
   is_spaced = (try cells.get(1)).text.starts_with(" ")
   for column in 1..cells.size - 1 {
     (front, rest) = (cells[column].text.trim(), cells[column + 1].text[..])
