@@ -1,8 +1,10 @@
 // Nothing that a crew has typed or saved is lost without a word.
+import json
 import random
-import test_tabs { css, role, wait }
+import test_tabs { BrowserTab, css, role, wait }
 
 import ./helpers { open_page, paste_log, temperatures }
+import ./logbook { Pasted }
 
 with test_tabs
 
@@ -113,4 +115,54 @@ test "whatever two tabs do by turns, no line is lost without a warning, and no w
       }
     }
   }
+}
+
+const other_log = "min,C,D\n0,5,6\n5,7,8"
+
+fn saved_text(tab: BrowserTab) -> Text {
+  json.decode<Pasted>(tab.stored(:local, "log") else return "").text
+}
+
+fn is_warned_of_a_tab(tab: BrowserTab) -> Bool {
+  tab.count(css("form [role=alert]"), showing: "Another tab has saved") == 1
+}
+
+// A tab that has lit the kiln with a log that it had no room to save. There's room now.
+fn open_unsaved() -> BrowserTab {
+  tab = open_page()
+  tab.set_storage_full(true)
+  paste_log(tab, log)
+  tab.click("Pause")
+  tab.set_storage_full(false)
+  tab
+}
+
+test "a tab whose save once failed still asks before it saves over another tab's log" {
+  first = open_unsaved()
+  paste_log(open_page(), other_log)
+  first.click("Edit your log")
+  first.click("Light the kiln")
+  expect is_warned_of_a_tab(first) and first.value("Readings") == log
+  expect saved_text(first) == other_log
+  first.click("Light the kiln")
+  expect saved_text(first) == log and first.count(role(:dialog)) == 0
+}
+
+test "if no other tab has saved, one press saves it" {
+  tab = open_unsaved()
+  tab.click("Edit your log")
+  tab.click("Light the kiln")
+  expect saved_text(tab) == log and tab.count(role(:dialog)) == 0
+}
+
+test "a file replaces a log that couldn't be saved only if the crew agrees" {
+  agrees = each(false, true)
+  tab = open_unsaved()
+  tab.set_allowed(:dialogs, agrees)
+  tab.add_file("other.csv", "text/csv", other_log.bytes)
+  tab.click("Edit your log")
+  tab.drop_files(css("form"), ["other.csv"])
+  wait(200ms)
+  expect tab.browser_messages() == ["Replace your unsaved text with this file?"]
+  expect tab.value("Readings") == if agrees { other_log } else { log }
 }
