@@ -166,3 +166,74 @@ test "a file replaces a log that couldn't be saved only if the crew agrees" {
   expect tab.browser_messages() == ["Replace your unsaved text with this file?"]
   expect tab.value("Readings") == if agrees { other_log } else { log }
 }
+
+type Step = write | erase | light_without_room | light | open_file | hear_of_a_save
+
+// What the crew knows to be so. `lit` is a log that had no room, and `typed` is newer text.
+// `is_overtaken` says that another tab has saved since this one's unsaved work began.
+data Desk { saved: Text = "", lit: Text? = none, typed: Text? = none, is_overtaken: Bool = false }
+
+fn Desk.work(self) -> Text? { @typed else @lit }
+
+// Each step begins and ends with the editor closed, and uses a log that no other step does.
+fn Desk.take_step(edit self, tab: BrowserTab, step: Step, fresh: Str) {
+  tab.click(css("main > header > button"))
+  expect tab.value("Readings") == (@work() else @saved)
+  if @work() is none { @is_overtaken = false }
+  match step {
+    :write => {
+      tab.type("Readings", fresh)
+      @typed = fresh
+    }
+    :erase => {
+      tab.type("Readings", "")
+      @typed = none
+    }
+    :light_without_room | :light => {
+      tab.set_storage_full(step == :light_without_room)
+      if @work() is none { tab.type("Readings", fresh) }
+      text = tab.value("Readings")
+      tab.click("Light the kiln")
+      expect is_warned_of_a_tab(tab) == @is_overtaken
+      if @is_overtaken {
+        expect saved_text(tab) == @saved
+        tab.click("Light the kiln")
+      }
+
+      tab.set_storage_full(false)
+      self = if step == :light {
+        Desk { saved: text }
+      } else {
+        Desk { ..self, lit: text, typed: none }
+      }
+    }
+    :open_file => {
+      asked_before = tab.browser_messages().size
+      tab.add_file("log.csv", "text/csv", fresh.bytes)
+      tab.drop_files(css("form"), ["log.csv"])
+      wait(200ms)
+      expect (tab.browser_messages().size > asked_before) == (@work() is not none)
+      if @work() is none { @typed = fresh }
+    }
+    :hear_of_a_save => {
+      tab.store(:local, "log", json.encode(Pasted { text: fresh }))
+      (@saved, @is_overtaken) = (fresh, true)
+    }
+  }
+
+  if tab.count(role(:dialog)) == 1 { tab.click("Close") }
+  expect saved_text(tab) == @saved
+}
+
+test "whatever follows a failed save, no log is replaced without a question, and none is idle" {
+  set_time_limit(5m)
+  first = each(Step.all)
+  tab = open_unsaved()
+  tab.set_reduced_motion(true)
+  tab.set_allowed(:dialogs, false)
+  var desk = Desk { lit: log }, rng = random.new(Int(first))
+  drawn = List.filled_by(4, _ => Step.all[rng.below(Step.all.size)])
+  for i, step in [:hear_of_a_save, first] + drawn + [:open_file, :light] {
+    desk.take_step(tab, step, "{log}\n{10 + i},5,6")
+  }
+}
