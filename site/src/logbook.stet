@@ -22,7 +22,9 @@ fn Sample.read(self) -> Firing {
 pub data Pasted { text: Text = "", scale: Scale = :celsius }
 Pasted is Json
 
-live saved = storage.slot("log", Pasted {})
+const storage_key = "log"
+
+live saved = storage.slot(storage_key, Pasted {})
 
 // This comes before the saved log, so that a browser with no room left can still replay it.
 pub var unsaved: Pasted? = none
@@ -48,6 +50,13 @@ pub live studied = Study(@shown, @longest_gap)
 pub fn choose(position: Int) { @chosen_sample = Sample.all.get(position - @first_sample) }
 
 pub fn set_longest_gap(minutes: Int) { @longest_gap = minutes }
+
+// Catches up with other tabs, and gives what a save would replace. The slot's value won't do, since
+// it holds this tab's log even if saving that failed.
+pub fn read_stored() -> Text {
+  @saved.read_again()
+  Storage.get(:local, storage_key) else ""
+}
 
 // A log that can't be read changes nothing.
 pub fn keep(log: Pasted) fails notebook.Unreadable {

@@ -26,14 +26,18 @@ const example = """
 var draft = Pasted {}
 var is_open = false
 
-// The crew's log as it was when the draft began, and a newer one that they've been warned of.
+// The crew's log as it was when the draft began.
 var begun_from = Pasted {}
-var warned_of: Pasted? = none
+
+// What was stored when this tab's unsaved work began, and a newer log that they've been warned of.
+var stored_before = ""
+var warned_of: Text? = none
 
 live is_edited = @draft != @begun_from and not @draft.text.is_blank()
+live has_unsaved_work = @is_edited or logbook.unsaved is not none
 
 task guard_unsaved_work {
-  run while @is_edited or logbook.unsaved is not none
+  run while @has_unsaved_work
 
   await router.ask_before_leaving("Your log hasn't been saved. Leave anyway?")
 }
@@ -55,6 +59,7 @@ live marks: List<code_view.Mark> = if @refused?.0 == @draft {
 }
 
 fn open() {
+  if not @has_unsaved_work { @stored_before = logbook.read_stored() }
   if not @is_edited {
     @begun_from = logbook.own_log
     start_from(logbook.own_log)
@@ -76,8 +81,9 @@ fn clear_complaints() {
 
 fn submit() {
   clear_complaints()
-  if logbook.own_log != @begun_from and logbook.own_log != @warned_of {
-    @warned_of = logbook.own_log
+  stored = logbook.read_stored()
+  if stored != @stored_before and stored != @warned_of {
+    @warned_of = stored
     return
   }
 
@@ -96,7 +102,7 @@ action open_file(file: File) {
   restart if running
 
   if Files.size(file) <= largest_file and await Files.read_text(file) is some(text) {
-    if @is_edited and not window.confirm("Replace your unsaved text with this file?") { return }
+    if @has_unsaved_work and not window.confirm("Replace your unsaved text with this file?") { return }
     start_from(Pasted { text, scale: @draft.scale })
   } else {
     @file_notice = "That isn't a text file of up to 2 MB. Try saving the log as CSV (UTF-8)."
