@@ -1,9 +1,10 @@
 import test_tabs { BrowserTab, css, wait }
 
 import ./helpers {
-  add_milestone, falling_behind, lingering, log_with, open_page, paste_log, sealed, shown_time,
-  staircase, stalling,
+  add_milestone, falling_behind, fits_across, lingering, log_with, open_page, paste_log, sealed,
+  shown_time, staircase, stalling,
 }
+import ./rules/helpers as hourly
 
 with test_tabs
 
@@ -346,4 +347,58 @@ test "crowded crosses still show a lone high one" {
   wait(400ms)
   (x, y) = spot(tab, 2.0, 1260.0, axes: Axes { hours: 14.0, degrees: 1310.5 })
   expect tab.color_at(chart(), x, y).a >= 100 and tab.color_at(chart(), x, y + 20.0).a < 60
+}
+
+// The usual log from 2027-05-14 5:00, with the upper section's cell at 10:00 as given.
+fn dated_log(upper: Str, at_ten: Str) -> Text {
+  var log = "Time,Firebox,{upper}"
+  for hour, degrees in hourly.firebox_hours {
+    cell: Text = if hour == 5 { at_ten } else { "{hourly.top_hours[hour]}" }
+    log.add("\n2027-05-14 {5 + hour}:00,{degrees},{cell}")
+  }
+
+  log
+}
+
+fn open_on_phone(log: Str, width: Int) -> BrowserTab {
+  tab = open_page()
+  tab.set_reduced_motion(true)
+  tab.resize(width, 700)
+  paste_log(tab, log)
+  tab.click("Pause")
+  wait(400ms)
+  tab
+}
+
+test "on a phone, the pointer's label keeps its first figures" {
+  set_time_limit(2m)
+  tab = open_on_phone(dated_log("Top", "700"), each(320, 360, 390))
+  (x, y) = spot(tab, 6.0, 1200.0, axes: Axes { hours: 14.0, degrees: 1310.5 })
+  tab.point_at(chart(), x, y)
+  expect tab.texts(css(".tag > *")) == ["Firebox", "1200°C at 2027-05-14 11:00"]
+  expect fits_across(tab, ".tag", ".chart")
+}
+
+test "so does every dot's and the cross's, under a long name, wherever the lever is" {
+  set_time_limit(5m)
+  upper = "Upper chamber by the chimney"
+  tab = open_on_phone(dated_log(upper, "1700?"), each(320, 360, 390))
+  for (pull, slide) in [(0, 0), (100, 4)] {
+    tab.type("Delay removed", "{pull}")
+    wait(400ms)
+    axes = Axes { hours: F64(14 + slide), degrees: 1768.1 }
+    for hour, firebox in hourly.firebox_hours {
+      top = if hour == 5 { 1700 } else { hourly.top_hours[hour] }
+      for (across, degrees) in [(hour + slide, firebox), (hour, top)] {
+        (x, y) = spot(tab, F64(across), F64(degrees), axes: axes)
+        tab.point_at(chart(), x, y)
+        label = tab.texts(css(".tag > *"))
+        expect label[1].starts_with("{degrees}°C") and fits_across(tab, ".tag", ".chart")
+        expect not tab.overflows_horizontally(css("html"))
+        if degrees == 1700 {
+          expect label == [upper, "1700°C? at 2027-05-14 10:00", "set aside"]
+        }
+      }
+    }
+  }
 }
