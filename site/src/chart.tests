@@ -23,9 +23,9 @@ fn open_staircase() -> BrowserTab {
 }
 
 // Both axes begin at 0, and these are where they end. The defaults are the staircase's.
-data Axes { hours: F64 = 9.0, degrees: F64 = 728.0 }
+pub data Axes { hours: F64 = 9.0, degrees: F64 = 728.0 }
 
-fn spot(tab: BrowserTab, hours: F64, degrees: F64, axes: Axes = Axes {}) -> (F64, F64) {
+pub fn spot(tab: BrowserTab, hours: F64, degrees: F64, axes: Axes = Axes {}) -> (F64, F64) {
   box = tab.bounding_box(chart())
   x = 58.0 + (box.width - 72.0) * hours / axes.hours
   (x, 10.0 + (box.height - 36.0) * (1.0 - degrees / axes.degrees))

@@ -1,6 +1,7 @@
 // Wherever the page quotes a reading, it can be read whole.
 import test_tabs { BrowserTab, css, wait }
 
+import ./chart { Axes, spot }
 import ./helpers { fits_across, open_page, paste_log, temperatures }
 
 with test_tabs
@@ -30,4 +31,44 @@ test "readings with many decimals aren't printed over each other in the gauges" 
 test "a narrow phone's list doesn't cut off the readings of a log with dates" {
   tab = open_at("Time,Firebox,Top\n2027-05-14 5:00,1200,1100\n2027-05-14 6:00,1260,1150", 320)
   expect fits_across(tab, ".readings tbody td:last-child", ".readings")
+}
+
+// Each kind of element that quotes a reading, and the one that it has to stay within.
+const quoters = [
+  (".gauge strong", ".gauges"),
+  (".notice", ".verdict"),
+  (".findings tbody td", ".findings"),
+  (".readings tbody td:last-child", ".readings"),
+]
+
+test "at any width, a reading of any length fits wherever it's quoted" {
+  set_time_limit(10m)
+  decimals: Text = each("", ".222222222222", ".{"7".repeat(60)}")
+
+  // These reach the chart's corners and its middle, and the second is wild.
+  points = [(0, 1250), (1, 0), (2, 1250), (3, 600), (4, 0), (6, 0)]
+  var log = "Time,Upper chamber by the chimney,Schornsteinseitenkammerrückwand"
+  for (hour, degrees) in points {
+    log.add("\n2027-05-14 {hour}:00,{degrees}{decimals},{1250 - degrees}{decimals}?")
+  }
+
+  tab = open_at(log, 1280)
+  for width in [1280, 760, 390, 320] {
+    tab.resize(width, 800)
+    wait(400ms)
+    for (target, frame) in quoters { expect fits_across(tab, target, frame) }
+
+    for (hour, degrees) in points {
+      for height in [degrees, 1250 - degrees] {
+        (x, y) = spot(tab, F64(hour), F64(height), axes: Axes { hours: 6.0, degrees: 1300.0 })
+        tab.point_at(css("#curves"), x, y)
+        expect tab.texts(css(".tag > *"))[1].starts_with("{height}{decimals}°C")
+        expect fits_across(tab, ".tag", ".chart") and fits_across(tab, ".tag > *", ".tag")
+        (tag, frame) = (tab.bounding_box(css(".tag")), tab.bounding_box(css(".chart")))
+        expect frame.y - 0.5 <= tag.y and tag.y + tag.height <= frame.y + frame.height + 0.5
+      }
+    }
+
+    expect not tab.overflows_horizontally(css("html"))
+  }
 }
