@@ -14,7 +14,7 @@ Should the curve run straight past set-aside readings even where the counted one
 
 ## Using it
 
-The page opens on one of two made-up firings. Press **Play** to watch the heat climb, and **Pull the lever** to stack the curves. The arrows step from reading to reading. On the chart, point at a dot or a cross to see its reading, or drag to move through time. Where dots coincide, that's the one on top. **Arrivals and soaks** times each section at temperatures that you choose, and **Line up by** has the lever stack the curves at one of them.
+The page opens on one of two made-up firings. Press **Play** to watch the heat climb, and **Pull the lever** to stack the curves. The arrows step from reading to reading. On the chart, point at a dot or a cross to see its reading, or drag to move through time. Where dots coincide, that's the one on top. From 320 px up, every quoted reading is shown whole. The gauges widen to fit the log's longest, and elsewhere a long one may wrap, even between its figures. **Arrivals and soaks** times each section at temperatures that you choose, and **Line up by** has the lever stack the curves at one of them.
 
 **Paste your log** takes text or a file, with commas, tabs or semicolons. The browser keeps one log, with no undo, and sends it nowhere. If a saved log is no longer accepted, the page says so and keeps its text. The page asks before unsaved text is left or replaced by a file, and before it saves over another tab's changes. A log that was lit when the browser had no room for it is still replayed, and counts as unsaved text.
 

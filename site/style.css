@@ -67,6 +67,15 @@ hgroup p { margin: 0; color: var(--muted-foreground); font-size: 0.9rem }
 .findings label { display: flex; align-items: center; gap: 0.5rem; font-weight: normal }
 :is(.findings, .readings) small { display: block; line-height: 1.1; color: var(--muted-foreground) }
 .findings select { width: auto }
+
+/* A long name or reading wraps, so that it can't push the peaks out of sight. */
+.findings :is(.section-name, .peak) {
+  display: block;
+  max-width: 9.5rem;
+  white-space: normal;
+  overflow-wrap: break-word;
+}
+.findings .peak small { white-space: nowrap }
 .readings header > :last-child { flex: 0 1 11rem; min-width: 0 }
 .readings :is(th, td) { padding-inline: 0.4rem }
 .readings :is(th, td):first-child { padding-inline-start: 0; text-align: start }
@@ -75,6 +84,13 @@ hgroup p { margin: 0; color: var(--muted-foreground); font-size: 0.9rem }
 .timings table { table-layout: fixed }
 .timings :is(th, td) { padding-inline: 0 0.4rem; white-space: normal; overflow-wrap: anywhere }
 .timings td button { white-space: normal; text-align: start; vertical-align: top }
+
+/* The list's columns need 352 px. With less, the times wrap, so that no reading is cut off. */
+@media (width < 400px) {
+  .readings table { min-width: 0 }
+  .readings th:nth-child(2) { width: 108px }
+  .readings td:first-child, .readings td button { white-space: normal; text-align: start }
+}
 
 /* Cards would take four lines for each of 48 rows. With its name above it, a row takes two. */
 @media (width < 640px) {

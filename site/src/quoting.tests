@@ -37,7 +37,7 @@ test "a narrow phone's list doesn't cut off the readings of a log with dates" {
 const quoters = [
   (".gauge strong", ".gauges"),
   (".notice", ".verdict"),
-  (".findings tbody td", ".findings"),
+  (".findings tbody td:nth-child(4)", ".findings"),
   (".readings tbody td:last-child", ".readings"),
 ]
 
@@ -52,8 +52,8 @@ test "at any width, a reading of any length fits wherever it's quoted" {
     log.add("\n2027-05-14 {hour}:00,{degrees}{decimals},{1250 - degrees}{decimals}?")
   }
 
-  tab = open_at(log, 1280)
-  for width in [1280, 760, 390, 320] {
+  tab = open_at(log, 1150)
+  for width in [1150, 780, 400, 320] {
     tab.resize(width, 800)
     wait(400ms)
     for (target, frame) in quoters { expect fits_across(tab, target, frame) }

@@ -31,17 +31,22 @@ canvas {
 }
 .ring { width: 12px; height: 12px; margin: -6px; border: 2px solid white; border-radius: 50% }
 
+/* It wraps in the room beside its reading, and moves up or down to stay on the chart. */
 .tag {
   display: grid;
-  top: -1.2rem;
-  left: 1rem;
+  grid-template-columns: minmax(0, 1fr);
+  z-index: 1;
+  top: 0;
+  left: calc(var(--x) + 0.75rem);
+  translate: 0 clamp(0px, var(--y) - 1.45rem, var(--chart-height) - 100%);
   margin: 0;
   padding: 0.25rem 0.6rem;
   border: 1px solid var(--border);
   border-radius: 0.4rem;
   background: #0d0a09ee;
   font-size: 0.85rem;
-  white-space: nowrap;
+  overflow-wrap: anywhere;
 }
 
-.flipped .tag { right: 1rem; left: auto }
+.tag.flipped { right: calc(100% - var(--x) + 0.75rem); left: auto }
+.tag time { display: inline-block }

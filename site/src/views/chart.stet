@@ -94,11 +94,16 @@ view Tag(pick: Pick) {
   (x, y) = @layout.place(pick.section, pick.reading)
   (scale, style) = (logbook.shown.scale, logbook.shown.style)
 
-  <div class="ring" class.flipped={x > @layout.right / 2.0} style.left="{x}px" style.top="{y}px">
-    <p class="tag">
-      <SectionName section={pick.section}/>
-      <span>"{scale.quote(pick.reading)} at {style.format(pick.reading.minute)}"</span>
-      if pick.reading.is_set_aside { <em>"set aside"</em> }
-    </p>
-  </div>
+  <div class="ring" style.left="{x}px" style.top="{y}px"></div>
+  <p
+    class="tag"
+    class.flipped={x > @surface.width / 2.0}
+    style.--x="{x}px"
+    style.--y="{y}px"
+    style.--chart-height="{@surface.height}px"
+  >
+    <SectionName section={pick.section}/>
+    <span>"{scale.quote(pick.reading)} at " <time>{style.format(pick.reading.minute)}</time></span>
+    if pick.reading.is_set_aside { <em>"set aside"</em> }
+  </p>
 }

@@ -66,7 +66,7 @@ pub view Findings() {
       view cell(row, field) {
         match field {
           "section" => <SectionName section={row.section}/>
-          "peak" => <span>"{row.peak} " <small>{row.peak_time}</small></span>
+          "peak" => <span class="peak">"{row.peak} " <small>{row.peak_time}</small></span>
           "stall" => <span>"{row.stall} " <small>{row.stall_time}</small></span>
           else => "{@table.cell_text(row, field)}"
         }

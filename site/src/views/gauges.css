@@ -1,6 +1,8 @@
+/* Every gauge has room for the log's longest reading, which is measured in the readings' font. */
 .gauges {
   display: grid;
-  grid-template-columns: repeat(auto-fit, minmax(6rem, 1fr));
+  grid-template-columns: repeat(auto-fit, minmax(clamp(6rem, var(--longest) + 0.5ch, 100%), 1fr));
+  font: 1.45rem var(--font-heading);
   gap: 0.5rem 0;
   margin: 0;
   padding: 0;
@@ -12,7 +14,7 @@
   grid-template-columns: minmax(0, 1fr);
   align-content: start;
   text-align: center;
-  line-height: 1.25;
+  font: var(--font-size) / 1.25 var(--font-sans);
 }
 
 small { font-size: 0.72rem; color: var(--muted-foreground); font-variant-numeric: tabular-nums }
@@ -21,6 +23,7 @@ strong {
   font: 1.45rem / 1.15 var(--font-heading);
   font-variant-numeric: tabular-nums lining-nums;
   color: #cdbfae;
+  overflow-wrap: anywhere;
 }
 
 /* Each kind takes the same room, so that a narrow gauge doesn't wrap and unwrap as it plays. */

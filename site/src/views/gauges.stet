@@ -1,16 +1,30 @@
 // Each section's temperature at the minute on show, and the crew's latest note.
 import ../logbook
 import ../replay
+import ../rules/firing { Firing }
 import ./section_name { SectionName }
 
 // More gauges than this need the page's whole width.
 const most_under_chambers = 6
 
+// How many characters the log's longest reading is quoted in.
+fn longest_quote(shown: Firing) -> Int {
+  var longest = 0
+  for section in shown.sections {
+    for readings in [section.curve.readings[..], section.set_aside.readings[..]] {
+      for reading in readings { longest = max(longest, shown.scale.quote(reading).char_count()) }
+    }
+  }
+
+  longest
+}
+
 pub view Gauges() {
   live count = logbook.shown.sections.size
+  live longest = longest_quote(logbook.shown)
 
   <div class="readout" class.under-chambers={@count <= most_under_chambers}>
-    <ol class="gauges" aria-label="Temperatures">
+    <ol class="gauges" aria-label="Temperatures" style.--longest="{@longest}ch">
       for i in 0..@count { <Gauge section={i} minute={replay.minute_of(i)}/> }
     </ol>
     if not logbook.shown.notes.is_empty() {
