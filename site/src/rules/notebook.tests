@@ -543,6 +543,7 @@ fn quoted_at(firing: Firing, minute: Int) -> List<Text> {
 test "wherever a number stands, and whatever follows it, it's read whole or its line is refused" (
   tenths: KilnTenths,
 ) {
+  set_time_limit(5m)
   number = each(
     with_marks(tenths, "", "."),
     with_marks(tenths, "", ","),
