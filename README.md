@@ -8,10 +8,6 @@ It's written in Stet, whose pages are experimental, and has been tried only in C
     stet test           # needs Node 22.15 or later, and Chromium
     stet prove
 
-## An open question
-
-Should the curve run straight past set-aside readings even where the counted ones on either side are a long gap apart? The ticket that added them says that it runs straight, and the brief says that long gaps are ash and add nothing to a delay. The page keeps to the brief there, and shows ash.
-
 ## Using it
 
 The page opens on one of two made-up firings. Press **Play** to watch the heat climb, and **Pull the lever** to stack the curves. The arrows step from reading to reading. On the chart, point at a dot or a cross to see its reading, or drag to move through time. Where dots coincide, that's the one on top. From 320 px up, every quoted reading is shown whole. The gauges widen to fit the log's longest, and elsewhere a long one may wrap, even between its figures. **Arrivals and soaks** times each section at temperatures that you choose, and **Line up by** has the lever stack the curves at one of them.
@@ -23,17 +19,28 @@ The page opens on one of two made-up firings. Press **Play** to watch the heat c
     Fri 18:00, 20, 18, 18, Lit
     18:45, 95, -, 21
 
-- Name 2 to 12 sections, from the firebox up. The title and the notes are optional, and notes at one minute are shown together. A log may have 31 days and 50,000 readings, in °C or °F, and is refused if a heading or a cell names the scale that wasn't chosen.
+- Name 2 to 12 sections, from the firebox up. The title and the notes are optional, and notes at one minute are shown together. A log may have 31 days and 50,000 readings, in °C or °F, and is refused if a reading has the other scale's letter, or a section's name has its `°C` or `°F`.
 - A time is `18:45`, `6:45 pm`, `Fri 18:45`, `Day 2 18:45` or `2027-05-14 18:45`. These need no unit in their heading.
 - A plain number is a time only if the first unit that its heading names, in English, is minutes or hours. Under any other heading, such as `Time`, `Stunden`, `Seconds` or `Time (24h)`, the log is refused with one message, which names the first such line. Under `Minutes`, `1845` is minute 1845.
-- A time with no day has to be within 12 hours after the line above. A weekday is the one nearest to the line above, and is refused if that's over 12 hours back, since it could as well be in the next week. Seconds are dropped, and a change to summer time isn't allowed for.
+- A time with no day has to be within 12 hours after the line above, even if that's a late entry. So a late entry sets the day of the dayless times below it: after `Day 2 08:00` and `Day 1 10:00`, `11:00` is on Day 1. A weekday is the one nearest to the line above, and is refused if that's over 12 hours back, since it could as well be in the next week. Seconds are dropped, and a change to summer time isn't allowed for.
 - A comma marks the thousands in `1,250`, and the decimals in `812,5` or `0,250`. A point marks decimals. The page calculates with the nearest tenth of a degree, and the nearest minute to a plain number.
-- A mark that could be read in two ways gets the log refused. So `1.250` needs another number such as `20.125` to show that the log has three decimals. Where commas separate the cells, a comma between figures is refused if the row's time has a space after its comma, and a reading such as `1,250` is refused if the rows differ in width. That holds between two sections, and between the last section and the notes, whatever follows the figures. Otherwise the comma separates two cells, so `2,1200,812,5 cone 6` gives 812 and the note `5 cone 6`.
-- Where commas separate the cells, a plain-number time is refused if its comma has a figure straight after it, and any comma between that row's sections has a space after it, as in `2,5, 350, 300`. With no such space the text can't settle it, so `2,5,350,300` is read as 5, 350 and 300 at time 2, and `1,020,900,800` as 020, 900 and 800 at time 1.
+- A mark that could be read in two ways gets the log refused, where the text shows the doubt. So `1.250` needs another number such as `20.125` to show that the log has three decimals. Where commas separate the cells, a comma between figures is refused if the row's time has a space after its comma, and a reading such as `1,250` is refused if the rows differ in width. That holds between two sections, and between the last section and the notes, whatever follows the figures. Otherwise the comma separates two cells.
+- Where commas separate the cells, a plain-number time is refused if its comma has a figure straight after it, and any comma between that row's sections has a space after it, as in `2,5, 350, 300`.
 - A reading under Notes, such as `1100` or `1100?`, is refused as a stray. A note with words, such as `6 logs in` or `about 1200?`, is a note.
 - A time or a section's cell with a tab between its quote marks is refused, since two ditto marks (`"`) in a row of tabs look just like that. A quoted heading or note may have tabs.
 - To set a doubtful reading aside, put one question mark after it, as in `1700?`, `812,5 ?` or `700°C?`. It's still shown, but isn't counted.
 - A blank, a dash or a lone `?` means no reading, and a line that begins with `#` is skipped, unless that's a spreadsheet's error such as `#REF!` or `########`, with other cells after it. If any line can't be read, a section has two readings in one minute, or a quote mark runs on over readings, the log is refused and the lines are named.
+
+### Its limits
+
+The first four can give figures that nobody meant, with no notice.
+
+- With no space after a comma between the row's sections, the text can't settle whether a time has a comma of its own. So `2,5,350,300` is read as 5, 350 and 300 at time 2, and `1,020,900,800` as 020, 900 and 800 at time 1.
+- Nor can it for a reading, if the time's comma has no space. So `2,1200,812,5 cone 6` gives 812 and the note `5 cone 6`. If all the rows are equally wide, `2,1200,1,150 cone 6` gives 1 and the note `150 cone 6`.
+- A ditto mark that ends one line and another in place of the next line's time make one blank cell. That joins the two rows, and moves the second's readings if there are sections left to take them.
+- A heading's scale is noticed only as `°C` or `°F` in a section's name. `Fahrenheit`, `(F)`, `deg F`, `℉`, `ºF` and anything over the times aren't, so the log is read in the scale that was chosen.
+- A sound log with semicolons or tabs and decimal commas can be refused if every heading has a comma, as in `Time, h;Firebox, °C;Top, °C`. The messages then blame its times. Take the commas out of the headings.
+- On a phone, with the lever pulled, the chart's caption can cover a dot or a cross. It can still be pointed at, and is still in "Every reading".
 
 ## The rules that it keeps
 
@@ -52,6 +59,7 @@ The brief leaves the rest open, and this is what was decided.
 - Nor is the best clear if it has a *rival*, as in a log of nothing but stoking cycles. That's another slide which leaves at most twice the best's average difference and matches more than a flat stretch, where some slide between the two leaves over three times the best's. Only slides that are in range and share 3 hours count, as either. So one broad dip, as a stalled section has, still gives a delay. So do cycles that are too noisy or too unlike for any slide to be three times worse, as when they span 120 degrees and one section runs 30 cooler. That delay can be out by whole cycles.
 - The lever leaves an unknown delay in, so that section moves only as far as the one below it.
 - A *stall* is a stretch, with no ash on either curve, in which a section gained at most 20 °C in every two hours, while its neighbor at the same stage gained over twice as much, and over 80 °C more in all. The neighbor is the one below, or the one above if there's no delay to the one below. A stall lasts two hours or more, and a fall counts as no gain.
+- So a section that only repeats the stall below it shows none of its own, and reads "None seen".
 - A section with no delay to either neighbor can't be judged, and the sentence above the chart says so.
 - Each section's worst stall is shown. It's measured *whole*, from where the idling began to where it had cost the most. If nothing is a stall when it's measured that way, the costliest part that is one is shown.
 - A section is *cooling* after its last reading that's within 20 °C (36 °F) of its peak, and exactly 20 °C below is within. No minute of cooling is part of a stall, or counts toward its loss. A stall that would run on into the cooling ends at that reading, and is shown only if what's left is still a stall, of two hours or more, whole or in part. So a section that sticks near its peak has stalled, and so has one that sags and recovers.
@@ -92,7 +100,7 @@ These figures have limits. Ash can hide an earlier arrival or more soak, even wh
 
 These hold for every input to the functions in site/src/rules, whenever they return. They cover working out the figures. Handing the right ones to the gauges, the tables, the chart and the lever, and showing them, is only tested.
 
-**Readings.** The proof starts once the text has been split into rows and cells. So it doesn't stop a number such as `1,150?` from being wrongly split at its comma, and REVIEWS.md has logs in which that happens.
+**Readings.** The proof starts once the text has been split into rows and cells. So it doesn't stop a row from being wrongly split at a comma or a quote mark. Refusing such a row is only tested, and has the limits above.
 
 - In a log that's accepted, every named column but the time and the notes is a section. Each of its cells is a reading, unless it's blank, a dash, a lone `?` or `n/a`, and it has no other readings.
 - A reading is set aside exactly when its cell ends in a question mark. A section's curve has all of its other readings, and none that's set aside. No minute has one of each.
@@ -137,10 +145,10 @@ These hold for every input to the functions in site/src/rules, whenever they ret
 ## What's only tested
 
 - Splitting the text into rows and cells, and that a sound log is accepted. Generated logs in every style of time, with each separator, are read back in full.
-- The refusal of a spoiled line, of a comma or a point that could be read in two ways, and of a heading in another unit or scale.
+- The refusal of a spoiled line, of a comma or a point that could be read in two ways, of ditto marks, and of a heading in another unit or scale. Generated rows put a number's marks in the time and in every column, and quote their cells in several ways.
 - The refusal of a cell such as `700??` or `?700`, and that a log's text gives the same figures when its set-aside values are changed or left blank.
 - That the gauge, the list and the chart show a set-aside reading, and that the chart stretches to reach it.
-- Which headings name minutes or hours, the title and the notes, the first and last times, a log's limits, and the refusal of mixed styles or of a reading past the last section.
+- Which headings name minutes or hours, the title and the notes, the first and last times, a log's limits, and the refusal of mixed styles or of a reading past the last section, set aside or not.
 - Writing back a time's day, and a plain number of minutes or hours.
 - That the best fit is the time that the heat really took. Copies of a curve are found to the minute, and the delays that the noisy autumn sample was made with to within 6 minutes. Of 400 made-up long holds that were logged only by day, at least three in four get a delay, and none is over 30 minutes out. Exactly repeated stoking cycles get the true delay or none. No real kiln's log has been tried.
 - That a notice names the first five of its list, counts the rest, and fits a phone.
@@ -148,7 +156,8 @@ These hold for every input to the functions in site/src/rules, whenever they ret
 - That the milestones are kept for each scale, that the lever is given the delays or the lags that were chosen, and when that choice returns to Best fit.
 - That milestones change no reading, delay, peak or stall. The code that finds those is never given the milestones.
 - Which is shown of two stalls that cost the same.
-- That a typed or saved log isn't lost without a warning, with two tabs acting by turns.
+- That a typed or saved log isn't lost without a warning, with two tabs acting by turns, or after a save has failed. The browser has no lock on its storage, so two saves within a few milliseconds can miss each other.
+- That a quoted reading fits in the gauges, a notice, the peaks, the list and the pointer's label, at several widths from 320 px.
 - What the page shows, says and does. Page tests read back the gauges, the tables and the pixels of both canvases. Apart from the spacing of the chart's times, the lettering on the canvases has only been checked by eye.
 
 Tests also compare the delays with trying every slide, the stalls with trying every stretch, and the arrivals and soaks with a list of the hot minutes, on generated curves that are unlike each other.

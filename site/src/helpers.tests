@@ -120,10 +120,9 @@ pub const too_short = "Hours,Firebox,Top\n0,500,300\n1,700,500\n2,900,700\n3,110
 // Whether every match lies between the sides of the one for `frame`, and holds nothing wider.
 pub fn fits_across(tab: BrowserTab, target: Str, frame: Str) -> Bool {
   outer = tab.bounding_box(css(frame))
-  not tab.overflows_horizontally(css(target))
-    and tab.bounding_boxes(css(target)).all(box => {
-      outer.x - 0.5 <= box.x and box.x + box.width <= outer.x + outer.width + 0.5
-    })
+  not tab.overflows_horizontally(css(target)) and tab.bounding_boxes(css(target)).all(box => {
+    outer.x - 0.5 <= box.x and box.x + box.width <= outer.x + outer.width + 0.5
+  })
 }
 
 pub fn rows_at(tab: BrowserTab, milestone: Int) -> List<Text> {

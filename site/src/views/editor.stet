@@ -102,7 +102,10 @@ action open_file(file: File) {
   restart if running
 
   if Files.size(file) <= largest_file and await Files.read_text(file) is some(text) {
-    if @has_unsaved_work and not window.confirm("Replace your unsaved text with this file?") { return }
+    if @has_unsaved_work and not window.confirm("Replace your unsaved text with this file?") {
+      return
+    }
+
     start_from(Pasted { text, scale: @draft.scale })
   } else {
     @file_notice = "That isn't a text file of up to 2 MB. Try saving the log as CSV (UTF-8)."

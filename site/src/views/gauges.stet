@@ -12,7 +12,9 @@ fn longest_quote(shown: Firing) -> Int {
   var longest = 0
   for section in shown.sections {
     for readings in [section.curve.readings[..], section.set_aside.readings[..]] {
-      for reading in readings { longest = max(longest, shown.scale.quote(reading).char_count()) }
+      for reading in readings {
+        longest = max(longest, shown.scale.quote(reading).char_count())
+      }
     }
   }
 
