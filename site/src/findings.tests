@@ -174,3 +174,11 @@ test "a climb before the stoking cycles settles their delay" {
   paste_log(tab, hourly_log(low, List.filled(4, 100) + low))
   expect verdict(tab).starts_with("The heat took 4 h to climb from Low to High.")
 }
+
+test "sections that heat in step have a delay of nothing, which leaves the lever locked" {
+  tab = open_page()
+  paste_log(tab, hourly_log(climb(100, 700), climb(100, 700)).replace("Low,High", "Firebox,Top"))
+  expect verdict(tab) == "Top heated in step with Firebox. No stall shows in the readable time."
+  expect rows(tab)[1].starts_with("Top 0 min ")
+  expect tab.is_disabled("No delay to remove") and tab.is_disabled("Delay removed")
+}

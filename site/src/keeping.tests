@@ -45,6 +45,18 @@ test "a file replaces a half-typed log only if the crew agrees" {
   expect tab.value("Readings") == if agrees { "Pine" } else { log }
 }
 
+test "a file of over 2 MB is refused with no question, and leaves a half-typed log" {
+  tab = open_page()
+  tab.add_file("long.txt", "text/plain", "a".repeat(2_000_001).bytes)
+  tab.click("Paste your log")
+  tab.paste("Readings", log)
+  tab.drop_files(css("form"), ["long.txt"])
+  wait(200ms)
+  expect tab.texts(css("form [role=alert]"))
+    == ["That isn't a text file of up to 2 MB. Try saving the log as CSV (UTF-8)."]
+  expect tab.browser_messages().is_empty() and tab.value("Readings") == log
+}
+
 test "a saved log that's no longer accepted doesn't seem to have gone" {
   tab = open_page()
   expect tab.count(css(".unread-log")) == 0
@@ -165,6 +177,26 @@ test "a file replaces a log that couldn't be saved only if the crew agrees" {
   wait(200ms)
   expect tab.browser_messages() == ["Replace your unsaved text with this file?"]
   expect tab.value("Readings") == if agrees { other_log } else { log }
+}
+
+test "each new log that another tab saves brings a warning, and so does each opening of the editor" {
+  tab = open_page()
+  tab.click("Paste your log")
+  tab.paste("Readings", log)
+  newer_log = "{other_log}\n9,9,9"
+  for theirs in ["{other_log}", newer_log] {
+    tab.store(:local, "log", json.encode(Pasted { text: theirs }))
+    tab.click("Light the kiln")
+    expect is_warned_of_a_tab(tab) and saved_text(tab) == theirs
+  }
+
+  tab.click("Close")
+  tab.click("Edit your log")
+  expect tab.value("Readings") == log and not is_warned_of_a_tab(tab)
+  tab.click("Light the kiln")
+  expect is_warned_of_a_tab(tab) and saved_text(tab) == newer_log
+  tab.click("Light the kiln")
+  expect saved_text(tab) == log and tab.count(role(:dialog)) == 0
 }
 
 type Step = write | erase | light_without_room | light | open_file | hear_of_a_save

@@ -4,6 +4,7 @@ import random
 import test_tabs { BrowserTab, css, wait }
 
 import ./helpers { climb, hourly_log, open_page, paste_log, rows_at, shown_time, temperatures }
+import ./readings { rows }
 
 with test_tabs
 
@@ -63,6 +64,15 @@ test "a line that runs backward is named, and is read as it was written" {
 
   expect notices(tab) == [
     "Time runs backward at line 4 (“{times[2]}”). Times are taken as written, so check for a wrong day or a change of the clocks.",
+  ]
+}
+
+test "a late entry sets the day of the times below it, and only it is named" {
+  tab = open_page()
+  paste_log(tab, "Time,A,B\nDay 2 08:00,900,800\nDay 1 10:00,200,100\n11:00,300,200")
+  expect rows(tab).has("Day 1 11:00 A 300°C")
+  expect notices(tab) == [
+    "Time runs backward at line 3 (“Day 1 10:00”). Times are taken as written, so check for a wrong day or a change of the clocks.",
   ]
 }
 

@@ -54,6 +54,13 @@ test "the table follows the long gap" {
   expect rows_at(tab, 1000)[1] == "Top ≈8 h 48 min +4 h 18 min 4 h 22 min"
 }
 
+test "a lag that shares too little as logged is declined, with the reason" {
+  tab = open_page()
+  paste_log(tab, "Hours,Firebox,Top\n0,500,300\n1,700,500\n2,900,700")
+  expect rows_at(tab, 600)[1]
+    == "Top ≈1 h 30 min No lag given Only 2 h 1 min shared as logged, of the 3 h needed at least 30 min"
+}
+
 test "a lag that shares too little after sliding is declined, with the reason" {
   tab = open_page()
   paste_log(tab, too_short)

@@ -659,3 +659,30 @@ test "whatever marks a time has, and however its row is spaced, the row is read 
 
   expect quoted_at(firing, minute) == ["700°C", "", "900°C", ""] and not is_doubtful
 }
+
+test "any kind of blank is no reading, and any heading of notes may be padded with empty ones" {
+  log = "Minutes;A;B;REMARKS;;\n0;20;N/A;Lit\n30;--;25\n60;90;—\n90;–;70"
+  expect listed(log) == ["0=20 60=90", "30=25 90=70"]
+  expect read(log, :celsius).notes == [Note { minute: 0, text: "Lit" }]
+}
+
+test "each line is refused for its first fault, and its time comes before its commas" {
+  log = "Hours, A, B, C\n0, 100, 50, 20\nsoon, 1,050, 900\n2,5, 350, 300\n3, 1,050, 900"
+  expect complaints(log) == [
+    "3: “soon” isn't a time. Try 18:30, Fri 18:30, Day 2 18:30 or 2027-05-14 18:30.",
+    asks_about_a_time(4, "2,5"),
+    "5: Is “1,050” one reading? If so, write it with no comma. If not, add a space.",
+  ]
+}
+
+test "a point is asked about only once every line can be read" {
+  log = "Minutes;A;B\n0;980;20\n5;1.250;900\n9;hot;900"
+  expect complaints(log) == ["4: “hot” isn't a kiln temperature in °C."]
+  expect complaints(log.replace("hot", "990"))
+    == ["3: Is “1.250” 1250? If so, take out its point. If not, write 1.2500."]
+}
+
+test "a quote mark that runs on comes before any other fault, even one above it" {
+  expect complaints("Minutes,A,B,Notes\n0,hot,20\n5,30,40,\"\n9,50,60,\"\n12,70,80")
+    == ["3: A quote mark here runs on over the readings below. Close it, or take it out."]
+}
