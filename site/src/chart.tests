@@ -1,9 +1,7 @@
 import test_tabs { BrowserTab, css, wait }
 
-import ./helpers {
-  add_milestone, falling_behind, fits_across, lingering, log_with, open_page, paste_log, sealed,
-  shown_time, staircase, stalling,
-}
+import ./helpers { add_milestone, fits_across, open_page, paste_log, shown_time }
+import ./logs { dated_log, falling_behind, lingering, sealed, staircase, stalling, top_unread }
 import ./rules/helpers as hourly
 
 with test_tabs
@@ -251,7 +249,7 @@ test "lined up by a milestone, its marks meet, and a reading is still quoted at 
 
 test "an untimed arrival has no mark" {
   tab = open_page()
-  paste_log(tab, falling_behind(top_unread: [8, 9]))
+  paste_log(tab, top_unread())
   wait(400ms)
   expect [4.5, 8.8, 10.0].map(hours => is_marked(tab, hours, 1000.0)) == [true, false, false]
   tab.type("A gap is ash if it's longer than", "3 h")
@@ -301,7 +299,7 @@ fn is_crossed(tab: BrowserTab, at: (F64, F64)) -> Bool {
 
 test "a set-aside reading is a cross at its own value, which slides and can be chosen" {
   tab = open_page()
-  paste_log(tab, log_with(top: [(5, "1700?")]))
+  paste_log(tab, falling_behind(top: [(5, "1700?")]))
   if each(false, true) { tab.reload() }
   wait(400ms)
   at_rest = Axes { hours: 14.0, degrees: 1768.1 }
@@ -327,7 +325,7 @@ test "a set-aside reading is a cross at its own value, which slides and can be c
 
 test "a cross lies on top of a dot, and so is the one that's quoted" {
   tab = open_page()
-  paste_log(tab, log_with(firebox: [(6, "700?")]))
+  paste_log(tab, falling_behind(firebox: [(6, "700?")]))
   wait(400ms)
   (x, y) = spot(tab, 6.0, 700.0, axes: Axes { hours: 14.0, degrees: 1310.5 })
   expect tab.color_at(chart(), x, y).g < 0x90
@@ -349,17 +347,6 @@ test "crowded crosses still show a lone high one" {
   expect tab.color_at(chart(), x, y).a >= 100 and tab.color_at(chart(), x, y + 20.0).a < 60
 }
 
-// The usual log from 2027-05-14 5:00, with the upper section's cell at 10:00 as given.
-fn dated_log(upper: Str, at_ten: Str) -> Text {
-  var log = "Time,Firebox,{upper}"
-  for hour, degrees in hourly.firebox_hours {
-    cell: Text = if hour == 5 { at_ten } else { "{hourly.top_hours[hour]}" }
-    log.add("\n2027-05-14 {5 + hour}:00,{degrees},{cell}")
-  }
-
-  log
-}
-
 fn open_on_phone(log: Str, width: Int) -> BrowserTab {
   tab = open_page()
   tab.set_reduced_motion(true)
@@ -372,7 +359,7 @@ fn open_on_phone(log: Str, width: Int) -> BrowserTab {
 
 test "on a phone, the pointer's label keeps its first figures" {
   set_time_limit(2m)
-  tab = open_on_phone(dated_log("Top", "700"), each(320, 360, 390))
+  tab = open_on_phone(dated_log("Top"), each(320, 360, 390))
   (x, y) = spot(tab, 6.0, 1200.0, axes: Axes { hours: 14.0, degrees: 1310.5 })
   tab.point_at(chart(), x, y)
   expect tab.texts(css(".tag > *")) == ["Firebox", "1200°C at 2027-05-14 11:00"]
@@ -382,7 +369,7 @@ test "on a phone, the pointer's label keeps its first figures" {
 test "so does every dot's and the cross's, under a long name, wherever the lever is" {
   set_time_limit(5m)
   upper = "Upper chamber by the chimney"
-  tab = open_on_phone(dated_log(upper, "1700?"), each(320, 360, 390))
+  tab = open_on_phone(dated_log(upper, top: [(5, "1700?")]), each(320, 360, 390))
   for (pull, slide) in [(0, 0), (100, 4)] {
     tab.type("Delay removed", "{pull}")
     wait(400ms)

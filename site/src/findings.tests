@@ -1,8 +1,7 @@
 import test_tabs { BrowserTab, css }
 
-import ./helpers {
-  climb, hourly_log, lingering, open_page, paste_log, sealed, staircase, stalling, temperatures,
-}
+import ./helpers { open_page, paste_log, temperatures }
+import ./logs { climb, hourly_log, lingering, sealed, staircase, stalling }
 
 with test_tabs
 

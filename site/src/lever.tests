@@ -1,7 +1,8 @@
 import test_tabs { css, wait }
 
 import ./dragon { chamber_looks }
-import ./helpers { open_page, paste_log, shown_time, staircase, temperatures }
+import ./helpers { open_page, paste_log, shown_time, temperatures }
+import ./logs { staircase }
 
 with test_tabs
 

@@ -2,9 +2,8 @@
 import test_tabs { BrowserTab, css, wait }
 
 import ./dragon { chamber_looks }
-import ./helpers {
-  add_milestone, falling_behind, open_page, paste_log, shown_time, temperatures, too_short,
-}
+import ./helpers { add_milestone, open_page, paste_log, shown_time, temperatures }
+import ./logs { falling_behind, too_short, top_unread }
 
 with test_tabs
 
@@ -50,7 +49,7 @@ test "an unknown lag is left in, so its section moves only as far as the one bel
 
 test "the caption says that an unknown lag is left in, even though nothing moves" {
   tab = open_page()
-  paste_log(tab, falling_behind(top_unread: [8, 9]))
+  paste_log(tab, top_unread())
   tab.type("Time", "180")
   tab.type("Delay removed", each("0", "100"))
   tab.type("Line up by", "1000°C")

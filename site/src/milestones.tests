@@ -1,6 +1,7 @@
 import test_tabs { BrowserTab, css, wait }
 
-import ./helpers { add_milestone, open_page, paste_log, staircase }
+import ./helpers { add_milestone, open_page, paste_log }
+import ./logs { staircase }
 
 with test_tabs
 

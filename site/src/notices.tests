@@ -3,7 +3,8 @@ import json
 import random
 import test_tabs { BrowserTab, css, wait }
 
-import ./helpers { climb, hourly_log, open_page, paste_log, rows_at, shown_time, temperatures }
+import ./helpers { open_page, paste_log, rows_at, shown_time, temperatures }
+import ./logs { climb, hourly_log }
 import ./readings { rows }
 
 with test_tabs

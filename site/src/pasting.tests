@@ -1,7 +1,8 @@
 import test_tabs { css, role, wait }
 
 import ./dragon { chamber_looks }
-import ./helpers { open_page, paste_log, shown_time, tabbed_log, temperatures }
+import ./helpers { open_page, paste_log, shown_time, temperatures }
+import ./logs { tabbed_log }
 
 with test_tabs
 
@@ -130,7 +131,7 @@ test "whichever sample was chosen, it stays as the saved log comes and goes" {
 
 test "two ditto marks between tabs don't move a row's readings" {
   tab = open_page()
-  paste_log(tab, tabbed_log(each(`9→"→"→1100`, `9→"→1260→"`)))
+  paste_log(tab, tabbed_log(each([`"`, `"`, "1100"], [`"`, "1260", `"`])))
   expect tab.texts(css(".problems p")) == [
     "Line 11: There's a tab between two quote marks. If they're ditto marks, write the figures in their place.",
   ]
@@ -138,7 +139,7 @@ test "two ditto marks between tabs don't move a row's readings" {
 
 test "blanks between tabs keep their places, even in quotes" {
   tab = open_page()
-  paste_log(tab, tabbed_log(each(`9→→→1100`, `9→""→""→"1100"`)))
+  paste_log(tab, tabbed_log(each(["", "", "1100"], [`""`, `""`, `"1100"`])))
   tab.type("Time", "540")
   expect temperatures(tab) == ["≈1260°C", "≈1260°C", "1100°C"]
   expect tab.texts(css(".verdict"))[0].starts_with("The heat took 3 h 56 min to climb")

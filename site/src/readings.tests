@@ -1,6 +1,7 @@
 import test_tabs { BrowserTab, css, wait }
 
-import ./helpers { open_page, paste_log, staircase, temperatures }
+import ./helpers { open_page, paste_log, temperatures }
+import ./logs { staircase }
 
 with test_tabs
 

@@ -2,9 +2,8 @@
 import test_tabs { BrowserTab, css, wait }
 
 import ./dragon { chamber_looks }
-import ./helpers {
-  add_milestone, log_with, open_page, paste_log, rows_at, shown_time, temperatures,
-}
+import ./helpers { add_milestone, open_page, paste_log, rows_at, shown_time, temperatures }
+import ./logs { falling_behind }
 import ./readings { rows }
 
 with test_tabs
@@ -31,20 +30,20 @@ fn listed_count(tab: BrowserTab) -> Int? {
 }
 
 test "one slip blames the wrong section" {
-  tab = open_log(log_with(top: [(5, "1700")]))
+  tab = open_log(falling_behind(top: [(5, "1700")]))
   expect verdict(tab) == "The heat took 1 h to climb from Firebox to Top. Firebox stalled."
   expect notices(tab)[0].starts_with("Is this a slip? Top's 1700°C at 5 h is far")
 }
 
 test "set aside, it counts for nothing, whatever its value" {
-  tab = open_log(log_with(top: [(5, each("1700?", "70?"))]))
+  tab = open_log(falling_behind(top: [(5, each("1700?", "70?"))]))
   expect verdict(tab) == "The heat took 4 h to climb from Firebox to Top. Top stalled."
   expect top_findings(tab).ends_with("1260°C at 11 h 3 h from 4 h") and notices(tab).is_empty()
   expect rows_at(tab, 1200)[1] == "Top 10 h +4 h 1 h 30 min"
 }
 
 test "the curve runs straight between the counted readings" {
-  tab = open_log(log_with(firebox: [(6, "1200?")]))
+  tab = open_log(falling_behind(firebox: [(6, "1200?")]))
   tab.type("Time", "330")
   expect temperatures(tab)[0] == "≈1140°C"
   expect rows_at(tab, 1200)
@@ -52,26 +51,26 @@ test "the curve runs straight between the counted readings" {
 }
 
 test "a set-aside reading is no peak" {
-  tab = open_log(log_with(top: [(11, "1260°C?")]))
+  tab = open_log(falling_behind(top: [(11, "1260°C?")]))
   expect top_findings(tab).contains("1200°C at 10 h")
   expect rows_at(tab, 1200)[1] == "Top 10 h +4 h 0 min"
 }
 
 test "an arrival at its minute is an estimate" {
-  tab = open_log(log_with(top: [(9, "1100 ?")]))
+  tab = open_log(falling_behind(top: [(9, "1100 ?")]))
   add_milestone(tab, "1050")
   expect rows_at(tab, 1050)[1].starts_with("Top ≈9 h +")
 }
 
 test "a curve ends at its last counted reading" {
-  tab = open_log(log_with(top: [(14, "900?")]))
+  tab = open_log(falling_behind(top: [(14, "900?")]))
   expect rows_at(tab, 1000)[1].ends_with("at least 4 h 30 min")
   expect top_gauge(tab, 839) == "Ash unread, 13 h 59 min"
   expect top_gauge(tab, 840) == "900°C? set aside, 14 h" and chamber_looks(tab, 2)[1] == "ash"
 }
 
 test "set-aside readings don't bridge a long gap" {
-  tab = open_log(log_with(top: [(8, "900?"), (9, "1100?")]))
+  tab = open_log(falling_behind(top: [(8, "900?"), (9, "1100?")]))
   expect top_gauge(tab, 480) == "900°C? set aside, 8 h"
   tab.type("Time", "510")
   expect temperatures(tab)[1] == "Ash"
@@ -84,11 +83,11 @@ test "set-aside readings don't bridge a long gap" {
 
 test "a question mark excuses nothing else" {
   (log, problem) = each(
-    (log_with(top: [(5, "700??")]), "Line 7: “700??” isn't a kiln temperature in °C."),
-    (log_with(top: [(5, "?700")]), "Line 7: “?700” isn't a kiln temperature in °C."),
-    (log_with(top: [(5, "hot?")]), "Line 7: “hot?” isn't a kiln temperature in °C."),
-    (log_with(top: [(5, "7000?")]), "Line 7: “7000?” isn't a kiln temperature in °C."),
-    ("{log_with()}\n5,,710?", "Line 17: Top already has a reading at this minute."),
+    (falling_behind(top: [(5, "700??")]), "Line 7: “700??” isn't a kiln temperature in °C."),
+    (falling_behind(top: [(5, "?700")]), "Line 7: “?700” isn't a kiln temperature in °C."),
+    (falling_behind(top: [(5, "hot?")]), "Line 7: “hot?” isn't a kiln temperature in °C."),
+    (falling_behind(top: [(5, "7000?")]), "Line 7: “7000?” isn't a kiln temperature in °C."),
+    ("{falling_behind()}\n5,,710?", "Line 17: Top already has a reading at this minute."),
   )
 
   tab = open_page()
@@ -97,7 +96,7 @@ test "a question mark excuses nothing else" {
 }
 
 test "it's still shown, while its chamber glows as the curve does, even after a reload" {
-  tab = open_log(log_with(top: [(5, "1700?")]))
+  tab = open_log(falling_behind(top: [(5, "1700?")]))
   if each(false, true) { tab.reload() }
   expect top_gauge(tab, 299) == "≈700°C estimate, 4 h 59 min"
   expect top_gauge(tab, 301) == "≈700°C estimate, 5 h 1 min"
@@ -106,11 +105,11 @@ test "it's still shown, while its chamber glows as the curve does, even after a 
   tab.type(css(".readings input[type=search]"), "set aside")
   expect rows(tab) == ["5 h Top 1700°C? set aside"]
   tab.click("Edit your log")
-  expect tab.value("Readings") == log_with(top: [(5, "1700?")])
+  expect tab.value("Readings") == falling_behind(top: [(5, "1700?")])
 }
 
 test "a lone question mark is still no reading" {
-  expect listed_count(open_log(log_with(top: [(5, "?")]))) == 29
+  expect listed_count(open_log(falling_behind(top: [(5, "?")]))) == 29
 }
 
 test "the arrows stop at it, even in a section with nothing counted" {
@@ -122,7 +121,7 @@ test "the arrows stop at it, even in a section with nothing counted" {
 }
 
 test "the notice names only what's counted, and it and the editor say how to set that aside" {
-  tab = open_log(log_with(top: [(5, "1650?"), (6, "1700")]))
+  tab = open_log(falling_behind(top: [(5, "1650?"), (6, "1700")]))
   expect notices(tab) == [
     "Is this a slip? Top's 1700°C at 6 h is far from the readings before and after. It still counts, and may have changed the delays and stalls, and the arrivals, lags and soaks too. To set it aside, put a question mark after it in the log.",
   ]
@@ -134,7 +133,7 @@ test "the notice names only what's counted, and it and the editor say how to set
 }
 
 test "its question mark isn't cut off in a phone's list" {
-  tab = open_log(log_with(top: [(0, "1812.125?")]))
+  tab = open_log(falling_behind(top: [(0, "1812.125?")]))
   tab.resize(360, 700)
   expect rows(tab)[1] == "0 min Top 1812.125°C? set aside"
   quoted = tab.bounding_box(css(".readings td small"))

@@ -1,8 +1,7 @@
 import test_tabs { BrowserTab, css, wait }
 
-import ./helpers {
-  add_milestone, falling_behind, hourly_log, open_page, paste_log, rows_at, temperatures, too_short,
-}
+import ./helpers { add_milestone, open_page, paste_log, rows_at, temperatures }
+import ./logs { falling_behind, hourly_log, too_short, top_unread }
 
 with test_tabs
 
@@ -46,7 +45,7 @@ test "a milestone may be passed from the start, or never seen, and changes no fi
 
 test "the table follows the long gap" {
   tab = open_page()
-  paste_log(tab, falling_behind(top_unread: [8, 9]))
+  paste_log(tab, top_unread())
   expect rows_at(tab, 1000)[1]
     == "Top by 10 h No lag given Its arrival is untimed at least 3 h 10 min"
   expect rows_at(tab, 600)[1] == "Top ≈3 h 30 min +1 h at least 7 h 30 min"

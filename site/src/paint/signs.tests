@@ -1,4 +1,4 @@
-import ../helpers { falling_behind, staircase }
+import ../logs { staircase, top_unread }
 import ../rules/notebook
 
 test "each sign has its own section's delay" {
@@ -7,7 +7,7 @@ test "each sign has its own section's delay" {
 }
 
 test "lined up by a milestone, the signs have its lags" {
-  studied = Study(notebook.read(falling_behind(top_unread: [8, 9]), :celsius), 120)
+  studied = Study(notebook.read(top_unread(), :celsius), 120)
   expect of(studied, Timing(studied, 600)).map(sign => sign.delay) == ["", "+1 h"]
   expect of(studied, Timing(studied, 1000))[1].delay == "No lag given"
 }
