@@ -1,6 +1,6 @@
 import test_tabs { BrowserTab, css, wait }
 
-import ./helpers { add_milestone, fits_across, open_page, paste_log, shown_time }
+import ./helpers { add_milestone, fits_across, open_log, open_page, paste_log, shown_time }
 import ./logs { dated_log, falling_behind, lingering, sealed, staircase, stalling, top_unread }
 import ./rules/helpers as hourly
 
@@ -11,14 +11,6 @@ const yellow = "ffc14d"
 const green = "b5dd6a"
 
 fn chart() -> Text { css("#curves") }
-
-fn open_staircase() -> BrowserTab {
-  tab = open_page()
-  paste_log(tab, staircase)
-  tab.click("Pause")
-  wait(400ms)
-  tab
-}
 
 // Both axes begin at 0, and these are where they end. The defaults are the staircase's.
 pub data Axes { hours: F64 = 9.0, degrees: F64 = 728.0 }
@@ -42,7 +34,7 @@ fn point_at(tab: BrowserTab, hours: F64, degrees: F64) {
 }
 
 test "readings are drawn where they were logged, until the lever stacks them" {
-  tab = open_staircase()
+  tab = open_log(staircase)
   expect [4.0, 5.0, 6.0, 7.0].map(hours => ink(tab, hours, 500.0)) == [orange, yellow, "", green]
   tab.type("Delay removed", "100")
   wait(400ms)
@@ -64,7 +56,7 @@ fn marks_in_gap(tab: BrowserTab) -> Set<Text> {
 }
 
 test "a short gap is a line, and a long one is ash" {
-  tab = open_staircase()
+  tab = open_log(staircase)
   expect marks_in_gap(tab) == Set.of(["line"])
   tab.type("A gap is ash if it's longer than", "30 min")
   wait(400ms)
@@ -72,7 +64,7 @@ test "a short gap is a line, and a long one is ash" {
 }
 
 test "a reading is quoted with its recorded time, even when it has been slid" {
-  tab = open_staircase()
+  tab = open_log(staircase)
   point_at(tab, 7.05, 500.0)
   expect tab.texts(css(".tag > *")) == ["Top", "500°C at Day 1 07:00"]
   point_at(tab, 7.0, 100.0)
@@ -87,7 +79,7 @@ test "a reading is quoted with its recorded time, even when it has been slid" {
 }
 
 test "dragging moves the replay, and letting go leaves it" {
-  tab = open_staircase()
+  tab = open_log(staircase)
   point_at(tab, 1.0, 650.0)
   tab.pointer_down()
   expect shown_time(tab) == "Day 1 01:00"
@@ -98,7 +90,7 @@ test "dragging moves the replay, and letting go leaves it" {
 }
 
 test "a touch that's interrupted stops dragging" {
-  tab = open_staircase()
+  tab = open_log(staircase)
   (x, y) = spot(tab, 2.0, 650.0)
   tab.finger_down(chart(), x, y)
   tab.cancel_touch()
@@ -107,7 +99,7 @@ test "a touch that's interrupted stops dragging" {
 }
 
 test "the playhead stands at the minute on show" {
-  tab = open_staircase()
+  tab = open_log(staircase)
   tab.type("Time", "180")
   offset = tab.bounding_box(css(".playhead")).x - tab.bounding_box(chart()).x
   expect offset.is_near(spot(tab, 3.0, 0.0).0, 1.0)
@@ -190,7 +182,7 @@ test "the times under the chart stand apart, however a log counts time" {
 }
 
 test "a drag can come back to where it began" {
-  tab = open_staircase()
+  tab = open_log(staircase)
   point_at(tab, 1.0, 650.0)
   tab.pointer_down()
   point_at(tab, 2.5, 650.0)
@@ -199,7 +191,7 @@ test "a drag can come back to where it began" {
 }
 
 test "once a drag has begun, the playhead follows it to every pixel" {
-  tab = open_staircase()
+  tab = open_log(staircase)
   (x, y) = spot(tab, 1.0, 650.0)
   tab.point_at(chart(), x, y)
   tab.pointer_down()
@@ -266,7 +258,7 @@ fn is_ruled(tab: BrowserTab, degrees: F64) -> (Bool, Bool) {
 }
 
 test "each milestone has a labeled line, but the chart doesn't stretch to reach one" {
-  tab = open_staircase()
+  tab = open_log(staircase)
   expect is_ruled(tab, 600.0) == (true, true) and is_ruled(tab, 450.0) == (false, false)
   expect ink(tab, 6.0, 700.0) == orange and is_ruled(tab, 728.0) == (false, false)
   tab.click("Remove 600°C")
@@ -347,19 +339,9 @@ test "crowded crosses still show a lone high one" {
   expect tab.color_at(chart(), x, y).a >= 100 and tab.color_at(chart(), x, y + 20.0).a < 60
 }
 
-fn open_on_phone(log: Str, width: Int) -> BrowserTab {
-  tab = open_page()
-  tab.set_reduced_motion(true)
-  tab.resize(width, 700)
-  paste_log(tab, log)
-  tab.click("Pause")
-  wait(400ms)
-  tab
-}
-
 test "on a phone, the pointer's label keeps its first figures" {
   set_time_limit(2m)
-  tab = open_on_phone(dated_log("Top"), each(320, 360, 390))
+  tab = open_log(dated_log("Top"), window: (each(320, 360, 390), 700))
   (x, y) = spot(tab, 6.0, 1200.0, axes: Axes { hours: 14.0, degrees: 1310.5 })
   tab.point_at(chart(), x, y)
   expect tab.texts(css(".tag > *")) == ["Firebox", "1200°C at 2027-05-14 11:00"]
@@ -369,7 +351,7 @@ test "on a phone, the pointer's label keeps its first figures" {
 test "so does every dot's and the cross's, under a long name, wherever the lever is" {
   set_time_limit(5m)
   upper = "Upper chamber by the chimney"
-  tab = open_on_phone(dated_log(upper, top: [(5, "1700?")]), each(320, 360, 390))
+  tab = open_log(dated_log(upper, top: [(5, "1700?")]), window: (each(320, 360, 390), 700))
   for (pull, slide) in [(0, 0), (100, 4)] {
     tab.type("Delay removed", "{pull}")
     wait(400ms)

@@ -1,17 +1,14 @@
 import test_tabs { BrowserTab, css }
 
-import ./helpers { open_page, paste_log, temperatures }
+import ./helpers { finding_rows, open_page, paste_log, temperatures, verdict }
 import ./logs { climb, hourly_log, lingering, sealed, staircase, stalling }
 
 with test_tabs
 
-fn rows(tab: BrowserTab) -> List<Text> { tab.texts(css(".findings tbody tr")) }
-fn verdict(tab: BrowserTab) -> Text { tab.texts(css(".verdict"))[0] }
-
 test "each section's delay is listed, and they add up to the whole climb" {
   tab = open_page()
   paste_log(tab, staircase)
-  expect rows(tab) == [
+  expect finding_rows(tab) == [
     "Low — The fire starts here 700°C at Day 1 06:00 None seen",
     "Mid +1 h 6 h 1 min compared 700°C at Day 1 07:00 None seen",
     "Top +2 h 6 h 1 min compared 700°C at Day 1 09:00 None seen",
@@ -24,13 +21,14 @@ test "each section's delay is listed, and they add up to the whole climb" {
 test "the sample's stall is named, and covers the hours that it spent near 800 degrees" {
   tab = open_page()
   expect verdict(tab).ends_with("from Firebox to Chamber 5. Chamber 3 stalled.")
-  expect rows(tab)[3].contains("19:00 5 h ") and rows(tab)[3].contains("from Sat 00:")
+  expect finding_rows(tab)[3].contains("19:00 5 h ")
+    and finding_rows(tab)[3].contains("from Sat 00:")
 }
 
 test "a flue that was read for an hour and a half gets no delay" {
   tab = open_page()
   tab.type("Firing", "A short-handed firing (a made-up sample)")
-  expect rows(tab)[3]
+  expect finding_rows(tab)[3]
     == "Flue No delay given Only 1 h 31 min shared, of the 3 h needed 1902°F at Day 2 11:00 Can't tell"
   expect verdict(tab).starts_with("The log doesn't show how long the heat took to reach Flue.")
   expect tab.count(css(".caption")) == 0
@@ -47,32 +45,33 @@ test "a stricter gap turns the hours between readings to ash, and takes the dela
   expect temperatures(tab) == ["≈550°C", "≈450°C", "≈250°C"]
   tab.type("A gap is ash if it's longer than", "30 min")
   expect temperatures(tab) == ["Ash", "Ash", "Ash"]
-  expect rows(tab)[1].starts_with("Mid No delay given Only 6 min shared")
+  expect finding_rows(tab)[1].starts_with("Mid No delay given Only 6 min shared")
   expect verdict(tab).ends_with("to reach Mid or Top. Stalls can't be judged.")
 }
 
 test "a section that heated first is said to be ahead" {
   tab = open_page()
   paste_log(tab, "Hours,A,B\n0,,100\n1,100,200\n3,300,400\n5,500,600\n6,600")
-  expect verdict(tab).starts_with("B ran 1 h ahead of A.") and rows(tab)[1].starts_with("B −1 h ")
+  expect verdict(tab).starts_with("B ran 1 h ahead of A.")
+    and finding_rows(tab)[1].starts_with("B −1 h ")
 }
 
 test "a section that was never read is listed as such" {
   tab = open_page()
   paste_log(tab, "Hours,A,B\n0,,100\n1,,200")
-  expect rows(tab)[0] == "A — The fire starts here Never read Can't tell"
+  expect finding_rows(tab)[0] == "A — The fire starts here Never read Can't tell"
 }
 
 test "a stall runs from 20 degrees short of its plateau until the ash begins" {
   tab = open_page()
   paste_log(tab, stalling)
-  expect rows(tab)[1] == "B +1 h 5 h 1 min compared 410°C at 9 h 2 h 12 min from 3 h 48 min"
+  expect finding_rows(tab)[1] == "B +1 h 5 h 1 min compared 410°C at 9 h 2 h 12 min from 3 h 48 min"
 }
 
 test "a kiln that's sealed and cools has no stall" {
   tab = open_page()
   paste_log(tab, sealed())
-  expect rows(tab) == [
+  expect finding_rows(tab) == [
     "Low — The fire starts here 1100°C at 8 h None seen",
     "High +2 h 6 h 1 min compared 900°C at 8 h None seen",
   ]
@@ -83,7 +82,7 @@ test "a kiln that's sealed and cools has no stall" {
 test "a firebox that cools while the chamber above is stoked on hasn't stalled" {
   tab = open_page()
   paste_log(tab, hourly_log(climb(300, 900) + [850, 800, 750, 700, 650, 600], climb(100, 1300)))
-  expect rows(tab) == [
+  expect finding_rows(tab) == [
     "Low — The fire starts here 900°C at 6 h None seen",
     "High +2 h 6 h 1 min compared 1300°C at 12 h None seen",
   ]
@@ -95,7 +94,8 @@ test "a stall ends at the last reading that's within 20°C of the peak" {
   (at_hour_9, length) = each((680, "3 h 17 min"), (679, "2 h 17 min"))
   tab = open_page()
   paste_log(tab, lingering(at_hour_9))
-  expect rows(tab)[1] == "High +1 h 5 h 1 min compared 700°C at 6 h {length} from 5 h 43 min"
+  expect finding_rows(tab)[1]
+    == "High +1 h 5 h 1 min compared 700°C at 6 h {length} from 5 h 43 min"
   expect verdict(tab).ends_with(". High stalled.")
 }
 
@@ -107,20 +107,21 @@ test "in Fahrenheit, a stall ends at the last reading that's within 36°F of the
   tab.paste("Readings", hourly_log(climb(392, 2372, step: 180), high))
   tab.type("Temperature scale", "°F")
   tab.click("Light the kiln")
-  expect rows(tab)[1] == "High +1 h 5 h 1 min compared 1292°F at 6 h {length} from 5 h 43 min"
+  expect finding_rows(tab)[1]
+    == "High +1 h 5 h 1 min compared 1292°F at 6 h {length} from 5 h 43 min"
 }
 
 test "a section that sags and recovers has stalled" {
   tab = open_page()
   paste_log(tab, hourly_log(climb(200, 1300), climb(100, 600) + [550, 500, 600, 1000, 1100, 1200]))
-  expect rows(tab)[1] == "High +1 h 10 h 1 min compared 1200°C at 11 h 3 h from 4 h 12 min"
+  expect finding_rows(tab)[1] == "High +1 h 10 h 1 min compared 1200°C at 11 h 3 h from 4 h 12 min"
 }
 
 test "a plateau beside a slow neighbor is a stall, though the climb up to it was quick" {
   tab = open_page()
   low = climb(200, 700) + [730, 760, 790, 820, 990, 1090, 1190]
   paste_log(tab, hourly_log(low, climb(100, 800) + [800, 800, 800, 990, 1090]))
-  expect rows(tab)[1] == "High +1 h 11 h 1 min compared 1090°C at 12 h 3 h from 7 h"
+  expect finding_rows(tab)[1] == "High +1 h 11 h 1 min compared 1090°C at 12 h 3 h from 7 h"
 }
 
 test "a delay is the best slide of all, even if the curves fit nearly as well unslid" {
@@ -133,7 +134,7 @@ test "a delay is the best slide of all, even if the curves fit nearly as well un
 test "a section that stuck too early to be timed isn't cleared of a stall" {
   tab = open_page()
   paste_log(tab, "Hours,A,B,C\n0,200,100,20\n2,400,300,200\n4,600,500,199\n6,800,700,198")
-  expect rows(tab)[2].ends_with("Can't tell")
+  expect finding_rows(tab)[2].ends_with("Can't tell")
   expect verdict(tab).ends_with("No stall shows in the readable time, but C can't be judged.")
 }
 
@@ -163,7 +164,7 @@ test "a log of nothing but stoking cycles can't tell one cycle from the next" {
   paste_log(tab, hourly_log(low, high))
   expect verdict(tab)
     == "The log doesn't show how long the heat took to reach High. Stalls can't be judged."
-  expect rows(tab)[1]
+  expect finding_rows(tab)[1]
     .starts_with("High No delay given 19 h 1 min shared, but no slide clearly fits best")
 }
 
@@ -178,6 +179,6 @@ test "sections that heat in step have a delay of nothing, which leaves the lever
   tab = open_page()
   paste_log(tab, hourly_log(climb(100, 700), climb(100, 700)).replace("Low,High", "Firebox,Top"))
   expect verdict(tab) == "Top heated in step with Firebox. No stall shows in the readable time."
-  expect rows(tab)[1].starts_with("Top 0 min ")
+  expect finding_rows(tab)[1].starts_with("Top 0 min ")
   expect tab.is_disabled("No delay to remove") and tab.is_disabled("Delay removed")
 }

@@ -3,14 +3,13 @@ import json
 import random
 import test_tabs { BrowserTab, css, wait }
 
-import ./helpers { open_page, paste_log, rows_at, shown_time, temperatures }
+import ./helpers {
+  finding_rows, notices, open_page, paste_log, reading_rows, shown_time, temperatures, timing_rows,
+  verdict,
+}
 import ./logs { climb, hourly_log }
-import ./readings { rows }
 
 with test_tabs
-
-fn notices(tab: BrowserTab) -> List<Text> { tab.texts(css(".notice")) }
-fn verdict(tab: BrowserTab) -> Text { tab.texts(css(".verdict"))[0] }
 
 // High follows Low by an hour, and stalls at 700 degrees. At hour 5 it really read 500.
 fn mistyped(at_hour_5: Int) -> Text {
@@ -23,8 +22,8 @@ test "a wild reading is asked about, and still counts" {
   paste_log(tab, mistyped(1500))
   expect verdict(tab)
     == "The heat took 1 h to climb from Low to High. No stall shows in the readable time."
-  expect tab.texts(css(".findings tbody tr"))[1].ends_with("1500°C at 5 h None seen")
-  expect rows_at(tab, 1200)[1] == "High ≈4 h 44 min −6 h 16 min at least 36 min"
+  expect finding_rows(tab)[1].ends_with("1500°C at 5 h None seen")
+  expect timing_rows(tab, 1200)[1] == "High ≈4 h 44 min −6 h 16 min at least 36 min"
   expect notices(tab) == [
     "Is this a slip? High's 1500°C at 5 h is far from the readings before and after. It still counts, and may have changed the delays and stalls, and the arrivals, lags and soaks too. To set it aside, put a question mark after it in the log.",
   ]
@@ -71,7 +70,7 @@ test "a line that runs backward is named, and is read as it was written" {
 test "a late entry sets the day of the times below it, and only it is named" {
   tab = open_page()
   paste_log(tab, "Time,A,B\nDay 2 08:00,900,800\nDay 1 10:00,200,100\n11:00,300,200")
-  expect rows(tab).has("Day 1 11:00 A 300°C")
+  expect reading_rows(tab).has("Day 1 11:00 A 300°C")
   expect notices(tab) == [
     "Time runs backward at line 3 (“Day 1 10:00”). Times are taken as written, so check for a wrong day or a change of the clocks.",
   ]

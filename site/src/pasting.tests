@@ -1,7 +1,7 @@
 import test_tabs { css, role, wait }
 
 import ./dragon { chamber_looks }
-import ./helpers { open_page, paste_log, shown_time, temperatures }
+import ./helpers { open_page, paste_log, shown_time, temperatures, verdict }
 import ./logs { tabbed_log }
 
 with test_tabs
@@ -142,5 +142,5 @@ test "blanks between tabs keep their places, even in quotes" {
   paste_log(tab, tabbed_log(each(["", "", "1100"], [`""`, `""`, `"1100"`])))
   tab.type("Time", "540")
   expect temperatures(tab) == ["≈1260°C", "≈1260°C", "1100°C"]
-  expect tab.texts(css(".verdict"))[0].starts_with("The heat took 3 h 56 min to climb")
+  expect verdict(tab).starts_with("The heat took 3 h 56 min to climb")
 }

@@ -1,6 +1,6 @@
 import test_tabs { becomes_true, css, wait }
 
-import ./helpers { add_milestone, open_page, rows_at, temperatures }
+import ./helpers { add_milestone, open_page, temperatures, timing_rows, verdict }
 
 with test_tabs
 
@@ -27,10 +27,10 @@ test "the largest log is replayed and timed" {
   tab.click("Light the kiln")
   tab.click("Pull the lever")
   wait(3s)
-  expect tab.texts(css(".verdict"))[0].starts_with("The heat took 10 h 5 min to climb from A to L.")
+  expect verdict(tab).starts_with("The heat took 10 h 5 min to climb from A to L.")
   add_milestone(tab, "900")
   tab.type("Line up by", "900°C")
-  expect rows_at(tab, 900)[11] == "L ≈minute 31205 +55 min at least 223 h 53 min"
+  expect timing_rows(tab, 900)[11] == "L ≈minute 31205 +55 min at least 223 h 53 min"
   tab.click("Show L reaching 900°C, ≈minute 31205")
   expect temperatures(tab) == List.filled(12, "≈900°C")
 }

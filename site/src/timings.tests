@@ -1,6 +1,6 @@
 import test_tabs { BrowserTab, css, wait }
 
-import ./helpers { add_milestone, open_page, paste_log, rows_at, temperatures }
+import ./helpers { add_milestone, open_page, paste_log, temperatures, timing_rows }
 import ./logs { falling_behind, hourly_log, too_short, top_unread }
 
 with test_tabs
@@ -16,11 +16,11 @@ test "each section has an arrival, a lag and a soak at each milestone, wherever 
   paste_log(tab, falling_behind())
   for pull in ["0", "100"] {
     tab.type("Delay removed", pull)
-    expect rows_at(tab, 600)
+    expect timing_rows(tab, 600)
       == ["Firebox ≈2 h 30 min — at least 11 h 30 min", "Top ≈3 h 30 min +1 h at least 10 h 30 min"]
-    expect rows_at(tab, 1000)
+    expect timing_rows(tab, 1000)
       == ["Firebox ≈4 h 30 min — 7 h 40 min", "Top ≈8 h 30 min +4 h 4 h 40 min"]
-    expect rows_at(tab, 1200) == ["Firebox 6 h — 4 h 30 min", "Top 10 h +4 h 1 h 30 min"]
+    expect timing_rows(tab, 1200) == ["Firebox 6 h — 4 h 30 min", "Top 10 h +4 h 1 h 30 min"]
     expect climbs(tab) == ["Whole climb: 1 h", "Whole climb: 4 h", "Whole climb: 4 h"]
   }
 }
@@ -31,10 +31,10 @@ test "a milestone may be passed from the start, or never seen, and changes no fi
   findings = tab.texts(css(".verdict, .findings tbody tr"))
   expect findings[0] == "The heat took 4 h to climb from Firebox to Top. Top stalled."
   add_milestone(tab, "1261")
-  expect rows_at(tab, 1261) == ["Firebox Not seen", "Top Not seen"]
+  expect timing_rows(tab, 1261) == ["Firebox Not seen", "Top Not seen"]
   tab.click("Remove 600°C")
   add_milestone(tab, "100")
-  expect rows_at(tab, 100) == [
+  expect timing_rows(tab, 100) == [
     "Firebox by 0 min — at least 14 h",
     "Top by 0 min No lag given Its arrival is untimed at least 14 h",
   ]
@@ -46,24 +46,24 @@ test "a milestone may be passed from the start, or never seen, and changes no fi
 test "the table follows the long gap" {
   tab = open_page()
   paste_log(tab, top_unread())
-  expect rows_at(tab, 1000)[1]
+  expect timing_rows(tab, 1000)[1]
     == "Top by 10 h No lag given Its arrival is untimed at least 3 h 10 min"
-  expect rows_at(tab, 600)[1] == "Top ≈3 h 30 min +1 h at least 7 h 30 min"
+  expect timing_rows(tab, 600)[1] == "Top ≈3 h 30 min +1 h at least 7 h 30 min"
   tab.type("A gap is ash if it's longer than", "3 h")
-  expect rows_at(tab, 1000)[1] == "Top ≈8 h 48 min +4 h 18 min 4 h 22 min"
+  expect timing_rows(tab, 1000)[1] == "Top ≈8 h 48 min +4 h 18 min 4 h 22 min"
 }
 
 test "a lag that shares too little as logged is declined, with the reason" {
   tab = open_page()
   paste_log(tab, "Hours,Firebox,Top\n0,500,300\n1,700,500\n2,900,700")
-  expect rows_at(tab, 600)[1]
+  expect timing_rows(tab, 600)[1]
     == "Top ≈1 h 30 min No lag given Only 2 h 1 min shared as logged, of the 3 h needed at least 30 min"
 }
 
 test "a lag that shares too little after sliding is declined, with the reason" {
   tab = open_page()
   paste_log(tab, too_short)
-  expect rows_at(tab, 600) == [
+  expect timing_rows(tab, 600) == [
     "Firebox ≈30 min — at least 2 h 30 min",
     "Top ≈1 h 30 min No lag given Only 2 h 1 min shared after sliding, of the 3 h needed at least 1 h 30 min",
   ]
@@ -81,11 +81,11 @@ test "the samples' lags add up to a whole climb, unless ash hid an arrival" {
   expect lags_at(tab, 1000)
     == ["—", "+2 h 44 min", "+3 h 35 min", "+6 h 12 min", "+1 h 30 min", "+3 h 37 min"]
   expect climbs(tab)[..2] == ["No whole climb without every lag", "Whole climb: 17 h 38 min"]
-  expect rows_at(tab, 600)[2].starts_with("Chamber 2 by Fri 19:49 ")
+  expect timing_rows(tab, 600)[2].starts_with("Chamber 2 by Fri 19:49 ")
   expect lags_at(tab, 600)[2..4]
     == ["No lag given Its arrival is untimed", "No lag given The arrival below is untimed"]
   tab.type("Firing", "A short-handed firing (a made-up sample)")
-  expect rows_at(tab, 1800)[3].starts_with("Flue by Day 2 09:30 ")
+  expect timing_rows(tab, 1800)[3].starts_with("Flue by Day 2 09:30 ")
 }
 
 test "choosing an arrival shows that section at that minute, even with the lever pulled" {
