@@ -1,5 +1,6 @@
 import test_tabs { BrowserTab, css, wait }
 
+import ./canvases { Axes, chart, spot }
 import ./helpers { add_milestone, fits_across, open_log, open_page, paste_log, shown_time }
 import ./logs { dated_log, falling_behind, lingering, sealed, staircase, stalling, top_unread }
 import ./rules/helpers as hourly
@@ -10,26 +11,18 @@ const orange = "ff7a59"
 const yellow = "ffc14d"
 const green = "b5dd6a"
 
-fn chart() -> Text { css("#curves") }
-
-// Both axes begin at 0, and these are where they end. The defaults are the staircase's.
-pub data Axes { hours: F64 = 9.0, degrees: F64 = 728.0 }
-
-pub fn spot(tab: BrowserTab, hours: F64, degrees: F64, axes: Axes = Axes {}) -> (F64, F64) {
-  box = tab.bounding_box(chart())
-  x = 58.0 + (box.width - 72.0) * hours / axes.hours
-  (x, 10.0 + (box.height - 36.0) * (1.0 - degrees / axes.degrees))
-}
+const staircase_axes = Axes { to: 9.0, hottest: 700.0 }
+const falling_behind_axes = Axes { to: 14.0, hottest: 1260.0 }
 
 // The color at a spot, or "" if only the faint grid is there.
 fn ink(tab: BrowserTab, hours: F64, degrees: F64) -> Text {
-  (x, y) = spot(tab, hours, degrees)
+  (x, y) = spot(tab, staircase_axes, hours, degrees)
   color = tab.color_at(chart(), x, y)
   if color.a < 60 { "" } else { "{color.r.hex(2)}{color.g.hex(2)}{color.b.hex(2)}" }
 }
 
 fn point_at(tab: BrowserTab, hours: F64, degrees: F64) {
-  (x, y) = spot(tab, hours, degrees)
+  (x, y) = spot(tab, staircase_axes, hours, degrees)
   tab.point_at(chart(), x, y)
 }
 
@@ -45,7 +38,7 @@ test "readings are drawn where they were logged, until the lever stacks them" {
 fn marks_in_gap(tab: BrowserTab) -> Set<Text> {
   var marks = Set<Text>()
   for step in 0..24 {
-    (x, y) = spot(tab, 3.2 + F64(step) / 40.0, 420.0 + F64(step) * 2.5)
+    (x, y) = spot(tab, staircase_axes, 3.2 + F64(step) / 40.0, 420.0 + F64(step) * 2.5)
     color = tab.color_at(chart(), x, y)
     if color.a >= 60 {
       marks.add(if color.r - color.b < 20 { "ash" } else { "line" })
@@ -91,7 +84,7 @@ test "dragging moves the replay, and letting go leaves it" {
 
 test "a touch that's interrupted stops dragging" {
   tab = open_log(staircase)
-  (x, y) = spot(tab, 2.0, 650.0)
+  (x, y) = spot(tab, staircase_axes, 2.0, 650.0)
   tab.finger_down(chart(), x, y)
   tab.cancel_touch()
   point_at(tab, 4.0, 650.0)
@@ -102,12 +95,12 @@ test "the playhead stands at the minute on show" {
   tab = open_log(staircase)
   tab.type("Time", "180")
   offset = tab.bounding_box(css(".playhead")).x - tab.bounding_box(chart()).x
-  expect offset.is_near(spot(tab, 3.0, 0.0).0, 1.0)
+  expect offset.is_near(spot(tab, staircase_axes, 3.0, 0.0).0, 1.0)
 }
 
 // Whether a stall's yellow band, which is wider than the line, lies just under a spot.
-fn is_banded(tab: BrowserTab, hours: F64, degrees: F64 = 400.0, axes: Axes = Axes {}) -> Bool {
-  (x, y) = spot(tab, hours, degrees, axes: axes)
+fn is_banded(tab: BrowserTab, axes: Axes, hours: F64, degrees: F64) -> Bool {
+  (x, y) = spot(tab, axes, hours, degrees)
   color = tab.color_at(chart(), x, y + 5.0)
   color.a >= 60 and color.r - color.b > 100
 }
@@ -116,19 +109,20 @@ test "a stall is marked where it happened, and slides with its curve" {
   tab = open_page()
   paste_log(tab, stalling)
   wait(400ms)
-  expect [3.5, 4.5, 5.5].map(hours => is_banded(tab, hours)) == [false, true, true]
+  axes = Axes { to: 9.0, hottest: 700.0 }
+  expect [3.5, 4.5, 5.5].map(hours => is_banded(tab, axes, hours, 400.0)) == [false, true, true]
   tab.type("Delay removed", "100")
   wait(400ms)
-  expect [3.5, 4.5, 5.5].map(hours => is_banded(tab, hours)) == [true, true, false]
+  expect [3.5, 4.5, 5.5].map(hours => is_banded(tab, axes, hours, 400.0)) == [true, true, false]
 }
 
 test "a sealed kiln's cooling has no band" {
   tab = open_page()
   paste_log(tab, sealed())
   wait(400ms)
-  axes = Axes { hours: 11.0, degrees: 1144.0 }
-  expect not is_banded(tab, 8.5, degrees: 875.0, axes: axes)
-  expect not is_banded(tab, 9.5, degrees: 825.0, axes: axes)
+  axes = Axes { to: 11.0, hottest: 1100.0 }
+  expect not is_banded(tab, axes, 8.5, 875.0)
+  expect not is_banded(tab, axes, 9.5, 825.0)
 }
 
 test "a stall's band ends where the cooling begins" {
@@ -136,11 +130,11 @@ test "a stall's band ends where the cooling begins" {
   tab = open_page()
   paste_log(tab, lingering(at_hour_9))
   wait(400ms)
-  axes = Axes { hours: 11.0, degrees: 1352.0 }
-  expect is_banded(tab, 7.8, degrees: 691.0, axes: axes)
-  expect is_banded(tab, 8.2, degrees: 688.0, axes: axes) == (at_hour_9 == 680)
-  expect is_banded(tab, 8.8, degrees: 682.0, axes: axes) == (at_hour_9 == 680)
-  expect not is_banded(tab, 9.2, degrees: 664.0, axes: axes)
+  axes = Axes { to: 11.0, hottest: 1300.0 }
+  expect is_banded(tab, axes, 7.8, 691.0)
+  expect is_banded(tab, axes, 8.2, 688.0) == (at_hour_9 == 680)
+  expect is_banded(tab, axes, 8.8, 682.0) == (at_hour_9 == 680)
+  expect not is_banded(tab, axes, 9.2, 664.0)
 }
 
 // How many pixels the lettering under the chart's left part runs on for, with no clear gap.
@@ -192,7 +186,7 @@ test "a drag can come back to where it began" {
 
 test "once a drag has begun, the playhead follows it to every pixel" {
   tab = open_log(staircase)
-  (x, y) = spot(tab, 1.0, 650.0)
+  (x, y) = spot(tab, staircase_axes, 1.0, 650.0)
   tab.point_at(chart(), x, y)
   tab.pointer_down()
   for offset in reverse -5..=5 {
@@ -204,7 +198,7 @@ test "once a drag has begun, the playhead follows it to every pixel" {
 
 // Whether the lower tip of an arrival's diamond, which no dot would reach, is under a spot.
 fn is_marked(tab: BrowserTab, hours: F64, degrees: F64, from: F64 = 0.0) -> Bool {
-  (x, y) = spot(tab, hours - from, degrees, axes: Axes { hours: 14.0 - from, degrees: 1310.5 })
+  (x, y) = spot(tab, Axes { ..falling_behind_axes, from }, hours, degrees)
   color = tab.color_at(chart(), x, y + 6.5)
   color.a >= 120 and color.r - color.b > 100
 }
@@ -232,8 +226,7 @@ test "lined up by a milestone, its marks meet, and a reading is still quoted at 
     == [false, true, false]
 
   // The chart now begins an hour early, and Top's dot of hour 4 covers Firebox's of hour 3.
-  axes = Axes { hours: 15.0, degrees: 1310.5 }
-  (x, y) = spot(tab, 1.0 + 3.0, 700.0, axes: axes)
+  (x, y) = spot(tab, Axes { ..falling_behind_axes, from: -1.0 }, 3.0, 700.0)
   expect tab.color_at(chart(), x, y).g == 0xc1
   tab.point_at(chart(), x, y)
   expect tab.texts(css(".tag > *")) == ["Top", "700°C at 4 h"]
@@ -251,8 +244,7 @@ test "an untimed arrival has no mark" {
 
 // Whether the staircase has a line at this temperature, and a label's plate beside it.
 fn is_ruled(tab: BrowserTab, degrees: F64) -> (Bool, Bool) {
-  // The line is one pixel thick, so this needs the axis to the tenth.
-  (x, y) = spot(tab, 0.5, degrees, axes: Axes { degrees: 728.1 })
+  (x, y) = spot(tab, staircase_axes, 0.5, degrees)
   dashes = [0.0, 3.0, 6.0].map(along => tab.color_at(chart(), x + along, y.floor() + 0.5))
   (dashes.any(color => color.a >= 60), tab.color_at(chart(), 3.0, y).a == 255)
 }
@@ -260,7 +252,8 @@ fn is_ruled(tab: BrowserTab, degrees: F64) -> (Bool, Bool) {
 test "each milestone has a labeled line, but the chart doesn't stretch to reach one" {
   tab = open_log(staircase)
   expect is_ruled(tab, 600.0) == (true, true) and is_ruled(tab, 450.0) == (false, false)
-  expect ink(tab, 6.0, 700.0) == orange and is_ruled(tab, 728.0) == (false, false)
+  expect ink(tab, 6.0, 700.0) == orange
+    and is_ruled(tab, staircase_axes.top().floor()) == (false, false)
   tab.click("Remove 600°C")
   add_milestone(tab, "450")
   wait(400ms)
@@ -268,6 +261,7 @@ test "each milestone has a labeled line, but the chart doesn't stretch to reach 
 }
 
 test "a crowded curve still shows a lone high reading, and the marks on it" {
+  // This is as long and as hot as `falling_behind`, and so has the same axes.
   var log = "Minutes,Firebox,Top"
   for minute in 0..=840 {
     degrees = if minute == 120 { 500 } else if minute == 840 { 1260 } else { minute }
@@ -278,7 +272,7 @@ test "a crowded curve still shows a lone high reading, and the marks on it" {
   tab.resize(700, 800)
   paste_log(tab, log)
   wait(400ms)
-  (x, y) = spot(tab, 2.0, 500.0, axes: Axes { hours: 14.0, degrees: 1310.5 })
+  (x, y) = spot(tab, falling_behind_axes, 2.0, 500.0)
   expect tab.color_at(chart(), x, y).a > 200
   expect is_marked(tab, 10.0, 600.0) and not is_marked(tab, 9.0, 540.0)
 }
@@ -294,20 +288,19 @@ test "a set-aside reading is a cross at its own value, which slides and can be c
   paste_log(tab, falling_behind(top: [(5, "1700?")]))
   if each(false, true) { tab.reload() }
   wait(400ms)
-  at_rest = Axes { hours: 14.0, degrees: 1768.1 }
-  expect is_crossed(tab, spot(tab, 5.0, 1700.0, axes: at_rest))
+  at_rest = Axes { to: 14.0, hottest: 1700.0 }
+  expect is_crossed(tab, spot(tab, at_rest, 5.0, 1700.0))
 
   // No line climbs to it.
-  (line_x, line_y) = spot(tab, 4.75, 1450.0, axes: at_rest)
+  (line_x, line_y) = spot(tab, at_rest, 4.75, 1450.0)
   expect tab.color_at(chart(), line_x, line_y).a < 60
 
   // The chart now begins four hours early.
   tab.type("Delay removed", "100")
   wait(400ms)
-  pulled = Axes { ..at_rest, hours: 18.0 }
-  expect [1.0, 5.0].map(hours => is_crossed(tab, spot(tab, 4.0 + hours, 1700.0, axes: pulled)))
-    == [true, false]
-  (x, y) = spot(tab, 4.0 + 1.05, 1700.0, axes: pulled)
+  pulled = Axes { ..at_rest, from: -4.0 }
+  expect [1.0, 5.0].map(hours => is_crossed(tab, spot(tab, pulled, hours, 1700.0))) == [true, false]
+  (x, y) = spot(tab, pulled, 1.05, 1700.0)
   tab.point_at(chart(), x, y)
   expect tab.texts(css(".tag > *")) == ["Top", "1700°C? at 5 h", "set aside"]
   tab.pointer_down()
@@ -319,7 +312,7 @@ test "a cross lies on top of a dot, and so is the one that's quoted" {
   tab = open_page()
   paste_log(tab, falling_behind(firebox: [(6, "700?")]))
   wait(400ms)
-  (x, y) = spot(tab, 6.0, 700.0, axes: Axes { hours: 14.0, degrees: 1310.5 })
+  (x, y) = spot(tab, falling_behind_axes, 6.0, 700.0)
   expect tab.color_at(chart(), x, y).g < 0x90
   tab.point_at(chart(), x, y)
   expect tab.texts(css(".tag > *")) == ["Firebox", "700°C? at 6 h", "set aside"]
@@ -335,14 +328,14 @@ test "crowded crosses still show a lone high one" {
   tab.resize(700, 800)
   paste_log(tab, log)
   wait(400ms)
-  (x, y) = spot(tab, 2.0, 1260.0, axes: Axes { hours: 14.0, degrees: 1310.5 })
+  (x, y) = spot(tab, Axes { to: 14.0, hottest: 1260.0 }, 2.0, 1260.0)
   expect tab.color_at(chart(), x, y).a >= 100 and tab.color_at(chart(), x, y + 20.0).a < 60
 }
 
 test "on a phone, the pointer's label keeps its first figures" {
   set_time_limit(2m)
   tab = open_log(dated_log("Top"), window: (each(320, 360, 390), 700))
-  (x, y) = spot(tab, 6.0, 1200.0, axes: Axes { hours: 14.0, degrees: 1310.5 })
+  (x, y) = spot(tab, falling_behind_axes, 6.0, 1200.0)
   tab.point_at(chart(), x, y)
   expect tab.texts(css(".tag > *")) == ["Firebox", "1200°C at 2027-05-14 11:00"]
   expect fits_across(tab, ".tag", ".chart")
@@ -355,11 +348,11 @@ test "so does every dot's and the cross's, under a long name, wherever the lever
   for (pull, slide) in [(0, 0), (100, 4)] {
     tab.type("Delay removed", "{pull}")
     wait(400ms)
-    axes = Axes { hours: F64(14 + slide), degrees: 1768.1 }
+    axes = Axes { from: F64(-slide), to: 14.0, hottest: 1700.0 }
     for hour, firebox in hourly.firebox_hours {
       top = if hour == 5 { 1700 } else { hourly.top_hours[hour] }
-      for (across, degrees) in [(hour + slide, firebox), (hour, top)] {
-        (x, y) = spot(tab, F64(across), F64(degrees), axes: axes)
+      for (across, degrees) in [(hour, firebox), (hour - slide, top)] {
+        (x, y) = spot(tab, axes, F64(across), F64(degrees))
         tab.point_at(chart(), x, y)
         label = tab.texts(css(".tag > *"))
         expect label[1].starts_with("{degrees}°C") and fits_across(tab, ".tag", ".chart")

@@ -1,6 +1,6 @@
 import test_tabs { css, wait }
 
-import ./dragon { chamber_looks }
+import ./canvases { chamber_looks }
 import ./helpers { open_page, paste_log, shown_time, temperatures }
 import ./logs { staircase }
 

@@ -1,7 +1,7 @@
 // The lever's choice between the best fit and a milestone.
 import test_tabs { BrowserTab, css, wait }
 
-import ./dragon { chamber_looks }
+import ./canvases { chamber_looks }
 import ./helpers { add_milestone, open_page, paste_log, shown_time, temperatures }
 import ./logs { falling_behind, too_short, top_unread }
 

@@ -1,7 +1,7 @@
 // Wherever the page quotes a reading, it can be read whole.
 import test_tabs { BrowserTab, css, wait }
 
-import ./chart { Axes, spot }
+import ./canvases { Axes, chart, spot }
 import ./helpers { fits_across, open_log, temperatures }
 
 with test_tabs
@@ -52,8 +52,8 @@ test "at any width, a reading of any length fits wherever it's quoted" {
 
     for (hour, degrees) in points {
       for height in [degrees, 1250 - degrees] {
-        (x, y) = spot(tab, F64(hour), F64(height), axes: Axes { hours: 6.0, degrees: 1300.0 })
-        tab.point_at(css("#curves"), x, y)
+        (x, y) = spot(tab, Axes { to: 6.0, hottest: 1250.0 }, F64(hour), F64(height))
+        tab.point_at(chart(), x, y)
         expect tab.texts(css(".tag > *"))[1].starts_with("{height}{decimals}°C")
         expect fits_across(tab, ".tag", ".chart") and fits_across(tab, ".tag > *", ".tag")
         (tag, frame) = (tab.bounding_box(css(".tag")), tab.bounding_box(css(".chart")))

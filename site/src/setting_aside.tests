@@ -1,7 +1,7 @@
 // Readings that the crew has put a question mark after.
 import test_tabs { BrowserTab, css, wait }
 
-import ./dragon { chamber_looks }
+import ./canvases { chamber_looks }
 import ./helpers {
   add_milestone, finding_rows, notices, open_log, open_page, paste_log, reading_rows, shown_time,
   temperatures, timing_rows, verdict,

@@ -1,5 +1,6 @@
 import ./curve { Curve, Reading }
-import ./firing { Section }
+import ./firing { Firing, Section }
+import ./study { Study }
 
 // Builds a curve from pairs of a minute and whole degrees.
 pub fn curve_of(points: [(Int, Int)]) -> Curve {
@@ -11,11 +12,27 @@ pub fn curve_of(points: [(Int, Int)]) -> Curve {
   built
 }
 
-pub fn section_of(name: Str, points: [(Int, Int)]) -> Section {
+fn section_of(name: Str, points: [(Int, Int)]) -> Section {
   var built = Section(name)
   for reading in curve_of(points).readings { _ = built.add(reading) }
 
   built
+}
+
+// Studies a section for each list of points. They're named #0, #1 and so on.
+pub fn study_of(curves: [List<(Int, Int)>]) -> Study {
+  firing = Firing {
+    title: "",
+    scale: :celsius,
+    style: :minutes,
+    sections: List.filled_by(curves.size, i => section_of("#{i}", curves[i])),
+    notes: [],
+    lines: [],
+    start: 0,
+    end: 1,
+  }
+
+  Study(firing, 120)
 }
 
 // Readings every half hour, which climb from 20 degrees at one degree a minute.

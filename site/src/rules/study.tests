@@ -1,21 +1,4 @@
-import ./helpers { ramp, section_of }
-
-pub fn study_of(curves: [List<(Int, Int)>]) -> Study {
-  sections = curves.map(points => section_of("", points))
-  Study(
-    Firing {
-      title: "",
-      scale: :celsius,
-      style: :minutes,
-      sections,
-      notes: [],
-      lines: [],
-      start: 0,
-      end: 1,
-    },
-    120,
-  )
-}
+import ./helpers { ramp, study_of }
 
 test "each section is measured against the one below, and the delays add up" {
   study = study_of([ramp(0, 900), ramp(100, 900), ramp(130, 900)])

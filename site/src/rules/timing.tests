@@ -1,5 +1,4 @@
-import ./helpers { firebox_hours, hourly, ramp, top_hours }
-import ./study { study_of }
+import ./helpers { firebox_hours, hourly, ramp, study_of, top_hours }
 
 fn lag_of(lower: List<(Int, Int)>, upper: List<(Int, Int)>, degrees: Milestone) -> Lag {
   Timing(study_of([lower, upper]), degrees).lags[0]

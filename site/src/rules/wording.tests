@@ -1,5 +1,4 @@
-import ./firing { Firing }
-import ./helpers { ramp, section_of }
+import ./helpers { ramp, study_of }
 import ./notebook
 
 type Course = steady | stuck | unread
@@ -14,21 +13,9 @@ fn readings_for(course: Course, lit_at: Int) -> List<(Int, Int)> {
 
 test "the sentence on stalls names just the sections that the table doesn't clear" {
   courses = [each(Course.all), each(Course.all), each(Course.all), each(Course.all)]
-  sections = List.filled_by(4, i => section_of("#{i}", readings_for(courses[i], 50 * i)))
-  firing = Firing {
-    title: "",
-    scale: :celsius,
-    style: :minutes,
-    sections,
-    notes: [],
-    lines: [],
-    start: 0,
-    end: 1,
-  }
-
-  studied = Study(firing, 120)
+  studied = study_of(List.filled_by(4, i => readings_for(courses[i], 50 * i)))
   sentence = stall_sentence(studied)
-  for i, section in sections {
+  for i, section in studied.firing.sections {
     label = stall_label(studied, i)
     if sentence == "Stalls can't be judged." {
       expect label == "Can't tell"
