@@ -68,6 +68,13 @@ pub fn Reader.read(edit self, text: Str) -> Minute fails TimeError {
   minute
 }
 
+// Whether this could be the first time of a log.
+pub fn is_time(text: Str) -> Bool {
+  var times = Reader()
+  _ = times.read(text) catch _ { return false }
+  true
+}
+
 fn Reader.interpret(self, text: Str) -> (Style, Int) fails TimeError {
   if read_elapsed(text, if @counts_hours { 60 } else { 1 }) is some(elapsed) {
     return (if @counts_hours { :hours } else { :minutes }, elapsed)

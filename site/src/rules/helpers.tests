@@ -1,5 +1,6 @@
 import ./curve { Curve, Reading }
 import ./firing { Firing, Section }
+import ./notebook
 import ./study { Study }
 
 // Builds a curve from pairs of a minute and whole degrees.
@@ -57,3 +58,30 @@ pub fn hourly(degrees: [Int], unread: [Int] = []) -> List<(Int, Int)> {
   points = List.filled_by(degrees.size, hour => (hour * 60, degrees[hour]))
   points.filter(((minute, _)) => not unread.has(minute / 60))
 }
+
+// Each section's readings, as "minute=written".
+pub fn listed(text: Str) -> List<Text> {
+  notebook.read(text, :celsius).sections.map(section => {
+    section.curve.readings.map(reading => "{reading.minute}={reading.written}").join(" ")
+  })
+}
+
+// Why a log is refused, as "line: message", or nothing if it's accepted.
+pub fn complaints(text: Str) -> List<Text> {
+  _ = notebook.read(text, :celsius) catch refusal {
+    return refusal.problems.map(problem => "{problem.line}: {problem.message}")
+  }
+
+  []
+}
+
+// Each section's reading at this minute, as the page quotes it, or "" if it has none.
+pub fn quoted_at(firing: Firing, minute: Int) -> List<Text> {
+  firing.sections.map(section => {
+    reading = section.curve.reading_at(minute) else section.set_aside.reading_at(minute)
+    reading.map(found => firing.scale.quote(found)) else ""
+  })
+}
+
+// The minutes from one line of a log to the next, over which a time needs no day.
+pub type Wait = Int where 1 <= it <= 720

@@ -1,12 +1,14 @@
 // Reads a pasted log. It's taken whole or not at all, so that no reading is dropped unnoticed.
 import csv
 
-import ./clock
+import ./clock { is_time }
+import ./comments { title_of, without_comments }
 import ./curve { Minute, Reading, most_degrees }
 import ./firing { Firing, LogLine, Note, Scale, Section }
 import ./marks
 import ./numerals { value_of }
 import ./temperature { is_read_from, read_reading }
+import ./units { names_hours, unit_of }
 import ./written_times { minute_meant }
 
 part proofs/notebook
@@ -18,9 +20,6 @@ const most_readings = 50_000
 
 // What people write where nobody took a reading.
 const blanks = ["", "-", "--", "–", "—", "?", "n/a"]
-
-const hashes = ascii_set("#")
-const separators = ascii_set(",;\t|")
 
 pub data Problem { line: Size, message: Text }
 pub data Unreadable { problems: List<Problem> }
@@ -46,8 +45,7 @@ pub fn read(text: Str, scale: Scale) -> Firing fails Unreadable {
   }
 
   lines = lines_of(text)
-  title = lines.filter_map(line => title_in(line)).first() else "Your firing"
-  read_rows(split_rows(lines), title, scale)
+  read_rows(split_rows(lines), title_of(lines), scale)
 }
 
 // Each section is named by its column's heading. It has a reading for every cell of that column
@@ -200,28 +198,8 @@ fn lines_of(text: Str) -> List<Text> {
   plain.lines().map(line => "{line}")
 }
 
-fn is_comment(line: Str) -> Bool {
-  line.trim().strip_prefix("#") is some(after_hash) and not is_spoiled_row(after_hash)
-}
-
-// A spreadsheet pads a title with empty cells, and a row of hashes may come before it.
-fn title_in(line: Str) -> Text? {
-  if not is_comment(line) { return none }
-  title = line.trim().trim_start_chars(hashes).trim_end_chars(separators).trim()
-  if title.is_empty() { none } else { title }
-}
-
-// A spreadsheet may put #REF!, #WERT! or ######## where a time should be. In any language that's
-// one word with no small letters, and the row's other cells follow it.
-fn is_spoiled_row(after_hash: Str) -> Bool {
-  (first, some(rest)) = after_hash.cut_in(separators) else return false
-  is_error = not first.is_empty() and not first.bytes.any(byte => byte is ' ' | 'a'..='z')
-  is_error and not is_time(first) and not rest.split_in(separators).all(cell => cell.is_blank())
-}
-
 fn split_rows(lines: [Text]) -> List<Row> fails Unreadable {
-  // Comments are blanked and not removed, so that the other lines keep their numbers.
-  uncommented: List<Text> = lines.map(line => if is_comment(line) { "" } else { "{line}" })
+  uncommented = without_comments(lines)
   text = uncommented.join("\n")
   separator = csv.guess_separator(text)
   repaired = csv.repair(text, separator, csv.Leniency { quotes: :allow_bare })
@@ -322,36 +300,6 @@ fn Draft.new(header: Row, scale: Scale) -> Draft fails Problem {
   prove leaves_only_notes(header, names.size)
   sections = names.map(name => Section(name))
   Draft { scale, times: clock.Reader(names_hours(header.cells[0])), sections, has_notes }
-}
-
-// Whether a heading such as "Hours", "Time (hr)" or "elapsed_h" says that its numbers are hours.
-fn names_hours(heading: Str) -> Bool { unit_of(heading) == :hours }
-
-type Unit = minutes | hours | other
-
-// The first unit that's named is the one that counts, as in "Minutes after 18h".
-fn unit_of(heading: Str) -> Unit {
-  text = heading.lower_ascii()
-  words = text.bytes.split_where(byte => byte is not 'a'..='z').map(word => word.utf8_lossy())
-  if words.has("mm") or words.has("hhmm") { return :other }
-  unit = words.filter_map(word => unit_named(word)).first() else :other
-  names_a_clock = ["24h", "24 h", "24-h", "12h", "12 h", "12-h"].any(name => text.contains(name))
-  if unit == :hours and names_a_clock { :other } else { unit }
-}
-
-fn unit_named(word: Str) -> Unit? {
-  match word {
-    "min" | "mins" | "minute" | "minutes" => :minutes
-    "h" | "hr" | "hrs" | "hour" | "hours" => :hours
-    "ms" | "s" | "sec" | "secs" | "seconds" | "d" | "day" | "days" => :other
-    else => none
-  }
-}
-
-fn is_time(text: Str) -> Bool {
-  var times = clock.Reader()
-  _ = times.read(text) catch _ { return false }
-  true
 }
 
 fn Draft.add_row(edit self, row: Row) fails Problem {

@@ -1,17 +1,4 @@
-// Each section's readings, as "minute=written".
-fn listed(text: Str) -> List<Text> {
-  read(text, :celsius).sections.map(section => {
-    section.curve.readings.map(reading => "{reading.minute}={reading.written}").join(" ")
-  })
-}
-
-fn complaints(text: Str) -> List<Text> {
-  _ = read(text, :celsius) catch refusal {
-    return refusal.problems.map(problem => "{problem.line}: {problem.message}")
-  }
-
-  []
-}
+import ./helpers { Wait, complaints, listed, quoted_at }
 
 test "readings may be uneven, missing and out of order" {
   expect listed("min,Low,High\n50,300.50,?\n0,20\n\n7,,019°C\n") == ["0=20 50=300.50", "7=019"]
@@ -22,12 +9,6 @@ test "a spreadsheet's tabs, semicolons, decimal commas and thousands are underst
   readings = read("min;A;B\n0;812,5;1\n1;1,250;2\n2;1,250.5", :celsius).sections[0].curve.readings
   expect readings.map(reading => reading.tenths) == [8125, 12_500, 12_505]
   expect readings.map(reading => reading.written) == ["812,5", "1,250", "1,250.5"]
-}
-
-test "the first comment is the title, and a last column may hold notes" {
-  firing = read("# May, \"wet\"\n# more\nmin,A,B,Notes\n9,1,2,Rain, 2\" deep\n3,,,Lit", :celsius)
-  expect (firing.title, firing.start, firing.end) == ("May, \"wet\"", 3, 9)
-  expect firing.notes.map(note => note.text) == ["Lit", "Rain, 2\" deep"]
 }
 
 test "every line that can't be read is reported by its number" {
@@ -84,9 +65,6 @@ test "stepping finds the nearest reading of any section" {
   expect firing.span([0, 7]) == (-2, 9)
 }
 
-expect ["Time(hours)", "elapsed_h", "Hr."].all(heading => names_hours(heading))
-expect not names_hours("Minutes since lighting")
-
 test "a quote mark in the notes can't swallow the lines below it" {
   (opening, closing) = each(("\"", "\""), ("\"Big logs", "Ash 2\""))
   expect complaints("min,A,B,Notes\n0,1,2,Stoked\n5,3,4,{opening}\n9,-,6,{closing}\n12,7,8")
@@ -97,13 +75,6 @@ test "a spreadsheet's note may have several lines" {
   expect listed("min,A,B,Notes\n0,1,2,\"Lit\n18:30, rain\"\n5,3,4") == ["0=1 5=3", "0=2 5=4"]
 }
 
-test "a spreadsheet's error in place of a time doesn't turn its line into a comment" {
-  error = each("#REF!", "#VALUE!", "#N/A")
-  expect complaints("min\tA\tB\n0\t1\t2\n{error}\t3\t4\n9\t5\t6")[0]
-    .starts_with("3: “{error}” isn't a time")
-}
-
-type Wait = Int where 1 <= it <= 720
 type Degrees = Int where -99 <= it <= 3499
 data Visit { wait: Wait, names_day: Bool, is_twelve_hour: Bool, low: Degrees?, high: Degrees? }
 type Visits = List<Visit> where it.size <= 25
@@ -170,12 +141,6 @@ test "a log may have 50,000 readings" {
   expect complaints("{text}\n25000,1") == ["1: The page can replay up to 50,000 readings."]
 }
 
-test "nor does any other error, or the hashes of a column that's too narrow" {
-  error = each("########", "#NULL!", "#WERT!", "#NV")
-  expect complaints("min\tA\tB\n0\t1\t2\n{error}\t3\t4\n9\t5\t6")
-    .any(complaint => complaint.starts_with("3: “{error}” isn't a time"))
-}
-
 test "ditto marks can't swallow a line that has a slip in it" {
   expect complaints("min,A,B,Notes\n0,1,2,Stoked\n5,3,4,\"\n9h,5,6,\"\n12,7,8")
     == ["3: A quote mark here runs on over the readings below. Close it, or take it out."]
@@ -209,11 +174,6 @@ test "however its lines are spoiled, a log is refused or has all of their readin
   }
 
   expect firing.sections.all(section => section.curve.readings.size == lines.size + 2)
-}
-
-test "a comment is skipped, even if it's a rule of hashes or a line that was struck out" {
-  comment = each("########", "####,,", "#May, 2027", "# MAY, 2027", "#3,9,9", "#18:30, 9, 9", "#")
-  expect listed("min,A,B\n0,1,2\n{comment}\n5,3,4") == ["0=1 5=3", "0=2 5=4"]
 }
 
 test "a point that may mark the thousands isn't taken for a decimal point" {
@@ -302,49 +262,9 @@ test "a weekday that wasn't changed at midnight doesn't move the night back a da
   expect complaints("Time,A,B\nFri 23:00,500,400\nFri 00:30,600,500\n01:30,700,600").size == 1
 }
 
-test "seconds, days and times of day aren't counted as minutes or hours" {
-  heading = each("Seconds", "Days", "Time (24h)")
-  expect complaints("{heading},A,B\n1800,1,2\n1845,3,4") == [asks_for_a_unit(2, "1800")]
-}
-
-test "minutes aren't counted as hours because their heading names the hour of lighting" {
-  expect listed("Minutes after 18h,A,B\n0,1,2\n30,3,4") == ["0=1 30=3", "0=2 30=4"]
-}
-
 test "a column that's headed °F isn't shown as °C" {
   expect complaints("min,Low (°F),High (°F)\n0,2300,2200\n5,2310,2210")
     == ["1: “Low (°F)” isn't in °C. Choose the log's own scale below."]
-}
-
-test "however a heading gives its unit, a log is refused or lasts as long as it really did" {
-  (unit, six_hours) = each(
-    ("s", "21600"),
-    ("sec", "21600"),
-    ("Seconds", "21600"),
-    ("min", "360"),
-    ("Minutes", "360"),
-    ("h", "6"),
-    ("HRS", "6"),
-    ("hours", "6"),
-    ("d", "0.25"),
-    ("Days", "0.25"),
-    ("24h", "600"),
-    ("24-hour", "600"),
-    ("hhmm", "600"),
-    ("h mm", "600"),
-  )
-  heading = each("U", "Time (U)", "elapsed_U", "U after 18h", "U from day 1").replace("U", unit)
-  firing = read("{heading},A,B\n0,1,2\n{six_hours},3,4", :celsius) catch _ {
-    expect six_hours is not "360" | "6"
-    return
-  }
-
-  expect firing.length() == 360
-}
-
-test "a time that gives its own units is read under any heading" {
-  heading = each("Time (24h)", "Day and time", "Time (h:mm:ss)")
-  expect read("{heading},A,B\n0:00,1,2\n6:00,3,4", :celsius).length() == 360
 }
 
 test "wherever a log names its scale, it's accepted in just that one" (
@@ -357,21 +277,9 @@ test "wherever a log names its scale, it's accepted in just that one" (
   expect is_accepted == (named == chosen)
 }
 
-test "a spreadsheet's empty cells aren't part of the title" {
-  expect read("# Spring,,\nmin,A,B\n0,1,2\n5,3,4", :celsius).title == "Spring"
-}
-
-expect read("# #3 kiln\nmin,A,B\n0,1,2\n5,3,4", :celsius).title == "#3 kiln"
-
 test "two notes at one minute are both shown" {
   firing = read("min,A,B,Notes\n0,1,,Lit\n0,,2,Rain\n5,3,4", :celsius)
   expect firing.latest_note(0)?.text == "Lit; Rain"
-}
-
-test "the title is the first comment with any words, whatever pads it" {
-  (above, separator) = (each("", "#\n", "#,,\n", "######\n"), each(",", ";", "\t"))
-  text = "{above}# Spring,,\nmin,A,B\n0,1,2\n5,3,4".replace(",", separator)
-  expect read(text, :celsius).title == "Spring"
 }
 
 test "every note is on show at its minute, in whatever order the lines come" (minutes: List<u8>) {
@@ -384,64 +292,6 @@ test "every note is on show at its minute, in whatever order the lines come" (mi
       and note.minute == minute % 10
       and note.text.contains("<{i}>")
   }
-}
-
-fn asks_for_a_unit(line: Int, time: Str) -> Text {
-  "{line}: “{time}” is a plain number. Head the column Minutes or Hours if it counts those, or write clock times such as 18:45."
-}
-
-test "clock times with no colon aren't read as minutes" {
-  (heading, ending) = each(("Time", "00"), ("Stunden", "00"), ("", "00"), ("Time", ".00"))
-  var text = "{heading},Firebox,Top"
-  for i in 0..9 {
-    text.add("\n{14 + i}{ending},{20 + 100 * i},{20 + 100 * max(i - 1, 0)}")
-  }
-
-  expect complaints(text) == [asks_for_a_unit(2, "14{ending}")]
-}
-
-expect complaints("ms,A,B\n1799400000000,1,2\n1799400060000,3,4")
-  == [asks_for_a_unit(2, "1799400000000")]
-
-// Ways to write a time of day that leave it a plain number, as in 930, 0930, 9.30 and 09.
-fn without_colon(minute: Int, way: u8) -> Text {
-  (hour, past) = (minute % 1440 / 60, (minute % 60).zero_pad(2))
-  endings: List<Text> = [past, ".{past}", ""]
-  "{hour.zero_pad(1 + way % 2)}{endings[way % 3]}"
-}
-
-test "with no unit above them, plain numbers get one message, and clock times need none" (
-  visits: List<(Wait, u8?)>,
-) {
-  heading = each("Time", "", "t", "Stunden", "Elapsed", "Seconds", "Days", "Time (24h)")
-  separator = each(",", "\t", ";")
-  var text = "# Title\n{heading},A,B", minute = 0, expected = List<Text>()
-  for i, (wait, way) in visits.first_items(20) + [(60, none), (60, none)] {
-    minute += wait
-    time = way.map(n => without_colon(minute, n)) else clock.Style.day_number.format(minute)
-    text.add("\n{time},10,20")
-    if way is not none and expected.is_empty() { expected.push(asks_for_a_unit(i + 3, time)) }
-  }
-
-  expect complaints(text.replace(",", separator)) == expected
-}
-
-test "a log of plain numbers is accepted just if its heading names minutes or hours" (
-  start: u16,
-  wait: Wait,
-) {
-  (heading, minutes_each) = each(
-    ("Minutes", some(1)),
-    ("Time (min)", some(1)),
-    ("Hours", some(60)),
-    ("Time", none),
-    ("", none),
-    ("Minuten", none),
-    ("Timing", none),
-  )
-  text = "{heading},A,B\n{start},10,20\n{Int(start) + wait},30,40"
-  length: Int? = some(read(text, :celsius).length()) catch _ { none }
-  expect length == minutes_each.map(minutes => minutes * wait)
 }
 
 test "a set-aside reading is kept apart from the curve" {
@@ -530,14 +380,6 @@ test "a note with words may begin or end with a number" {
 
   firing = read(with_line_4(line), :celsius)
   expect quoted_at(firing, 120)[1] == top and firing.notes == [Note { minute: 120, text: note }]
-}
-
-// Each section's reading at this minute, as the page quotes it, or "" if it has none.
-fn quoted_at(firing: Firing, minute: Int) -> List<Text> {
-  firing.sections.map(section => {
-    reading = section.curve.reading_at(minute) else section.set_aside.reading_at(minute)
-    reading.map(found => firing.scale.quote(found)) else ""
-  })
 }
 
 test "wherever a number stands, and whatever follows it, it's read whole or its line is refused" (
