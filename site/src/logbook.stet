@@ -4,6 +4,7 @@ import storage
 
 import ./rules/firing { Firing, Scale }
 import ./rules/notebook
+import ./rules/problems { Unreadable }
 import ./rules/study { Study }
 
 const autumn_log: Str = embed "samples/autumn.csv"
@@ -59,7 +60,7 @@ pub fn read_stored() -> Text {
 }
 
 // A log that can't be read changes nothing.
-pub fn keep(log: Pasted) fails notebook.Unreadable {
+pub fn keep(log: Pasted) fails Unreadable {
   _ = notebook.read(log.text, log.scale)
   @saved.set(log)
   @unsaved = if @saved.has_failed { log } else { none }

@@ -4,6 +4,10 @@ test "readings may be uneven, missing and out of order" {
   expect listed("min,Low,High\n50,300.50,?\n0,20\n\n7,,019°C\n") == ["0=20 50=300.50", "7=019"]
 }
 
+test "a row of nothing but no-break spaces is blank" {
+  expect listed("min,A,B\n0,1,2\n,\u{a0},\u{a0}\n5,3,4") == ["0=1 5=3", "0=2 5=4"]
+}
+
 test "a spreadsheet's tabs, semicolons, decimal commas and thousands are understood" {
   expect listed("\u{feff}Hours\tA\tB\t\r\n1\t\t5\r\n1.5\t6\t7\r\n") == ["90=6", "60=5 90=7"]
   readings = read("min;A;B\n0;812,5;1\n1;1,250;2\n2;1,250.5", :celsius).sections[0].curve.readings
@@ -522,6 +526,11 @@ test "a point is asked about only once every line can be read" {
   expect complaints(log) == ["4: “hot” isn't a kiln temperature in °C."]
   expect complaints(log.replace("hot", "990"))
     == ["3: Is “1.250” 1250? If so, take out its point. If not, write 1.2500."]
+}
+
+test "a quote mark that runs on comes before one below it that's never closed" {
+  expect complaints("min,A,B,Notes\n5,30,40,\"\n9,50,60,\"\n12,70,80,\"")
+    == ["2: A quote mark here runs on over the readings below. Close it, or take it out."]
 }
 
 test "a quote mark that runs on comes before any other fault, even one above it" {

@@ -9,7 +9,7 @@ import widgets/dialog
 import ../logbook { Pasted, Sample }
 import ../replay
 import ../rules/firing { Scale }
-import ../rules/notebook { Problem }
+import ../rules/problems { Problem }
 
 const most_problems_listed = 4
 const largest_file = 2_000_000
