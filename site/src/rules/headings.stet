@@ -1,9 +1,9 @@
 // The first row of a log, which names its columns.
 import ./clock { is_time }
 import ./firing { Scale }
-import ./notebook { leaves_only_notes }
 import ./problems { Unreadable }
 import ./rows { Row }
+import ./written_logs { leaves_only_notes }
 
 // This limit keeps the dragon legible.
 const most_sections = 12

@@ -4,9 +4,9 @@ import csv
 
 import ./clock { is_time }
 import ./curve { most_degrees }
+import ./draft { most_days }
 import ./firing { Firing, Scale }
 import ./headings { Headings }
-import ./notebook { most_days }
 import ./numerals
 import ./problems { Problem, Unreadable }
 import ./rows { RawCell, Row }

@@ -1,4 +1,7 @@
 import ./helpers { Wait, complaints, listed, quoted_at }
+import ./clock
+import ./curve { Reading }
+import ./firing { Note }
 
 test "readings may be uneven, missing and out of order" {
   expect listed("min,Low,High\n50,300.50,?\n0,20\n\n7,,019°C\n") == ["0=20 50=300.50", "7=019"]

@@ -1,4 +1,21 @@
 // What the heading over a log's times says that a plain number counts.
+import ./numerals
+import ./problems { Unreadable }
+import ./rows { Row }
+import ./written_logs { guesses_no_unit }
+
+// With no unit, 1845 could be a count or a time of day. The whole column has to be mended, so only
+// its first such line is named.
+pub fn check_unit(rows: [Row]) fails Unreadable {
+  require not rows.is_empty()
+  claim succeeds == guesses_no_unit(rows)
+
+  if unit_of(rows[0].cells[0]) != :other { return }
+  row = rows[1..].first_where(row => numerals.is_number(row.cells[0])) else return
+  fail row.refusal(
+    "“{row.cells[0]}” is a plain number. Head the column Minutes or Hours if it counts those, or write clock times such as 18:45."
+  )
+}
 
 // Whether a heading such as "Hours", "Time (hr)" or "elapsed_h" says that its numbers are hours.
 pub fn names_hours(heading: Str) -> Bool { unit_of(heading) == :hours }

@@ -1,7 +1,7 @@
-part of notebook
+part of draft
 
 // Whether a draft has the headings and nothing else.
-spec fn Draft.is_fresh(self, header: Row) -> Bool {
+pub spec fn Draft.is_fresh(self, header: Row) -> Bool {
   @times.previous is none
     and @lines.is_empty()
     and leaves_only_notes(header, @sections.size)
@@ -12,7 +12,7 @@ spec fn Draft.is_fresh(self, header: Row) -> Bool {
 }
 
 // Whether a draft is faithful to this many of the rows.
-spec fn Draft.has_read(self, rows: [Row], count: Int) -> Bool {
+pub spec fn Draft.has_read(self, rows: [Row], count: Int) -> Bool {
   require 1 <= count <= rows.size
 
   @times.counts_hours == names_hours(rows[0].cells[0])
@@ -25,12 +25,17 @@ spec fn Draft.has_read(self, rows: [Row], count: Int) -> Bool {
 }
 
 // Whether a draft is `before` with one more row in it.
-spec fn Draft.follows(self, before: Draft, row: Row) -> Bool {
+pub spec fn Draft.follows(self, before: Draft, row: Row) -> Bool {
   minute = @times.previous else return false
-  line = @lines.last() else return false
   @times.counts_hours == before.times.counts_hours
     and minute_meant(row.cells[0], before.times.previous, before.times.counts_hours) == minute
-    and @lines == before.lines + [line]
+    and @took_row(before, row, minute)
+}
+
+// The same for the lines and the sections alone, given the row's minute.
+spec fn Draft.took_row(self, before: Draft, row: Row, minute: Int) -> Bool {
+  line = @lines.last() else return false
+  @lines == before.lines + [line]
     and is_line_of(line, row, @sections.size)
     and line.minute == minute
     and @sections.size == before.sections.size
@@ -53,7 +58,7 @@ spec fn is_in_cell(reading: Reading, row: Row, column: Int, minute: Int) -> Bool
   row.cells.get(column) is some(cell) and is_read_from(reading, cell) and reading.minute == minute
 }
 
-proof fn reads_on(before: Draft, after: Draft, rows: [Row], count: Int) {
+pub proof fn reads_on(before: Draft, after: Draft, rows: [Row], count: Int) {
   require 1 <= count < rows.size
   require before.has_read(rows, count) and after.follows(before, rows[count])
   claim after.has_read(rows, count + 1)
