@@ -85,3 +85,7 @@ pub fn quoted_at(firing: Firing, minute: Int) -> List<Text> {
 
 // The minutes from one line of a log to the next, over which a time needs no day.
 pub type Wait = Int where 1 <= it <= 720
+
+pub fn asks_about_a_time(line: Int, time: Str) -> Text {
+  "{line}: Is “{time}” one time? If so, write it with no comma, as in 2.5 or 1020. If not, add a space after the comma."
+}

@@ -1,0 +1,17 @@
+import ./notebook { read }
+
+test "stepping finds the nearest reading of any section" {
+  firing = read("min,A,B\n0,1,\n5,,2\n9,3,", :celsius)
+  expect [0, 5, 9].map(minute => firing.next_reading([0, 0], minute)) == [5, 9, none]
+  expect [0, 5, 9].map(minute => firing.previous_reading([0, 0], minute)) == [none, 0, 5]
+  expect firing.next_reading([0, 3], 0) == 2 and firing.previous_reading([0, 7], 0) == -2
+  expect firing.span([0, 7]) == (-2, 9)
+}
+
+test "stepping and the span take in readings that are set aside, wherever they're slid" {
+  firing = read("min,A,B\n0,1,1?\n3,,2\n5,,3?\n7,,4\n9,5,5?", :celsius)
+  expect [0, 3, 5, 7].map(minute => firing.next_reading([0, 0], minute)) == [3, 5, 7, 9]
+  expect [3, 5, 7, 9].map(minute => firing.previous_reading([0, 0], minute)) == [0, 3, 5, 7]
+  expect firing.next_reading([0, -4], 11) == 13 and firing.previous_reading([0, 4], -1) == -4
+  expect firing.span([0, 4]) == (-4, 9) and firing.span([0, -4]) == (0, 13)
+}
