@@ -1,5 +1,6 @@
 import widgets/tooltips
 
+import ./keeping
 import ./logbook
 import ./replay
 import ./views/chart { Chart }
@@ -40,7 +41,7 @@ view Page() {
     <div class="records">
       <Findings/>
       // The key clears a search that was meant for another firing.
-      <Readings key={(logbook.chosen, logbook.own_log.text)}/>
+      <Readings key={(logbook.chosen, keeping.own_log.text)}/>
       <Timings/>
     </div>
     <tooltips.Tooltips/>

@@ -4,7 +4,6 @@ import random
 import test_tabs { BrowserTab, css, role, wait }
 
 import ./helpers { open_page, paste_log, temperatures }
-import ./logbook { Pasted }
 
 with test_tabs
 
@@ -93,11 +92,11 @@ test "whatever two tabs do by turns, no line is lost without a warning, and no w
   paste_log(tabs[0], log)
 
   // A tab's draft is none if it has nothing unsaved.
-  var saved = "{log}", drafts: List<Text?> = [none, none]
+  var last_saved = "{log}", drafts: List<Text?> = [none, none]
   for step in 10..40 {
     turn = rng.below(2)
     tab = tabs[turn]
-    text = copy (drafts[turn] else saved)
+    text = copy (drafts[turn] else last_saved)
     tab.click("Edit your log")
     expect tab.value("Readings") == text
     match rng.below(7) {
@@ -108,15 +107,15 @@ test "whatever two tabs do by turns, no line is lost without a warning, and no w
       }
       3..=5 => {
         tab.click("Light the kiln")
-        is_warned = tab.count(role(:dialog)) == 1
-        expect is_warned == not text.starts_with(saved)
-        if is_warned {
+        is_asked = tab.count(role(:dialog)) == 1
+        expect is_asked == not text.starts_with(last_saved)
+        if is_asked {
           expect tab.has_text(css("form"), "Another tab has saved")
           tab.click("Light the kiln")
         }
 
         wait(200ms)
-        saved = text
+        last_saved = text
         drafts[turn] = none
       }
       else => {
@@ -197,6 +196,26 @@ test "each new log that another tab saves brings a warning, and so does each ope
   expect is_warned_of_a_tab(tab) and saved_text(tab) == newer_log
   tab.click("Light the kiln")
   expect saved_text(tab) == log and tab.count(role(:dialog)) == 0
+}
+
+test "another tab's save brings a warning even if this page can't read it" {
+  tab = open_page()
+  tab.click("Paste your log")
+  tab.paste("Readings", log)
+  tab.store(:local, "log", `["from a later version"]`)
+  tab.click("Light the kiln")
+  expect is_warned_of_a_tab(tab) and tab.stored(:local, "log") == `["from a later version"]`
+}
+
+test "a saved log that's edited and put back as it was isn't unsaved work" {
+  tab = open_page()
+  paste_log(tab, "# Ofen “süd”\r\n{log}")
+  if each(false, true) { tab.reload() }
+  tab.click("Edit your log")
+  for scale in ["°F", "°C"] { tab.type("Temperature scale", scale) }
+
+  tab.reload()
+  expect tab.browser_messages().is_empty()
 }
 
 type Step = write | erase | light_without_room | light | open_file | hear_of_a_save

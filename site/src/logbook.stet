@@ -1,7 +1,5 @@
 // The log that's on show, and what has been worked out from it.
-import json { Json }
-import storage
-
+import ./keeping { Pasted }
 import ./rules/firing { Firing, Scale }
 import ./rules/notebook
 import ./rules/problems { Unreadable }
@@ -19,21 +17,12 @@ fn Sample.read(self) -> Firing {
   notebook.read(@log, @scale) catch _ { panic("the samples are readable") }
 }
 
-// A log is saved just as it was pasted.
-pub data Pasted { text: Text = "", scale: Scale = :celsius }
-Pasted is Json
-
-const storage_key = "log"
-
-live saved = storage.slot(storage_key, Pasted {})
-
-// This comes before the saved log, so that a browser with no room left can still replay it.
-pub var unsaved: Pasted? = none
-pub live own_log = @unsaved else @saved.value
-live own_firing: Firing? = notebook.read(@own_log.text, @own_log.scale) catch _ { none }
+live own_firing: Firing? = notebook.read(keeping.own_log.text, keeping.own_log.scale) catch _ {
+  none
+}
 
 // An earlier version of the page may have saved a log that this one refuses.
-pub live is_own_log_refused = @own_firing is none and not @own_log.text.is_empty()
+pub live is_own_log_refused = @own_firing is none and not keeping.own_log.text.is_empty()
 
 // The crew's own firing comes first, if there is one.
 pub live firings = [@own_firing].filter_map(own => own) + Sample.all.map(sample => sample.read())
@@ -52,17 +41,9 @@ pub fn choose(position: Int) { @chosen_sample = Sample.all.get(position - @first
 
 pub fn set_longest_gap(minutes: Int) { @longest_gap = minutes }
 
-// Catches up with other tabs, and gives what a save would replace. The slot's value won't do, since
-// it holds this tab's log even if saving that failed.
-pub fn read_stored() -> Text {
-  @saved.read_again()
-  Storage.get(:local, storage_key) else ""
-}
-
 // A log that can't be read changes nothing.
 pub fn keep(log: Pasted) fails Unreadable {
   _ = notebook.read(log.text, log.scale)
-  @saved.set(log)
-  @unsaved = if @saved.has_failed { log } else { none }
+  keeping.save(log)
   @chosen_sample = none
 }

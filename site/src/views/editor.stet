@@ -1,4 +1,4 @@
-// The button and the dialog for pasting a log.
+// The button and the dialog for pasting a log. keeping.stet decides when they have to ask first.
 import browser
 import icons { Icon }
 import router
@@ -6,7 +6,8 @@ import uploads
 import extra/code_view
 import widgets/dialog
 
-import ../logbook { Pasted, Sample }
+import ../keeping { Pasted }
+import ../logbook { Sample }
 import ../replay
 import ../rules/firing { Scale }
 import ../rules/problems { Problem }
@@ -26,18 +27,8 @@ const example = """
 var draft = Pasted {}
 var is_open = false
 
-// The crew's log as it was when the draft began.
-var begun_from = Pasted {}
-
-// What was stored when this tab's unsaved work began, and a newer log that they've been warned of.
-var stored_before = ""
-var warned_of: Text? = none
-
-live is_edited = @draft != @begun_from and not @draft.text.is_blank()
-live has_unsaved_work = @is_edited or logbook.unsaved is not none
-
 task guard_unsaved_work {
-  run while @has_unsaved_work
+  run while keeping.has_unsaved_work(@draft)
 
   await router.ask_before_leaving("Your log hasn't been saved. Leave anyway?")
 }
@@ -59,13 +50,7 @@ live marks: List<code_view.Mark> = if @refused?.0 == @draft {
 }
 
 fn open() {
-  if not @has_unsaved_work { @stored_before = logbook.read_stored() }
-  if not @is_edited {
-    @begun_from = logbook.own_log
-    start_from(logbook.own_log)
-  }
-
-  @warned_of = none
+  if keeping.begin_editing(@draft) is some(log) { start_from(log) }
   @is_open = true
 }
 
@@ -81,18 +66,12 @@ fn clear_complaints() {
 
 fn submit() {
   clear_complaints()
-  stored = logbook.read_stored()
-  if stored != @stored_before and stored != @warned_of {
-    @warned_of = stored
-    return
-  }
-
+  if keeping.warns_before_saving() { return }
   logbook.keep(@draft) catch refusal {
     @refused = (@draft, refusal.problems)
     return
   }
 
-  @begun_from = @draft
   @is_open = false
   replay.reset()
   replay.toggle_playing()
@@ -102,7 +81,8 @@ action open_file(file: File) {
   restart if running
 
   if Files.size(file) <= largest_file and await Files.read_text(file) is some(text) {
-    if @has_unsaved_work and not window.confirm("Replace your unsaved text with this file?") {
+    if keeping.has_unsaved_work(@draft)
+        and not window.confirm("Replace your unsaved text with this file?") {
       return
     }
 
@@ -115,7 +95,7 @@ action open_file(file: File) {
 pub view Editor() {
   <button on.click={open()}>
     <Icon name={icons.notebook_pen}/>
-    if logbook.own_log.text.is_empty() { "Paste your log" } else { "Edit your log" }
+    if keeping.own_log.text.is_empty() { "Paste your log" } else { "Edit your log" }
   </button>
   if @is_open {
     <dialog.Dialog class="editor" aria-label="Your log" on.close={@is_open = false}>
@@ -175,7 +155,7 @@ view Form() {
 }
 
 view Complaints() {
-  if @warned_of is not none {
+  if keeping.is_warned {
     <p role="alert" class="danger">
       "Another tab has saved a log since you began this one. Press Light the kiln again to replace it."
     </p>
