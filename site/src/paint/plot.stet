@@ -36,12 +36,10 @@ pub data Plot {
 pub fn Plot.new(surface: Surface, firing: Firing, slides: [Int]) -> Plot {
   var low = 0, high = 0
   for section in firing.sections {
-    for readings in [section.curve.readings[..], section.set_aside.readings[..]] {
-      for reading in readings {
-        low = min(low, reading.tenths)
-        high = max(high, reading.tenths)
-      }
-    }
+    section.for_each_reading(reading => {
+      low = min(low, reading.tenths)
+      high = max(high, reading.tenths)
+    })
   }
 
   (from, to) = firing.span(slides)
@@ -74,26 +72,23 @@ pub data Pick { section: Int, reading: Reading }
 // The nearest reading to a point, if any is within reach. Of several, it's the one drawn on top.
 pub fn Plot.pick(self, firing: Firing, x: F64, y: F64) -> Pick? {
   var nearest: Pick? = none, least_distance = reach
-  for is_set_aside in [false, true] {
-    for i, section in firing.sections {
-      readings = if is_set_aside {
-        section.set_aside.readings[..]
-      } else {
-        section.curve.readings[..]
+  for i, section in firing.sections {
+    section.for_each_reading(reading => {
+      (reading_x, reading_y) = @place(i, reading)
+      distance = (reading_x - x).hypot(reading_y - y)
+      if distance < least_distance or (distance == least_distance and covers(reading, nearest)) {
+        nearest = Pick { section: i, reading }
+        least_distance = distance
       }
-
-      for reading in readings {
-        (reading_x, reading_y) = @place(i, reading)
-        distance = (reading_x - x).hypot(reading_y - y)
-        if distance <= least_distance {
-          nearest = Pick { section: i, reading }
-          least_distance = distance
-        }
-      }
-    }
+    })
   }
 
   nearest
+}
+
+// A reading is drawn over one that came before it, except that no dot is drawn over a cross.
+fn covers(reading: Reading, earlier: Pick?) -> Bool {
+  reading.is_set_aside or earlier?.reading.is_set_aside != true
 }
 
 pub fn Plot.time_ticks(self, label_width: F64) -> List<Int> {

@@ -26,3 +26,11 @@ test "the chart stretches both ways to reach what's set aside" {
   chart = Plot(Surface { width: 400.0, height: 200.0, density: 1.0 }, firing, [0, 0])
   expect (chart.low, chart.high) == (-500, 25_501)
 }
+
+test "of readings at one spot, a cross is picked before a dot, and then the highest section" {
+  cells = [each("5", "5?"), each("5", "5?"), each("5", "5?")]
+  firing = notebook.read("min,A,B,C\n0,{cells.join(",")}\n60,900", :celsius)
+  chart = Plot(Surface { width: 400.0, height: 200.0, density: 1.0 }, firing, [0, 0, 0])
+  on_top = cells.find_last_where(cell => cell == "5?") else 2
+  expect chart.pick(firing, chart.x(0), chart.y(50))?.section == on_top
+}

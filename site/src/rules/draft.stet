@@ -101,7 +101,7 @@ fn Draft.add_note(edit self, row: Row, minute: Minute, cells: [Text]) fails Unre
 }
 
 pub fn Draft.finish(self, headings: Headings, title: Str) -> Firing fails Unreadable {
-  count = @sections.sum(section => section.curve.readings.size + section.set_aside.readings.size)
+  count = @sections.sum(section => section.reading_count())
   if count > most_readings {
     fail headings.row.refusal("The page can replay up to {most_readings.with_commas()} readings.")
   }

@@ -57,16 +57,46 @@ pub fn Section.add(edit self, reading: Reading) -> Bool {
   }
 }
 
+pub fn Section.reading_count(self) -> Int {
+  claim result == @logged().size
+
+  @curve.readings.size + @set_aside.readings.size
+}
+
+// Goes through all of its readings in order of time, without copying them into one list.
+pub fn Section.for_each_reading(self, visit: fn(Reading)) {
+  others = @set_aside.readings
+  var next = 0
+  for counted in @curve.readings {
+    while next < others.size and others[next].minute < counted.minute {
+      visit(others[next])
+      next += 1
+    }
+
+    visit(counted)
+  }
+
+  for other in others[next..] { visit(other) }
+}
+
+// The minutes of its first and last readings, of either kind.
+fn Section.span(self) -> (Int, Int)? {
+  (counted, others) = (@curve.readings[..], @set_aside.readings[..])
+  first = try earlier_of(counted.first()?.minute, others.first()?.minute)
+  (first, try later_of(counted.last()?.minute, others.last()?.minute))
+}
+
 // The minutes of its nearest readings to this one, of either kind.
 fn Section.next_minute(self, minute: Int) -> Int? {
-  (counted, other) = (@curve.first_after(minute)?.minute, @set_aside.first_after(minute)?.minute)
-  min(counted else return other, other else return counted)
+  earlier_of(@curve.first_after(minute)?.minute, @set_aside.first_after(minute)?.minute)
 }
 
 fn Section.previous_minute(self, minute: Int) -> Int? {
-  (counted, other) = (@curve.last_before(minute)?.minute, @set_aside.last_before(minute)?.minute)
-  max(counted else return other, other else return counted)
+  later_of(@curve.last_before(minute)?.minute, @set_aside.last_before(minute)?.minute)
 }
+
+fn earlier_of(a: Int?, b: Int?) -> Int? { min(a else return b, b else return a) }
+fn later_of(a: Int?, b: Int?) -> Int? { max(a else return b, b else return a) }
 
 pub data Note { minute: Int, text: Text }
 
@@ -103,11 +133,9 @@ pub fn Firing.span(self, slides: [Int]) -> (Int, Int) {
 
   var from = @start, to = @end
   for i, section in @sections {
-    for readings in [section.curve.readings[..], section.set_aside.readings[..]] {
-      if readings.is_empty() { continue }
-      from = min(from, readings[0].minute - slides[i])
-      to = max(to, readings[readings.size - 1].minute - slides[i])
-    }
+    (first, last) = section.span() else continue
+    from = min(from, first - slides[i])
+    to = max(to, last - slides[i])
   }
 
   (from, to)

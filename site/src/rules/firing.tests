@@ -15,3 +15,15 @@ test "stepping and the span take in readings that are set aside, wherever they'r
   expect firing.next_reading([0, -4], 11) == 13 and firing.previous_reading([0, 4], -1) == -4
   expect firing.span([0, 4]) == (-4, 9) and firing.span([0, -4]) == (0, 13)
 }
+
+test "a section goes through each of its readings once, in order of time" (marks: Map<u8, Bool>) {
+  var section = Section("A"), added = List<Reading>(), visited = List<Reading>()
+  for minute, is_set_aside in marks {
+    reading = Reading { minute, tenths: 0, written: "0", is_set_aside }
+    expect section.add(reading)
+    added.push(reading)
+  }
+
+  section.for_each_reading(reading => visited.push(reading))
+  expect visited == added.sorted_by(reading => reading.minute)
+}

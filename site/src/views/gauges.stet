@@ -11,11 +11,9 @@ const most_under_chambers = 6
 fn longest_quote(shown: Firing) -> Int {
   var longest = 0
   for section in shown.sections {
-    for readings in [section.curve.readings[..], section.set_aside.readings[..]] {
-      for reading in readings {
-        longest = max(longest, shown.scale.quote(reading).char_count())
-      }
-    }
+    section.for_each_reading(reading => {
+      longest = max(longest, shown.scale.quote(reading).char_count())
+    })
   }
 
   longest
@@ -40,31 +38,39 @@ pub view Gauges() {
   </div>
 }
 
+// A reading that's set aside is no part of the heat, but it's what the gauge shows at its minute.
 view Gauge(section: Int, minute: Int) {
   live heat = logbook.studied.heat_at(section, minute)
   live set_aside = logbook.shown.sections[section].set_aside.reading_at(minute)
   live scale = logbook.shown.scale
-  live time = logbook.shown.style.format(minute)
 
   <li class="gauge">
     <SectionName section={section}/>
-    match @heat {
-      _ if @set_aside is some(reading) => {
-        <strong class="set-aside">{@scale.quote(reading)}</strong>
-        <small><span class="kind">"set aside,"</span>" "<span>{@time}</span></small>
-      }
-      :logged(reading) => {
-        <strong class="logged">{@scale.quote(reading)}</strong>
-        <small><span class="kind">"logged"</span>" "<span>{@time}</span></small>
-      }
-      :between(tenths) => {
-        <strong>"≈{(tenths + 5).floor_div(10)}{@scale.symbol}"</strong>
-        <small><span class="kind">"estimate,"</span>" "<span>{@time}</span></small>
-      }
-      :ash => {
-        <strong class="ash">"Ash"</strong>
-        <small><span class="kind">"unread,"</span>" "<span>{@time}</span></small>
+    if @set_aside is some(reading) {
+      <strong class="set-aside">{@scale.quote(reading)}</strong>
+      <Source kind="set aside," minute={minute}/>
+    } else {
+      match @heat {
+        :logged(reading) => {
+          <strong class="logged">{@scale.quote(reading)}</strong>
+          <Source kind="logged" minute={minute}/>
+        }
+        :between(tenths) => {
+          <strong>"≈{(tenths + 5).floor_div(10)}{@scale.symbol}"</strong>
+          <Source kind="estimate," minute={minute}/>
+        }
+        :ash => {
+          <strong class="ash">"Ash"</strong>
+          <Source kind="unread," minute={minute}/>
+        }
       }
     }
   </li>
+}
+
+// What kind of figure a gauge shows, and for which minute.
+view Source(kind: Str, minute: Int) {
+  <small>
+    <span class="kind">{kind}</span>" "<span>{logbook.shown.style.format(minute)}</span>
+  </small>
 }

@@ -22,8 +22,7 @@ Entry is fields.Fields
 fn entries(shown: Firing) -> List<Entry> {
   var all = List<Entry>()
   for i, section in shown.sections {
-    readings = section.curve.readings + section.set_aside.readings
-    for reading in readings.sorted_by(logged => logged.minute) {
+    section.for_each_reading(reading => {
       all.push(Entry {
         minute: reading.minute,
         time: shown.style.format(reading.minute),
@@ -33,7 +32,7 @@ fn entries(shown: Firing) -> List<Entry> {
         written: shown.scale.quote(reading),
         remark: if reading.is_set_aside { "set aside" } else { "" },
       })
-    }
+    })
   }
 
   all
