@@ -11,12 +11,13 @@ import ./slope { Slope }
 // A chamber that's narrower than this many pixels gets just a dot of its color.
 const least_room = 76.0
 
-pub data Sign { name: Text, delay: Text }
+// `behind` has the delay, or the lag while the lever lines up by a milestone.
+pub data Sign { name: Text, behind: Text }
 
 pub fn of(studied: Study, lined_up: Timing?) -> List<Sign> {
   List.filled_by(studied.firing.sections.size, i => Sign {
     name: studied.firing.sections[i].name,
-    delay: match lined_up {
+    behind: match lined_up {
       none => studied.delays.get(i - 1).map(wording.delay_label) else ""
       some(timed) => timed.lags.get(i - 1).map(wording.lag_label) else ""
     },
@@ -44,5 +45,5 @@ fn write(pen: CanvasRenderingContext2D, sign: Sign, width: F64) {
   pen.fill_text(sign.name, 0, 37, width)
   pen.fill_style = "#f1e2cc"
   pen.font = "13px system-ui, sans-serif"
-  pen.fill_text(sign.delay, 0, 52, width)
+  pen.fill_text(sign.behind, 0, 52, width)
 }

@@ -9,10 +9,10 @@ fn delay_between(lower: [(Int, Int)], upper: [(Int, Int)], longest_gap: Int = 12
   estimate(Heating(curve_of(lower), longest_gap), Heating(curve_of(upper), longest_gap))
 }
 
-type Lag = Int where -700 <= it <= 700
+type Behind = Int where -700 <= it <= 700
 
-test "a copy of a curve is found to the minute, whether it's later or earlier" (lag: Lag) {
-  expect delay_between(ramp(0, 900), ramp(lag, 900)) == :found(lag, 901)
+test "a copy of a curve is found to the minute, whether it's later or earlier" (behind: Behind) {
+  expect delay_between(ramp(0, 900), ramp(behind, 900)) == :found(behind, 901)
 }
 
 test "three shared hours are enough, and a minute less is not" {
@@ -109,8 +109,8 @@ test "the best slide is found even if the quarter hours on both sides of it fit 
 }
 
 test "a copy is found as far as the widest slide, either way" {
-  lag = each(-1455, 1455)
-  expect delay_between(ramp(0, 1800), ramp(lag, 1800)) == :found(lag, 1801)
+  behind = each(-1455, 1455)
+  expect delay_between(ramp(0, 1800), ramp(behind, 1800)) == :found(behind, 1801)
 }
 
 test "a rise of 50 degrees is enough for a delay, and one of 49 is not" {
@@ -126,8 +126,9 @@ fn waves(start: Int, count: Int, low: Int, high: Int) -> List<(Int, Int)> {
 }
 
 test "of slides that fit equally well, with no ridge between, the smallest is taken, and then the later" {
-  (lag, expected) = each((30, 30), (90, -30), (60, 60))
-  expect delay_between(waves(-1800, 72, 500, 560), waves(lag, 12, 440, 620)).minutes() == expected
+  (behind, expected) = each((30, 30), (90, -30), (60, 60))
+  expect delay_between(waves(-1800, 72, 500, 560), waves(behind, 12, 440, 620)).minutes()
+    == expected
 }
 
 test "slides that fit perfectly, with worse ones between, are rivals" {
@@ -235,11 +236,11 @@ test "the search agrees with trying every slide, where quarter hours alone would
 
 test "the search agrees with trying every slide, on curves that keep crossing" (
   seed: u32,
-  lag: u8,
+  behind: u8,
 ) {
   var rng = random.new(seed)
   lower = stoked_section(edit rng, 0, 500)
-  upper = stoked_section(edit rng, lag, 500)
+  upper = stoked_section(edit rng, behind, 500)
   expect delay_between(lower, upper) == plain_delay(lower, upper, 120)
 }
 
@@ -249,18 +250,18 @@ test "a long hold that's logged only by day gets the true delay or none, and mos
   var given = 0
   for seed in 0..200 {
     var rng = random.new(seed), lower = List<(Int, Int)>(), upper = List<(Int, Int)>(), minute = 0
-    (lag, since_waking) = (60 + rng.below(240), rng.below(1440))
+    (behind, since_waking) = (60 + rng.below(240), rng.below(1440))
     while minute < 5500 {
       if (minute + since_waking) % 1440 < hours_a_day * 60 {
         lower.push((minute, held_degrees(edit rng, 0, minute)))
-        upper.push((minute, held_degrees(edit rng, lag, minute)))
+        upper.push((minute, held_degrees(edit rng, behind, minute)))
       }
 
       minute += 25 + rng.below(35)
     }
 
     found = delay_between(lower, upper).minutes() else continue
-    expect lag - 30 <= found <= lag + 30
+    expect behind - 30 <= found <= behind + 30
     given += 1
   }
 
@@ -269,18 +270,18 @@ test "a long hold that's logged only by day gets the true delay or none, and mos
 
 test "stoking cycles of any length get the true delay or none" (seed: u32) {
   var rng = random.new(seed)
-  (period, lag) = (120 + 40 * rng.below(7), 20 * rng.below(20))
+  (period, behind) = (120 + 40 * rng.below(7), 20 * rng.below(20))
   lower = cycling_section(edit rng, period, 0, 0)
-  upper = cycling_section(edit rng, period, lag, 0)
+  upper = cycling_section(edit rng, period, behind, 0)
   found = delay_between(lower, upper).minutes()
-  expect found is none or found == lag
+  expect found is none or found == behind
 }
 
 test "the search agrees with trying every slide, on cycles that noise nearly drowns" (seed: u32) {
   var rng = random.new(seed)
-  (period, lag, noise) = (120 + rng.below(600), rng.below(400), 40 + rng.below(60))
+  (period, behind, noise) = (120 + rng.below(600), rng.below(400), 40 + rng.below(60))
   lower = cycling_section(edit rng, period, 0, noise)
-  upper = cycling_section(edit rng, period, lag, noise)
+  upper = cycling_section(edit rng, period, behind, noise)
   expect delay_between(lower, upper) == plain_delay(lower, upper, 120)
 }
 

@@ -53,12 +53,12 @@ pub fn held_degrees(edit rng: random.Rng, lit_at: Int, minute: Int) -> Int {
 pub fn cycling_section(
   edit rng: random.Rng,
   period: Int,
-  lag: Int,
+  delay: Int,
   noise: Int,
 ) -> List<(Int, Int)> {
   var points = List<(Int, Int)>()
   for minute in 0..=1440 by 20 {
-    from_crest = ((minute - lag).floor_mod(period) - period / 2).abs()
+    from_crest = ((minute - delay).floor_mod(period) - period / 2).abs()
     points.push((minute, 1220 - 240 * from_crest / period + rng.below(noise + 1)))
   }
 

@@ -94,13 +94,13 @@ test "whatever marks a time has, and however its row is spaced, the row is read 
   is_spaced = second == ", " or third == ", "
   if time.has(',') and not is_spaced and first == "," { return }
 
-  is_doubtful = time.has(',') or (heading != "Time" and first == "," and is_spaced)
+  is_ambiguous = time.has(',') or (heading != "Time" and first == "," and is_spaced)
   firing = read(log + row, :celsius) catch refusal {
-    expect is_doubtful and refusal.problems.map(problem => problem.line) == [3]
+    expect is_ambiguous and refusal.problems.map(problem => problem.line) == [3]
     return
   }
 
-  expect quoted_at(firing, minute) == ["700°C", "", "900°C", ""] and not is_doubtful
+  expect quoted_at(firing, minute) == ["700°C", "", "900°C", ""] and not is_ambiguous
 }
 
 // Commas in a reading.

@@ -5,18 +5,20 @@ import ./helpers { Wait, asks_about_a_time, complaints }
 // Whole logs, sound or spoiled.
 
 type Degrees = Int where -99 <= it <= 3499
-data Visit { wait: Wait, names_day: Bool, is_twelve_hour: Bool, low: Degrees?, high: Degrees? }
-type Visits = List<Visit> where it.size <= 25
+
+// One round of the kiln, and how the crew wrote its time.
+data Round { wait: Wait, names_day: Bool, is_twelve_hour: Bool, low: Degrees?, high: Degrees? }
+type Rounds = List<Round> where it.size <= 25
 
 // A time as a crew might write it, counted from a midnight that was a Friday, or 2028-02-28.
-fn handwritten(minute: Int, style: clock.Style, visit: Visit) -> Text {
+fn handwritten(minute: Int, style: clock.Style, round: Round) -> Text {
   (day, hour, past) = (minute / 1440, minute % 1440 / 60, (minute % 60).zero_pad(2))
   half = if hour < 12 { "AM" } else { "pm" }
-  time = if visit.is_twelve_hour { "{(hour + 11) % 12 + 1}:{past} {half}" } else { "{hour}:{past}" }
+  time = if round.is_twelve_hour { "{(hour + 11) % 12 + 1}:{past} {half}" } else { "{hour}:{past}" }
   match style {
     :minutes => "{minute}"
     :hours => (F64(minute) / 60.0).to_fixed(2)
-    _ if not visit.names_day => time
+    _ if not round.names_day => time
     :day_number => "Day {day + 1} {time}"
     :weekday => "{["Fri", "sat", "Sunday", "MON", "Tues", "Wed", "Thurs"][day % 7]} {time}"
     :date if day < 2 => "2028-02-{28 + day} {time}"
@@ -25,7 +27,7 @@ fn handwritten(minute: Int, style: clock.Style, visit: Visit) -> Text {
 }
 
 test "a log in any style is accepted, and has just the readings that were written" (
-  visits: Visits,
+  rounds: Rounds,
   style: clock.Style,
 ) {
   (separator, mark, line_end) =
@@ -42,13 +44,13 @@ test "a log in any style is accepted, and has just the readings that were writte
     else => 0
   }
 
-  opening = Visit { wait: 30, names_day: true, is_twelve_hour: false, low: 20, high: 18 }
+  opening = Round { wait: 30, names_day: true, is_twelve_hour: false, low: 20, high: 18 }
   var text = [heading, "Low", "High"].join(separator), minute = 0
   var expected = List.filled(2, List<Reading>())
-  for visit in List.filled(2, opening) + visits {
-    minute += visit.wait
-    text.add("{line_end}{handwritten(minute, style, visit)}")
-    for i, temperature in [visit.low, visit.high] {
+  for round in List.filled(2, opening) + rounds {
+    minute += round.wait
+    text.add("{line_end}{handwritten(minute, style, round)}")
+    for i, temperature in [round.low, round.high] {
       text.add(separator)
       degrees = temperature else continue
       (written, tenths) = ("{degrees}{mark}50", degrees * 10 + (if degrees < 0 { -5 } else { 5 }))

@@ -15,11 +15,11 @@ data Pair { own: Tenths, neighbor: Tenths }
 // There's a pair for each minute on the section's own clock, or none if either side was ash.
 pub type Pairing { pub readonly scale: Scale, start: Minute, pairs: List<Pair?> }
 
-// `lag` is how much later this section heated than its neighbor.
+// `delay` is how much later this section heated than its neighbor.
 pub fn Pairing.new(
   own: Curve,
   neighbor: Curve,
-  lag: Int,
+  delay: Int,
   longest_gap: Int,
   scale: Scale,
 ) -> Pairing {
@@ -27,9 +27,10 @@ pub fn Pairing.new(
   claim every minute: Int {
     if result.at_any(minute) is some(pair) {
       own.heat_at(minute, longest_gap).tenths() == pair.own
-        and neighbor.heat_at(minute - lag, longest_gap).tenths() == pair.neighbor
+        and neighbor.heat_at(minute - delay, longest_gap).tenths() == pair.neighbor
     } else {
-      not (own.is_readable(minute, longest_gap) and neighbor.is_readable(minute - lag, longest_gap))
+      not (own.is_readable(minute, longest_gap)
+        and neighbor.is_readable(minute - delay, longest_gap))
     }
   }
 
@@ -37,7 +38,7 @@ pub fn Pairing.new(
   start = own.readings[0].minute
   pairs: List<Pair?> = List.filled_by(last.minute - start + 1, i => Pair {
     own: try own.heat_at(start + i, longest_gap).tenths(),
-    neighbor: try neighbor.heat_at(start + i - lag, longest_gap).tenths(),
+    neighbor: try neighbor.heat_at(start + i - delay, longest_gap).tenths(),
   })
 
   Pairing { scale, start, pairs }

@@ -37,9 +37,9 @@ test "whatever values are set aside, the figures are those of the log without th
 
   // The second section repeats the first, so that most of these logs have a delay and lags.
   var log = "Minutes,A,B", changed = copy log, without = copy log
-  for (commas, lag) in [(",", 0), (",,", rng.below(120))] {
+  for (commas, behind) in [(",", 0), (",,", rng.below(120))] {
     for (minute, degrees) in points {
-      start = "\n{minute + lag}{commas}"
+      start = "\n{minute + behind}{commas}"
       is_set_aside = rng.below(5) == 0
       log.add(if is_set_aside { "{start}{degrees}?" } else { "{start}{degrees}" })
       changed.add(

@@ -62,8 +62,8 @@ spec fn is_whole(paired: Pairing, own: Curve, stretch: Stall) -> Bool {
     and paired.is_whole(stretch.from, stretch.to, last.minute)
 }
 
-// `lag` is how much later this section heated than its neighbor.
-pub fn find(own: Curve, neighbor: Curve, lag: Int, longest_gap: Int, scale: Scale) -> Stall? {
+// `delay` is how much later this section heated than its neighbor.
+pub fn find(own: Curve, neighbor: Curve, delay: Int, longest_gap: Int, scale: Scale) -> Stall? {
   claim if result is some(found) {
     every minute in found.from..=found.to { not is_cooling(own, minute, scale) }
   }
@@ -72,9 +72,9 @@ pub fn find(own: Curve, neighbor: Curve, lag: Int, longest_gap: Int, scale: Scal
     every minute in found.from..=found.to { own.is_readable(minute, longest_gap) }
   }
 
-  claim is_worst(Pairing(own, neighbor, lag, longest_gap, scale), own, result)
+  claim is_worst(Pairing(own, neighbor, delay, longest_gap, scale), own, result)
 
-  paired = Pairing(own, neighbor, lag, longest_gap, scale)
+  paired = Pairing(own, neighbor, delay, longest_gap, scale)
   cooling_after = (try last_before_cooling(own, scale)).minute
   if worst_of(paired, whole_runs(paired, cooling_after)) is some(worst) { return worst }
 
@@ -155,7 +155,7 @@ fn worst_of(paired: Pairing, stretches: [Stall]) -> Stall? {
 pub proof fn steady_climbs_never_stall(
   own: Curve,
   neighbor: Curve,
-  lag: Int,
+  delay: Int,
   longest_gap: Int,
   scale: Scale,
 ) {
@@ -170,14 +170,14 @@ pub proof fn steady_climbs_never_stall(
     }
   }
 
-  claim if find(own, neighbor, lag, longest_gap, scale) returns shown { shown is none }
+  claim if find(own, neighbor, delay, longest_gap, scale) returns shown { shown is none }
 }
 
 // Nor is one that kept pace with its neighbor, however much cooler it ran.
 pub proof fn keeping_pace_never_stalls(
   own: Curve,
   neighbor: Curve,
-  lag: Minute,
+  delay: Minute,
   longest_gap: Int,
   scale: Scale,
   cooler_by: Int,
@@ -185,12 +185,12 @@ pub proof fn keeping_pace_never_stalls(
   require every minute: Minute {
     match (
       own.heat_at(minute, longest_gap).tenths(),
-      neighbor.heat_at(minute - lag, longest_gap).tenths(),
+      neighbor.heat_at(minute - delay, longest_gap).tenths(),
     ) {
       (some(here), some(there)) => here == there - cooler_by
       else => true
     }
   }
 
-  claim if find(own, neighbor, lag, longest_gap, scale) returns shown { shown is none }
+  claim if find(own, neighbor, delay, longest_gap, scale) returns shown { shown is none }
 }

@@ -78,17 +78,17 @@ pub fn Study.new(firing: Firing, longest_gap: Int) -> Study {
   heatings = firing.sections.map(section => Heating(section.curve, longest_gap))
   delays = List.filled_by(heatings.size - 1, i => delay.estimate(heatings[i], heatings[i + 1]))
   stalls = List.filled_by(heatings.size, i => {
-    (neighbor, lag) = try yardstick(delays, i)
+    (neighbor, behind_by) = try yardstick(delays, i)
     (own, other) = (firing.sections[i].curve, firing.sections[neighbor].curve)
-    stall.find(own, other, lag, longest_gap, firing.scale)
+    stall.find(own, other, behind_by, longest_gap, firing.scale)
   })
 
   timelines = firing.sections.map(section => Timeline(section.curve, longest_gap))
   Study { firing, longest_gap, delays, stalls, heatings, timelines }
 }
 
-// The neighbor that a section is judged against, and how far it lagged behind that one. It's the
-// section below, or else the one above, and none if there's no delay to either.
+// The neighbor that a section is judged against, and its delay behind that one. It's the section
+// below, or else the one above, and none if there's no delay to either.
 fn yardstick(delays: [Delay], section: Int) -> (Int, Int)? {
   if delays.get(section - 1) is some(:found(minutes, _)) { return (section - 1, minutes) }
   (section + 1, -(try (try delays.get(section)).minutes()))

@@ -88,12 +88,12 @@ fn without_colon(minute: Int, way: u8) -> Text {
 }
 
 test "with no unit above them, plain numbers get one message, and clock times need none" (
-  visits: List<(Wait, u8?)>,
+  rounds: List<(Wait, u8?)>,
 ) {
   heading = each("Time", "", "t", "Stunden", "Elapsed", "Seconds", "Days", "Time (24h)")
   separator = each(",", "\t", ";")
   var text = "# Title\n{heading},A,B", minute = 0, expected = List<Text>()
-  for i, (wait, way) in visits.first_items(20) + [(60, none), (60, none)] {
+  for i, (wait, way) in rounds.first_items(20) + [(60, none), (60, none)] {
     minute += wait
     time = way.map(n => without_colon(minute, n)) else clock.Style.day_number.format(minute)
     text.add("\n{time},10,20")

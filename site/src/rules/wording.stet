@@ -14,7 +14,8 @@ pub fn climb_sentence(study: Study) -> Text {
   sections = study.firing.sections
   (bottom, top) = (sections[0].name, sections[sections.size - 1].name)
   match study.whole_climb() {
-    none => "The log doesn't show how long the heat took to reach {list_of(untimed(study), "or")}."
+    none =>
+      "The log doesn't show how long the heat took to reach {list_of(without_delay(study), "or")}."
     some(0) => "{top} heated in step with {bottom}."
     some(minutes) if minutes < 0 => "{top} ran {duration(-minutes)} ahead of {bottom}."
     some(minutes) => "The heat took {duration(minutes)} to climb from {bottom} to {top}."
@@ -68,8 +69,8 @@ fn first_few(names: [Text]) -> Text {
 // What someone has to know to read the chart while the lever is pulled.
 pub fn slid_caption(study: Study) -> Text {
   caption = "Slid to match {study.firing.sections[0].name}, whose times these are."
-  if untimed(study).is_empty() { return caption }
-  "{caption} The unknown delay to {list_of(untimed(study), "and")} is left in."
+  if without_delay(study).is_empty() { return caption }
+  "{caption} The unknown delay to {list_of(without_delay(study), "and")} is left in."
 }
 
 // The same for a milestone. It's true at any pull, since unknown lags may leave nothing to move.
@@ -85,7 +86,8 @@ pub fn lined_up_caption(study: Study, timing: Timing) -> Text {
   }
 }
 
-fn untimed(study: Study) -> List<Text> {
+// The sections that have no delay behind the one below.
+fn without_delay(study: Study) -> List<Text> {
   names_where(study, section => section > 0 and study.delays[section - 1].minutes() is none)
 }
 
