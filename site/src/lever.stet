@@ -2,7 +2,7 @@
 import ./logbook
 import ./milestones
 import ./rules/milestone { Milestone }
-import ./rules/study { Pull }
+import ./rules/sliding { Pull }
 import ./rules/timing { Timing }
 
 const swing_ms = 1600.0
@@ -20,7 +20,7 @@ live removable = @lined_up.map(timed => timed.lag_minutes()) else logbook.studie
 
 pub live is_idle = @removable.all(minutes => (minutes else 0) == 0)
 pub live is_pulled = @goal == 100
-pub live slides = study.slides(@removable, @pull)
+pub live slides = sliding.slides(@removable, @pull)
 
 pub fn line_up_by(choice: Milestone?) { @choice = choice }
 

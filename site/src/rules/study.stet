@@ -4,6 +4,7 @@ import ./delay { Delay, is_delay }
 import ./firing { Firing }
 import ./heating { Heating, shared_minutes }
 import ./pairing { Pairing }
+import ./sliding { is_whole_climb }
 import ./stall { Stall, is_cooling, is_worst }
 import ./visit { Timeline }
 
@@ -122,58 +123,8 @@ pub fn Study.heat_at(self, section: Int, minute: Int) -> Heat {
 
 pub fn Study.delay_minutes(self) -> List<Int?> { @delays.map(delay => delay.minutes()) }
 
-// How long the heat took from the bottom to the top, which needs every delay on the way.
 pub fn Study.whole_climb(self) -> Int? {
-  claim (result is none) == (any delay in @delays { delay.minutes() is none })
-  claim if result is some(total) { total == @delays.sum(delay => delay.minutes() else 0) }
+  claim is_whole_climb(@delays.map(delay => delay.minutes()), result)
 
-  // The sentence agrees with the chart, in which the lever moves the top section just this far.
-  claim if result is some(total) { total == slides(@delay_minutes(), 100)[@delays.size] }
-
-  if @delays.any(delay => delay.minutes() is none) { return none }
-  @delays.sum(delay => delay.minutes() else 0)
-}
-
-// How far the lever is pulled, in percent.
-pub type Pull = Int where 0 <= it <= 100
-
-// How many minutes earlier the lever shows each section than it really was. The delays are those
-// that it removes, which may be a milestone's lags, with none for each that's unknown.
-pub fn slides(delays: [Int?], pull: Pull) -> List<Int> {
-  claim result.size == delays.size + 1 and result[0] == 0
-  claim if pull == 0 {
-    every slide in result { slide == 0 }
-  }
-
-  claim every i, delay in delays {
-    match delay {
-      some(minutes) => pull < 100 or result[i + 1] - result[i] == minutes
-
-      // The lever never acts on a delay that the page declined to give.
-      none => result[i + 1] == result[i]
-    }
-  }
-
-  // Part of the way, it takes out that share of each known delay, less any fraction of a minute.
-  claim every i, delay in delays {
-    if delay is some(minutes) { result[i + 1] - result[i] == minutes * pull / 100 }
-  }
-
-  claim if pull == 100 { result[delays.size] == delays.sum(delay => delay else 0) }
-
-  var slid: List<Int> = [0]
-  for i, delay in delays { slid.push(slid[i] + (delay else 0) * pull / 100) }
-
-  slid
-}
-
-// Pulling further never moves a pair back apart, and never slides one past its match.
-pub proof fn pulling_closes_in(delays: [Int?], i: Int, less: Pull, more: Pull) {
-  require 0 <= i < delays.size and less <= more
-
-  spec at_less = slides(delays, less)[i + 1] - slides(delays, less)[i]
-  spec at_more = slides(delays, more)[i + 1] - slides(delays, more)[i]
-  claim if delays[i] is some(minutes) {
-    0 <= at_less <= at_more <= minutes or minutes <= at_more <= at_less <= 0
-  }
+  sliding.whole_climb(@delay_minutes())
 }

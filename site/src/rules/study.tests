@@ -43,10 +43,3 @@ test "a kiln that climbs steadily until it's sealed has no stall" (
   expect study.whole_climb() == behind * 60
   expect study.stalls == [none, none]
 }
-
-test "the lever takes out a share of each delay that's known" {
-  delays: List<Int?> = [100, none, -30]
-  expect slides(delays, 100) == [0, 100, 100, 70]
-  expect slides(delays, 50) == [0, 50, 50, 35]
-  expect slides(delays, 33) == [0, 33, 33, 24]
-}

@@ -3,7 +3,8 @@ import ./delay { least_shared }
 import ./firing { Firing }
 import ./heating { Heating, compare, shared_minutes }
 import ./milestone { Milestone }
-import ./study { Study, slides }
+import ./sliding { is_whole_climb, slides }
+import ./study { Study }
 import ./visit { Visit, is_visit }
 
 // A lag, or the first reason that there's none.
@@ -105,11 +106,9 @@ pub fn Timing.new(studied: Study, degrees: Milestone) -> Timing {
 pub fn Timing.lag_minutes(self) -> List<Int?> { @lags.map(lag => lag.minutes()) }
 
 pub fn Timing.whole_climb(self) -> Int? {
-  claim (result is none) == (any lag in @lags { lag.minutes() is none })
-  claim if result is some(total) { total == @lags.sum(lag => lag.minutes() else 0) }
+  claim is_whole_climb(@lags.map(lag => lag.minutes()), result)
 
-  if @lags.any(lag => lag.minutes() is none) { return none }
-  @lags.sum(lag => lag.minutes() else 0)
+  sliding.whole_climb(@lag_minutes())
 }
 
 // A full pull brings the arrivals of two neighbors that have a lag to the same minute.
