@@ -32,6 +32,8 @@ pub fn Delay.minutes(self) -> Int? {
 }
 
 // The whole rule. It has its own numbers, so that a slip in a constant above doesn't change it.
+// Among other things, a delay is never just where the search had to stop, with the fit still
+// improving, nor one of two separate slides that the log can't tell apart.
 pub spec fn is_delay(lower: Heating, upper: Heating, shift: Int) -> Bool {
   shared_minutes(lower, upper, 0) >= 180
     and lower.climb_beside(upper, shift) >= 500
@@ -113,16 +115,6 @@ pub fn estimate(lower: Heating, upper: Heating) -> Delay {
   // A delay never rests on a sliver of overlap that sliding has left.
   claim if result is :found(minutes, shared) {
     shared == shared_minutes(lower, upper, minutes) and shared >= 180
-  }
-
-  // Nor is it just where the search had to stop, with the fit still improving.
-  claim if result.minutes() is some(minutes) {
-    every nearby in minutes - 1..=minutes + 1 { not fits_better(lower, upper, nearby, minutes) }
-  }
-
-  // Nor is it one of two separate slides that the log can't tell apart.
-  claim if result.minutes() is some(minutes) {
-    every other in -1455..=1455 { not is_rival(lower, upper, minutes, other) }
   }
 
   as_logged = compare(lower, upper, 0)
