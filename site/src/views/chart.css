@@ -10,10 +10,12 @@ canvas {
   touch-action: pan-y;
 }
 
-.caption { margin: 0.35rem 0 0; font-size: 0.8rem; color: #cdbfae; overflow-wrap: anywhere }
+.over, .playhead, .ring, .tag { position: absolute; pointer-events: none }
 
-.chart .caption, .playhead, .ring, .tag { position: absolute; pointer-events: none }
-.chart .caption {
+/* The best fit's caption lies over the curves, and a milestone's goes under them. */
+.caption { font-size: 0.8rem; color: #cdbfae; overflow-wrap: anywhere }
+.under { margin: 0.35rem 0 0 }
+.over {
   top: 12px;
   left: 66px;
   max-width: min(19rem, 34%);
@@ -23,6 +25,7 @@ canvas {
   -webkit-text-stroke: 4px var(--panel);
   paint-order: stroke;
 }
+
 .playhead {
   inset-block: 6px 24px;
   width: 1px;

@@ -48,16 +48,6 @@ fn watch_size(canvas: HTMLCanvasElement) {
 }
 
 pub view Chart() {
-  <div>
-    <Curves/>
-    // This may name eleven sections, so it goes below the curves and not over them.
-    if lever.lined_up is some(timed) {
-      <p class="caption">{wording.lined_up_caption(logbook.studied, timed)}</p>
-    }
-  </div>
-}
-
-view Curves() {
   task repaint {
     // The log and the gap stand for the study, which would be slow to copy and compare.
     restart on @surface, @layout, logbook.shown, logbook.studied.longest_gap, milestones.timings
@@ -70,23 +60,29 @@ view Curves() {
     curves.paint(pen, @layout, logbook.studied, milestones.timings)
   }
 
-  <div class="chart">
-    <canvas
-      id="curves"
-      role="img"
-      aria-label="Each section's temperature over time. The tables below have the figures."
-      on.mount={watch_size(element)}
-      on.pointerdown={press(event)}
-      on.pointermove={move(event)}
-      on.pointerup={@grip = :released}
-      on.pointercancel={(@grip, @pointer) = (:released, none)}
-      on.pointerleave={if not event.touch { @pointer = none }}
-    ></canvas>
-    if lever.lined_up is none and lever.slides.any(slide => slide != 0) {
-      <p class="caption">{wording.slid_caption(logbook.studied)}</p>
+  <div>
+    <div class="chart">
+      <canvas
+        id="curves"
+        role="img"
+        aria-label="Each section's temperature over time. The tables below have the figures."
+        on.mount={watch_size(element)}
+        on.pointerdown={press(event)}
+        on.pointermove={move(event)}
+        on.pointerup={@grip = :released}
+        on.pointercancel={(@grip, @pointer) = (:released, none)}
+        on.pointerleave={if not event.touch { @pointer = none }}
+      ></canvas>
+      if lever.lined_up is none and lever.slides.any(slide => slide != 0) {
+        <p class="caption over">{wording.slid_caption(logbook.studied)}</p>
+      }
+      <div class="playhead" style.left="{@layout.x(replay.minute)}px"></div>
+      if @picked is some(pick) { <Tag pick={pick}/> }
+    </div>
+    // This may name eleven sections, so it goes under the curves and not over them.
+    if lever.lined_up is some(timed) {
+      <p class="caption under">{wording.lined_up_caption(logbook.studied, timed)}</p>
     }
-    <div class="playhead" style.left="{@layout.x(replay.minute)}px"></div>
-    if @picked is some(pick) { <Tag pick={pick}/> }
   </div>
 }
 
