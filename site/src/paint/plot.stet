@@ -75,6 +75,9 @@ pub fn Plot.pick(self, firing: Firing, x: F64, y: F64) -> Pick? {
   for i, section in firing.sections {
     section.for_each_reading(reading => {
       (reading_x, reading_y) = @place(i, reading)
+
+      // Most readings are far to one side, which is quicker to tell than their distance is.
+      if (reading_x - x).abs() > reach { return }
       distance = (reading_x - x).hypot(reading_y - y)
       if distance < least_distance or (distance == least_distance and covers(reading, nearest)) {
         nearest = Pick { section: i, reading }

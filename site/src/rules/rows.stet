@@ -46,6 +46,9 @@ pub fn split_rows(
 // The CSV reader doesn't say which cells were quoted, so this finds each one in the log's lines,
 // starting from the row's own.
 fn raw_cells(row: [Text], lines: [Text], separator: csv.Separator) -> List<RawCell> {
+  // Most rows have no quote mark, and needn't be split again.
+  if not lines[0].has('"') { return row.map(text => RawCell { text, is_quoted: false }) }
+
   line_count = 1 + row.sum(text => text.bytes.count(byte => byte == '\n'))
   written = lines[..line_count].join("\n")
   parts = written.split(separator).list()
