@@ -33,11 +33,14 @@ The page opens on one of two made-up firings. Press **Play** to watch the heat c
 
 ### Its limits
 
-The first four can give figures that nobody meant, with no notice.
+The first seven can give figures that nobody meant, with no notice.
 
 - With no space after a comma between the row's sections, the text can't settle whether a time has a comma of its own. So `2,5,350,300` is read as 5, 350 and 300 at time 2, and `1,020,900,800` as 020, 900 and 800 at time 1.
 - Nor can it for a reading, if the time's comma has no space. So `2,1200,812,5 cone 6` gives 812 and the note `5 cone 6`. If all the rows are equally wide, `2,1200,1,150 cone 6` gives 1 and the note `150 cone 6`.
 - A ditto mark that ends one line and another in place of the next line's time make one blank cell. That joins the two rows, and moves the second's readings if there are sections left to take them.
+- Under a heading that names hours, such as `Hour` or `Time (hrs)`, a clock time with no colon is read as a count of hours. So `18.45` is 18 h 27 min, and `1400` and `1430` are 30 hours apart.
+- A line that begins with `#` is a comment even inside a quoted note. So `#6 down` is dropped from a note of several lines, and may become the title. If the note ends on such a line, its closing quote mark goes too, and the log is refused.
+- A log with no headings is refused only if it begins with a time that can be read. So a first row of `Fri 18.00,20,18` is taken for the headings, and its readings become the sections' names.
 - A heading's scale is noticed only as `°C` or `°F` in a section's name. `Fahrenheit`, `(F)`, `deg F`, `℉`, `ºF` and anything over the times aren't, so the log is read in the scale that was chosen.
 - A sound log with semicolons or tabs and decimal commas can be refused if every heading has a comma, as in `Time, h;Firebox, °C;Top, °C`. The messages then blame its times. Take the commas out of the headings.
 - On a phone, with the lever pulled, the chart's caption can cover a dot or a cross. It can still be pointed at, and is still in "Every reading".
