@@ -204,7 +204,7 @@ stet test     # needs Chromium too
 stet prove
 ```
 
-In site/src, rules/ has the plain functions, paint/ draws on the canvases, and views/ has the markup, with each view's styles beside it. The state is in logbook.stet, keeping.stet, milestones.stet, replay.stet and lever.stet. A log is read by rules/notebook.stet, which lists the order of the refusals. The tests share helpers.tests, logs.tests and canvases.tests, and those of the rules share rules/helpers.tests and rules/firings.tests.
+In site/src, rules/ has the plain functions, paint/ draws on the canvases, and views/ has the markup, with each view's styles beside it. The state is in logbook.stet, keeping.stet, milestones.stet, replay.stet and lever.stet. A log is read by rules/notebook.stet, which lists the order of the refusals. The tests share helpers.tests, logs.tests and canvases.tests, and those of the rules share rules/helpers.tests and rules/made_up.tests.
 
 The proofs are held to the spec functions `is_faithful`, `minute_meant`, `is_delay`, `is_whole_climb`, `is_worst`, `is_visit`, `is_lag`, `is_wild` and `runs_backward`, and rules/proofs/ has their lemmas. Indexes and ranges that the compiler couldn't prove, such as a firing's having two sections and two times, are checked as the page runs.
 

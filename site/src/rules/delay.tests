@@ -1,9 +1,9 @@
 import random
 
-import ./firings {
+import ./helpers { curve_of, ramp }
+import ./made_up {
   cycling_section, held_degrees, plain_temperatures, stoked_section, uneven_section,
 }
-import ./helpers { curve_of, ramp }
 
 fn delay_between(lower: [(Int, Int)], upper: [(Int, Int)], longest_gap: Int = 120) -> Delay {
   estimate(Heating(curve_of(lower), longest_gap), Heating(curve_of(upper), longest_gap))

@@ -4,7 +4,7 @@ import random
 import ./curve { Reading }
 import ./delay { Delay }
 import ./doubts { WildReading }
-import ./firings { uneven_section }
+import ./made_up { uneven_section }
 import ./notebook
 import ./stall { Stall }
 import ./study { Study }

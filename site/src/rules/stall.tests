@@ -1,7 +1,7 @@
 import random
 
-import ./firings { plain_temperatures, uneven_section }
 import ./helpers { curve_of, ramp }
+import ./made_up { plain_temperatures, uneven_section }
 
 // Climbs for five hours from `start`, holds at 320 degrees for `hold` minutes, and climbs on.
 fn with_hold(start: Int, hold: Int) -> List<(Int, Int)> {

@@ -1,7 +1,7 @@
 import random
 
-import ./firings { plain_temperatures, uneven_section }
 import ./helpers { curve_of, firebox_hours, hourly, top_hours }
+import ./made_up { plain_temperatures, uneven_section }
 
 // The arrival and the soak, in minutes.
 fn visited(points: [(Int, Int)], degrees: Milestone, longest_gap: Int = 120) -> Text {
